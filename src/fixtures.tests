@@ -1,0 +1,22 @@
+// Short ways for tests to write their values.
+import ./block { Block, Nights, Rooms, Span }
+import ./dates { Day }
+import ./inquiry { Offer, Request }
+
+// A day of June 2027, in which the 5th, 12th, 19th and 26th are Saturdays.
+pub fn june(day: Int) -> Day {
+  (dates.parse("2027-06-01") else panic("that's a date")) + day - 1
+}
+
+pub fn span_of(day: Int, nights: Nights) -> Span { Span { arrival: june(day), nights } }
+
+pub fn block_of(day: Int, nights: Nights, rooms: Rooms) -> Block {
+  Block { span: span_of(day, nights), rooms }
+}
+
+pub fn request_for(wanted: Block) -> Request { Request { group: "Okafor wedding", block: wanted } }
+
+// An offer that's made on 1 June.
+pub fn offer_of(offered: Block, expires: Int) -> Offer {
+  Offer { block: offered, rate: 200, made: june(1), expires: june(expires) }
+}

@@ -1,0 +1,35 @@
+// A group's inquiry, and how far it has got.
+import ./block { Block }
+import ./dates { Day }
+import ./money { Rate }
+
+// What the group asked for. `budget` is the rate that it hopes to pay, if it has said.
+pub data Request { group: Text, block: Block, budget: Rate? = none }
+
+// An offer can be accepted until the end of the day `expires`.
+pub data Offer { block: Block, rate: Rate, made: Day, expires: Day }
+
+pub type Status = waiting | offered(Offer) | confirmed(Offer) | expired(Offer) | declined
+
+// `offer_count` numbers the letters, so that a new offer never replaces the letter of an old one.
+pub data Inquiry {
+  number: Size,
+  request: Request,
+  status: Status = :waiting,
+  offer_count: Size = 0,
+}
+
+// The rooms that nobody else can be given.
+pub fn Status.held(self) -> Block? {
+  match self {
+    :offered(offer) | :confirmed(offer) => offer.block
+    :waiting | :expired(_) | :declined => none
+  }
+}
+
+pub fn Status.rooms_on(self, night: Int) -> Int {
+  claim result
+    == if self is :offered(offer) | :confirmed(offer) { offer.block.rooms_on(night) } else { 0 }
+
+  if @held() is some(held) { held.rooms_on(night) } else { 0 }
+}
