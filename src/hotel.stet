@@ -1,7 +1,7 @@
 // One hotel's rooms, and who has them. Only this module can hold or release a room.
 import ./block { Block, Rooms }
 import ./dates { Day }
-import ./inquiry { Inquiry }
+import ./inquiry { Inquiry, Offer, Request }
 
 // `booked` has the rooms that ordinary confirmed stays take on each night. An inquiry is never
 // removed, so its index always means the same one.
@@ -100,4 +100,112 @@ pub fn Hotel.add_inquiry(edit self, take added: Inquiry) {
 
   if added.status.held() is some(wanted) and @shortage(wanted) is some(shortage) { fail shortage }
   @inquiries.push(added)
+}
+
+pub table Refusal       | message: Str {
+  not_waiting           | "this inquiry isn't waiting for an answer"
+  no_live_offer         | "this inquiry has no live offer"
+  arrival_passed        | "the arrival date has passed"
+  expiry_passed         | "the expiration date has passed"
+  expires_after_arrival | "an offer can't expire after the group arrives"
+}
+
+pub Refusal is Shown {
+  fn text(self) -> Text { @message }
+}
+
+// Corrects what a waiting group asked for.
+pub fn Hotel.amend(edit self, index: Size, take request: Request) {
+  require index < @inquiries.size
+
+  if @inquiries[index].status is not :waiting { fail Refusal.not_waiting }
+  @inquiries[index].request = request
+}
+
+// Holds the offer's rooms. It's a counteroffer if they aren't the ones that were asked for.
+pub fn Hotel.make_offer(edit self, index: Size, offer: Offer) {
+  require index < @inquiries.size
+
+  claim succeeds
+    == ((old @inquiries)[index].status is :waiting
+      and offer.made <= offer.expires <= offer.block.span.arrival
+      and (old self).has_room(offer.block))
+  claim if succeeds { @inquiries[index].status == :offered(offer) }
+  claim if succeeds {
+    every night: Int {
+      @taken(night) == (old self).taken(night) + offer.block.rooms_on(night)
+    }
+  }
+
+  claim if fails { identical(self, old self) }
+
+  if @inquiries[index].status is not :waiting { fail Refusal.not_waiting }
+  if offer.block.span.arrival < offer.made { fail Refusal.arrival_passed }
+  if offer.expires < offer.made { fail Refusal.expiry_passed }
+  if offer.expires > offer.block.span.arrival { fail Refusal.expires_after_arrival }
+  if @shortage(offer.block) is some(shortage) { fail shortage }
+
+  answered = @inquiries[index]
+  @inquiries[index] = Inquiry {
+    ..answered,
+    status: :offered(offer),
+    offer_count: answered.offer_count + 1,
+  }
+}
+
+// The group says yes, and keeps the rooms that were held for it.
+pub fn Hotel.accept(edit self, index: Size, today: Day) {
+  require index < @inquiries.size
+
+  claim succeeds == ((old @inquiries)[index].status is :offered(offer) and today <= offer.expires)
+  claim if succeeds and (old @inquiries)[index].status is :offered(offer) {
+    @inquiries[index].status == :confirmed(offer)
+  }
+
+  claim every night: Int { @taken(night) == (old self).taken(night) }
+
+  :offered(offer) = @inquiries[index].status else fail Refusal.no_live_offer
+  if not offer.is_live(today) { fail Refusal.no_live_offer }
+  @inquiries[index].status = :confirmed(offer)
+}
+
+pub fn Hotel.decline(edit self, index: Size) {
+  require index < @inquiries.size
+
+  if @inquiries[index].status is not :waiting { fail Refusal.not_waiting }
+  @inquiries[index].status = :declined
+}
+
+// Puts an inquiry back among the waiting, and releases any rooms that it held.
+pub fn Hotel.reopen(edit self, index: Size) {
+  require index < @inquiries.size
+
+  claim every night: Int {
+    @taken(night) == (old self).taken(night) - (old @inquiries)[index].status.rooms_on(night)
+  }
+
+  @inquiries[index].status = :waiting
+}
+
+// Ends the offers whose last day is before today.
+pub fn Hotel.expire_offers(edit self, today: Day) {
+  // An expired offer releases exactly its rooms, and none is left holding any.
+  claim every night: Int {
+    @taken(night)
+      == (old self).taken(night) - (old @inquiries).sum(each => overdue_rooms(each, today, night))
+  }
+
+  claim every each in @inquiries {
+    if each.status is :offered(offer) { today <= offer.expires }
+  }
+
+  @inquiries = @inquiries.map(each => each.as_of(today))
+}
+
+spec fn overdue_rooms(holder: Inquiry, today: Day, night: Int) -> Int {
+  if holder.status is :offered(offer) and offer.expires < today {
+    offer.block.rooms_on(night)
+  } else {
+    0
+  }
 }

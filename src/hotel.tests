@@ -38,3 +38,60 @@ test "only live offers and confirmed groups hold rooms" {
     ..,
   }
 }
+
+// Two groups each want 30 of the 50 rooms on 12 June.
+fn inn_with_rivals() -> Hotel {
+  var inn = Hotel.new("Inn", 50)
+  for number in 1..=2 {
+    inn.add_inquiry(Inquiry { number, request: request_for(block_of(12, 1, 30)) })
+  }
+
+  inn
+}
+
+test "the same rooms can't be offered twice, but the rest can" {
+  var inn = inn_with_rivals()
+  inn.make_offer(0, offer_of(block_of(12, 1, 30), 8))
+  expect inn.make_offer(1, offer_of(block_of(11, 2, 21), 8)) fails Shortage { free: 20, .. }
+  inn.make_offer(1, offer_of(block_of(11, 2, 20), 8))
+  expect inn.free_from(11, 13) == [30, 0, 50]
+}
+
+test "a counteroffer lasts through its last day, and then releases what was offered" {
+  var inn = inn_with_rivals()
+  inn.make_offer(0, offer_of(block_of(12, 1, 30), 9))
+  inn.make_offer(1, offer_of(block_of(11, 2, 15), 8))
+  inn.expire_offers(june(8))
+  expect inn.free_from(11, 12) == [35, 5]
+  for _ in 0..2 {
+    inn.expire_offers(june(9))
+    expect inn.free_from(11, 12) == [50, 20]
+  }
+}
+
+test "an offer can be accepted on its last day and no later, and then never expires" {
+  var inn = inn_with_rivals()
+  inn.make_offer(0, offer_of(block_of(12, 1, 30), 8))
+  expect inn.accept(0, june(9)) fails :no_live_offer
+  inn.accept(0, june(8))
+  inn.expire_offers(june(11))
+  expect inn.free_on(june(12)) == 20
+  inn.reopen(0)
+  expect inn.free_on(june(12)) == 50
+}
+
+test "an offer's dates have to be in order" {
+  var inn = inn_with_rivals()
+  expect inn.make_offer(0, offer_of(block_of(0, 1, 30), 1)) fails Refusal.arrival_passed
+  expect inn.make_offer(0, offer_of(block_of(12, 1, 30), 0)) fails Refusal.expiry_passed
+  expect inn.make_offer(0, offer_of(block_of(12, 1, 30), 13)) fails Refusal.expires_after_arrival
+  inn.make_offer(0, offer_of(block_of(1, 1, 30), 1))
+}
+
+test "an inquiry that has been answered can't be changed or declined" {
+  var inn = inn_with_rivals()
+  inn.make_offer(0, offer_of(block_of(12, 1, 30), 8))
+  inn.decline(1)
+  expect inn.decline(0) fails :not_waiting
+  expect inn.amend(each(0, 1), request_for(block_of(5, 1, 1))) fails :not_waiting
+}

@@ -33,3 +33,18 @@ pub fn Status.rooms_on(self, night: Int) -> Int {
 
   if @held() is some(held) { held.rooms_on(night) } else { 0 }
 }
+
+// The inquiry as it stands on that day, by when its offer may have expired.
+pub fn Inquiry.as_of(self, today: Day) -> Inquiry {
+  claim result
+    == if @status is :offered(offer) and today > offer.expires {
+      Inquiry { ..self, status: :expired(offer) }
+    } else {
+      self
+    }
+
+  :offered(offer) = @status else return self
+  if offer.is_live(today) { self } else { Inquiry { ..self, status: :expired(offer) } }
+}
+
+pub fn Offer.is_live(self, today: Day) -> Bool { today <= @expires }
