@@ -1,0 +1,79 @@
+// A calendar that's filled with ordinary stays, and what changes when a group takes some rooms.
+import ./mix { Kind, earned, fits, is_best }
+import ./solver { Solver }
+
+pub type Fill { pub readonly kinds: List<Kind>, free: List<Int>, solver: Solver }
+  claim is_best(@kinds, @free, @solver.taken)
+
+pub fn Fill.new(take kinds: List<Kind>, take free: List<Int>) -> Fill {
+  solved = Solver.new(kinds, free)
+  check(kinds, free, solved)
+  Fill { kinds, free, solver: solved }
+}
+
+fn check(kinds: [Kind], free: [Int], solved: Solver) {
+  claim is_best(kinds, free, solved.taken)
+
+  if not mix.is_shown_best(kinds, free, solved.taken, solved.prices()) {
+    panic("the solver missed the best mix")
+  }
+}
+
+// How many stays of each kind get a room if there's no group.
+pub fn Fill.without_group(self) -> [Int] { @solver.taken }
+
+// How many get a room if a group has `rooms` on the nights `first..end`.
+pub fn Fill.with_group(self, first: Size, end: Size, rooms: Size) -> List<Int> {
+  require first < end <= @free.size
+
+  claim is_best(@kinds, left_free(@free, first, end, rooms), result)
+
+  // Giving up rooms never shows as a gain, which would price a group below its cost.
+  claim earned(@kinds, result, @kinds.size) <= earned(@kinds, @without_group(), @kinds.size)
+
+  var solved = copy @solver
+  solved.remove_rooms(@kinds, first, end, rooms)
+  check(@kinds, left_free(@free, first, end, rooms), solved)
+  prove fits(@kinds, @free, solved.taken)
+  solved.taken
+}
+
+fn left_free(free: [Int], first: Size, end: Size, rooms: Size) -> List<Int> {
+  claim result.size == free.size
+  claim every night, left in result {
+    free[night] - left == if first <= night < end { rooms } else { 0 }
+  }
+
+  List.filled_by(free.size, night => if first <= night < end {
+    free[night] - rooms
+  } else {
+    free[night]
+  })
+}
+
+// `lost` stays of one kind no longer get a room. It's negative for stays that now do, in the gaps
+// that the others leave.
+pub data Change { kind: Size, lost: Int }
+
+pub fn changes(before: [Int], after: [Int]) -> List<Change> {
+  require before.size == after.size
+
+  // Each displaced stay is counted, and only once.
+  claim every k in 0..before.size {
+    result.sum(change => if change.kind == k { change.lost } else { 0 }) == before[k] - after[k]
+  }
+
+  claim every change in result { change.kind < before.size and change.lost != 0 }
+
+  var found = List<Change>()
+  for kind, count in before {
+    invariant every k in 0..before.size {
+      found.sum(change => if change.kind == k { change.lost } else { 0 })
+        == if k < kind { before[k] - after[k] } else { 0 }
+    }
+
+    if count != after[kind] { found.push(Change { kind, lost: count - after[kind] }) }
+  }
+
+  found
+}

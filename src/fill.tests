@@ -1,0 +1,41 @@
+import random
+
+test "two short stays beat a dearer long one" {
+  filled = Fill.new(
+    [
+      Kind { first: 0, end: 2, wanted: 1, margin: 150 },
+      Kind { first: 0, end: 1, wanted: 1, margin: 100 },
+      Kind { first: 1, end: 2, wanted: 1, margin: 100 },
+    ],
+    [1, 1],
+  )
+  expect filled.without_group() == [0, 1, 1]
+  expect changes(filled.without_group(), filled.with_group(1, 2, 1))
+    == [Change { kind: 2, lost: 1 }]
+}
+
+test "stays of equal worth aren't reshuffled on nights that the group doesn't affect" {
+  kinds = List.filled_by(20, k => Kind { first: k / 4, end: k / 4 + 1, wanted: 3, margin: 100 })
+  filled = Fill.new(kinds, List.filled(5, 7))
+  expect changes(filled.without_group(), filled.with_group(2, 3, 1)).size == 1
+}
+
+// A fill panics if its mix isn't the best.
+test "long, crowded calendars with many ties pass the check" (seed: u32) {
+  var rng = random.new(seed), kinds = List<Kind>()
+  for _ in 0..150 {
+    first = rng.below(30)
+    nights = 1 + rng.below(7)
+    kinds.push(Kind {
+      first,
+      end: first + nights,
+      wanted: rng.below(6),
+      margin: nights * rng.below(5),
+    })
+  }
+
+  free = List.filled_by(36, _ => rng.below(40))
+  filled = Fill.new(kinds, free)
+  night = rng.below(35)
+  _ = filled.with_group(night, night + 2, min(free[night], free[night + 1]))
+}

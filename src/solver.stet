@@ -1,0 +1,153 @@
+// Finds the best mix of stays, as a minimum-cost flow. Nothing here is proved, so each answer comes
+// with the prices that let `mix.is_shown_best` check it.
+//
+// Morning m comes just before night m. A room gets from one morning to a later one by holding a
+// stay or by standing empty. To free a room for some nights, the solver finds the cheapest chain of
+// moves that leads from the morning after them back to the morning before.
+import ./mix { Kind }
+
+// Taking a stay or emptying a room leads to a later morning, and the other two lead back.
+type Move = take_stay(Size) | drop_stay(Size) | leave_empty(Size) | use_empty(Size)
+
+// The cheapest known way to a morning. Among equals it has the fewest moves, so that stays of the
+// same worth aren't swapped for nothing.
+data Route { cost: Int, length: Size, from: Size, last_move: Move? }
+
+pub type Solver {
+  pub readonly taken: List<Int>,
+  // The unsold rooms on each night.
+  empty: List<Int> = [],
+  // A night's price is the rise from the morning before it to the morning after.
+  potentials: List<Int> = [0],
+  // The kinds that arrive or leave on each morning.
+  touching: Frozen<List<List<Size>>>,
+}
+
+// Works through the nights in order. It accepts all who arrive, and then makes that night fit.
+pub fn Solver.new(kinds: [Kind], free: [Int]) -> Solver {
+  var arriving = List.filled(free.size, List<Size>()), wanted = List.filled(free.size, 0)
+  for k, kind in kinds {
+    arriving[kind.first].push(k)
+    for night in kind.first..kind.end { wanted[night] += kind.wanted }
+  }
+
+  var solver = Solver {
+    taken: List.filled(kinds.size, 0),
+    touching: Frozen.of(List.filled(free.size + 1, List<Size>())),
+  }
+
+  for night, rooms in free {
+    solver.extend_to(night + 1)
+    for k in arriving[night] { solver.accept_all(k, kinds[k]) }
+    if wanted[night] > rooms {
+      solver.remove_rooms(kinds, night, night + 1, wanted[night] - rooms)
+    } else {
+      solver.empty[night] += rooms - wanted[night]
+    }
+  }
+
+  solver
+}
+
+pub fn Solver.prices(self) -> List<Int> {
+  List.filled_by(@empty.size, night => @potentials[night + 1] - @potentials[night])
+}
+
+// Takes rooms out of sale on the nights `first..end`, and gives up as little as it can.
+pub fn Solver.remove_rooms(edit self, kinds: [Kind], first: Size, end: Size, rooms: Int) {
+  var left = rooms
+  while left > 0 {
+    chain = @cheapest_chain(kinds, end, first)
+    var count = left
+    for move in chain { count = min(count, @limit(kinds, move)) }
+    for move in chain { @apply(move, count) }
+    left -= count
+  }
+}
+
+// Brings in the nights before that morning, at a price of 0.
+fn Solver.extend_to(edit self, morning: Size) {
+  while @empty.size < morning {
+    @potentials.push(@potentials[@empty.size])
+    @empty.push(0)
+  }
+}
+
+fn Solver.accept_all(edit self, k: Size, kind: Kind) {
+  @extend_to(kind.end)
+  @taken[k] = kind.wanted
+  @touching.edit_value(touching => {
+    touching[kind.first].push(k)
+    touching[kind.end].push(k)
+  })
+}
+
+// How many times a move can be made.
+fn Solver.limit(self, kinds: [Kind], move: Move) -> Int {
+  match move {
+    :take_stay(k) => kinds[k].wanted - @taken[k]
+    :drop_stay(k) => @taken[k]
+    :leave_empty(_) => Int.max_value()
+    :use_empty(night) => @empty[night]
+  }
+}
+
+fn Solver.apply(edit self, move: Move, count: Int) {
+  match move {
+    :take_stay(k) => @taken[k] += count
+    :drop_stay(k) => @taken[k] -= count
+    :leave_empty(night) => @empty[night] += count
+    :use_empty(night) => @empty[night] -= count
+  }
+}
+
+// Passes on each move that can be made from a morning, where it leads, and the margin that it
+// loses.
+fn Solver.each_move(self, kinds: [Kind], morning: Size, visit: fn(Move, Size, Int)) {
+  if morning < @empty.size { visit(:leave_empty(morning), morning + 1, 0) }
+  if morning > 0 and @empty[morning - 1] > 0 { visit(:use_empty(morning - 1), morning - 1, 0) }
+  for k in @touching.value[morning] {
+    kind = kinds[k]
+    if kind.first == morning {
+      if @taken[k] < kind.wanted { visit(:take_stay(k), kind.end, -kind.margin) }
+    } else if @taken[k] > 0 {
+      visit(:drop_stay(k), kind.first, kind.margin)
+    }
+  }
+}
+
+// Dijkstra's search. Each move is charged for its nights at their prices, which leaves no cost
+// negative, and the prices are then updated so that this still holds after the chain is applied.
+fn Solver.cheapest_chain(edit self, kinds: [Kind], start: Size, goal: Size) -> List<Move> {
+  var routes: List<Route?> = List.filled(@potentials.size, none)
+  var frontier = Heap<(Int, Size, Size)>(), settled = List<(Size, Int)>()
+  routes[start] = Route { cost: 0, length: 0, from: start, last_move: none }
+  frontier.push((0, 0, start), (a, b) => a < b)
+
+  loop {
+    (cost, length, morning) = frontier.pop((a, b) => a < b) else panic("those rooms aren't free")
+    if routes[morning] is some(best) and (best.cost, best.length) < (cost, length) { continue }
+    if morning == goal {
+      for (nearer, its_cost) in settled { @potentials[nearer] += cost - its_cost }
+      return moves_to(routes, goal)
+    }
+
+    settled.push((morning, cost))
+    @each_move(kinds, morning, (move, next, loss) => {
+      total = cost + loss + @potentials[next] - @potentials[morning]
+      if routes[next] is some(best) and (best.cost, best.length) <= (total, length + 1) { return }
+      routes[next] = Route { cost: total, length: length + 1, from: morning, last_move: move }
+      frontier.push((total, length + 1, next), (a, b) => a < b)
+    })
+  }
+}
+
+fn moves_to(routes: [Route?], goal: Size) -> List<Move> {
+  var moves = List<Move>(), morning = goal
+  while routes[morning] is some(route) and route.last_move is some(move) {
+    moves.push(move)
+    morning = route.from
+  }
+
+  moves
+}
