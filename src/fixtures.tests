@@ -2,6 +2,8 @@
 import ./block { Block, Nights, Rooms, Span }
 import ./dates { Day }
 import ./inquiry { Offer, Request }
+import ./money { Rate }
+import ./outlook { Demand, Expected }
 
 // A day of June 2027, in which the 5th, 12th, 19th and 26th are Saturdays.
 pub fn june(day: Int) -> Day {
@@ -19,4 +21,8 @@ pub fn request_for(wanted: Block) -> Request { Request { group: "Okafor wedding"
 // An offer that's made on 1 June.
 pub fn offer_of(offered: Block, expires: Int) -> Offer {
   Offer { block: offered, rate: 200, made: june(1), expires: june(expires) }
+}
+
+pub fn demand_of(day: Int, nights: Nights, rooms: Expected, rate: Rate) -> Demand {
+  Demand { span: span_of(day, nights), rooms, rate }
 }

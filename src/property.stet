@@ -1,0 +1,55 @@
+// A hotel on one day, with a price for each waiting inquiry. It can't be edited, so the only way to
+// hold or release rooms is to make a new one, which prices them all again.
+import ./block { Block }
+import ./dates { Day }
+import ./hotel { Hotel, Shortage }
+import ./outlook { Forecast, Outlook }
+import ./price { Price }
+
+pub type Appraisal = priced(Price) | no_room(Shortage) | passed
+
+pub type Property {
+  pub readonly hotel: Hotel,
+  pub readonly forecast: Frozen<Forecast>,
+  pub readonly today: Day,
+  pub readonly outlook: Outlook,
+  // One for each of the hotel's inquiries, which is none unless it's waiting.
+  pub readonly appraisals: List<Appraisal?>,
+}
+  // No waiting inquiry has a price that's out of date.
+  claim identical(@outlook, Outlook.new(@hotel, @forecast.value, @today))
+  claim @appraisals.size == @hotel.inquiries.size and every index, each in @hotel.inquiries {
+    if each.status is :waiting {
+      @appraisals[index]
+        == some(appraise(@hotel, @forecast.value, @outlook, @today, each.request.block))
+    }
+  }
+
+pub fn Property.new(take place: Hotel, take forecast: Frozen<Forecast>, today: Day) -> Property {
+  expected = Outlook.new(place, forecast.value, today)
+  appraisals: List<Appraisal?> = place.inquiries.map(each => {
+    if each.status is :waiting {
+      some(appraise(place, forecast.value, expected, today, each.request.block))
+    } else {
+      none
+    }
+  })
+
+  Property { hotel: place, forecast, today, outlook: expected, appraisals }
+}
+
+pub fn Property.appraise(self, group: Block) -> Appraisal {
+  appraise(@hotel, @forecast.value, @outlook, @today, group)
+}
+
+fn appraise(
+  place: Hotel,
+  forecast: Forecast,
+  expected: Outlook,
+  today: Day,
+  group: Block,
+) -> Appraisal {
+  if group.span.arrival < today { return :passed }
+  if place.shortage(group) is some(shortage) { return :no_room(shortage) }
+  :priced(Price.new(group, forecast.room_cost, expected.displaced_by(group)))
+}

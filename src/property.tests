@@ -1,0 +1,110 @@
+import ./fixtures { block_of, demand_of, june }
+import ./money { Money, Rate }
+
+// A hotel of 50 rooms on 1 June.
+fn inn_expecting(demand: [outlook.Demand], room_cost: Rate = 0) -> Property {
+  Property.new(Hotel.new("Inn", 50), Frozen.of(Forecast { room_cost, demand }), june(1))
+}
+
+fn Property.price_of(self, group: Block) -> Price {
+  :priced(found) = @appraise(group) else panic("it has no price")
+  found
+}
+
+test "a Saturday wedding pays for the whole week of each guest that it shuts out" {
+  found = inn_expecting([demand_of(8, 7, 30, 100)]).price_of(block_of(12, 1, 40))
+  expect found.displaced.map(stays => stays.lost) == [20]
+  expect found.lost_margin == 14_000 and found.break_even == 350
+}
+
+test "a stay that meets the group on three nights is counted once" {
+  found = inn_expecting([demand_of(8, 7, 30, 100)]).price_of(block_of(11, 3, 40))
+  expect found.lost_margin == 14_000 and found.break_even == 116.67
+}
+
+test "a shorter stay that fills the gap makes up some of the loss" {
+  found = inn_expecting([demand_of(10, 3, 50, 100), demand_of(10, 2, 4, 90)])
+    .price_of(block_of(12, 1, 10))
+  expect found.displaced.map(stays => stays.lost) == [10, -4] and found.lost_margin == 2280
+}
+
+test "stays that leave as the group arrives, or arrive as it leaves, aren't displaced" {
+  inn = inn_expecting([demand_of(10, 2, 50, 100), demand_of(13, 2, 50, 100)], room_cost: 25)
+  expect inn.price_of(block_of(12, 1, 50)).break_even == 25
+  expect inn.price_of(block_of(11, 3, 1)).lost_margin == 300
+}
+
+test "a part of an expected stay counts in proportion" {
+  inn = inn_expecting([demand_of(8, 7, 0.25, 99.99)])
+  expect inn.price_of(block_of(12, 1, 50)).lost_margin == 174.99
+  expect inn.outlook.expected_on(june(14)) == 0.25 and inn.outlook.expected_on(june(15)) == 0
+}
+
+test "a group that's too large or too late has no price, and past demand isn't counted" {
+  inn = inn_expecting([demand_of(0, 3, 50, 100)])
+  expect inn.appraise(block_of(12, 1, 51)) is :no_room(_)
+  expect inn.appraise(block_of(0, 2, 5)) is :passed
+  expect inn.price_of(block_of(1, 1, 50)).lost_margin == 0
+}
+
+test "the largest rooms, nights and rates are priced, even thousands of years away" {
+  demand = [1, 1001, 2_900_000].map(day => demand_of(day, 1000, 100_000, 1_000_000))
+  vast = Property.new(Hotel.new("Vast", 100_000), Frozen.of(Forecast { demand }), june(1))
+  expect vast.price_of(block_of(1000, 2, 100_000)).break_even == 1_000_000_000
+  expect vast.price_of(block_of(2_900_000, 1000, 100_000)).break_even == 1_000_000
+}
+
+type Few = Int where 1 <= it <= 3
+type EarlyDay = Int where 1 <= it <= 4
+data SmallStay { day: EarlyDay, nights: Few, rooms: Few, rate: u8 }
+
+fn SmallStay.leaves(self, free: [Int], count: Int) -> List<Int> {
+  List.filled_by(free.size, day => free[day] - if @day <= day < @day + @nights { count } else { 0 })
+}
+
+// The most dollars that these stays can earn, found by trying every choice of them.
+fn most_earned(stays: [SmallStay], free: [Int], room_cost: Int) -> Int {
+  stay = stays.first() else return 0
+  var best = 0
+  for count in 0..=stay.rooms {
+    left = stay.leaves(free, count)
+    if left.any(rooms => rooms < 0) { break }
+    best = max(
+      best,
+      count * stay.nights * (Int(stay.rate) - room_cost) + most_earned(stays[1..], left, room_cost),
+    )
+  }
+
+  best
+}
+
+test "the price agrees with trying every way to fill the hotel" (
+  stays: [SmallStay; 6],
+  booked: SmallStay,
+  group: SmallStay,
+) {
+  var small = Hotel.new("Small", 5)
+  small.add_stay(block_of(booked.day, booked.nights, booked.rooms))
+  demand = stays.map(
+    each => demand_of(
+      each.day,
+      each.nights,
+      outlook.RoomCount.units(each.rooms * 100),
+      Money.units(Int(each.rate) * 100),
+    )
+  )
+  inn = Property.new(small, Frozen.of(Forecast { room_cost: 2, demand }), june(1))
+  wanted = block_of(group.day, group.nights, group.rooms)
+
+  free = booked.leaves(List.filled(8, 5), booked.rooms)
+  left = group.leaves(free, group.rooms)
+  if left.any(rooms => rooms < 0) {
+    expect inn.appraise(wanted) is :no_room(_)
+    return
+  }
+
+  loss = 100 * (most_earned(stays, free, 2) - most_earned(stays, left, 2))
+  found = inn.price_of(wanted)
+  expect found.lost_margin.units == loss
+  expect found.break_even.units == 200 + loss.ceil_div(group.rooms * group.nights)
+}
