@@ -1,0 +1,38 @@
+// Other arrival dates on which a group would cost the hotel less.
+import ./block { Block, Span }
+import ./dates { Day }
+import ./money { Money }
+import ./property { Property }
+
+pub const reach_in_days = 14
+pub const max_suggestions = 5
+
+pub data Suggestion { block: Block, shift: Int, break_even: Money }
+
+// The cheapest come first, and then the nearest. If the group can't have its own dates, any that it
+// can have are better.
+pub fn better_dates(place: Property, asked: Block) -> List<Suggestion> {
+  own = place.appraise(asked)
+  var found = List<Suggestion>()
+  for shift in -reach_in_days..=reach_in_days {
+    moved = shifted(asked, shift) else continue
+    :priced(there) = place.appraise(moved) else continue
+    if own is :priced(here) and there.break_even >= here.break_even { continue }
+    found.push(Suggestion { block: moved, shift, break_even: there.break_even })
+  }
+
+  found.sort_by(each => (each.break_even.units, each.shift.abs()))
+
+  // A wedding may move to another Saturday but never to a Tuesday, so keep a place for its weekday.
+  if found.find_where(each => each.shift % 7 == 0) is some(rank) and rank >= max_suggestions {
+    found.swap(max_suggestions - 1, rank)
+  }
+
+  found.truncate(max_suggestions)
+  found
+}
+
+fn shifted(asked: Block, days: Int) -> Block? {
+  arrival = try Day.of(asked.span.arrival + days)
+  Block { span: try Span.starting(arrival, asked.span.nights), rooms: asked.rooms }
+}
