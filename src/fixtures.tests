@@ -4,6 +4,7 @@ import ./dates { Day }
 import ./inquiry { Offer, Request }
 import ./money { Rate }
 import ./outlook { Demand, Expected }
+import ./sheets { Sheets }
 
 // A day of June 2027, in which the 5th, 12th, 19th and 26th are Saturdays.
 pub fn june(day: Int) -> Day {
@@ -25,4 +26,13 @@ pub fn offer_of(offered: Block, expires: Int) -> Offer {
 
 pub fn demand_of(day: Int, nights: Nights, rooms: Expected, rate: Rate) -> Demand {
   Demand { span: span_of(day, nights), rooms, rate }
+}
+
+// The Inn expects 30 guests for the week of Saturday 12 June, and the Lodge expects nobody.
+pub fn inn_and_lodge(stays: Str = "") -> Sheets {
+  Sheets {
+    hotels: "hotel,rooms,room_cost\nInn,50,0\nLodge,20,15\n",
+    stays: "hotel,arrival,nights,rooms\n{stays}",
+    demand: "hotel,arrival,nights,rooms,rate\nInn,2027-06-08,7,30,100\n",
+  }
 }

@@ -9,7 +9,13 @@ pub data Request { group: Text, block: Block, budget: Rate? = none }
 // An offer can be accepted until the end of the day `expires`.
 pub data Offer { block: Block, rate: Rate, made: Day, expires: Day }
 
-pub type Status = waiting | offered(Offer) | confirmed(Offer) | expired(Offer) | declined
+pub type Status =
+  | waiting
+  | offered(Offer)
+  | confirmed(Offer)
+  | expired(Offer)
+  | departed(Offer)
+  | declined
 
 // `offer_count` numbers the letters, so that a new offer never replaces the letter of an old one.
 pub data Inquiry {
@@ -23,7 +29,7 @@ pub data Inquiry {
 pub fn Status.held(self) -> Block? {
   match self {
     :offered(offer) | :confirmed(offer) => offer.block
-    :waiting | :expired(_) | :declined => none
+    :waiting | :expired(_) | :departed(_) | :declined => none
   }
 }
 
@@ -48,3 +54,11 @@ pub fn Inquiry.as_of(self, today: Day) -> Inquiry {
 }
 
 pub fn Offer.is_live(self, today: Day) -> Bool { today <= @expires }
+
+// The terms of the latest offer, whatever became of it.
+pub fn Status.offer(self) -> Offer? {
+  match self {
+    :offered(offer) | :confirmed(offer) | :expired(offer) | :departed(offer) => offer
+    :waiting | :declined => none
+  }
+}

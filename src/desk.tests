@@ -1,0 +1,115 @@
+import ./block { Rooms }
+import ./fixtures { block_of, inn_and_lodge, june, offer_of, request_for }
+import ./money { Money }
+
+// These are all for 12 June at the Inn.
+fn record_of(number: Size, rooms: Rooms, status: Status = :waiting) -> Record {
+  Record {
+    hotel: "Inn",
+    inquiry: Inquiry { number, request: request_for(block_of(12, 1, rooms)), status },
+  }
+}
+
+fn opened(records: [Record], stays: Str = "", day: Int = 1) -> Opening {
+  open(inn_and_lodge(stays).parse(june(day)), records, june(day))
+}
+
+fn Desk.first_price(self) -> Money? {
+  if @appraisal(@queue()[0]) is some(:priced(found)) { found.break_even } else { none }
+}
+
+test "an offer raises a waiting inquiry's price, and its expiry brings it back down" {
+  before = opened([record_of(1, 20), record_of(2, 20)]).desk
+  during = before.changed(0, inn => inn.make_offer(0, offer_of(block_of(12, 1, 10), 3)))
+  expect before.first_price() == 0 and during.first_price() == 350
+  expect during.on_day(june(3)).first_price() == 350
+  expect during.on_day(june(4)).first_price() == 0
+  expect opened(during.records(), day: 4).desk.first_price() == 0
+}
+
+test "new stays bump the newest offer, and confirmed groups last" {
+  terms = offer_of(block_of(12, 1, 15), 8)
+  records = [
+    record_of(1, 15, :offered(terms)),
+    record_of(2, 15, :offered(inquiry.Offer { ..terms, made: june(0) })),
+    record_of(3, 15, :confirmed(terms)),
+  ]
+
+  expect opened(records, "Inn,2027-06-12,1,5").bumped.is_empty()
+  expect opened(records, "Inn,2027-06-12,1,6").bumped.map(each => each.inquiry.number) == [1]
+  expect opened(records, "Inn,2027-06-12,1,35").bumped.map(each => each.inquiry.number) == [2, 1]
+  expect opened(records, "Inn,2027-06-12,1,35", day: 9).bumped.is_empty()
+}
+
+test "a group that has left isn't bumped from a hotel that has shrunk" {
+  records = [record_of(1, 80, :confirmed(offer_of(block_of(12, 1, 80), 8)))]
+  expect opened(records, day: 12).bumped.size == 1 and opened(records, day: 13).bumped.is_empty()
+}
+
+test "a hotel that has inquiries can't be dropped" {
+  expect opened([Record { ..record_of(1, 5), hotel: "Ritz" }]) fails Problem { .. }
+}
+
+type Group = Int where 0 <= it <= 2
+type Few = Int where 1 <= it <= 3
+type Step = offer(Group, Few, Few, Few) | accept(Group) | reopen(Group) | next_day | restart
+
+// The model keeps a tally of rooms for each day of June, which it changes a hold at a time.
+data Hold { day: Int, nights: Int, rooms: Int, expires: Int? }
+
+fn Hold.add_to(self, edit tally: List<Int>, sign: Int) {
+  for day in @day..@day + @nights { tally[day] += sign * @rooms }
+}
+
+test "the free rooms agree with a tally, whatever the agent does" (steps: [Step; 16]) {
+  var current = opened([record_of(1, 5), record_of(2, 5), record_of(3, 5)]).desk
+  var today = 1, tally = List.filled(30, 0), holds = Map<Int, Hold>(), lapsed = Set<Int>()
+  for step in steps {
+    numbers = current.properties[0].hotel.inquiries.map(each => each.number)
+    indexes = List.filled_by(3, group => numbers.find(group + 1) else panic("an inquiry was lost"))
+    match step {
+      :offer(group, day, nights, dozens) => {
+        hold = Hold { day: 20 + day, nights, rooms: dozens * 12, expires: today + 1 }
+        terms = offer_of(block_of(hold.day, nights, hold.rooms), today + 1)
+        current = current.changed(0, inn => inn.make_offer(indexes[group], terms)) catch _ {
+          current
+        }
+
+        fits = tally[hold.day..hold.day + nights].all(rooms => rooms + hold.rooms <= 50)
+        if fits and not holds.has(group) and not lapsed.has(group) {
+          hold.add_to(edit tally, 1)
+          holds[group] = hold
+        }
+      }
+      :accept(group) => {
+        current = current.changed(0, inn => inn.accept(indexes[group], june(today))) catch _ {
+          current
+        }
+
+        if edit holds.get(group) is some(hold) { hold.expires = none }
+      }
+      :reopen(group) => {
+        current = current.changed(0, inn => inn.reopen(indexes[group]))
+        if holds.swap_remove(group) is some(hold) { hold.add_to(edit tally, -1) }
+        lapsed.swap_remove(group)
+      }
+      :next_day => {
+        for group, hold in holds {
+          if hold.expires == today {
+            hold.add_to(edit tally, -1)
+            lapsed.add(group)
+          }
+        }
+
+        holds.retain((group, _) => not lapsed.has(group))
+        today += 1
+        current = current.on_day(june(today))
+      }
+      :restart => current = opened(current.records(), day: today).desk
+    }
+
+    for day, rooms in tally {
+      expect current.properties[0].hotel.free_on(june(day)) == 50 - rooms
+    }
+  }
+}
