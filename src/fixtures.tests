@@ -1,4 +1,5 @@
 // Short ways for tests to write their values.
+import system { FakeDisk }
 import ./block { Block, Nights, Rooms, Span }
 import ./dates { Day }
 import ./inquiry { Offer, Request }
@@ -35,4 +36,14 @@ pub fn inn_and_lodge(stays: Str = "") -> Sheets {
     stays: "hotel,arrival,nights,rooms\n{stays}",
     demand: "hotel,arrival,nights,rooms,rate\nInn,2027-06-08,7,30,100\n",
   }
+}
+
+// Has those spreadsheets in the folder "desk".
+pub fn disk_with_sheets() -> FakeDisk {
+  var disk = FakeDisk.new()
+  files = inn_and_lodge()
+  disk.files["desk/hotels.csv"] = files.hotels.bytes
+  disk.files["desk/stays.csv"] = files.stays.bytes
+  disk.files["desk/demand.csv"] = files.demand.bytes
+  disk
 }

@@ -1,0 +1,40 @@
+// The agent's folder. Her spreadsheets are only ever read.
+import io
+import ./dates { Day }
+import ./desk { Desk, Opening, Record }
+import ./problem { Problem }
+import ./saved
+import ./sheets { Sheets }
+
+pub data Folder { path: Path }
+
+pub fn Folder.load(self, today: Day) -> Opening {
+  desk.open(@read_sheets().parse(today), @read_records(), today)
+}
+
+pub fn Folder.read_sheets(self) -> Sheets {
+  {
+    Sheets {
+      hotels: io.read_text("{@path}/hotels.csv"),
+      stays: io.read_text("{@path}/stays.csv"),
+      demand: io.read_text("{@path}/demand.csv"),
+    }
+  } catch e {
+    fail Problem("can't read {e.unquoted()}")
+  }
+}
+
+fn Folder.read_records(self) -> List<Record> {
+  contents = io.read("{@path}/inquiries.json") catch e {
+    if e.reason is :missing { return [] }
+    fail Problem("can't read {e.unquoted()}")
+  }
+
+  saved.decode(contents) catch e { fail Problem("inquiries.json is damaged: {e}") }
+}
+
+pub fn Folder.save(self, current: Desk) {
+  io.save("{@path}/inquiries.json", saved.encode(current.records())) catch e {
+    fail Problem("can't save {e.unquoted()}")
+  }
+}

@@ -1,0 +1,23 @@
+import ./fixtures { block_of, disk_with_sheets, june, offer_of, request_for }
+import ./inquiry { Inquiry }
+
+with Fs, Disk, FileInfo, FileControl = disk_with_sheets()
+
+test "a saved offer still holds its rooms at the next start" {
+  home = Folder { path: "desk" }
+  wanted = block_of(12, 1, 40)
+  offered = Inquiry {
+    number: 1,
+    request: request_for(wanted),
+    status: :offered(offer_of(wanted, 8)),
+  }
+
+  home.save(home.load(june(1)).desk.changed(0, inn => inn.add_inquiry(offered)))
+  expect home.load(june(2)).desk.properties[0].hotel.free_on(june(12)) == 10
+}
+
+test "a file that can't be read isn't taken for an empty one" {
+  Fs.files["desk/inquiries.json"] = saved.encode([]).bytes
+  Fs.denied = [each("desk/inquiries.json", "desk/stays.csv")]
+  expect Folder { path: "desk" }.load(june(1)) fails Problem { .. }
+}

@@ -1,0 +1,125 @@
+// The inquiries as JSON, with dates that a person can read.
+import json { Json }
+import time
+import ./block { Block, Nights, Rooms, Span }
+import ./dates
+import ./desk { Record }
+import ./inquiry { Inquiry, Offer, Request, Status }
+import ./money { Rate }
+import ./problem { Problem }
+
+data SavedDesk { inquiries: List<SavedInquiry> }
+SavedDesk is Json { is_saved = true }
+
+data SavedInquiry {
+  number: Size,
+  hotel: Text,
+  group: Text,
+  asked: SavedBlock,
+  budget: Rate? = none,
+  status: SavedStatus,
+  offer_count: Size = 0,
+}
+
+data SavedBlock { arrival: time.Date, nights: Nights, rooms: Rooms }
+data SavedOffer { block: SavedBlock, rate: Rate, made: time.Date, expires: time.Date }
+
+type SavedStatus =
+  | waiting
+  | offered(SavedOffer)
+  | confirmed(SavedOffer)
+  | expired(SavedOffer)
+  | declined
+
+pub fn encode(records: [Record]) -> Text {
+  json.encode(SavedDesk { inquiries: records.map(record => SavedInquiry.new(record)) })
+}
+
+pub fn decode(contents: [u8]) -> List<Record> {
+  found = json.decode_saved<SavedDesk>(contents) catch e { fail Problem("{e}") }
+  var numbers = Set<Int>()
+  for each in found.inquiries {
+    if not numbers.add(each.number) { fail Problem("two inquiries have the number {each.number}") }
+  }
+
+  found.inquiries.map(each => each.restore())
+}
+
+fn SavedInquiry.new(record: Record) -> SavedInquiry {
+  Inquiry { number, request, status, offer_count } = record.inquiry
+  SavedInquiry {
+    number,
+    hotel: record.hotel,
+    group: request.group,
+    asked: SavedBlock.new(request.block),
+    budget: request.budget,
+    status: SavedStatus.new(status),
+    offer_count,
+  }
+}
+
+fn SavedInquiry.restore(self) -> Record {
+  request = Request { group: @group, block: @asked.restore(), budget: @budget }
+  Record {
+    hotel: @hotel,
+    inquiry: Inquiry {
+      number: @number,
+      request,
+      status: @status.restore(),
+      offer_count: @offer_count,
+    },
+  }
+}
+
+fn SavedStatus.new(status: Status) -> SavedStatus {
+  match status {
+    :waiting => :waiting
+    :offered(offer) => :offered(SavedOffer.new(offer))
+    // A departure is worked out at each start, so that a wrong clock can't cost a group its rooms.
+    :confirmed(offer) | :departed(offer) => :confirmed(SavedOffer.new(offer))
+    :expired(offer) => :expired(SavedOffer.new(offer))
+    :declined => :declined
+  }
+}
+
+fn SavedStatus.restore(self) -> Status {
+  match self {
+    :waiting => :waiting
+    :offered(offer) => :offered(offer.restore())
+    :confirmed(offer) => :confirmed(offer.restore())
+    :expired(offer) => :expired(offer.restore())
+    :declined => :declined
+  }
+}
+
+fn SavedOffer.new(offer: Offer) -> SavedOffer {
+  SavedOffer {
+    block: SavedBlock.new(offer.block),
+    rate: offer.rate,
+    made: dates.to_date(offer.made),
+    expires: dates.to_date(offer.expires),
+  }
+}
+
+fn SavedOffer.restore(self) -> Offer {
+  Offer {
+    block: @block.restore(),
+    rate: @rate,
+    made: @made.day_number(),
+    expires: @expires.day_number(),
+  }
+}
+
+fn SavedBlock.new(rooms: Block) -> SavedBlock {
+  SavedBlock {
+    arrival: dates.to_date(rooms.span.arrival),
+    nights: rooms.span.nights,
+    rooms: rooms.rooms,
+  }
+}
+
+fn SavedBlock.restore(self) -> Block {
+  span = Span.starting(@arrival.day_number(), @nights)
+    else fail Problem("a stay ends after the year 9999")
+  Block { span, rooms: @rooms }
+}
