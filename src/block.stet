@@ -29,3 +29,10 @@ pub fn Block.rooms_on(self, night: Int) -> Int {
 }
 
 pub fn Block.room_nights(self) -> Int { @rooms * @span.nights }
+
+pub Block is Shown {
+  fn text(self) -> Text {
+    rooms = @rooms.with_noun("room", "rooms")
+    "{rooms} for {@span.nights.with_noun("night", "nights")} from {dates.with_year(@span.arrival)}"
+  }
+}

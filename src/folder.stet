@@ -2,6 +2,7 @@
 import io
 import ./dates { Day }
 import ./desk { Desk, Opening, Record }
+import ./letter { Letter }
 import ./problem { Problem }
 import ./saved
 import ./sheets { Sheets }
@@ -35,6 +36,15 @@ fn Folder.read_records(self) -> List<Record> {
 
 pub fn Folder.save(self, current: Desk) {
   io.save("{@path}/inquiries.json", saved.encode(current.records())) catch e {
+    fail Problem("can't save {e.unquoted()}")
+  }
+}
+
+pub fn Folder.save_letter(self, written: Letter) {
+  {
+    io.make_folders("{@path}/letters")
+    io.save("{@path}/letters/offer-{written.reference}.txt", written.text)
+  } catch e {
     fail Problem("can't save {e.unquoted()}")
   }
 }

@@ -21,3 +21,8 @@ test "a file that can't be read isn't taken for an empty one" {
   Fs.denied = [each("desk/inquiries.json", "desk/stays.csv")]
   expect Folder { path: "desk" }.load(june(1)) fails Problem { .. }
 }
+
+test "a letter is filed under its reference" {
+  Folder { path: "desk" }.save_letter(Letter { reference: "7-2", text: "Dear all" })
+  expect io.read_text("desk/letters/offer-7-2.txt") == "Dear all"
+}

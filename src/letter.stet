@@ -1,0 +1,50 @@
+// The letter that goes to a group. It says nothing of the hotel's own figures.
+import unicode
+import unicode/wrapping
+import ./dates
+import ./inquiry { Inquiry, Offer }
+import ./money { dollars }
+
+const columns = 70.0
+
+pub data Letter { reference: Text, text: Text }
+
+pub fn Letter.new(hotel: Str, answered: Inquiry, offer: Offer) -> Letter {
+  reference: Text = "{answered.number}-{answered.offer_count}"
+  opening: Text = if offer.block == answered.request.block {
+    "Thank you for your inquiry. We are pleased to offer you:"
+  } else {
+    "Thank you for asking about {answered.request.block}. We would like to offer you this instead:"
+  }
+
+  closing = "We are holding these rooms for you. This offer expires at the end of "
+    + "{dates.in_full(offer.expires)}. If you have not accepted it by then, they will be released."
+
+  text = """
+    {hotel}
+    {dates.in_full(offer.made)}
+    Offer {reference}
+
+    Dear {answered.request.group},
+
+    {wrapped(opening)}
+
+      Arrival    {dates.in_full(offer.block.span.arrival)}
+      Departure  {dates.in_full(offer.block.span.departure())}
+      Nights     {offer.block.span.nights}
+      Rooms      {offer.block.rooms}
+      Rate       {dollars(offer.rate)} per room, per night
+      Total      {dollars(offer.rate * offer.block.room_nights())} before tax
+
+    {wrapped(closing)}
+
+    Sincerely,
+    Group Reservations, {hotel}
+
+    """
+  Letter { reference, text }
+}
+
+fn wrapped(paragraph: Str) -> Text {
+  wrapping.at_spaces(paragraph, columns, word => F64(unicode.display_width(word))).join("\n")
+}

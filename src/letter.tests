@@ -1,0 +1,22 @@
+import ./block { Block }
+import ./fixtures { block_of, offer_of, request_for }
+
+// The words of a letter to a group that asked for 40 rooms on 12 and 13 June.
+fn offering(offered: Block) -> Text {
+  answered = Inquiry { number: 7, request: request_for(block_of(12, 2, 40)), offer_count: 2 }
+  Letter.new("Inn", answered, offer_of(offered, 8)).text.words().list().join(" ")
+}
+
+test "a quote gives its terms and when it expires" {
+  text = offering(block_of(12, 2, 40))
+  expect text.starts_with("Inn Tuesday, 1 June 2027 Offer 7-2 Dear Okafor wedding,")
+  expect text.contains("Departure Monday, 14 June 2027 Nights 2 Rooms 40 Rate $200.00")
+  expect text.contains("Total $16,000.00") and not text.contains("instead")
+  expect text.contains("expires at the end of Tuesday, 8 June 2027")
+}
+
+test "a counteroffer says what was asked for, and what's offered instead" {
+  text = offering(block_of(19, 2, 30))
+  expect text.contains("about 40 rooms for 2 nights from Sat 12 Jun 2027")
+  expect text.contains("instead: Arrival Saturday, 19 June 2027") and text.contains("$12,000.00")
+}
