@@ -18,8 +18,9 @@ pub data Record { hotel: Text, inquiry: Inquiry }
 // An offer or a confirmed group for which the spreadsheets no longer leave room.
 pub data Bumped { inquiry: Inquiry, shortage: Shortage }
 
-// The inquiries that were bumped are waiting again on this desk, so ask before using it.
-pub data Opening { desk: Desk, bumped: List<Bumped> }
+// The inquiries that were bumped are waiting again on this desk, so ask before using it. `expired`
+// has the numbers of those whose offers ran out since they were saved.
+pub data Opening { desk: Desk, bumped: List<Bumped>, expired: List<Size> }
 
 // Gives the inquiries their rooms back: confirmed groups first, and then the oldest offers.
 pub fn open(take listings: List<Listing>, records: [Record], today: Day) -> Opening {
@@ -41,7 +42,13 @@ pub fn open(take listings: List<Listing>, records: [Record], today: Day) -> Open
 
   properties =
     listings.map(each => Frozen.of(Property.new(each.hotel, Frozen.of(each.forecast), today)))
-  Opening { desk: Desk { today, properties }, bumped }
+  Opening { desk: Desk { today, properties }, bumped, expired: expiring_by(records, today) }
+}
+
+pub fn expiring_by(records: [Record], day: Day) -> List<Size> {
+  records
+    .filter(record => record.inquiry.status is :offered(offer) and not offer.is_live(day))
+    .map(record => record.inquiry.number)
 }
 
 fn seniority(holder: Inquiry) -> (Bool, Int, Int) {

@@ -1,0 +1,73 @@
+// The table of inquiries.
+import extra/term_ui as ui
+import extra/tui { Style }
+import ./app { App }
+import ./dates
+import ./desk { Slot }
+import ./inquiry { Status }
+import ./money { dollars }
+import ./styles
+
+const columns = [
+  ui.TableColumn { title: "#", width: :fixed(5), align: :right },
+  ui.TableColumn { title: "Group", width: :weighted(2) },
+  ui.TableColumn { title: "Hotel", width: :weighted(1) },
+  ui.TableColumn { title: "Arrives", width: :fixed(10) },
+  ui.TableColumn { title: "Rms×Nts", width: :fixed(7), align: :right },
+  ui.TableColumn { title: "Break-even", width: :fixed(11), align: :right },
+  ui.TableColumn { title: "Status", width: :fixed(14) },
+]
+
+pub fn show(edit state: App) {
+  row = ui.table_list("queue", columns, state.queue.size, state.row, (index, column) => {
+    (text, style) = cell(state, state.queue[index], column)
+    ui.label(text, style: style, align: columns[column].align)
+  })
+
+  state.select(row)
+}
+
+fn cell(state: App, slot: Slot, column: Size) -> (Text, Style) {
+  shown = state.desk.inquiry(slot)
+  rooms = shown.status.offer()?.block else shown.request.block
+  match column {
+    0 => ("{shown.number}", styles.plain)
+    1 => (shown.request.group, styles.plain)
+    2 => (state.desk.properties[slot.property].hotel.name, styles.plain)
+    3 => (dates.short(rooms.span.arrival), styles.plain)
+    4 => ("{rooms.rooms}×{rooms.span.nights}", styles.plain)
+    5 => break_even_cell(state, slot)
+    else => status_cell(shown.status)
+  }
+}
+
+fn break_even_cell(state: App, slot: Slot) -> (Text, Style) {
+  appraisal = state.desk.appraisal(slot) else return ("", styles.plain)
+  match appraisal {
+    :no_room(_) => ("no room", styles.bad)
+    :passed => ("too late", styles.muted)
+    :priced(price) => {
+      before = state.earlier_rates.get(state.desk.inquiry(slot).number) else price.break_even
+      arrow = if price.break_even > before {
+        "↑ "
+      } else if price.break_even < before {
+        "↓ "
+      } else {
+        ""
+      }
+
+      ("{arrow}{dollars(price.break_even)}", styles.strong)
+    }
+  }
+}
+
+fn status_cell(status: Status) -> (Text, Style) {
+  match status {
+    :waiting => ("waiting", styles.plain)
+    :offered(offer) => ("held to {dates.day_and_month(offer.expires)}", styles.pending)
+    :confirmed(_) => ("confirmed", styles.good)
+    :expired(_) => ("expired", styles.muted)
+    :declined => ("declined", styles.muted)
+    :departed(_) => ("departed", styles.muted)
+  }
+}
