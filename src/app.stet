@@ -3,8 +3,12 @@ import ./dates { Day }
 import ./desk { Desk, Opening, Slot }
 import ./folder { Folder }
 import ./money { Money }
+import ./nearby { Suggestion }
 
 pub type Notice = news(Text) | warning(Text)
+
+// What has the screen and the keys.
+pub type Mode = queue | nights
 
 pub type App {
   pub readonly home: Folder,
@@ -13,12 +17,16 @@ pub type App {
   pub readonly row: Size = 0,
   // The break-even rates from before the latest change, by inquiry number.
   pub readonly earlier_rates: Map<Size, Money> = Map(),
+  // Better dates for the selected inquiry.
+  pub readonly suggestions: List<Suggestion> = [],
   pub notice: Notice? = none,
+  pub mode: Mode = :queue,
 }
 
 pub fn App.new(take home: Folder, take opening: Opening) -> App {
   var app = App { home, desk: opening.desk, queue: opening.desk.queue() }
   app.announce_expired(opening.expired)
+  app.find_suggestions()
   app
 }
 
@@ -29,6 +37,14 @@ pub fn App.select(edit self, row: Size) {
   if row == @row { return }
   @row = row
   @notice = none
+  @find_suggestions()
+}
+
+fn App.find_suggestions(edit self) {
+  @suggestions.clear()
+  if @selected() is some(slot) and @desk.inquiry(slot).status is :waiting {
+    @suggestions = nearby.better_dates(@desk.property(slot), @desk.inquiry(slot).request.block)
+  }
 }
 
 // A clock that's set back is ignored, since released rooms may have been offered to someone else.
@@ -62,4 +78,5 @@ fn App.show(edit self, take next: Desk) {
 
 fn App.go_to(edit self, number: Size?) {
   @row = @queue.find_where(slot => @desk.inquiry(slot).number == number) else 0
+  @find_suggestions()
 }

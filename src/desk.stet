@@ -73,6 +73,8 @@ pub fn Desk.records(self) -> List<Record> {
     .sorted_by(record => record.inquiry.number)
 }
 
+pub fn Desk.property(self, slot: Slot) -> read Property { @properties[slot.property].value }
+
 pub fn Desk.inquiry(self, slot: Slot) -> read Inquiry {
   @properties[slot.property].hotel.inquiries[slot.index]
 }

@@ -33,7 +33,7 @@ fn cell(state: App, slot: Slot, column: Size) -> (Text, Style) {
   match column {
     0 => ("{shown.number}", styles.plain)
     1 => (shown.request.group, styles.plain)
-    2 => (state.desk.properties[slot.property].hotel.name, styles.plain)
+    2 => (state.desk.property(slot).hotel.name, styles.plain)
     3 => (dates.short(rooms.span.arrival), styles.plain)
     4 => ("{rooms.rooms}×{rooms.span.nights}", styles.plain)
     5 => break_even_cell(state, slot)

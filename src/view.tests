@@ -65,3 +65,21 @@ test "an offer that expired while the program was closed is announced" {
   var agent = restarted(june(4))
   expect agent.press("").contains("1 offer expired")
 }
+
+test "the selected inquiry shows its price, its budget and better dates" {
+  var agent = Agent.new([wedding(), choir()])
+  screen = agent.press("")
+  expect screen.contains("Break-even rate $525.00") and screen.contains("Stays pushed out: 30")
+  expect screen.contains("Their $200.00 budget loses $13,000.00")
+  expect screen.contains("1 Tue 15 Jun +3d $0.00") and screen.contains("5 Sat 5 Jun -7d $0.00")
+  expect agent.press(down).contains("held until the end of Thu 3 Jun 2027")
+}
+
+test "the calendar shows a displaced stay losing every one of its nights" {
+  var agent = Agent.new([wedding()])
+  screen = agent.press("\r")
+  expect screen.count("Jun 50 0 0 50 30 10 -20") == 7
+  expect screen.contains("Sat 12 Jun 50 0 0 50 30 10 -20 40")
+  expect screen.contains("Tue 8 Jun Tue 15 Jun 7 $100.00 $700.00 -20 pushed out")
+  expect agent.press("\x1b").contains("Better nearby dates")
+}

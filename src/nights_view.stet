@@ -1,0 +1,108 @@
+// The working behind a price: the calendar with and without the group, and who is pushed out.
+import unicode
+import extra/term_ui as ui
+import ./block { Block }
+import ./dates { Day }
+import ./desk { Desk, Slot }
+import ./money { dollars }
+import ./outlook { Displaced, RoomCount }
+import ./property { Property }
+import ./styles
+import ./summary_view
+
+pub fn show(current: Desk, slot: Slot) {
+  request = current.inquiry(slot).request
+  place = current.property(slot)
+  appraisal = current.appraisal(slot) else return
+  ui.scroll("nights", () => {
+    ui.text("{request.group}: {request.block}, at {place.hotel.name}")
+    summary_view.verdict(request, appraisal)
+    match appraisal {
+      :priced(found) => {
+        section(
+          "Expected ordinary bookings, without and with the group",
+          calendar(place, request.block, found.displaced),
+        )
+        if not found.displaced.is_empty() {
+          section("Stays that change", stay_rows(found.displaced))
+        }
+      }
+      :no_room(_) => section("Rooms on each night", free_rows(place, request.block))
+      :passed => {}
+    }
+  })
+}
+
+// The first row has the headings.
+fn section(title: Str, rows: [List<Text>]) {
+  ui.separator()
+  ui.label(title, style: styles.strong)
+  alignments: List<unicode.Align> =
+    List.filled_by(rows[0].size, column => if column == 0 { :left } else { :right })
+  for index, line in unicode.format_table(rows, alignments).lines() {
+    ui.label(line, style: if index == 0 { styles.muted } else { styles.plain })
+  }
+}
+
+const room_headings: List<Text> = ["Night", "Capacity", "Booked", "Held", "Free"]
+
+fn room_cells(place: Property, night: Day) -> List<Text> {
+  rooms = place.hotel
+  [
+    dates.short(night),
+    "{rooms.capacity}",
+    "{rooms.booked_on(night)}",
+    "{rooms.held_on(night)}",
+    "{rooms.free_on(night)}",
+  ]
+}
+
+fn free_rows(place: Property, group: Block) -> List<List<Text>> {
+  var rows: List<List<Text>> = [room_headings]
+  for night in group.span.arrival..group.span.departure() { rows.push(room_cells(place, night)) }
+  rows
+}
+
+// Covers the group's nights, and every night of the stays that change.
+fn calendar(place: Property, group: Block, displaced: [Displaced]) -> List<List<Text>> {
+  var first = group.span.arrival, end = group.span.departure()
+  for stays in displaced {
+    first = min(first, stays.span.arrival)
+    end = max(end, stays.span.departure())
+  }
+
+  var rows: List<List<Text>> = [room_headings + ["Without", "With", "Change", "Group"]]
+  for night in first..end {
+    without = place.outlook.expected_on(night)
+    lost = displaced.filter(stays => stays.span.covers(night)).sum(stays => stays.lost)
+    in_group: Text = if group.span.covers(night) { "{group.rooms}" } else { "" }
+    rows.push(
+      room_cells(place, night) + [count(without), count(without - lost), change(-lost), in_group]
+    )
+  }
+
+  rows
+}
+
+fn stay_rows(displaced: [Displaced]) -> List<List<Text>> {
+  var rows: List<List<Text>> = [["Arrive", "Leave", "Nights", "Rate", "Margin each", "Stays"]]
+  for stays in displaced {
+    rows.push([
+      dates.short(stays.span.arrival),
+      dates.short(stays.span.departure()),
+      "{stays.span.nights}",
+      dollars(stays.rate),
+      dollars(stays.margin),
+      change(-stays.lost),
+      if stays.lost > 0 { "pushed out" } else { "let in" },
+    ])
+  }
+
+  rows
+}
+
+fn count(rooms: RoomCount) -> Text { rooms.text().without_trailing_zeros() }
+
+fn change(rooms: RoomCount) -> Text {
+  if rooms > 0 { "+{count(rooms)}" } else { count(rooms) }
+}

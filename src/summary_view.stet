@@ -1,0 +1,96 @@
+// The panel below the queue, which has what the agent needs to answer the selected inquiry.
+import extra/term_ui as ui
+import ./app { App }
+import ./dates
+import ./desk { Slot }
+import ./inquiry { Inquiry, Request }
+import ./money { Money, dollars }
+import ./nearby { Suggestion }
+import ./price { Price }
+import ./property { Appraisal }
+import ./styles
+
+pub fn show(state: App, slot: Slot) {
+  shown = state.desk.inquiry(slot)
+  title = "#{shown.number} {shown.request.group}, at {state.desk.property(slot).hotel.name}"
+  ui.panel(title, height: :fixed(9), padding: (1, 0), () => {
+    ui.label("Asked for {shown.request.block}")
+    appraisal = state.desk.appraisal(slot) else return outcome(shown)
+    ui.row(gap: 2, () => {
+      ui.column(
+        width: :fill,
+        () => verdict(shown.request, appraisal, state.earlier_rates.get(shown.number)),
+      )
+      ui.column(width: :fixed(30), () => better_dates(state.suggestions))
+    })
+  })
+}
+
+pub fn verdict(request: Request, appraisal: Appraisal, earlier_rate: Money? = none) {
+  match appraisal {
+    :priced(found) => price_lines(request, found, earlier_rate)
+    :no_room(shortage) => ui.text("No room: {shortage}.", style: styles.bad)
+    :passed => ui.text("The arrival date has passed.", style: styles.bad)
+  }
+}
+
+fn price_lines(request: Request, found: Price, earlier_rate: Money?) {
+  var headline: Text = "Break-even rate {dollars(found.break_even)}"
+  if earlier_rate is some(rate) and rate != found.break_even {
+    headline += " (was {dollars(rate)})"
+  }
+
+  ui.label(headline, style: styles.strong)
+  ui.label(displacement(found))
+  ui.label("Lost margin {dollars(found.lost_margin)}")
+  ui.label("Cost of the group's rooms {dollars(found.own_cost)}")
+  if request.budget is some(budget) {
+    gain_line("Their {dollars(budget)} budget", found.gain(request.block, budget))
+  }
+}
+
+fn displacement(found: Price) -> Text {
+  if found.displaced.is_empty() { return "Pushes out no stays" }
+  lost = found.displaced.sum(stays => max(stays.lost, 0))
+  gained = found.displaced.sum(stays => max(-stays.lost, 0))
+  var line: Text = "Stays pushed out: {lost.text().without_trailing_zeros()}"
+  if gained > 0 { line += ", let in: {gained.text().without_trailing_zeros()}" }
+  line
+}
+
+pub fn gain_line(subject: Str, gain: Money) {
+  if gain < 0 {
+    ui.label("{subject} loses {dollars(-gain)}", style: styles.bad)
+  } else {
+    ui.label("{subject} gains {dollars(gain)}", style: styles.good)
+  }
+}
+
+fn better_dates(suggestions: [Suggestion]) {
+  ui.label("Better nearby dates", style: styles.strong)
+  if suggestions.is_empty() {
+    ui.label("None within {nearby.reach_in_days} days", style: styles.muted)
+  }
+
+  for index, each in suggestions {
+    shift = "{if each.shift > 0 { "+" } else { "" }}{each.shift}d"
+    date = dates.short(each.block.span.arrival)
+    ui.label(
+      "{index + 1} {date.pad_end(10)} {shift.pad_start(4)} {dollars(each.break_even).pad_start(10)}"
+    )
+  }
+}
+
+fn outcome(answered: Inquiry) {
+  offer = answered.status.offer() else return ui.label("Declined.")
+  ui.label("Offered {offer.block} at {dollars(offer.rate)}", style: styles.strong)
+  last_day = dates.with_year(offer.expires)
+  match answered.status {
+    :offered(_) =>
+      ui.label("The rooms are held until the end of {last_day}.", style: styles.pending)
+    :confirmed(_) => ui.label("The group has accepted.", style: styles.good)
+    :expired(_) => ui.label("The offer expired after {last_day}, and its rooms were released.")
+    :departed(_) => ui.label("The group has come and gone.")
+    :waiting | :declined => {}
+  }
+}
