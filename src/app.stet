@@ -2,13 +2,17 @@
 import ./dates { Day }
 import ./desk { Desk, Opening, Slot }
 import ./folder { Folder }
+import ./forms { InquiryForm }
+import ./hotel { Hotel, Refusal, Shortage }
+import ./inquiry { Inquiry }
 import ./money { Money }
 import ./nearby { Suggestion }
+import ./problem { Problem }
 
 pub type Notice = news(Text) | warning(Text)
 
 // What has the screen and the keys.
-pub type Mode = queue | nights
+pub type Mode = queue | nights | entering(InquiryForm)
 
 pub type App {
   pub readonly home: Folder,
@@ -79,4 +83,38 @@ fn App.show(edit self, take next: Desk) {
 fn App.go_to(edit self, number: Size?) {
   @row = @queue.find_where(slot => @desk.inquiry(slot).number == number) else 0
   @find_suggestions()
+}
+
+pub fn App.submit_inquiry(edit self, form: InquiryForm) {
+  request = form.request(@desk.today)
+  if form.slot is some(slot) {
+    return @change_hotel(slot.property, place => place.amend(slot.index, request))
+  }
+
+  added = Inquiry { number: @desk.next_number(), request }
+  @change_hotel(form.hotel_index(@desk.hotel_names()), place => place.add_inquiry(added))
+  @go_to(added.number)
+}
+
+fn App.change_hotel(edit self, index: Size, change: fn(edit Hotel) fails Refusal | Shortage) {
+  next = @desk.changed(index, change) catch e { fail Problem("{e}") }
+  @commit(next)
+}
+
+// A change takes effect only once it's saved.
+fn App.commit(edit self, take next: Desk) {
+  @home.save(next)
+  @show(next)
+  @mode = :queue
+}
+
+// Runs one of the agent's actions, and tells her if it fails.
+pub fn App.attempt(edit self, action: fn(edit App) fails Problem) {
+  @notice = none
+  action(edit self) catch e { @notice = :warning("Sorry, {e}") }
+}
+
+pub fn App.go_back(edit self) {
+  @mode = :queue
+  if @notice is some(:warning(_)) { @notice = none }
 }

@@ -73,6 +73,8 @@ pub fn Desk.records(self) -> List<Record> {
     .sorted_by(record => record.inquiry.number)
 }
 
+pub fn Desk.hotel_names(self) -> List<Text> { @properties.map(place => place.hotel.name) }
+
 pub fn Desk.property(self, slot: Slot) -> read Property { @properties[slot.property].value }
 
 pub fn Desk.inquiry(self, slot: Slot) -> read Inquiry {

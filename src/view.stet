@@ -2,6 +2,9 @@
 import extra/term_ui as ui
 import ./app { App, Notice }
 import ./dates { Day }
+import ./desk { Slot }
+import ./form_view
+import ./forms { InquiryForm }
 import ./nights_view
 import ./queue_view
 import ./styles
@@ -21,6 +24,7 @@ pub fn show(edit state: App, today: Day) {
   match state.mode {
     :queue => queue_screen(edit state)
     :nights => nights_screen(edit state)
+    :entering(form) => inquiry_screen(edit state, form)
   }
 
   if state.notice is some(notice) { notice_line(notice) }
@@ -28,15 +32,30 @@ pub fn show(edit state: App, today: Day) {
   ui.key_help()
 }
 
-fn queue_screen(edit state: App) {
+fn queue_and_summary(edit state: App) {
+  if state.queue.is_empty() {
+    ui.text("There are no inquiries yet. Press n to enter one.")
+    return ui.spacer()
+  }
+
   queue_view.show(edit state)
-  slot = state.selected() else return
-  summary_view.show(state, slot)
-  if state.desk.inquiry(slot).status is :waiting { waiting_keys(edit state) }
+  if state.selected() is some(slot) { summary_view.show(state, slot) }
 }
 
-fn waiting_keys(edit state: App) {
+fn queue_screen(edit state: App) {
+  queue_and_summary(edit state)
+  if state.selected() is some(slot) {
+    if state.desk.inquiry(slot).status is :waiting { waiting_keys(edit state, slot) }
+  }
+
+  if ui.is_pressed(:char('n'), help: "new") { state.mode = :entering(InquiryForm {}) }
+}
+
+fn waiting_keys(edit state: App, slot: Slot) {
   if ui.is_pressed(:enter, help: "nights") { state.mode = :nights }
+  if ui.is_pressed(:char('e'), help: "edit") {
+    state.mode = :entering(InquiryForm.of(state.desk, slot))
+  }
 }
 
 fn nights_screen(edit state: App) {
@@ -44,8 +63,17 @@ fn nights_screen(edit state: App) {
   back_keys(edit state)
 }
 
+fn inquiry_screen(edit state: App, take form: InquiryForm) {
+  queue_and_summary(edit state)
+  match form_view.inquiry_dialog(state.desk, edit form) {
+    :typing => state.mode = :entering(form)
+    :submitted => state.attempt(current => current.submit_inquiry(form))
+    :canceled => state.go_back()
+  }
+}
+
 fn back_keys(edit state: App) {
-  if ui.is_pressed(:escape, help: "back") or ui.is_pressed(:enter) { state.mode = :queue }
+  if ui.is_pressed(:escape, help: "back") or ui.is_pressed(:enter) { state.go_back() }
 }
 
 fn notice_line(notice: Notice) {

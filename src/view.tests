@@ -83,3 +83,19 @@ test "the calendar shows a displaced stay losing every one of its nights" {
   expect screen.contains("Tue 8 Jun Tue 15 Jun 7 $100.00 $700.00 -20 pushed out")
   expect agent.press("\x1b").contains("Better nearby dates")
 }
+
+test "the first inquiry is typed in, priced and saved" {
+  var agent = Agent.new([])
+  expect agent.press("").contains("Press n")
+  expect agent.press("nquilters\rin\r2027-06-12\r1\r40\r\r")
+    .contains("quilters Inn Sat 12 Jun 40×1 $350.00")
+  expect agent.press("nChoir\rl\r2027-06-12\r1\r5\r\r").contains("#2 Choir, at Lodge")
+  expect restarted(june(1)).state.desk.records() == agent.state.desk.records()
+}
+
+test "a mistake keeps the form open, and a correction is priced again" {
+  var agent = Agent.new([wedding()])
+  expect agent.press("e\r\r\rx\r\r").contains("the rooms must be a whole number")
+  expect agent.press("\x1b[A\x1525\r\r").contains("Break-even rate $140.00 (was $350.00)")
+  expect not agent.press("eoops\x1b").contains("oops")
+}

@@ -1,0 +1,73 @@
+// What the agent has typed into a form, and what it means.
+import unicode
+import ./block { Block, Nights, Rooms, Span, max_nights, max_rooms }
+import ./dates { Day }
+import ./desk { Desk, Slot }
+import ./inquiry { Request }
+import ./money { Rate }
+import ./problem { Problem }
+
+pub data BlockFields { arrival: Text = "", nights: Text = "", rooms: Text = "" }
+
+pub fn BlockFields.of(rooms: Block) -> BlockFields {
+  BlockFields {
+    arrival: "{dates.to_date(rooms.span.arrival)}",
+    nights: "{rooms.span.nights}",
+    rooms: "{rooms.rooms}",
+  }
+}
+
+fn BlockFields.parse(self) -> Block {
+  arrival = parse_day("arrival", @arrival)
+  nights: Nights = parse_count("nights", @nights, max_nights)
+  rooms: Rooms = parse_count("rooms", @rooms, max_rooms)
+  span = Span.starting(arrival, nights) else fail Problem("the stay ends after the year 9999")
+  Block { span, rooms }
+}
+
+// `slot` is the inquiry that's being corrected, or none for a new one.
+pub data InquiryForm {
+  slot: Slot? = none,
+  group: Text = "",
+  hotel: Text = "",
+  block: BlockFields = BlockFields {},
+  budget: Text = "",
+}
+
+pub fn InquiryForm.of(current: Desk, slot: Slot) -> InquiryForm {
+  request = current.inquiry(slot).request
+  budget: Text = if request.budget is some(rate) { rate.text() } else { "" }
+  InquiryForm { slot, group: request.group, block: BlockFields.of(request.block), budget }
+}
+
+pub fn InquiryForm.request(self, today: Day) -> Request {
+  group = unicode.trim(@group)
+  if group.is_empty() { fail Problem("the group needs a name") }
+  wanted = @block.parse()
+  if wanted.span.arrival < today { fail Problem("the arrival date has passed") }
+  budget: Rate? = if @budget.is_blank() { none } else { parse_rate("budget", @budget) }
+  Request { group, block: wanted, budget }
+}
+
+// The start of a hotel's name will do, if no other starts that way.
+pub fn InquiryForm.hotel_index(self, names: [Text]) -> Size {
+  typed = unicode.name_key(@hotel)
+  keys = names.map(name => unicode.name_key(name))
+  if keys.find(typed) is some(index) { return index }
+  if keys.count(key => key.starts_with(typed)) > 1 { fail Problem("type more of the hotel's name") }
+  keys.find_where(key => key.starts_with(typed)) else fail Problem("there's no such hotel")
+}
+
+fn parse_day(field: Str, typed: Str) -> Day {
+  dates.parse(typed.trim()) else fail Problem("the {field} must be a date, as YYYY-MM-DD")
+}
+
+fn parse_count(field: Str, typed: Str, most: Int) -> Int {
+  if typed.trim().to_int() is some(count) and 1 <= count <= most { return count }
+  fail Problem("the {field} must be a whole number from 1 to {most.with_commas()}")
+}
+
+fn parse_rate(field: Str, typed: Str) -> Rate {
+  money.parse_rate(typed.trim())
+    else fail Problem("the {field} must be an amount such as 189.50, up to a million")
+}
