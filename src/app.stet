@@ -2,9 +2,10 @@
 import ./dates { Day }
 import ./desk { Desk, Opening, Slot }
 import ./folder { Folder }
-import ./forms { InquiryForm }
+import ./forms { InquiryForm, OfferForm }
 import ./hotel { Hotel, Refusal, Shortage }
 import ./inquiry { Inquiry }
+import ./letter { Letter }
 import ./money { Money }
 import ./nearby { Suggestion }
 import ./problem { Problem }
@@ -12,7 +13,7 @@ import ./problem { Problem }
 pub type Notice = news(Text) | warning(Text)
 
 // What has the screen and the keys.
-pub type Mode = queue | nights | entering(InquiryForm)
+pub type Mode = queue | nights | entering(InquiryForm) | offering(OfferForm) | reading(Letter)
 
 pub type App {
   pub readonly home: Folder,
@@ -94,6 +95,25 @@ pub fn App.submit_inquiry(edit self, form: InquiryForm) {
   added = Inquiry { number: @desk.next_number(), request }
   @change_hotel(form.hotel_index(@desk.hotel_names()), place => place.add_inquiry(added))
   @go_to(added.number)
+}
+
+pub fn App.submit_offer(edit self, form: OfferForm) {
+  // No letter promises rooms that weren't first held and saved.
+  claim before Folder.save_letter(_, _) { Hotel.make_offer returned _ and Folder.save returned _ }
+
+  offer = form.offer(@desk)
+  @change_hotel(form.slot.property, place => place.make_offer(form.slot.index, offer))
+  @open_letter(form.slot)
+}
+
+// Shows a live offer's letter, and saves it.
+pub fn App.open_letter(edit self, slot: Slot) {
+  answered = @desk.inquiry(slot)
+  :offered(offer) = answered.status else fail Problem(Refusal.no_live_offer.message)
+  written = Letter.new(@desk.property(slot).hotel.name, answered, offer)
+  @mode = :reading(written)
+  @home.save_letter(written) catch e { fail Problem("{e}. The rooms are held all the same.") }
+  @notice = :news("This letter is in letters/offer-{written.reference}.txt")
 }
 
 fn App.change_hotel(edit self, index: Size, change: fn(edit Hotel) fails Refusal | Shortage) {

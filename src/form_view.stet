@@ -1,8 +1,12 @@
 // The dialogs that the agent types into.
 import extra/term_ui as ui
+import ./block { Block }
+import ./dates
 import ./desk { Desk }
-import ./forms { BlockFields, InquiryForm }
+import ./forms { BlockFields, InquiryForm, OfferForm }
+import ./money { dollars }
 import ./styles
+import ./summary_view
 
 pub type Reply = typing | submitted | canceled
 
@@ -26,6 +30,40 @@ pub fn inquiry_dialog(current: Desk, edit form: InquiryForm) -> Reply {
     block_fields(edit form.block, BlockFields { arrival: "YYYY-MM-DD" }, next: "Budget")
     field("Budget", edit form.budget, "the rate that they hope for, if any")
   })
+}
+
+pub fn offer_dialog(current: Desk, edit form: OfferForm) -> Reply {
+  kind = if form.is_counter { "Counteroffer" } else { "Quote" }
+  rooms: Block? = form.chosen_block() catch _ { none }  // It may be half typed.
+  var usual_rate = "", usual_expiry = ""
+  if rooms is some(chosen) {
+    if form.proposed_rate(current, chosen) is some(rate) { usual_rate = rate.text() }
+    usual_expiry = "{dates.to_date(forms.proposed_expiry(current.today, chosen))}"
+  }
+
+  dialog("{kind} for {current.inquiry(form.slot).request.group}", "hold the rooms", () => {
+    if form.is_counter {
+      block_fields(edit form.block, BlockFields.of(form.proposed), next: "Rate")
+    }
+
+    if field("Rate", edit form.rate, usual_rate) { ui.focus("Expires") }
+    is_done = field("Expires", edit form.expires, usual_expiry)
+    ui.separator()
+    ui.column(height: :fixed(3), () => {
+      if rooms is some(chosen) { preview(current, form, chosen) }
+    })
+
+    is_done
+  })
+}
+
+fn preview(current: Desk, form: OfferForm, rooms: Block) {
+  ui.label("{rooms}")
+  appraisal = current.property(form.slot).appraise(rooms)
+  summary_view.headline(appraisal)
+  :priced(found) = appraisal else return
+  rate = form.chosen_rate(current, rooms) catch _ { return ui.label("Type a rate.") }
+  summary_view.gain_line("A rate of {dollars(rate)}", found.gain(rooms, rate))
 }
 
 // `fields` returns true when Enter is pressed in the last of them.

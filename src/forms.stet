@@ -3,9 +3,11 @@ import unicode
 import ./block { Block, Nights, Rooms, Span, max_nights, max_rooms }
 import ./dates { Day }
 import ./desk { Desk, Slot }
-import ./inquiry { Request }
+import ./inquiry { Offer, Request }
 import ./money { Rate }
 import ./problem { Problem }
+
+const usual_days_to_answer = 7
 
 pub data BlockFields { arrival: Text = "", nights: Text = "", rooms: Text = "" }
 
@@ -56,6 +58,53 @@ pub fn InquiryForm.hotel_index(self, names: [Text]) -> Size {
   if keys.find(typed) is some(index) { return index }
   if keys.count(key => key.starts_with(typed)) > 1 { fail Problem("type more of the hotel's name") }
   keys.find_where(key => key.starts_with(typed)) else fail Problem("there's no such hotel")
+}
+
+// A quote is for just what was asked, and a counteroffer can change that. A field that's left blank
+// takes its proposed value.
+pub data OfferForm {
+  slot: Slot,
+  is_counter: Bool,
+  proposed: Block,
+  block: BlockFields = BlockFields {},
+  rate: Text = "",
+  expires: Text = "",
+}
+
+pub fn OfferForm.chosen_block(self) -> Block {
+  usual = BlockFields.of(@proposed)
+  BlockFields {
+    arrival: if @block.arrival.is_blank() { usual.arrival } else { @block.arrival },
+    nights: if @block.nights.is_blank() { usual.nights } else { @block.nights },
+    rooms: if @block.rooms.is_blank() { usual.rooms } else { @block.rooms },
+  }.parse()
+}
+
+// With no budget to go by there's none, since a quiet night's break-even would give the rooms away.
+pub fn OfferForm.proposed_rate(self, current: Desk, rooms: Block) -> Rate? {
+  budget = try current.inquiry(@slot).request.budget
+  :priced(found) = current.property(@slot).appraise(rooms) else return budget
+  Rate.of(max(found.break_even, budget))
+}
+
+pub fn proposed_expiry(today: Day, rooms: Block) -> Day {
+  min(today + usual_days_to_answer, rooms.span.arrival)
+}
+
+pub fn OfferForm.chosen_rate(self, current: Desk, rooms: Block) -> Rate {
+  if not @rate.is_blank() { return parse_rate("rate", @rate) }
+  @proposed_rate(current, rooms) else fail Problem("the offer needs a rate")
+}
+
+pub fn OfferForm.offer(self, current: Desk) -> Offer {
+  rooms = @chosen_block()
+  expires = if @expires.is_blank() {
+    proposed_expiry(current.today, rooms)
+  } else {
+    parse_day("expiration", @expires)
+  }
+
+  Offer { block: rooms, rate: @chosen_rate(current, rooms), made: current.today, expires }
 }
 
 fn parse_day(field: Str, typed: Str) -> Day {

@@ -26,21 +26,24 @@ pub fn show(state: App, slot: Slot) {
   })
 }
 
-pub fn verdict(request: Request, appraisal: Appraisal, earlier_rate: Money? = none) {
+pub fn headline(appraisal: Appraisal, earlier_rate: Money? = none) {
   match appraisal {
-    :priced(found) => price_lines(request, found, earlier_rate)
+    :priced(found) => {
+      var line: Text = "Break-even rate {dollars(found.break_even)}"
+      if earlier_rate is some(rate) and rate != found.break_even {
+        line += " (was {dollars(rate)})"
+      }
+
+      ui.label(line, style: styles.strong)
+    }
     :no_room(shortage) => ui.text("No room: {shortage}.", style: styles.bad)
     :passed => ui.text("The arrival date has passed.", style: styles.bad)
   }
 }
 
-fn price_lines(request: Request, found: Price, earlier_rate: Money?) {
-  var headline: Text = "Break-even rate {dollars(found.break_even)}"
-  if earlier_rate is some(rate) and rate != found.break_even {
-    headline += " (was {dollars(rate)})"
-  }
-
-  ui.label(headline, style: styles.strong)
+pub fn verdict(request: Request, appraisal: Appraisal, earlier_rate: Money? = none) {
+  headline(appraisal, earlier_rate)
+  :priced(found) = appraisal else return
   ui.label(displacement(found))
   ui.label("Lost margin {dollars(found.lost_margin)}")
   ui.label("Cost of the group's rooms {dollars(found.own_cost)}")
@@ -67,7 +70,7 @@ pub fn gain_line(subject: Str, gain: Money) {
 }
 
 fn better_dates(suggestions: [Suggestion]) {
-  ui.label("Better nearby dates", style: styles.strong)
+  ui.label("Better dates (press 1-5)", style: styles.strong)
   if suggestions.is_empty() {
     ui.label("None within {nearby.reach_in_days} days", style: styles.muted)
   }

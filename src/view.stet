@@ -4,7 +4,7 @@ import ./app { App, Notice }
 import ./dates { Day }
 import ./desk { Slot }
 import ./form_view
-import ./forms { InquiryForm }
+import ./forms { InquiryForm, OfferForm }
 import ./nights_view
 import ./queue_view
 import ./styles
@@ -25,6 +25,8 @@ pub fn show(edit state: App, today: Day) {
     :queue => queue_screen(edit state)
     :nights => nights_screen(edit state)
     :entering(form) => inquiry_screen(edit state, form)
+    :offering(form) => offer_screen(edit state, form)
+    :reading(letter) => letter_screen(edit state, letter.text)
   }
 
   if state.notice is some(notice) { notice_line(notice) }
@@ -45,7 +47,9 @@ fn queue_and_summary(edit state: App) {
 fn queue_screen(edit state: App) {
   queue_and_summary(edit state)
   if state.selected() is some(slot) {
-    if state.desk.inquiry(slot).status is :waiting { waiting_keys(edit state, slot) }
+    status = state.desk.inquiry(slot).status
+    if status is :waiting { waiting_keys(edit state, slot) }
+    if status is :offered(_) { offered_keys(edit state, slot) }
   }
 
   if ui.is_pressed(:char('n'), help: "new") { state.mode = :entering(InquiryForm {}) }
@@ -53,8 +57,25 @@ fn queue_screen(edit state: App) {
 
 fn waiting_keys(edit state: App, slot: Slot) {
   if ui.is_pressed(:enter, help: "nights") { state.mode = :nights }
+
+  quote = OfferForm { slot, is_counter: false, proposed: state.desk.inquiry(slot).request.block }
+  counter = OfferForm { ..quote, is_counter: true }
+  if ui.is_pressed(:char('o'), help: "quote") { state.mode = :offering(quote) }
+  if ui.is_pressed(:char('c'), help: "counter") { state.mode = :offering(counter) }
+  for index, suggestion in state.suggestions {
+    if ui.is_pressed(:char(Char('1' + u8(index)))) {
+      state.mode = :offering(OfferForm { ..counter, proposed: suggestion.block })
+    }
+  }
+
   if ui.is_pressed(:char('e'), help: "edit") {
     state.mode = :entering(InquiryForm.of(state.desk, slot))
+  }
+}
+
+fn offered_keys(edit state: App, slot: Slot) {
+  if ui.is_pressed(:char('l'), help: "letter") {
+    state.attempt(current => current.open_letter(slot))
   }
 }
 
@@ -70,6 +91,21 @@ fn inquiry_screen(edit state: App, take form: InquiryForm) {
     :submitted => state.attempt(current => current.submit_inquiry(form))
     :canceled => state.go_back()
   }
+}
+
+fn offer_screen(edit state: App, take form: OfferForm) {
+  queue_and_summary(edit state)
+  match form_view.offer_dialog(state.desk, edit form) {
+    :typing => state.mode = :offering(form)
+    :submitted => state.attempt(current => current.submit_offer(form))
+    :canceled => state.go_back()
+  }
+}
+
+fn letter_screen(edit state: App, text: Str) {
+  ui.separator()
+  ui.scroll("letter", () => ui.text(text.trim_end()))
+  back_keys(edit state)
 }
 
 fn back_keys(edit state: App) {

@@ -24,12 +24,12 @@ fn restarted(today: Day) -> Agent {
   Agent { state: App.new(home, home.load(today)), session: ui.Session.new((80, 24)), today }
 }
 
-// Returns the words on the screen after these keys are typed.
+// Types the keys, and returns the words on the screen, less its borders and scrollbars.
 fn Agent.press(edit self, keys: Str) -> ignorable Text {
   @session.send_keys(keys, uses_alt: false)
   frame =
     @session.render((edit provider) => with ui.View = edit provider { show(edit @state, @today) })
-  frame.text().replace("│", " ").words().list().join(" ")
+  frame.text().replace("│", " ").replace("┃", " ").words().list().join(" ")
 }
 
 fn wedding() -> Inquiry {
@@ -81,7 +81,7 @@ test "the calendar shows a displaced stay losing every one of its nights" {
   expect screen.count("Jun 50 0 0 50 30 10 -20") == 7
   expect screen.contains("Sat 12 Jun 50 0 0 50 30 10 -20 40")
   expect screen.contains("Tue 8 Jun Tue 15 Jun 7 $100.00 $700.00 -20 pushed out")
-  expect agent.press("\x1b").contains("Better nearby dates")
+  expect agent.press("\x1b").contains("Better dates")
 }
 
 test "the first inquiry is typed in, priced and saved" {
@@ -98,4 +98,39 @@ test "a mistake keeps the form open, and a correction is priced again" {
   expect agent.press("e\r\r\rx\r\r").contains("the rooms must be a whole number")
   expect agent.press("\x1b[A\x1525\r\r").contains("Break-even rate $140.00 (was $350.00)")
   expect not agent.press("eoops\x1b").contains("oops")
+}
+
+fn Agent.free_on(self, day: Int) -> Int { @state.desk.properties[0].hotel.free_on(june(day)) }
+
+test "a quote proposes a rate that breaks even, holds the rooms and writes a letter" {
+  var agent = Agent.new([wedding()])
+  expect agent.press("o").contains("A rate of $350.00 gains $0.00")
+  expect agent.press("340").contains("A rate of $340.00 loses $400.00")
+  expect agent.press("\r\r").contains("expires at the end of Tuesday, 8 June 2027")
+  expect Fs.files["desk/letters/offer-1-1.txt"].contains("$13,600.00")
+  expect restarted(june(8)).free_on(12) == 10 and restarted(june(9)).free_on(12) == 50
+}
+
+test "a digit counters with that date, and the offer expires by the arrival" {
+  var agent = Agent.new([wedding()])
+  expect agent.press("5\r\r35\r\r\r\r").contains("Sat 5 Jun 35×1 held to 5 Jun")
+  expect agent.free_on(5) == 15 and agent.free_on(12) == 50
+}
+
+test "rooms that another offer holds can't be offered" {
+  var agent = Agent.new([wedding(), choir()])
+  expect agent.press("c\r\r41\r\r\r").contains("Sorry, Sat 12 Jun 2027 has 40 rooms free")
+  expect agent.free_on(12) == 40 and not Fs.files.has("desk/letters/offer-1-1.txt")
+}
+
+test "an offer that can't be saved isn't made, and can be tried again" {
+  var agent = Agent.new([wedding()])
+  Fs.denied = ["desk/inquiries.json"]
+  expect agent.press("o\r\r").contains("can't save")
+  expect agent.free_on(12) == 50 and not Fs.files.has("desk/letters/offer-1-1.txt")
+  Fs.denied = ["desk/letters/offer-1-1.txt"]
+  expect agent.press("\r").contains("held all the same") and agent.free_on(12) == 10
+  Fs.denied = []
+  agent.press("\rl")
+  expect Fs.files.has("desk/letters/offer-1-1.txt")
 }

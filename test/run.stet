@@ -10,5 +10,10 @@ fn main() {
   io.save("desk/stays.csv", "hotel,arrival,nights,rooms\n")
   io.save("desk/demand.csv", "hotel,arrival,nights,rooms,rate\nInn,2127-06-08,7,30,100\n")
   io.save("desk/inquiries.json", inquiries)
-  driver.run([("", "$350.00")])
+  driver.run([("", "$350.00"), ("o360\r\r", "Dear Wedding"), ("\r", "held to")])
+  if not io.read_text("desk/letters/offer-1-1.txt").contains("$14,400.00") {
+    panic("the letter has the wrong total")
+  }
+
+  driver.run([("", "held to")])
 }
