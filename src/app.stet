@@ -13,7 +13,14 @@ import ./problem { Problem }
 pub type Notice = news(Text) | warning(Text)
 
 // What has the screen and the keys.
-pub type Mode = queue | nights | entering(InquiryForm) | offering(OfferForm) | reading(Letter)
+pub type Mode =
+  | queue
+  | nights
+  | entering(InquiryForm)
+  | offering(OfferForm)
+  | reading(Letter)
+  | accepting(Slot)
+  | releasing(Slot)
 
 pub type App {
   pub readonly home: Folder,
@@ -114,6 +121,19 @@ pub fn App.open_letter(edit self, slot: Slot) {
   @mode = :reading(written)
   @home.save_letter(written) catch e { fail Problem("{e}. The rooms are held all the same.") }
   @notice = :news("This letter is in letters/offer-{written.reference}.txt")
+}
+
+pub fn App.accept(edit self, slot: Slot) {
+  today = @desk.today
+  @change_hotel(slot.property, place => place.accept(slot.index, today))
+}
+
+pub fn App.decline(edit self, slot: Slot) {
+  @change_hotel(slot.property, place => place.decline(slot.index))
+}
+
+pub fn App.reopen(edit self, slot: Slot) {
+  @change_hotel(slot.property, place => place.reopen(slot.index))
 }
 
 fn App.change_hotel(edit self, index: Size, change: fn(edit Hotel) fails Refusal | Shortage) {

@@ -1,4 +1,4 @@
-// The dialogs that the agent types into.
+// The dialogs that the agent answers.
 import extra/term_ui as ui
 import ./block { Block }
 import ./dates
@@ -8,7 +8,7 @@ import ./money { dollars }
 import ./styles
 import ./summary_view
 
-pub type Reply = typing | submitted | canceled
+pub type Reply = undecided | submitted | canceled
 
 pub fn inquiry_dialog(current: Desk, edit form: InquiryForm) -> Reply {
   title: Text = if form.slot is some(slot) {
@@ -66,9 +66,21 @@ fn preview(current: Desk, form: OfferForm, rooms: Block) {
   summary_view.gain_line("A rate of {dollars(rate)}", found.gain(rooms, rate))
 }
 
+pub fn question(title: Str, details: Str, yes: Str, no: Str) -> Reply {
+  var reply = Reply.undecided
+  ui.dialog("question", title, width: :fixed(64), () => ui.column(gap: 1, padding: (1, 0), () => {
+    ui.text(details)
+    if ui.is_pressed(:char('y'), help: yes) { reply = :submitted }
+    if ui.is_pressed(:char('n'), help: no) or ui.is_pressed(:escape) { reply = :canceled }
+    ui.key_help()
+  }))
+
+  reply
+}
+
 // `fields` returns true when Enter is pressed in the last of them.
 fn dialog(title: Str, action: Str, fields: fn() -> Bool) -> Reply {
-  var reply = Reply.typing
+  var reply = Reply.undecided
   ui.dialog("form", title, width: :fixed(64), () => ui.column(padding: (1, 0), () => {
     if fields() { reply = :submitted }
     if ui.is_pressed(:escape, help: "cancel") { reply = :canceled }

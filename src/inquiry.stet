@@ -62,3 +62,6 @@ pub fn Status.offer(self) -> Offer? {
     :waiting | :declined => none
   }
 }
+
+// The rooms that were offered, or else those that were asked for.
+pub fn Inquiry.block(self) -> Block { @status.offer()?.block else @request.block }

@@ -29,7 +29,7 @@ pub fn show(edit state: App) {
 
 fn cell(state: App, slot: Slot, column: Size) -> (Text, Style) {
   shown = state.desk.inquiry(slot)
-  rooms = shown.status.offer()?.block else shown.request.block
+  rooms = shown.block()
   match column {
     0 => ("{shown.number}", styles.plain)
     1 => (shown.request.group, styles.plain)

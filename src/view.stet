@@ -27,6 +27,8 @@ pub fn show(edit state: App, today: Day) {
     :entering(form) => inquiry_screen(edit state, form)
     :offering(form) => offer_screen(edit state, form)
     :reading(letter) => letter_screen(edit state, letter.text)
+    :accepting(slot) => accept_screen(edit state, slot)
+    :releasing(slot) => release_screen(edit state, slot)
   }
 
   if state.notice is some(notice) { notice_line(notice) }
@@ -47,9 +49,17 @@ fn queue_and_summary(edit state: App) {
 fn queue_screen(edit state: App) {
   queue_and_summary(edit state)
   if state.selected() is some(slot) {
-    status = state.desk.inquiry(slot).status
-    if status is :waiting { waiting_keys(edit state, slot) }
-    if status is :offered(_) { offered_keys(edit state, slot) }
+    match state.desk.inquiry(slot).status {
+      :waiting => waiting_keys(edit state, slot)
+      :offered(_) => offered_keys(edit state, slot)
+      :confirmed(_) => if ui.is_pressed(:char('w'), help: "cancel the group") {
+        state.mode = :releasing(slot)
+      }
+      :expired(_) | :declined => if ui.is_pressed(:char('w'), help: "back to waiting") {
+        state.attempt(current => current.reopen(slot))
+      }
+      :departed(_) => {}
+    }
   }
 
   if ui.is_pressed(:char('n'), help: "new") { state.mode = :entering(InquiryForm {}) }
@@ -68,12 +78,15 @@ fn waiting_keys(edit state: App, slot: Slot) {
     }
   }
 
+  if ui.is_pressed(:char('d'), help: "decline") { state.attempt(current => current.decline(slot)) }
   if ui.is_pressed(:char('e'), help: "edit") {
     state.mode = :entering(InquiryForm.of(state.desk, slot))
   }
 }
 
 fn offered_keys(edit state: App, slot: Slot) {
+  if ui.is_pressed(:char('a'), help: "accept") { state.mode = :accepting(slot) }
+  if ui.is_pressed(:char('w'), help: "withdraw") { state.mode = :releasing(slot) }
   if ui.is_pressed(:char('l'), help: "letter") {
     state.attempt(current => current.open_letter(slot))
   }
@@ -87,7 +100,7 @@ fn nights_screen(edit state: App) {
 fn inquiry_screen(edit state: App, take form: InquiryForm) {
   queue_and_summary(edit state)
   match form_view.inquiry_dialog(state.desk, edit form) {
-    :typing => state.mode = :entering(form)
+    :undecided => state.mode = :entering(form)
     :submitted => state.attempt(current => current.submit_inquiry(form))
     :canceled => state.go_back()
   }
@@ -96,10 +109,33 @@ fn inquiry_screen(edit state: App, take form: InquiryForm) {
 fn offer_screen(edit state: App, take form: OfferForm) {
   queue_and_summary(edit state)
   match form_view.offer_dialog(state.desk, edit form) {
-    :typing => state.mode = :offering(form)
+    :undecided => state.mode = :offering(form)
     :submitted => state.attempt(current => current.submit_offer(form))
     :canceled => state.go_back()
   }
+}
+
+fn accept_screen(edit state: App, slot: Slot) {
+  queue_and_summary(edit state)
+  match form_view.question("Has the group accepted?", terms(state, slot), "confirm", "not yet") {
+    :undecided => {}
+    :submitted => state.attempt(current => current.accept(slot))
+    :canceled => state.go_back()
+  }
+}
+
+fn release_screen(edit state: App, slot: Slot) {
+  queue_and_summary(edit state)
+  match form_view.question("Release these rooms?", terms(state, slot), "release", "keep") {
+    :undecided => {}
+    :submitted => state.attempt(current => current.reopen(slot))
+    :canceled => state.go_back()
+  }
+}
+
+fn terms(state: App, slot: Slot) -> Text {
+  holder = state.desk.inquiry(slot)
+  "{holder.request.group}: {holder.block()}"
 }
 
 fn letter_screen(edit state: App, text: Str) {

@@ -134,3 +134,33 @@ test "an offer that can't be saved isn't made, and can be tried again" {
   agent.press("\rl")
   expect Fs.files.has("desk/letters/offer-1-1.txt")
 }
+
+test "an accepted offer keeps its rooms until the group is canceled" {
+  var agent = Agent.new([choir()])
+  expect agent.press("an").contains("held to") and agent.press("ay").contains("confirmed")
+  agent = restarted(june(10))
+  agent.press("wn")
+  expect agent.free_on(12) == 40
+  agent.press("wy")
+  expect agent.free_on(12) == 50
+}
+
+test "an offer that expires while the question is open can't be accepted" {
+  var agent = Agent.new([choir()])
+  agent.press("a")
+  agent.today = june(4)
+  expect agent.press("y").contains("no live offer") and agent.free_on(12) == 50
+}
+
+test "a withdrawal lowers other prices, and a second offer gets a letter of its own" {
+  var agent = Agent.new([wedding(), choir()])
+  expect agent.press("{down}wy").contains("↓ $350.00")
+  expect agent.press("o\r\r").contains("the offer needs a rate")
+  expect agent.press("\t90\r\r").contains("offer-2-2.txt")
+}
+
+test "a declined inquiry can wait again" {
+  var agent = Agent.new([wedding()])
+  expect agent.press("d").contains("40×1 declined")
+  expect agent.press("w").contains("$350.00 waiting")
+}
