@@ -21,6 +21,8 @@ pub type Mode =
   | reading(Letter)
   | accepting(Slot)
   | releasing(Slot)
+  // The spreadsheets leave no room for some holds. At the start there's no desk to go back to.
+  | bumping(opening: Opening, is_starting: Bool)
 
 pub type App {
   pub readonly home: Folder,
@@ -39,6 +41,7 @@ pub fn App.new(take home: Folder, take opening: Opening) -> App {
   var app = App { home, desk: opening.desk, queue: opening.desk.queue() }
   app.announce_expired(opening.expired)
   app.find_suggestions()
+  if not opening.bumped.is_empty() { app.mode = :bumping(opening, true) }
   app
 }
 
@@ -136,13 +139,23 @@ pub fn App.reopen(edit self, slot: Slot) {
   @change_hotel(slot.property, place => place.reopen(slot.index))
 }
 
+pub fn App.reload(edit self) {
+  opening = desk.open(@home.read_sheets().parse(@desk.today), @desk.records(), @desk.today)
+  if opening.bumped.is_empty() {
+    @show(opening.desk)
+    @notice = :news("The spreadsheets were loaded, and the queue was priced again.")
+  } else {
+    @mode = :bumping(opening, false)
+  }
+}
+
 fn App.change_hotel(edit self, index: Size, change: fn(edit Hotel) fails Refusal | Shortage) {
   next = @desk.changed(index, change) catch e { fail Problem("{e}") }
   @commit(next)
 }
 
 // A change takes effect only once it's saved.
-fn App.commit(edit self, take next: Desk) {
+pub fn App.commit(edit self, take next: Desk) {
   @home.save(next)
   @show(next)
   @mode = :queue

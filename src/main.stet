@@ -53,12 +53,7 @@ fn run(options: Options) -> ui.Ending {
   }
 
   calendar = Calendar.new(options.today)
-  opening = home.load(calendar.today())
-  if not opening.bumped.is_empty() {
-    fail Problem("the spreadsheets leave no room for what's held")
-  }
-
-  var state = App.new(home, opening)
+  var state = App.new(home, home.load(calendar.today()))
   run_on_screen(edit state, calendar) catch e { fail Problem("can't use the terminal: {e}") }
 }
 

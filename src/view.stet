@@ -2,7 +2,7 @@
 import extra/term_ui as ui
 import ./app { App, Notice }
 import ./dates { Day }
-import ./desk { Slot }
+import ./desk { Opening, Slot }
 import ./form_view
 import ./forms { InquiryForm, OfferForm }
 import ./nights_view
@@ -29,6 +29,7 @@ pub fn show(edit state: App, today: Day) {
     :reading(letter) => letter_screen(edit state, letter.text)
     :accepting(slot) => accept_screen(edit state, slot)
     :releasing(slot) => release_screen(edit state, slot)
+    :bumping(opening, is_starting) => bump_screen(edit state, opening, is_starting)
   }
 
   if state.notice is some(notice) { notice_line(notice) }
@@ -63,6 +64,7 @@ fn queue_screen(edit state: App) {
   }
 
   if ui.is_pressed(:char('n'), help: "new") { state.mode = :entering(InquiryForm {}) }
+  if ui.is_pressed(:char('r'), help: "reload") { state.attempt(current => current.reload()) }
 }
 
 fn waiting_keys(edit state: App, slot: Slot) {
@@ -136,6 +138,29 @@ fn release_screen(edit state: App, slot: Slot) {
 fn terms(state: App, slot: Slot) -> Text {
   holder = state.desk.inquiry(slot)
   "{holder.request.group}: {holder.block()}"
+}
+
+fn bump_screen(edit state: App, opening: Opening, is_starting: Bool) {
+  var details = "They'll wait again if you release their rooms, and you'll need to tell them.\n"
+  for each in opening.bumped {
+    holder = each.inquiry
+    kind = if holder.status is :confirmed(_) { "is confirmed for" } else { "was offered" }
+    details += "\n#{holder.number} {holder.request.group} {kind} {holder.block().rooms}, "
+    details += "but {each.shortage}."
+  }
+
+  ui.spacer()
+  title = "The spreadsheets leave no room for these groups"
+  match form_view.question(
+    title,
+    details,
+    "release",
+    if is_starting { "quit" } else { "don't load" },
+  ) {
+    :undecided => {}
+    :submitted => state.attempt(current => current.commit(opening.desk))
+    :canceled => if is_starting { ui.quit() } else { state.go_back() }
+  }
 }
 
 fn letter_screen(edit state: App, text: Str) {

@@ -164,3 +164,44 @@ test "a declined inquiry can wait again" {
   expect agent.press("d").contains("40×1 declined")
   expect agent.press("w").contains("$350.00 waiting")
 }
+
+fn write_stays(rows: Str) {
+  Fs.files["desk/stays.csv"] = fixtures.inn_and_lodge(rows).stays.bytes
+}
+
+test "reloading prices the queue again, unless a spreadsheet has a mistake" {
+  var agent = Agent.new([wedding()])
+  write_stays("Inn,2027-06-12,1,ten")
+  screen = agent.press("r")
+  expect screen.contains("stays.csv, line 2") and screen.contains("$350.00 waiting")
+  write_stays("Inn,2027-06-12,1,10")
+  expect agent.press("r").contains("↑ $525.00")
+}
+
+test "an offer that no longer fits is released only if the agent agrees" {
+  var agent = Agent.new([choir()])
+  write_stays("Inn,2027-06-12,1,41")
+  expect agent.press("r").contains("#2 Choir was offered 10, but Sat 12 Jun 2027 has 9 rooms free")
+  expect agent.press("n").contains("held to")
+
+  agent = restarted(june(1))
+  agent.press("n")
+  expect agent.session.has_quit()
+
+  agent = restarted(june(1))
+  expect agent.press("").contains("was offered 10")
+  expect agent.press("y").contains("no room waiting")
+  expect restarted(june(1)).state.mode is :queue
+}
+
+test "whatever keys are pressed, on any screen, what's shown is what's saved" (
+  choices: [u8; 40],
+  columns: u8,
+  rows: u8,
+) {
+  keys = ["o", "c", "1", "d", "a", "w", "y", "n", "e", "l", "r", "\r", "\r\r", "\x1b", down]
+  var agent = Agent.new([wedding(), choir()])
+  agent.session.resize((Int(columns), Int(rows / 4)))
+  for choice in choices { agent.press(keys[choice % keys.size]) }
+  expect restarted(june(1)).state.desk.records() == agent.state.desk.records()
+}
