@@ -55,3 +55,15 @@ test "it says so if there's no folder or no terminal" with scenarios {
     expect piped.exit_code == 1 and piped.stderr.contains("can't use the terminal")
   })
 }
+
+test "with no key pressed, an offer expires when the clock passes its last day" with scenarios {
+  scenarios.run(main, autostart: false, () => {
+    write_desk()
+    running = start_command("desk", has_terminal: true)
+    press(running, "nChoir\rInn\r2999-01-01\r1\r5\r90\ro\r\r\r", "held to")
+    scenarios.move_clock(8 * 24h)
+    expect becomes_true(1m, () => screen(running).contains("1 offer expired"))
+    running.type_text("q")
+    expect running.wait_for_exit(1s) == 0
+  })
+}

@@ -205,3 +205,12 @@ test "whatever keys are pressed, on any screen, what's shown is what's saved" (
   for choice in choices { agent.press(keys[choice % keys.size]) }
   expect restarted(june(1)).state.desk.records() == agent.state.desk.records()
 }
+
+test "a power cut never leaves a letter without its rooms" {
+  var agent = Agent.new([wedding()])
+  Disk.power_loss_after = each(0..16)
+  agent.press("o\r\r")
+  Disk.restart(each(0..10))
+  free = restarted(june(1)).free_on(12)
+  expect free == 10 or (free == 50 and not Fs.files.has("desk/letters/offer-1-1.txt"))
+}
