@@ -17,7 +17,7 @@ pub fn inquiry_dialog(current: Desk, edit form: InquiryForm) -> Reply {
     "New inquiry"
   }
 
-  dialog(title, "save", () => {
+  dialog(title, "Enter on the last field saves.", () => {
     has_choice = form.slot is none and current.properties.size > 1
     if field("Group", edit form.group) {
       ui.focus(if has_choice { "Hotel" } else { "Arrival" })
@@ -41,7 +41,8 @@ pub fn offer_dialog(current: Desk, edit form: OfferForm) -> Reply {
     usual_expiry = "{dates.to_date(forms.proposed_expiry(current.today, chosen))}"
   }
 
-  dialog("{kind} for {current.inquiry(form.slot).request.group}", "hold the rooms", () => {
+  hint = "Type over a value, or keep it with Enter."
+  dialog("{kind} for {current.inquiry(form.slot).request.group}", hint, () => {
     if form.is_counter {
       block_fields(edit form.block, BlockFields.of(form.proposed), next: "Rate")
     }
@@ -49,7 +50,7 @@ pub fn offer_dialog(current: Desk, edit form: OfferForm) -> Reply {
     if field("Rate", edit form.rate, usual_rate) { ui.focus("Expires") }
     is_done = field("Expires", edit form.expires, usual_expiry)
     ui.separator()
-    ui.column(height: :fixed(3), () => {
+    ui.column(height: :fixed(4), () => {
       if rooms is some(chosen) { preview(current, form, chosen) }
     })
 
@@ -62,6 +63,7 @@ fn preview(current: Desk, form: OfferForm, rooms: Block) {
   appraisal = current.property(form.slot).appraise(rooms)
   summary_view.headline(appraisal)
   :priced(found) = appraisal else return
+  if not current.property(form.slot).forecast.covers(rooms.span) { summary_view.forecast_warning() }
   rate = form.chosen_rate(current, rooms) catch _ { return ui.label("Type a rate.") }
   summary_view.gain_line("A rate of {dollars(rate)}", found.gain(rooms, rate))
 }
@@ -79,13 +81,13 @@ pub fn question(title: Str, details: Str, yes: Str, no: Str) -> Reply {
 }
 
 // `fields` returns true when Enter is pressed in the last of them.
-fn dialog(title: Str, action: Str, fields: fn() -> Bool) -> Reply {
+fn dialog(title: Str, hint: Str, fields: fn() -> Bool) -> Reply {
   var reply = Reply.undecided
   ui.dialog("form", title, width: :fixed(64), () => ui.column(padding: (1, 0), () => {
     if fields() { reply = :submitted }
     if ui.is_pressed(:escape, help: "cancel") { reply = :canceled }
     ui.separator()
-    ui.label("Press Enter on the last field to {action}.", style: styles.muted)
+    ui.label(hint, style: styles.muted)
   }))
 
   reply

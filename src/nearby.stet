@@ -7,10 +7,10 @@ import ./property { Property }
 pub const reach_in_days = 14
 pub const max_suggestions = 5
 
-pub data Suggestion { block: Block, shift: Int, break_even: Money }
+pub data Suggestion { block: Block, shift: Int, break_even: Money, is_forecast: Bool }
 
-// The cheapest come first, and then the nearest. If the group can't have its own dates, any that it
-// can have are better.
+// The cheapest come first, and then the nearest, but dates outside the forecast come last. If the
+// group can't have its own dates, any that it can have are better.
 pub fn better_dates(place: Property, asked: Block) -> List<Suggestion> {
   own = place.appraise(asked)
   var found = List<Suggestion>()
@@ -18,10 +18,11 @@ pub fn better_dates(place: Property, asked: Block) -> List<Suggestion> {
     moved = shifted(asked, shift) else continue
     :priced(there) = place.appraise(moved) else continue
     if own is :priced(here) and there.break_even >= here.break_even { continue }
-    found.push(Suggestion { block: moved, shift, break_even: there.break_even })
+    is_forecast = place.forecast.covers(moved.span)
+    found.push(Suggestion { block: moved, shift, break_even: there.break_even, is_forecast })
   }
 
-  found.sort_by(each => (each.break_even.units, each.shift.abs()))
+  found.sort_by(each => (not each.is_forecast, each.break_even.units, each.shift.abs()))
 
   // A wedding may move to another Saturday but never to a Tuesday, so keep a place for its weekday.
   if found.find_where(each => each.shift % 7 == 0) is some(rank) and rank >= max_suggestions {

@@ -16,7 +16,7 @@ pub fn show(current: Desk, slot: Slot) {
   appraisal = current.appraisal(slot) else return
   ui.scroll("nights", () => {
     ui.text("{request.group}: {request.block}, at {place.hotel.name}")
-    summary_view.verdict(request, appraisal)
+    summary_view.verdict(place, request, appraisal)
     match appraisal {
       :priced(found) => {
         section(

@@ -19,6 +19,12 @@ pub data Demand { span: Span, rooms: Expected, rate: Rate }
 // `room_cost` is what the hotel spends on a room for each night that it's occupied.
 pub data Forecast { room_cost: Rate = 0, demand: List<Demand> = [] }
 
+// Outside the dates of its demand a hotel looks empty, though it may not be.
+pub fn Forecast.covers(self, span: Span) -> Bool {
+  @demand.any(row => row.span.arrival <= span.arrival)
+    and @demand.any(row => row.span.departure() >= span.departure())
+}
+
 // Stays that lose their room for the whole of `span`, or gain one if `lost` is negative. `margin`
 // is what each earns after costs.
 pub data Displaced { span: Span, rate: Rate, margin: Money, lost: RoomCount }

@@ -56,7 +56,9 @@ fn break_even_cell(state: App, slot: Slot) -> (Text, Style) {
         ""
       }
 
-      ("{arrow}{dollars(price.break_even)}", styles.strong)
+      span = state.desk.inquiry(slot).request.block.span
+      doubt = if state.desk.property(slot).forecast.covers(span) { "" } else { "?" }
+      ("{arrow}{dollars(price.break_even)}{doubt}", styles.strong)
     }
   }
 }

@@ -7,7 +7,7 @@ import ./inquiry { Inquiry, Request }
 import ./money { Money, dollars }
 import ./nearby { Suggestion }
 import ./price { Price }
-import ./property { Appraisal }
+import ./property { Appraisal, Property }
 import ./styles
 
 pub fn show(state: App, slot: Slot) {
@@ -19,7 +19,12 @@ pub fn show(state: App, slot: Slot) {
     ui.row(gap: 2, () => {
       ui.column(
         width: :fill,
-        () => verdict(shown.request, appraisal, state.earlier_rates.get(shown.number)),
+        () => verdict(
+          state.desk.property(slot),
+          shown.request,
+          appraisal,
+          state.earlier_rates.get(shown.number),
+        ),
       )
       ui.column(width: :fixed(30), () => better_dates(state.suggestions))
     })
@@ -41,7 +46,12 @@ pub fn headline(appraisal: Appraisal, earlier_rate: Money? = none) {
   }
 }
 
-pub fn verdict(request: Request, appraisal: Appraisal, earlier_rate: Money? = none) {
+pub fn verdict(
+  place: Property,
+  request: Request,
+  appraisal: Appraisal,
+  earlier_rate: Money? = none,
+) {
   headline(appraisal, earlier_rate)
   :priced(found) = appraisal else return
   ui.label(displacement(found))
@@ -50,6 +60,12 @@ pub fn verdict(request: Request, appraisal: Appraisal, earlier_rate: Money? = no
   if request.budget is some(budget) {
     gain_line("Their {dollars(budget)} budget", found.gain(request.block, budget))
   }
+
+  if not place.forecast.covers(request.block.span) { forecast_warning() }
+}
+
+pub fn forecast_warning() {
+  ui.label("The forecast doesn't cover all these nights", style: styles.pending)
 }
 
 fn displacement(found: Price) -> Text {
@@ -77,9 +93,10 @@ fn better_dates(suggestions: [Suggestion]) {
 
   for index, each in suggestions {
     shift = "{if each.shift > 0 { "+" } else { "" }}{each.shift}d"
+    doubt = if each.is_forecast { "" } else { "?" }
     date = dates.short(each.block.span.arrival)
     ui.label(
-      "{index + 1} {date.pad_end(10)} {shift.pad_start(4)} {dollars(each.break_even).pad_start(10)}"
+      "{index + 1} {date.pad_end(10)} {shift.pad_start(4)} {dollars(each.break_even).pad_start(10)}{doubt}"
     )
   }
 }

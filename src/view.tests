@@ -71,7 +71,7 @@ test "the selected inquiry shows its price, its budget and better dates" {
   screen = agent.press("")
   expect screen.contains("Break-even rate $525.00") and screen.contains("Stays pushed out: 30")
   expect screen.contains("Their $200.00 budget loses $13,000.00")
-  expect screen.contains("1 Tue 15 Jun +3d $0.00") and screen.contains("5 Sat 5 Jun -7d $0.00")
+  expect screen.contains("1 Fri 11 Jun -1d $350.00") and screen.contains("5 Sat 5 Jun -7d $0.00?")
   expect agent.press(down).contains("held until the end of Thu 3 Jun 2027")
 }
 
@@ -213,4 +213,11 @@ test "a power cut never leaves a letter without its rooms" {
   Disk.restart(each(0..10))
   free = restarted(june(1)).free_on(12)
   expect free == 10 or (free == 50 and not Fs.files.has("desk/letters/offer-1-1.txt"))
+}
+
+test "a price for nights that have no forecast is marked" {
+  var agent = Agent.new([wedding()])
+  expect not agent.press("").contains("doesn't cover")
+  screen = agent.press("nChoir\rInn\r2027-06-14\r2\r5\r\r")
+  expect screen.contains("5×2 $0.00? waiting") and screen.contains("The forecast doesn't cover")
 }
