@@ -13,3 +13,17 @@
 4. Waiting inquiries are priced again whenever rooms are held or released.
 5. At the break-even rate the hotel is no worse off with the group, and at a cent less it is.
 6. No letter promises rooms that weren't first held and saved.
+
+## Other rules
+- The break-even rate is the room cost, plus the lost margin spread over the group's room nights. Stays that fit into the gaps left by displaced ones count against the loss. Demand that's below the room cost, or was due before today, is left out.
+- Better dates are the five cheapest within 14 days, and then the nearest. The best on the same weekday always gets a place. If the group doesn't fit its own dates, any that it fits are better.
+- A price for nights before or after all of a hotel's demand is marked with a question mark, and such dates are suggested last.
+- An offer lasts through the end of its expiration date, by the computer's time zone. That's a week away unless the agent changes it, and never after the arrival. An expired inquiry doesn't wait again until she says so.
+- The proposed rate is the budget or the break-even rate, whichever is higher. With no budget, none is proposed. A rate below break-even is allowed, and its loss is shown.
+- The queue lists waiting inquiries first, oldest first. An arrow marks a rate that the latest change moved.
+- One bad row, stays that exceed capacity, or a missing hotel that has inquiries refuses the whole load. After a reload is refused or turned down, the earlier figures stay in use.
+- If new spreadsheets leave no room for what's held, the agent is asked before anything is released. Confirmed groups get rooms first, and then the oldest offers.
+- A change that can't be saved isn't made. Only one copy of the program can use a folder at a time.
+- Showing a letter writes its file again. A new offer gets a new file, and declining or withdrawing writes no letter.
+- The date never goes back while the program runs. Offers that expire under `--today` stay expired once a change is saved.
+- So that totals can't overflow, a count of rooms is at most 100,000, a stay 1,000 nights and a rate $1,000,000.
