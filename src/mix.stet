@@ -73,16 +73,7 @@ fn rooms_sold(kinds: [Kind], taken: [Int], night_count: Size) -> List<Int> {
 
   var sold = List.filled(night_count, 0)
   for k, kind in kinds {
-    invariant every night in 0..night_count { sold[night] == used(kinds, taken, k, night) }
-
-    for next in kind.first..kind.end {
-      invariant every night in 0..night_count {
-        sold[night]
-          == used(kinds, taken, k, night) + if kind.first <= night < next { taken[k] } else { 0 }
-      }
-
-      sold[next] += taken[k]
-    }
+    for next in kind.first..kind.end { sold[next] += taken[k] }
   }
 
   sold
@@ -107,12 +98,6 @@ proof fn cost_of_stay(prices: [Int], first: Int, end: Int) {
   claim prices[first..end].sum() == cost_before(prices, end) - cost_before(prices, first)
 
   if first < end { cost_of_stay(prices, first, end - 1) }
-}
-
-proof fn no_kinds_pay_nothing(kinds: [Kind], taken: [Int], prices: [Int], end: Int) {
-  claim paid(kinds, taken, prices, 0, end) == 0
-
-  if end > 0 { no_kinds_pay_nothing(kinds, taken, prices, end - 1) }
 }
 
 proof fn a_kind_pays_for_its_nights(kinds: [Kind], taken: [Int], prices: [Int], k: Int, end: Int) {
@@ -168,10 +153,7 @@ proof fn no_mix_has_more_surplus(
   claim earned(kinds, other, count) - paid(kinds, other, prices, count, prices.size)
     <= earned(kinds, taken, count) - paid(kinds, taken, prices, count, prices.size)
 
-  if count == 0 {
-    no_kinds_pay_nothing(kinds, taken, prices, prices.size)
-    no_kinds_pay_nothing(kinds, other, prices, prices.size)
-  } else {
+  if count > 0 {
     no_mix_has_more_surplus(kinds, free, taken, prices, other, count - 1)
     a_kind_pays_for_its_nights(kinds, taken, prices, count - 1, prices.size)
     a_kind_pays_for_its_nights(kinds, other, prices, count - 1, prices.size)
@@ -184,6 +166,7 @@ proof fn no_mix_earns_more(kinds: [Kind], free: [Int], taken: [Int], prices: [In
   require prices_only_full_nights(kinds, free, taken, prices)
   claim earned(kinds, other, kinds.size) <= earned(kinds, taken, kinds.size)
 
+  // These are the two halves of what a mix earns.
   no_mix_pays_more(kinds, free, taken, prices, other, prices.size)
   no_mix_has_more_surplus(kinds, free, taken, prices, other, kinds.size)
 }

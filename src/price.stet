@@ -18,11 +18,7 @@ pub fn Price.new(group: Block, room_cost: Rate, take displaced: List<Displaced>)
 
   // Parts of a room can lose parts of a cent, so this rounds only once they're added up.
   var exact_loss: i128 = 0
-  for index, stays in displaced {
-    invariant exact_loss == displaced[..index].sum(each => each.lost.units * each.margin.units)
-
-    exact_loss += i128(stays.lost.units) * stays.margin.units
-  }
+  for stays in displaced { exact_loss += i128(stays.lost.units) * stays.margin.units }
 
   lost_margin = Money.units(Int((exact_loss + parts_per_room - 1).floor_div(parts_per_room)))
   Price {
