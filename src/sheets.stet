@@ -64,6 +64,7 @@ fn each_row<T: csv.Csv + Owned>(file: Str, text: Str, visit: fn(T) fails Problem
   {
     var reader = csv.named_reader(text, ',')
     reader.rename_columns(name => name.trim().lower_ascii())
+    check_heading(reader.names, csv.column_names<T>())
     while reader.next() {
       if reader.row.all(cell => cell.is_blank()) { continue }
       row = reader.decode<T>(csv.RecordOptions { trim_cells: true })
@@ -77,6 +78,13 @@ fn each_row<T: csv.Csv + Owned>(file: Str, text: Str, visit: fn(T) fails Problem
     }
 
     fail Problem("{file}, {reason}")
+  }
+}
+
+// Without this, a lone row with no heading would be taken for the heading, and so be skipped.
+fn check_heading(names: [Text], needed: [Text]) {
+  if not needed.all(column => names.has(column)) {
+    fail Problem("the first line has to name the columns {needed.join(", ")}")
   }
 }
 

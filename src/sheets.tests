@@ -50,3 +50,101 @@ test "a number or a date that's out of range is refused" {
   )
   expect with_rows(demand: "Inn,{row}").complaint().starts_with("demand.csv, line 2")
 }
+
+test "a file with no heading line is refused, so its first row can't be taken for one" {
+  stays = each("Inn,2027-06-12,1,5\n", "", "\n", ",,,\n", "hotel;arrival;nights;rooms\n")
+  expect Sheets { ..with_rows(), stays }.complaint()
+    == "stays.csv, the first line has to name the columns hotel, arrival, nights, rooms"
+  expect Sheets { ..with_rows(), demand: "Inn,2027-06-12,1,5,100\n" }.complaint()
+    .starts_with("demand.csv, the first line")
+}
+
+test "a heading that lacks a column is refused, even with no rows below it" {
+  expect Sheets { ..with_rows(), stays: "hotel,arrival,nights\n" }.complaint()
+    .starts_with("stays.csv, the first line")
+}
+
+type Heading = usual | reordered | missing
+type Flaw = unknown_hotel | bad_date | no_rooms | short_row | open_quote
+type EarlyDay = Int where 0 <= it <= 4
+type Few = Int where 1 <= it <= 3
+data Line { at_lodge: Bool, day: EarlyDay, nights: Few, rooms: Few, after_gap: Bool }
+type Lines = List<Line> where it.size <= 6
+
+fn Line.text(self, heading: Heading, flaw: Flaw?) -> Text {
+  var cells: List<Text> = [
+    if @at_lodge { " LODGE" } else { "\"Inn\"" },
+    "{dates.to_date(june(@day))}",
+    "{@nights}",
+    "{@rooms}",
+  ]
+
+  match flaw {
+    some(:unknown_hotel) => cells[0] = "Ritz"
+    some(:bad_date) => cells[1] = "2027-06-31"
+    some(:no_rooms) => cells[3] = ""
+    some(:short_row) => _ = cells.pop()
+    some(:open_quote) => cells[2] = "\"1"
+    none => {}
+  }
+
+  if heading is :reordered { cells = cells.reversed() + ["a note"] }
+  cells.join(",")
+}
+
+fn stays_file(heading: Heading, lines: [Line], flaw: (u8, Flaw)?, line_end: Str) -> Text {
+  var rows: List<Text> = match heading {
+    :usual => ["hotel,arrival,nights,rooms"]
+    :reordered => ["Rooms, Nights, Arrival, Hotel, Notes"]
+    :missing => []
+  }
+
+  for index, line in lines {
+    if line.after_gap {
+      rows += ["", if heading is :reordered { ", ,,," } else { ",,," }]
+    }
+
+    its_flaw: Flaw? = if flaw is some((at, kind)) and at % lines.size == index {
+      kind
+    } else {
+      none
+    }
+
+    rows.push(line.text(heading, its_flaw))
+  }
+
+  rows.join(line_end)
+}
+
+test "every row of stays.csv reaches its hotel, or else the load is refused" (
+  heading: Heading,
+  lines: Lines,
+  flaw: (u8, Flaw)?,
+  is_from_excel: Bool,
+) {
+  stays: Text = if is_from_excel {
+    "\u{feff}{stays_file(heading, lines, flaw, "\r\n")}\r\n"
+  } else {
+    stays_file(heading, lines, flaw, "\n")
+  }
+
+  // The rooms that are taken at each hotel, for each day of June.
+  var tallies = List.filled(2, List.filled(8, 0))
+  for line in lines {
+    for day in max(line.day, 1)..line.day + line.nights {
+      tallies[Int(line.at_lodge)][day] += line.rooms
+    }
+  }
+
+  files = Sheets { ..with_rows("Inn,6,0\nLodge,6,0"), stays }
+  is_overbooked = tallies.any(tally => tally.any(rooms => rooms > 6))
+  if heading is :missing or (flaw is not none and not lines.is_empty()) or is_overbooked {
+    expect files.complaint().starts_with("stays.csv, ")
+    return
+  }
+
+  listings = files.parse(june(1))
+  for at, tally in tallies {
+    for day in 1..tally.size { expect listings[at].hotel.booked_on(june(day)) == tally[day] }
+  }
+}
