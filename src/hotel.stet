@@ -71,8 +71,11 @@ pub fn Hotel.add_stay(edit self, stay: Block) {
   claim if succeeds {
     every night: Int {
       @taken(night) == (old self).taken(night) + stay.rooms_on(night)
+        and @booked_on(night) == (old self).booked_on(night) + stay.rooms_on(night)
     }
   }
+
+  claim identical(self, Hotel { ..old self, booked: @booked })
 
   if @shortage(stay) is some(shortage) { fail shortage }
   add_rooms(edit @booked, stay)

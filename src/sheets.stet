@@ -29,55 +29,165 @@ data DemandRow is csv.Csv {
   rate: Rate,
 }
 
+// `line` is where the row starts in its file.
+data Row<T> { line: Size, cells: T }
+
+// A row of stays.csv. `key` is the `name_key` of its hotel.
+data Stay { line: Size, hotel: Text, key: Text, block: Block }
+
 pub fn Sheets.parse(self, today: Day) -> List<Listing> {
-  var listings = Map<Text, Listing>()
-  each_row<HotelRow>("hotels.csv", @hotels, row => {
-    key = unicode.name_key(row.hotel)
-    if listings.has(key) { fail Problem("{row.hotel} is listed twice") }
-    listings[key] = Listing {
-      hotel: Hotel.new(row.hotel, row.rooms),
-      forecast: Forecast { room_cost: row.room_cost },
+  // Every row of stays.csv names a hotel, which has just those rooms booked from today on.
+  claim if succeeds and read_stays(@stays) returns stays {
+    every stay in stays {
+      any listing in result { unicode.name_key(listing.hotel.name) == stay.key }
     }
-  })
+  }
 
-  if listings.is_empty() { fail Problem("hotels.csv lists no hotel") }
-
-  each_row<StayRow>("stays.csv", @stays, row => {
-    edit listing = listings.get(unicode.name_key(row.hotel)) else fail unlisted(row.hotel)
-    stay = Block { span: span_of(row.arrival, row.nights), rooms: row.rooms }
-    if stay.span.departure() <= today { return }
-    listing.hotel.add_stay(stay) catch shortage {
-      fail Problem("this stay would overbook {row.hotel}, where {shortage}")
+  claim if succeeds and read_stays(@stays) returns stays {
+    every listing in result {
+      if unicode.name_key(listing.hotel.name) returns key {
+        every night in today..dates.last_day {
+          listing.hotel.booked_on(night) == rooms_booked(stays, key, night)
+        }
+      }
     }
-  })
+  }
 
-  each_row<DemandRow>("demand.csv", @demand, row => {
-    edit listing = listings.get(unicode.name_key(row.hotel)) else fail unlisted(row.hotel)
-    span = span_of(row.arrival, row.nights)
-    listing.forecast.demand.push(Demand { span, rooms: row.rooms, rate: row.rate })
-  })
-
+  var listings = read_hotels(@hotels)
+  add_stays(edit listings, read_stays(@stays), today)
+  add_demand(edit listings, @demand)
   listings.values()
 }
 
-fn each_row<T: csv.Csv + Owned>(file: Str, text: Str, visit: fn(T) fails Problem) {
+spec fn rooms_booked(stays: [Stay], key: Text, night: Int) -> Int {
+  stays.sum(stay => if stay.key == key { stay.block.rooms_on(night) } else { 0 })
+}
+
+// Returns empty hotels, by the keys of their names.
+fn read_hotels(text: Str) -> Map<Text, Listing> {
+  claim if succeeds {
+    every key, listing in result {
+      key == unicode.name_key(listing.hotel.name)
+        and every night: Int { listing.hotel.booked_on(night) == 0 }
+    }
+  }
+
+  var listings = Map<Text, Listing>()
+  for Row { line, cells } in read_rows<HotelRow>("hotels.csv", text) {
+    key = unicode.name_key(cells.hotel)
+    if listings.has(key) {
+      fail bad_row("hotels.csv", line, "{cells.hotel} is listed twice")
+    }
+
+    listings[key] = Listing {
+      hotel: Hotel.new(cells.hotel, cells.rooms),
+      forecast: Forecast { room_cost: cells.room_cost },
+    }
+  }
+
+  if listings.is_empty() { fail Problem("hotels.csv lists no hotel") }
+  listings
+}
+
+fn read_stays(text: Str) -> List<Stay> {
+  claim if succeeds { result.size == filled_rows(rows_below_heading(text)) }
+
+  read_rows<StayRow>("stays.csv", text).map((Row { line, cells }) => Stay {
+    line,
+    hotel: cells.hotel,
+    key: unicode.name_key(cells.hotel),
+    block: Block {
+      span: span_of("stays.csv", line, cells.arrival, cells.nights),
+      rooms: cells.rooms,
+    },
+  })
+}
+
+fn add_stays(edit listings: Map<Text, Listing>, stays: [Stay], today: Day) {
+  claim if succeeds {
+    every stay in stays { listings.has(stay.key) }
+  }
+
+  claim if succeeds {
+    every key, listing in listings {
+      (old listings).get(key) is some(before)
+        and listing.hotel.name == before.hotel.name
+        and every night in today..dates.last_day {
+          listing.hotel.booked_on(night)
+            == before.hotel.booked_on(night) + rooms_booked(stays, key, night)
+        }
+    }
+  }
+
+  for done, stay in stays {
+    invariant every earlier in stays[..done] { listings.has(earlier.key) }
+    invariant every key, listing in listings {
+      (old listings).get(key) is some(before)
+        and listing.hotel.name == before.hotel.name
+        and every night in today..dates.last_day {
+          listing.hotel.booked_on(night)
+            == before.hotel.booked_on(night) + rooms_booked(stays[..done], key, night)
+        }
+    }
+
+    edit listing = listings.get(stay.key) else fail unlisted("stays.csv", stay.line, stay.hotel)
+    if stay.block.span.departure() <= today { continue }
+    listing.hotel.add_stay(stay.block) catch shortage {
+      fail bad_row(
+        "stays.csv",
+        stay.line,
+        "this stay would overbook {stay.hotel}, where {shortage}",
+      )
+    }
+  }
+}
+
+fn add_demand(edit listings: Map<Text, Listing>, text: Str) {
+  claim every key: Text {
+    identical(listings.get(key)?.hotel, (old listings).get(key)?.hotel)
+  }
+
+  for Row { line, cells } in read_rows<DemandRow>("demand.csv", text) {
+    edit listing = listings.get(unicode.name_key(cells.hotel))
+      else fail unlisted("demand.csv", line, cells.hotel)
+    span = span_of("demand.csv", line, cells.arrival, cells.nights)
+    listing.forecast.demand.push(Demand { span, rooms: cells.rooms, rate: cells.rate })
+  }
+}
+
+spec fn rows_below_heading(text: [u8]) -> [List<List<u8>>] {
+  rows = csv.table_of(csv.without_bom(text, true), ',')
+  rows[min(1, rows.size)..]
+}
+
+spec fn filled_rows(rows: [List<List<u8>>]) -> Int {
+  rows.count(row => not row.all(cell => every c in utf8_chars(cell) { is_blank_char(c) }))
+}
+
+fn read_rows<T: csv.Csv + Owned>(file: Str, text: Str) -> List<Row<T>> {
+  // No row below the heading is left out, unless it's blank.
+  claim if succeeds { result.size == filled_rows(rows_below_heading(text)) }
+
   {
-    var reader = csv.named_reader(text, ',')
+    var reader = csv.named_reader(text, ','), rows = List<Row<T>>()
     reader.rename_columns(name => name.trim().lower_ascii())
     check_heading(reader.names, csv.column_names<T>())
     while reader.next() {
+      invariant rows.size + filled_rows(csv.table_of(reader.remaining(), ','))
+        == filled_rows(rows_below_heading(text))
+
       if reader.row.all(cell => cell.is_blank()) { continue }
-      row = reader.decode<T>(csv.RecordOptions { trim_cells: true })
-      visit(row) catch e { fail Problem("line {reader.line}: {e}") }
-    }
-  } catch e {
-    reason: Text = match e {
-      csv.ParseError(bad) => "line {bad.line}: {bad.kind.message()}"
-      csv.RecordError(bad) => "line {bad.line}: {bad.column} {bad.message}"
-      Problem(bad) => bad.message
+      cells = reader.decode<T>(csv.RecordOptions { trim_cells: true })
+      rows.push(Row { line: reader.line, cells })
     }
 
-    fail Problem("{file}, {reason}")
+    rows
+  } catch e {
+    fail match e {
+      csv.ParseError(bad) => bad_row(file, bad.line, bad.kind.message().text())
+      csv.RecordError(bad) => bad_row(file, bad.line, "{bad.column} {bad.message}")
+      Problem(bad) => Problem("{file}, {bad}")
+    }
   }
 }
 
@@ -88,8 +198,15 @@ fn check_heading(names: [Text], needed: [Text]) {
   }
 }
 
-fn span_of(arrival: time.Date, nights: Nights) -> Span {
-  Span.starting(arrival.day_number(), nights) else fail Problem("it ends after the year 9999")
+fn span_of(file: Str, line: Int, arrival: time.Date, nights: Nights) -> Span {
+  Span.starting(arrival.day_number(), nights)
+    else fail bad_row(file, line, "it ends after the year 9999")
 }
 
-fn unlisted(name: Str) -> Problem { Problem("{name} isn't in hotels.csv") }
+fn unlisted(file: Str, line: Int, name: Str) -> Problem {
+  bad_row(file, line, "{name} isn't in hotels.csv")
+}
+
+fn bad_row(file: Str, line: Int, reason: Str) -> Problem {
+  Problem("{file}, line {line}: {reason}")
+}

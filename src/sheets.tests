@@ -148,3 +148,14 @@ test "every row of stays.csv reaches its hotel, or else the load is refused" (
     for day in 1..tally.size { expect listings[at].hotel.booked_on(june(day)) == tally[day] }
   }
 }
+
+test "every row of demand.csv reaches its own hotel" (lines: Lines) {
+  demand = lines.map(line => "{line.text(:usual, none)},99.50").join("\n")
+  for at, listing in with_rows("Inn,6,0\nLodge,6,0", demand: demand).parse(june(1)) {
+    expect listing.forecast.demand == lines
+      .filter(line => Int(line.at_lodge) == at)
+      .map(
+        line => demand_of(line.day, line.nights, outlook.RoomCount.units(line.rooms * 100), 99.5)
+      )
+  }
+}
