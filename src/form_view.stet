@@ -65,7 +65,7 @@ fn preview(current: Desk, form: OfferForm, rooms: Block) {
   :priced(found) = appraisal else return
   if not current.property(form.slot).forecast.covers(rooms.span) { summary_view.forecast_warning() }
   rate = form.chosen_rate(current, rooms) catch _ { return ui.label("Type a rate.") }
-  summary_view.gain_line("A rate of {dollars(rate)}", found.gain(rooms, rate))
+  summary_view.gain_line("A rate of {dollars(rate)}", found.gain(rate))
 }
 
 pub fn question(title: Str, details: Str, yes: Str, no: Str) -> Reply {

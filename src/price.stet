@@ -5,23 +5,40 @@ import ./outlook { Displaced, parts_per_room }
 
 // `lost_margin` is what the displaced stays would have earned, less what's earned in the gaps that
 // they leave. `own_cost` is the cost of the group's rooms.
-pub data Price {
-  displaced: List<Displaced>,
-  lost_margin: Money,
-  own_cost: Money,
-  break_even: Money,
+pub type Price {
+  pub readonly group: Block,
+  pub readonly room_cost: Rate,
+  pub readonly displaced: List<Displaced>,
+  pub readonly lost_margin: Money,
+  pub readonly own_cost: Money,
+  pub readonly break_even: Money,
+}
+  // The break-even rate is the lowest, to the cent, at which the hotel is no worse off.
+  claim exact_gain(@group, @room_cost, @displaced, @break_even.units) >= 0
+  claim exact_gain(@group, @room_cost, @displaced, @break_even.units - 1) < 0
+  claim @own_cost.units == @room_cost.units * (@group.rooms * @group.span.nights)
+  claim 0 <= @lost_margin.units * 100 - exact_loss(@displaced) < 100
+
+// These two are in hundredths of a cent, and `rate` is in cents.
+spec fn exact_gain(group: Block, room_cost: Rate, displaced: [Displaced], rate: Int) -> Int {
+  (rate - room_cost.units) * (group.rooms * group.span.nights) * 100 - exact_loss(displaced)
+}
+
+spec fn exact_loss(displaced: [Displaced]) -> Int {
+  displaced.sum(each => each.lost.units * each.margin.units)
 }
 
 pub fn Price.new(group: Block, room_cost: Rate, take displaced: List<Displaced>) -> Price {
-  claim pays_its_way(result.break_even.units, group, room_cost, displaced)
-  claim not pays_its_way(result.break_even.units - 1, group, room_cost, displaced)
+  claim result.group == group and result.room_cost == room_cost and result.displaced == displaced
 
   // Parts of a room can lose parts of a cent, so this rounds only once they're added up.
-  var exact_loss: i128 = 0
-  for stays in displaced { exact_loss += i128(stays.lost.units) * stays.margin.units }
+  var loss: i128 = 0
+  for stays in displaced { loss += i128(stays.lost.units) * stays.margin.units }
 
-  lost_margin = Money.units(Int((exact_loss + parts_per_room - 1).floor_div(parts_per_room)))
+  lost_margin = Money.units(Int((loss + parts_per_room - 1).floor_div(parts_per_room)))
   Price {
+    group,
+    room_cost,
     displaced,
     lost_margin,
     own_cost: room_cost * group.room_nights(),
@@ -29,13 +46,13 @@ pub fn Price.new(group: Block, room_cost: Rate, take displaced: List<Displaced>)
   }
 }
 
-// At this rate, in cents, the hotel earns at least as much with the group as without it.
-spec fn pays_its_way(rate: Int, group: Block, room_cost: Rate, displaced: [Displaced]) -> Bool {
-  (rate - room_cost.units) * (group.rooms * group.span.nights) * 100
-    >= displaced.sum(each => each.lost.units * each.margin.units)
-}
-
 // How much better off the hotel is with the group at this rate.
-pub fn Price.gain(self, group: Block, rate: Rate) -> Money {
-  rate * group.room_nights() - @own_cost - @lost_margin
+pub fn Price.gain(self, rate: Rate) -> Money {
+  // It's a loss exactly when the rate is below break-even.
+  claim (result < 0) == (rate < @break_even)
+
+  // It's never overstated, and is less than a cent short.
+  claim 0 <= exact_gain(@group, @room_cost, @displaced, rate.units) - result.units * 100 < 100
+
+  rate * @group.room_nights() - @own_cost - @lost_margin
 }

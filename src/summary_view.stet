@@ -58,7 +58,7 @@ pub fn verdict(
   ui.label("Lost margin {dollars(found.lost_margin)}")
   ui.label("Cost of the group's rooms {dollars(found.own_cost)}")
   if request.budget is some(budget) {
-    gain_line("Their {dollars(budget)} budget", found.gain(request.block, budget))
+    gain_line("Their {dollars(budget)} budget", found.gain(budget))
   }
 
   if not place.forecast.covers(request.block.span) { forecast_warning() }

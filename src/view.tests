@@ -111,6 +111,14 @@ test "a quote proposes a rate that breaks even, holds the rooms and writes a let
   expect restarted(june(8)).free_on(12) == 10 and restarted(june(9)).free_on(12) == 50
 }
 
+test "a counteroffer's gain is for its own rooms, and turns to a loss a cent below break-even" {
+  var agent = Agent.new([wedding()])
+  screen = agent.press("c\r2\r33\r")
+  expect screen.contains("Break-even rate $137.88") and screen.contains("$200.00 gains $4,100.00")
+  expect agent.press("137.88").contains("A rate of $137.88 gains $0.08")
+  expect agent.press("\x15137.87").contains("A rate of $137.87 loses $0.58")
+}
+
 test "a digit counters with that date, and the offer expires by the arrival" {
   var agent = Agent.new([wedding()])
   expect agent.press("5\r\r35\r\r\r\r").contains("Sat 5 Jun 35×1 held to 5 Jun")
