@@ -1,4 +1,5 @@
-import ./fixtures { block_of, demand_of, june }
+import ./fixtures { block_of, demand_of, june, offer_of, request_for }
+import ./inquiry { Inquiry, Status }
 import ./money { Money, Rate }
 
 // A hotel of 50 rooms on 1 June.
@@ -107,4 +108,91 @@ test "the price agrees with trying every way to fill the hotel" (
   found = inn.price_of(wanted)
   expect found.lost_margin.units == loss
   expect found.break_even.units == 200 + loss.ceil_div(group.rooms * group.nights)
+}
+
+// This model counts in quarters of a room, and its today is 2 June.
+type AnyDay = Int where 1 <= it <= 7
+type Quarters = Int where 0 <= it <= 5
+type Standing = booked | offered | confirmed | expired | waiting | declined
+data PartStay { day: AnyDay, nights: Few, quarters: Quarters, cents: u8 }
+data Holder { day: AnyDay, nights: Few, standing: Standing }
+
+fn without_quarters(free: [Int], day: Int, nights: Int, quarters: Int) -> List<Int> {
+  List.filled_by(free.size, night => free[night] - quarters * Int(day <= night < day + nights))
+}
+
+// In quarters of a cent, at a room cost of 20 cents.
+fn most_quarters_earned(stays: [PartStay], free: [Int]) -> Int {
+  stay = stays.first() else return 0
+  var best = 0
+  for count in 0..=if stay.day < 2 { 0 } else { stay.quarters } {
+    left = without_quarters(free, stay.day, stay.nights, count)
+    if left.any(quarters => quarters < 0) { break }
+    earned = count * stay.nights * (Int(stay.cents) - 20)
+    best = max(best, earned + most_quarters_earned(stays[1..], left))
+  }
+
+  best
+}
+
+// Gives it one room, or an inquiry about one.
+fn Holder.add_to(self, edit place: Hotel) {
+  rooms = block_of(@day, @nights, 1)
+  status: Status = match @standing {
+    :booked => return place.add_stay(rooms)
+    :offered => :offered(offer_of(rooms, 2))
+    :confirmed => :confirmed(offer_of(rooms, 1))
+    :expired => :expired(offer_of(rooms, 1))
+    :waiting => :waiting
+    :declined => :declined
+  }
+
+  // What it asked for isn't what it holds.
+  place.add_inquiry(Inquiry { number: 1, request: request_for(block_of(3, 3, 2)), status })
+}
+
+test "the price agrees too with holds, parts of a room and demand that's past" (
+  stays: [PartStay; 5],
+  holders: [Holder; 3],
+  day: AnyDay,
+  nights: Few,
+) {
+  var small = Hotel.new("Small", 3), free = List.filled(10, 12)
+  for holder in holders {
+    holder.add_to(edit small)
+    if holder.standing is :booked | :offered | :confirmed {
+      free = without_quarters(free, holder.day, holder.nights, 4)
+    }
+  }
+
+  demand = stays.map(each => {
+    rooms = outlook.RoomCount.units(each.quarters * 25)
+    demand_of(each.day, each.nights, rooms, Money.units(each.cents))
+  })
+
+  inn = Property.new(small, Frozen.of(Forecast { room_cost: 0.20, demand }), june(2))
+  best = most_quarters_earned(stays, free)
+  for rooms in 1..=3 {
+    group = block_of(day, nights, rooms)
+    left = without_quarters(free, day, nights, rooms * 4)
+    if day < 2 {
+      expect inn.appraise(group) is :passed
+    } else if left.any(quarters => quarters < 0) {
+      expect inn.appraise(group) is :no_room(_)
+    } else {
+      inn.expect_price(group, best - most_quarters_earned(stays, left), left)
+    }
+  }
+}
+
+fn Property.expect_price(self, group: Block, quarter_cents_lost: Int, quarters_left: [Int]) {
+  found = @price_of(group)
+  expect found.lost_margin.units == quarter_cents_lost.ceil_div(4)
+  expect found.break_even.units == 20 + quarter_cents_lost.ceil_div(4 * group.room_nights())
+
+  // The working that's shown has to fit beside the group on every night.
+  for day, quarters in quarters_left {
+    lost = found.displaced.filter(each => each.span.covers(june(day))).sum(each => each.lost)
+    expect 0 <= (@outlook.expected_on(june(day)) - lost).units <= quarters * 25
+  }
 }
