@@ -2,7 +2,7 @@
 import ./mix { Kind, earned, fits, is_best }
 import ./solver { Solver }
 
-pub type Fill { pub readonly kinds: List<Kind>, free: List<Int>, solver: Solver }
+pub type Fill { pub readonly kinds: List<Kind>, pub readonly free: List<Int>, solver: Solver }
   claim is_best(@kinds, @free, @solver.taken)
 
 pub fn Fill.new(take kinds: List<Kind>, take free: List<Int>) -> Fill {
@@ -38,7 +38,7 @@ pub fn Fill.with_group(self, first: Size, end: Size, rooms: Size) -> List<Int> {
   solved.taken
 }
 
-fn left_free(free: [Int], first: Size, end: Size, rooms: Size) -> List<Int> {
+pub fn left_free(free: [Int], first: Size, end: Size, rooms: Size) -> List<Int> {
   claim result.size == free.size
   claim every night, left in result {
     free[night] - left == if first <= night < end { rooms } else { 0 }

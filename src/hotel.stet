@@ -20,11 +20,11 @@ spec fn held(inquiries: [Inquiry], night: Int) -> Int {
   inquiries.sum(each => each.status.rooms_on(night))
 }
 
-spec fn Hotel.taken(self, night: Int) -> Int {
+pub spec fn Hotel.taken(self, night: Int) -> Int {
   (@booked.get(night) else 0) + held(@inquiries, night)
 }
 
-spec fn Hotel.has_room(self, wanted: Block) -> Bool {
+pub spec fn Hotel.has_room(self, wanted: Block) -> Bool {
   every night in wanted.span.arrival..wanted.span.departure() {
     @taken(night) + wanted.rooms <= @capacity
   }

@@ -1,5 +1,8 @@
 // How a hotel's free rooms are expected to fill, and which stays a group would push out.
+part proofs/outlook
+
 import ./block { Block, Span }
+import ./calendar { Measure, amount, earned, fits, for_sale, is_best, total }
 import ./dates { Day }
 import ./fill { Fill }
 import ./hotel { Hotel }
@@ -30,29 +33,100 @@ pub fn Forecast.covers(self, span: Span) -> Bool {
 pub data Displaced { span: Span, rate: Rate, margin: Money, lost: RoomCount }
 
 // A run of nights that overlapping stays tie together. What happens in one can't affect another.
-data Stretch { start: Day, end: Day, demand: List<Demand>, filled: Fill }
+data Stretch { start: Day, end: Day, first_row: Size, end_row: Size, filled: Fill }
 
-pub type Outlook { stretches: List<Stretch> }
+pub type Outlook {
+  pub readonly place: ProofOnly<Hotel>,
+  pub readonly room_cost: Rate,
+  // The rows that the hotel might take, in order of arrival.
+  pub readonly demand: List<Demand>,
+  // How many stays of each row get a room if there's no new group.
+  pub readonly without_group: List<Int>,
+  stretches: List<Stretch>,
+}
+  claim is_best(@demand, @room_cost, @place, none, @without_group)
+  claim follow_on(@stretches, @demand, @room_cost, @place)
+  claim rows_before(@stretches, @stretches.size) == @demand.size
 
 pub fn Outlook.new(place: Hotel, forecast: Forecast, today: Day) -> Outlook {
+  claim result.is_for(place, forecast, today)
+
   coming = forecast.demand
     .filter(row => row.span.arrival >= today and row.rate >= forecast.room_cost)
     .sorted_by(row => row.span.arrival)
 
+  stretches = split(place, coming, forecast.room_cost, today)
+  Outlook {
+    place: proof_only(place),
+    room_cost: forecast.room_cost,
+    demand: coming,
+    without_group: fill_each(
+      stretches,
+      none,
+      proof_only(coming),
+      proof_only(forecast.room_cost),
+      proof_only(place),
+    ),
+    stretches,
+  }
+}
+
+// It has each row of the forecast once, but for those that were due earlier or would lose money.
+pub spec fn Outlook.is_for(self, place: Hotel, forecast: Forecast, today: Day) -> Bool {
+  identical(@place, place)
+    and @room_cost == forecast.room_cost
+    and is_permutation(
+      @demand,
+      forecast.demand.filter(row => row.span.arrival >= today and row.rate >= forecast.room_cost),
+    )
+}
+
+fn split(place: Hotel, demand: [Demand], room_cost: Rate, today: Day) -> List<Stretch> {
+  proved require every i in 0..demand.size {
+    every j in i..demand.size { demand[i].span.arrival <= demand[j].span.arrival }
+  }
+
+  claim follow_on(result, demand, room_cost, place)
+    and rows_before(result, result.size) == demand.size
+
   var stretches = List<Stretch>(), first = 0, end = today
-  for index, row in coming {
+  for index, row in demand {
+    invariant follow_on(stretches, demand, room_cost, place)
+    invariant first == rows_before(stretches, stretches.size) and 0 <= first <= index
+    invariant if first < demand.size {
+      index < demand.size and parts_at(demand, first, demand[first].span.arrival)
+    }
+
+    invariant every k in 0..index { demand[k].span.arrival + demand[k].span.nights <= end }
+
     end = max(end, row.span.departure())
-    if coming.get(index + 1) is some(next) and next.span.arrival < end { continue }
-    stretches.push(Stretch.new(place, coming[first..index + 1], end, forecast.room_cost))
+    if demand.get(index + 1) is some(next) and next.span.arrival < end { continue }
+    stretches.push(Stretch.new(place, demand, first, index + 1, end, room_cost))
     first = index + 1
   }
 
-  Outlook { stretches }
+  stretches
 }
 
-fn Stretch.new(place: Hotel, demand: [Demand], end: Day, room_cost: Rate) -> Stretch {
-  start = demand[0].span.arrival
-  kinds = demand.map(row => Kind {
+fn Stretch.new(
+  place: Hotel,
+  demand: [Demand],
+  first_row: Size,
+  end_row: Size,
+  end: Day,
+  room_cost: Rate,
+) -> Stretch {
+  require first_row < end_row <= demand.size
+  proved require parts_at(demand, first_row, demand[first_row].span.arrival)
+  proved require every k in first_row..end_row {
+    demand[k].span.arrival + demand[k].span.nights <= end
+  }
+
+  claim result.first_row == first_row and result.end_row == end_row
+  claim result.is_part_of(demand, room_cost, place)
+
+  start = demand[first_row].span.arrival
+  kinds = demand[first_row..end_row].map(row => Kind {
     first: row.span.arrival - start,
     end: row.span.departure() - start,
     wanted: row.rooms.units,
@@ -60,35 +134,117 @@ fn Stretch.new(place: Hotel, demand: [Demand], end: Day, room_cost: Rate) -> Str
   })
 
   free = List.filled_by(end - start, night => place.free_on(start + night) * parts_per_room)
-  Stretch { start, end, demand, filled: Fill.new(kinds, free) }
+  Stretch { start, end, first_row, end_row, filled: Fill.new(kinds, free) }
 }
 
-// In order of arrival. The hotel has to have room for the group.
+fn fill_each(
+  stretches: [Stretch],
+  group: Block?,
+  demand: ProofOnly<List<Demand>>,
+  room_cost: ProofOnly<Rate>,
+  place: ProofOnly<Hotel>,
+) -> List<Int> {
+  proved require follow_on(stretches, demand, room_cost, place), leaves_room(place, group)
+  proved require rows_before(stretches, stretches.size) == demand.size
+  claim is_best(demand, room_cost, place, group, result)
+
+  var taken = List<Int>()
+  for index, stretch in stretches {
+    invariant taken.size == rows_before(stretches, index) and taken.size <= demand.size
+    invariant is_best(demand[..taken.size], room_cost, place, group, taken)
+
+    added = stretch.best_mix(group, demand, room_cost, place)
+    spec before = taken
+    taken.extend(added)
+    prove taken[..stretch.first_row] == before and taken[stretch.first_row..] == added
+    proof bests_join(
+      demand[..stretch.end_row],
+      room_cost,
+      place,
+      group,
+      taken,
+      stretch.first_row,
+      stretch.start,
+    )
+  }
+
+  taken
+}
+
+fn Stretch.best_mix(
+  self,
+  group: Block?,
+  demand: ProofOnly<List<Demand>>,
+  room_cost: ProofOnly<Rate>,
+  place: ProofOnly<Hotel>,
+) -> List<Int> {
+  proved require @is_part_of(demand, room_cost, place), leaves_room(place, group)
+  claim is_best(demand[@first_row..@end_row], room_cost, place, group, result)
+
+  if group is some(rooms) {
+    first = max(rooms.span.arrival, @start) - @start
+    end = min(rooms.span.departure(), @end) - @start
+    if first < end {
+      taken = @filled.with_group(first, end, rooms.rooms * parts_per_room)
+      proof same_best(
+        @filled.kinds,
+        fill.left_free(@filled.free, first, end, rooms.rooms * parts_per_room),
+        demand[@first_row..@end_row],
+        room_cost,
+        place,
+        group,
+        @start,
+        taken,
+      )
+      return taken
+    }
+  }
+
+  proof same_best(
+    @filled.kinds,
+    @filled.free,
+    demand[@first_row..@end_row],
+    room_cost,
+    place,
+    group,
+    @start,
+    @filled.without_group(),
+  )
+  @filled.without_group()
+}
+
+// How many stays of each row get a room beside the group.
+pub fn Outlook.with_group(self, group: Block) -> List<Int> {
+  proved require @place.has_room(group)
+  claim is_best(@demand, @room_cost, @place, group, result)
+
+  fill_each(@stretches, group, proof_only(@demand), proof_only(@room_cost), @place)
+}
+
+// In order of arrival.
 pub fn Outlook.displaced_by(self, group: Block) -> List<Displaced> {
-  @stretches.flat_map(stretch => stretch.displaced_by(group))
-}
+  proved require @place.has_room(group)
 
-fn Stretch.displaced_by(self, group: Block) -> List<Displaced> {
-  first = max(group.span.arrival, @start) - @start
-  end = min(group.span.departure(), @end) - @start
-  if first >= end { return [] }
-
-  with_group = @filled.with_group(first, end, group.rooms * parts_per_room)
-  fill.changes(@filled.without_group(), with_group).map(change => Displaced {
-    span: @demand[change.kind].span,
-    rate: @demand[change.kind].rate,
-    margin: Money.units(@filled.kinds[change.kind].margin),
-    lost: RoomCount.units(change.lost),
+  fill.changes(@without_group, @with_group(group)).map(change => {
+    row = @demand[change.kind]
+    Displaced {
+      span: row.span,
+      rate: row.rate,
+      margin: (row.rate - @room_cost) * row.span.nights,
+      lost: RoomCount.units(change.lost),
+    }
   })
 }
 
 // The rooms that ordinary bookings are expected to take on a night, if there's no new group.
 pub fn Outlook.expected_on(self, night: Day) -> RoomCount {
-  stretch = @stretches.first_where(each => each.start <= night < each.end) else return 0
-  taken = stretch.filled.without_group()
+  claim result.units == total(@demand, @without_group, :room_on(night))
+
   var parts = 0
-  for index, row in stretch.demand {
-    if row.span.covers(night) { parts += taken[index] }
+  for index, row in @demand {
+    invariant parts == total(@demand[..index], @without_group, :room_on(night))
+
+    if row.span.covers(night) { parts += @without_group[index] }
   }
 
   RoomCount.units(parts)

@@ -16,6 +16,7 @@ pub type Property {
   // One for each of the hotel's inquiries, which is none unless it's waiting.
   pub readonly appraisals: List<Appraisal?>,
 }
+  claim @outlook.is_for(@hotel, @forecast.value, @today)
   // No waiting inquiry has a price that's out of date.
   claim identical(@outlook, Outlook.new(@hotel, @forecast.value, @today))
   claim @appraisals.size == @hotel.inquiries.size and every index, each in @hotel.inquiries {
@@ -49,6 +50,8 @@ fn appraise(
   today: Day,
   group: Block,
 ) -> Appraisal {
+  proved require expected.is_for(place, forecast, today)
+
   if group.span.arrival < today { return :passed }
   if place.shortage(group) is some(shortage) { return :no_room(shortage) }
   :priced(Price.new(group, forecast.room_cost, expected.displaced_by(group)))
