@@ -4,7 +4,7 @@ part proofs/outlook
 import ./block { Block, Span }
 import ./calendar { Measure, amount, earned, fits, for_sale, is_best, total }
 import ./dates { Day }
-import ./fill { Fill }
+import ./fill { Change, Fill }
 import ./hotel { Hotel }
 import ./mix { Kind }
 import ./money { Money, Rate }
@@ -225,7 +225,18 @@ pub fn Outlook.with_group(self, group: Block) -> List<Int> {
 pub fn Outlook.displaced_by(self, group: Block) -> List<Displaced> {
   proved require @place.has_room(group)
 
-  fill.changes(@without_group, @with_group(group)).map(change => {
+  // The list is the whole difference between the two calendars, in money and on every night.
+  spec after = @with_group(group)
+  claim margin_lost(result)
+    == earned(@demand, @without_group, @room_cost) - earned(@demand, after, @room_cost)
+  claim every night: Int {
+    rooms_lost(result, night)
+      == total(@demand, @without_group, :room_on(night)) - total(@demand, after, :room_on(night))
+  }
+
+  taken = @with_group(group)
+  changes = fill.changes(@without_group, taken)
+  displaced = changes.map(change => {
     row = @demand[change.kind]
     Displaced {
       span: row.span,
@@ -234,6 +245,32 @@ pub fn Outlook.displaced_by(self, group: Block) -> List<Displaced> {
       lost: RoomCount.units(change.lost),
     }
   })
+
+  proof changes_add_up(
+    changes,
+    @demand,
+    @without_group,
+    taken,
+    :margin_over(@room_cost),
+    @demand.size,
+  )
+  prove every night: Int {
+    rooms_lost(displaced, night)
+      == total(@demand, @without_group, :room_on(night)) - total(@demand, taken, :room_on(night))
+  } by {
+    changes_add_up(changes, @demand, @without_group, taken, :room_on(night), @demand.size)
+  }
+
+  displaced
+}
+
+// In hundredths of a cent.
+pub spec fn margin_lost(displaced: [Displaced]) -> Int {
+  displaced.sum(each => each.lost.units * each.margin.units)
+}
+
+spec fn rooms_lost(displaced: [Displaced], night: Int) -> Int {
+  displaced.sum(each => if each.span.covers(night) { each.lost.units } else { 0 })
 }
 
 // The rooms that ordinary bookings are expected to take on a night, if there's no new group.

@@ -1,7 +1,7 @@
 // What a group has to pay to make up for the stays that it pushes out.
 import ./block { Block }
 import ./money { Money, Rate }
-import ./outlook { Displaced, parts_per_room }
+import ./outlook { Displaced, margin_lost, parts_per_room }
 
 // `lost_margin` is what the displaced stays would have earned, less what's earned in the gaps that
 // they leave. `own_cost` is the cost of the group's rooms.
@@ -17,15 +17,11 @@ pub type Price {
   claim exact_gain(@group, @room_cost, @displaced, @break_even.units) >= 0
   claim exact_gain(@group, @room_cost, @displaced, @break_even.units - 1) < 0
   claim @own_cost.units == @room_cost.units * (@group.rooms * @group.span.nights)
-  claim 0 <= @lost_margin.units * 100 - exact_loss(@displaced) < 100
+  claim 0 <= @lost_margin.units * 100 - margin_lost(@displaced) < 100
 
-// These two are in hundredths of a cent, and `rate` is in cents.
+// In hundredths of a cent, for a rate in cents.
 spec fn exact_gain(group: Block, room_cost: Rate, displaced: [Displaced], rate: Int) -> Int {
-  (rate - room_cost.units) * (group.rooms * group.span.nights) * 100 - exact_loss(displaced)
-}
-
-spec fn exact_loss(displaced: [Displaced]) -> Int {
-  displaced.sum(each => each.lost.units * each.margin.units)
+  (rate - room_cost.units) * (group.rooms * group.span.nights) * 100 - margin_lost(displaced)
 }
 
 pub fn Price.new(group: Block, room_cost: Rate, take displaced: List<Displaced>) -> Price {

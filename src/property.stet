@@ -1,8 +1,10 @@
 // A hotel on one day, with a price for each waiting inquiry. It can't be edited, so the only way to
 // hold or release rooms is to make a new one, which prices them all again.
 import ./block { Block }
+import ./calendar
 import ./dates { Day }
 import ./hotel { Hotel, Shortage }
+import ./money { Money }
 import ./outlook { Forecast, Outlook }
 import ./price { Price }
 
@@ -40,7 +42,41 @@ pub fn Property.new(take place: Hotel, take forecast: Frozen<Forecast>, today: D
 }
 
 pub fn Property.appraise(self, group: Block) -> Appraisal {
+  claim (result is :passed) == (group.span.arrival < @today)
+  claim (result is :priced(_)) == (group.span.arrival >= @today and @hotel.has_room(group))
+
+  // At the break-even rate the hotel is no worse off with the group, and at a cent less it is.
+  claim if result is :priced(found) {
+    found.group == group
+      and @is_best(none, @outlook.without_group)
+      and @is_best(group, @outlook.with_group(group))
+      and @is_break_even(
+        found.break_even,
+        group,
+        @outlook.without_group,
+        @outlook.with_group(group),
+      )
+  }
+
   appraise(@hotel, @forecast.value, @outlook, @today, group)
+}
+
+spec fn Property.is_best(self, group: Block?, taken: [Int]) -> Bool {
+  calendar.is_best(@outlook.demand, @forecast.room_cost, @hotel, group, taken)
+}
+
+spec fn Property.is_break_even(
+  self,
+  rate: Money,
+  group: Block,
+  without: [Int],
+  beside: [Int],
+) -> Bool {
+  alone = calendar.earned(@outlook.demand, without, @forecast.room_cost)
+  others = calendar.earned(@outlook.demand, beside, @forecast.room_cost)
+  room_nights = group.rooms * group.span.nights
+  margin = rate.units - @forecast.room_cost.units
+  others + 100 * room_nights * (margin - 1) < alone <= others + 100 * room_nights * margin
 }
 
 fn appraise(

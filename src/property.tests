@@ -1,6 +1,6 @@
 import ./fixtures { block_of, demand_of, june, offer_of, request_for }
 import ./inquiry { Inquiry, Status }
-import ./money { Money, Rate }
+import ./money { Rate }
 
 // A hotel of 50 rooms on 1 June.
 fn inn_expecting(demand: [outlook.Demand], room_cost: Rate = 0) -> Property {

@@ -248,3 +248,45 @@ proof fn bests_join(
     total_splits(demand, other, cut, :margin_over(room_cost))
   }
 }
+
+// What the changes to the first `count` rows take from a total.
+spec fn changed(changes: [Change], demand: [Demand], measure: Measure, count: Int) -> Int {
+  changes.sum(change => if change.kind < count and demand.get(change.kind) is some(row) {
+    change.lost * amount(row, measure)
+  } else {
+    0
+  })
+}
+
+spec fn lost_from(changes: [Change], k: Int) -> Int {
+  changes.sum(change => if change.kind == k { change.lost } else { 0 })
+}
+
+proof fn one_more_row(changes: [Change], demand: [Demand], measure: Measure, k: Int) {
+  require 0 <= k < demand.size
+  claim changed(changes, demand, measure, k + 1)
+    == changed(changes, demand, measure, k) + lost_from(changes, k) * amount(demand[k], measure)
+
+  if changes.size > 0 {
+    one_more_row(changes[..changes.size - 1], demand, measure, k)
+  }
+}
+
+proof fn changes_add_up(
+  changes: [Change],
+  demand: [Demand],
+  before: [Int],
+  after: [Int],
+  measure: Measure,
+  count: Int,
+) {
+  require 0 <= count <= demand.size, before.size == demand.size, after.size == demand.size
+  require every k in 0..demand.size { lost_from(changes, k) == before[k] - after[k] }
+  claim changed(changes, demand, measure, count)
+    == total(demand[..count], before, measure) - total(demand[..count], after, measure)
+
+  if count > 0 {
+    changes_add_up(changes, demand, before, after, measure, count - 1)
+    one_more_row(changes, demand, measure, count - 1)
+  }
+}
