@@ -1,13 +1,16 @@
 // All of the agent's hotels, with one queue of inquiries for them.
 import unicode
 import ./dates { Day }
-import ./hotel { Hotel, Shortage }
+import ./hotel { Hotel }
 import ./inquiry { Inquiry, Status }
 import ./problem { Problem }
 import ./property { Appraisal, Property }
+import ./restore { Bumped }
 import ./sheets { Listing }
 
 pub type Desk { pub readonly today: Day, pub readonly properties: List<Frozen<Property>> }
+  // Every hotel is priced as of the desk's own day.
+  claim every place in @properties { place.today == @today }
 
 // Where an inquiry is: its hotel's index, and its own index there.
 pub data Slot { property: Size, index: Size }
@@ -15,53 +18,71 @@ pub data Slot { property: Size, index: Size }
 // An inquiry, with the name of its hotel.
 pub data Record { hotel: Text, inquiry: Inquiry }
 
-// An offer or a confirmed group for which the spreadsheets no longer leave room.
-pub data Bumped { inquiry: Inquiry, shortage: Shortage }
-
 // The inquiries that were bumped are waiting again on this desk, so ask before using it. `expired`
 // has the numbers of those whose offers ran out since they were saved.
 pub data Opening { desk: Desk, bumped: List<Bumped>, expired: List<Size> }
 
-// Gives the inquiries their rooms back: confirmed groups first, and then the oldest offers.
-pub fn open(take listings: List<Listing>, records: [Record], today: Day) -> Opening {
-  keys = listings.map(listing => unicode.name_key(listing.hotel.name))
-  var bumped = List<Bumped>()
-  for record in records.sorted_by(each => seniority(each.inquiry)) {
-    index = keys.find(unicode.name_key(record.hotel))
-      else fail Problem("{record.hotel} has inquiries, but isn't in hotels.csv")
+// Gives each hotel its inquiries back, with their rooms if those are still free.
+pub fn open(listings: [Listing], records: [Record], today: Day) -> Opening {
+  require listings.all(listing => listing.hotel.inquiries.is_empty())
 
-    current = brought_up_to(record.inquiry, today)
-    edit place = listings[index].hotel
-    place.add_inquiry(current) catch shortage {
-      bumped.push(Bumped { inquiry: current, shortage })
-      place.add_inquiry(Inquiry { ..current, status: :waiting }) catch _ {
-        panic("a waiting inquiry needs no rooms")
+  claim if succeeds {
+    result.desk.today == today and result.desk.properties.size == listings.size
+  }
+
+  claim succeeds == every record in records {
+    any listing in listings { is_same_name(listing.hotel.name, record.hotel) }
+  }
+
+  claim if succeeds and sort_out(listings, records) returns piles {
+    every at, place in result.desk.properties {
+      identical(place.forecast.value, listings[at].forecast)
+        and place.hotel.has_same_stays(listings[at].hotel)
+        and restore.is_restored(place.hotel, piles[at], today, result.bumped)
+    }
+  }
+
+  piles = sort_out(listings, records)
+  var properties = List<Frozen<Property>>(), bumped = List<Bumped>()
+  for at, listing in listings {
+    var place = listing.hotel
+    bumped += restore.add_saved(edit place, piles[at], today)
+    properties.push(Frozen.of(Property.new(place, Frozen.of(listing.forecast), today)))
+  }
+
+  Opening { desk: Desk { today, properties }, bumped, expired: expiring_by(records, today) }
+}
+
+// The inquiries of each hotel.
+fn sort_out(listings: [Listing], records: [Record]) -> List<List<Inquiry>> {
+  claim if succeeds {
+    result.size == listings.size and result.sum(pile => pile.size) == records.size
+  }
+
+  claim if succeeds {
+    every record in records {
+      any at, pile in result {
+        pile.has(record.inquiry) and is_same_name(listings[at].hotel.name, record.hotel)
       }
     }
   }
 
-  properties =
-    listings.map(each => Frozen.of(Property.new(each.hotel, Frozen.of(each.forecast), today)))
-  Opening { desk: Desk { today, properties }, bumped, expired: expiring_by(records, today) }
+  var piles = List.filled(listings.size, List<Inquiry>())
+  for record in records {
+    at = listings.find_where(listing => is_same_name(listing.hotel.name, record.hotel))
+      else fail Problem("{record.hotel} has inquiries, but isn't in hotels.csv")
+    piles[at].push(record.inquiry)
+  }
+
+  piles
 }
+
+fn is_same_name(one: Str, other: Str) -> Bool { unicode.name_key(one) == unicode.name_key(other) }
 
 pub fn expiring_by(records: [Record], day: Day) -> List<Size> {
   records
     .filter(record => record.inquiry.status is :offered(offer) and not offer.is_live(day))
     .map(record => record.inquiry.number)
-}
-
-fn seniority(holder: Inquiry) -> (Bool, Int, Int) {
-  (holder.status is :offered(_), holder.status.offer()?.made else dates.last_day, holder.number)
-}
-
-// A group that has left holds nothing, so it can't stop a hotel from shrinking later.
-fn brought_up_to(saved: Inquiry, today: Day) -> Inquiry {
-  if saved.status is :confirmed(offer) and offer.block.span.departure() <= today {
-    return Inquiry { ..saved, status: :departed(offer) }
-  }
-
-  saved.as_of(today)
 }
 
 pub fn Desk.records(self) -> List<Record> {

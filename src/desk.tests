@@ -113,3 +113,72 @@ test "the free rooms agree with a tally, whatever the agent does" (steps: [Step;
     }
   }
 }
+
+// The model opens the desk on 3 June, and picks the most senior hold that's left, one at a time.
+type Standing = waiting | offered | confirmed | expired | declined
+
+data Saved {
+  at_lodge: Bool,
+  standing: Standing,
+  day: Few,
+  nights: Few,
+  tens: Few,
+  made: Few,
+  expires: Few,
+}
+
+fn Saved.record(self, number: Size) -> Record {
+  terms = inquiry.Offer {
+    ..offer_of(block_of(@day + 1, @nights, @tens * 10), @expires + 1),
+    made: june(@made - 2),
+  }
+
+  status: Status = match @standing {
+    :waiting => :waiting
+    :offered => :offered(terms)
+    :confirmed => :confirmed(terms)
+    :expired => :expired(terms)
+    :declined => :declined
+  }
+
+  Record { ..record_of(number, 1, status), hotel: if @at_lodge { "Lodge" } else { "Inn" } }
+}
+
+test "opening changes only the offers that ran out, the groups that left and the holds that don't fit" (
+  saved: [Saved; 7],
+  is_reversed: Bool,
+) {
+  var expected = List.filled_by(saved.size, at => saved[at].record(at + 1))
+  opening =
+    opened(if is_reversed { expected.reversed() } else { expected }, "Inn,2027-06-04,1,10", day: 3)
+
+  var holders = List<Int>(), lapsed = List<Size>()
+  for at, each in saved {
+    edit status = expected[at].inquiry.status
+    if status is :offered(terms) and each.expires == 1 {
+      status = :expired(terms)
+      lapsed.push(at + 1)
+    } else if status is :confirmed(terms) and each.day == 1 and each.nights == 1 {
+      status = :departed(terms)
+    } else if each.standing is :offered | :confirmed {
+      holders.push(at)
+    }
+  }
+
+  var free = [List.filled(8, 50), List.filled(8, 20)], bumped = List<Size>()
+  free[0][4] -= 10
+  while holders.find_min_by(at => (saved[at].standing is :offered, saved[at].made)) is some(next) {
+    at = holders.remove(next)
+    Saved { at_lodge, day, nights, tens, .. } = saved[at]
+    edit rooms = free[Int(at_lodge)]
+    if rooms[day + 1..day + 1 + nights].all(left => left >= tens * 10) {
+      for night in day + 1..day + 1 + nights { rooms[night] -= tens * 10 }
+    } else {
+      expected[at].inquiry.status = :waiting
+      bumped.push(at + 1)
+    }
+  }
+
+  expect opening.desk.records() == expected and opening.expired.sorted() == lapsed
+  expect opening.bumped.map(each => each.inquiry.number).sorted() == bumped.sorted()
+}

@@ -16,7 +16,7 @@ pub type Hotel {
     (@booked.get(night) else 0) + held(@inquiries, night) <= @capacity
   }
 
-spec fn held(inquiries: [Inquiry], night: Int) -> Int {
+pub spec fn held(inquiries: [Inquiry], night: Int) -> Int {
   inquiries.sum(each => each.status.rooms_on(night))
 }
 
@@ -28,6 +28,11 @@ pub spec fn Hotel.has_room(self, wanted: Block) -> Bool {
   every night in wanted.span.arrival..wanted.span.departure() {
     @taken(night) + wanted.rooms <= @capacity
   }
+}
+
+// They differ at most in their inquiries.
+pub spec fn Hotel.has_same_stays(self, other: Hotel) -> Bool {
+  @name == other.name and @capacity == other.capacity and identical(@booked, other.booked)
 }
 
 // The first night on which a block doesn't fit.
@@ -56,6 +61,9 @@ pub fn Hotel.free_on(self, night: Int) -> Int {
 
 pub fn Hotel.shortage(self, wanted: Block) -> Shortage? {
   claim (result is none) == @has_room(wanted)
+  claim if result is some(short) {
+    short.free == @capacity - @taken(short.night) and 0 <= short.free < wanted.rooms_on(short.night)
+  }
 
   for night in wanted.span.arrival..wanted.span.departure() {
     free = @free_on(night)
@@ -100,6 +108,7 @@ fn add_rooms(edit booked: Map<Int, Size>, stay: Block) {
 pub fn Hotel.add_inquiry(edit self, take added: Inquiry) {
   claim fails == (added.status.held() is some(wanted) and not (old self).has_room(wanted))
   claim @inquiries == if succeeds { old @inquiries + [added] } else { old @inquiries }
+  claim @has_same_stays(old self)
 
   if added.status.held() is some(wanted) and @shortage(wanted) is some(shortage) { fail shortage }
   @inquiries.push(added)

@@ -1,0 +1,99 @@
+// Gives a hotel's saved inquiries their rooms back, after its spreadsheets have been read again.
+import ./dates { Day }
+import ./hotel { Hotel, Shortage, held }
+import ./inquiry { Inquiry, Status }
+
+// An offer or a confirmed group for which the spreadsheets no longer leave room.
+pub data Bumped { inquiry: Inquiry, shortage: Shortage }
+
+// Confirmed groups get rooms first, and then the oldest offers.
+pub fn add_saved(edit place: Hotel, saved: [Inquiry], today: Day) -> List<Bumped> {
+  require place.inquiries.is_empty()
+
+  claim place.has_same_stays(old place)
+  claim is_restored(place, saved, today, result)
+
+  line = in_line(saved, today)
+  var bumped = List<Bumped>()
+  for done, current in line {
+    invariant place.has_same_stays(old place) and place.inquiries.size == done
+    invariant every at in 0..done { had_its_turn(place, at, line[at], bumped) }
+
+    place.add_inquiry(current) catch shortage {
+      bumped.push(Bumped { inquiry: current, shortage })
+      place.add_inquiry(Inquiry { ..current, status: :waiting }) catch _ {
+        panic("a waiting inquiry needs no rooms")
+      }
+    }
+  }
+
+  bumped
+}
+
+// The hotel has each saved inquiry once, in the order in which they get rooms.
+pub spec fn is_restored(place: Hotel, saved: [Inquiry], today: Day, bumped: [Bumped]) -> Bool {
+  any line: List<Inquiry> {
+    is_line(line, saved, today)
+      and place.inquiries.size == line.size
+      and every at, current in line { had_its_turn(place, at, current, bumped) }
+  }
+}
+
+// It's left as it was, unless its rooms don't fit beside the stays and the holds that are ahead of
+// it. Then it's waiting, and is among those that the agent is asked about.
+spec fn had_its_turn(place: Hotel, at: Int, current: Inquiry, bumped: [Bumped]) -> Bool {
+  0 <= at < place.inquiries.size
+    and (place.inquiries[at] == current
+      or (place.inquiries[at] == Inquiry { ..current, status: :waiting } and any each in bumped {
+        night = each.shortage.night
+        each.inquiry == current
+          and each.shortage.free
+            == place.capacity - place.booked_on(night) - held(place.inquiries[..at], night)
+          and 0 <= each.shortage.free < current.status.rooms_on(night)
+      }))
+}
+
+spec fn is_line(line: [Inquiry], saved: [Inquiry], today: Day) -> Bool {
+  is_permutation(line, saved.map(each => Inquiry { ..each, status: status_by(each.status, today) }))
+    and every ahead in 0..line.size {
+      every behind in ahead..line.size { not outranks(line[behind], line[ahead]) }
+    }
+}
+
+// An overdue offer has expired, and a group whose last night is over has left.
+spec fn status_by(saved: Status, today: Day) -> Status {
+  match saved {
+    :offered(offer) if offer.expires < today => :expired(offer)
+    :confirmed(offer) if offer.block.span.arrival + offer.block.span.nights <= today =>
+      :departed(offer)
+    else => saved
+  }
+}
+
+spec fn outranks(one: Inquiry, other: Inquiry) -> Bool {
+  match (one.status, other.status) {
+    (:confirmed(_), :offered(_)) => true
+    (:confirmed(mine), :confirmed(theirs)) | (:offered(mine), :offered(theirs)) =>
+      mine.made < theirs.made or (mine.made == theirs.made and one.number < other.number)
+    else => false
+  }
+}
+
+fn in_line(saved: [Inquiry], today: Day) -> List<Inquiry> {
+  claim is_line(result, saved, today)
+
+  saved.map(each => brought_up_to(each, today)).sorted_by(each => seniority(each))
+}
+
+fn seniority(holder: Inquiry) -> (Bool, Int, Int) {
+  (holder.status is :offered(_), holder.status.offer()?.made else dates.last_day, holder.number)
+}
+
+// A group that has left holds nothing, so it can't stop a hotel from shrinking later.
+fn brought_up_to(saved: Inquiry, today: Day) -> Inquiry {
+  if saved.status is :confirmed(offer) and offer.block.span.departure() <= today {
+    return Inquiry { ..saved, status: :departed(offer) }
+  }
+
+  saved.as_of(today)
+}
