@@ -22,7 +22,7 @@
 - The proposed rate is the budget or the break-even rate, whichever is higher. With no budget, none is proposed. A rate below break-even is allowed, and its loss is shown.
 - The queue lists waiting inquiries first, oldest first. An arrow marks a rate that the latest change moved.
 - One bad row, stays that exceed capacity, or a missing hotel that has inquiries refuses the whole load. So does a spreadsheet whose first line doesn't name its columns, even an empty one. After a reload is refused or turned down, the earlier figures stay in use.
-- If new spreadsheets leave no room for what's held, the agent is asked before anything is released. Confirmed groups get rooms first, and then the oldest offers. Between two that were offered on the same day, the older inquiry wins.
+- If new spreadsheets leave no room for what's held, the agent is asked before anything is released. Confirmed groups get rooms first, and then the oldest offers. Between two that were offered on the same day, the older inquiry wins. If midnight passes before she answers, the question is worked out again, and goes away if everything now fits.
 - A change that can't be saved isn't made. Only one copy of the program can use a folder at a time.
 - Showing a letter writes its file again. A new offer gets a new file, and declining or withdrawing writes no letter.
 - The date never goes back while the program runs. Offers that expire under `--today` stay expired once a change is saved.

@@ -67,6 +67,16 @@ pub fn App.advance_to(edit self, today: Day) {
   if today <= @desk.today { return }
   @announce_expired(desk.expiring_by(@desk.records(), today))
   @show(@desk.on_day(today))
+
+  // Yesterday's question may no longer be the right one.
+  :bumping(earlier, is_starting) = @mode else return
+  opening = earlier.on_day(today)
+  if opening.bumped.is_empty() {
+    @show(opening.desk)
+    @mode = :queue
+  } else {
+    @mode = :bumping(opening, is_starting)
+  }
 }
 
 fn App.announce_expired(edit self, numbers: [Size]) {
@@ -140,7 +150,7 @@ pub fn App.reopen(edit self, slot: Slot) {
 }
 
 pub fn App.reload(edit self) {
-  opening = desk.open(@home.read_sheets().parse(@desk.today), @desk.records(), @desk.today)
+  opening = desk.open(@home.read_sheets(), @desk.records(), @desk.today)
   if opening.bumped.is_empty() {
     @show(opening.desk)
     @notice = :news("The spreadsheets were loaded, and the queue was priced again.")

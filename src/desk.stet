@@ -6,7 +6,7 @@ import ./inquiry { Inquiry, Status }
 import ./problem { Problem }
 import ./property { Appraisal, Property }
 import ./restore { Bumped }
-import ./sheets { Listing }
+import ./sheets { Listing, Sheets }
 
 pub type Desk { pub readonly today: Day, pub readonly properties: List<Frozen<Property>> }
   // Every hotel is priced as of the desk's own day.
@@ -20,28 +20,34 @@ pub data Record { hotel: Text, inquiry: Inquiry }
 
 // The inquiries that were bumped are waiting again on this desk, so ask before using it. `expired`
 // has the numbers of those whose offers ran out since they were saved.
-pub data Opening { desk: Desk, bumped: List<Bumped>, expired: List<Size> }
+pub type Opening {
+  pub readonly desk: Desk,
+  pub readonly bumped: List<Bumped>,
+  pub readonly expired: List<Size>,
+  files: Frozen<Sheets>,
+  records: List<Record>,
+}
 
 // Gives each hotel its inquiries back, with their rooms if those are still free.
-pub fn open(listings: [Listing], records: [Record], today: Day) -> Opening {
-  require listings.all(listing => listing.hotel.inquiries.is_empty())
-
-  claim if succeeds {
-    result.desk.today == today and result.desk.properties.size == listings.size
+pub fn open(take files: Sheets, records: [Record], today: Day) -> Opening {
+  claim if succeeds { result.desk.today == today and files.parse(today) returns _ }
+  claim if files.parse(today) returns listings {
+    succeeds == every record in records {
+      any listing in listings { is_same_name(listing.hotel.name, record.hotel) }
+    }
   }
 
-  claim succeeds == every record in records {
-    any listing in listings { is_same_name(listing.hotel.name, record.hotel) }
-  }
-
-  claim if succeeds and sort_out(listings, records) returns piles {
-    every at, place in result.desk.properties {
+  claim if succeeds
+      and files.parse(today) returns listings
+      and sort_out(listings, records) returns piles {
+    result.desk.properties.size == listings.size and every at, place in result.desk.properties {
       identical(place.forecast.value, listings[at].forecast)
         and place.hotel.has_same_stays(listings[at].hotel)
         and restore.is_restored(place.hotel, piles[at], today, result.bumped)
     }
   }
 
+  listings = files.parse(today)
   piles = sort_out(listings, records)
   var properties = List<Frozen<Property>>(), bumped = List<Bumped>()
   for at, listing in listings {
@@ -50,7 +56,15 @@ pub fn open(listings: [Listing], records: [Record], today: Day) -> Opening {
     properties.push(Frozen.of(Property.new(place, Frozen.of(listing.forecast), today)))
   }
 
-  Opening { desk: Desk { today, properties }, bumped, expired: expiring_by(records, today) }
+  expired = expiring_by(records, today)
+  Opening { desk: Desk { today, properties }, bumped, expired, files: Frozen.of(files), records }
+}
+
+// By a later day some rooms may be free again, so that a hold that was bumped now fits.
+pub fn Opening.on_day(self, today: Day) -> Opening {
+  require today >= @desk.today
+
+  open(@files.value, @records, today) catch _ { panic("what loaded once loads on any later day") }
 }
 
 // The inquiries of each hotel.

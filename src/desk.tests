@@ -11,7 +11,7 @@ fn record_of(number: Size, rooms: Rooms, status: Status = :waiting) -> Record {
 }
 
 fn opened(records: [Record], stays: Str = "", day: Int = 1) -> Opening {
-  open(inn_and_lodge(stays).parse(june(day)), records, june(day))
+  open(inn_and_lodge(stays), records, june(day))
 }
 
 fn Desk.first_price(self) -> Money? {

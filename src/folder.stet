@@ -10,7 +10,7 @@ import ./sheets { Sheets }
 pub data Folder { path: Path }
 
 pub fn Folder.load(self, today: Day) -> Opening {
-  desk.open(@read_sheets().parse(today), @read_records(), today)
+  desk.open(@read_sheets(), @read_records(), today)
 }
 
 pub fn Folder.read_sheets(self) -> Sheets {

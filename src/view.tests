@@ -202,6 +202,34 @@ test "an offer that no longer fits is released only if the agent agrees" {
   expect restarted(june(1)).state.mode is :queue
 }
 
+test "a hold isn't released for an offer that expired while the agent was being asked" {
+  rooms = block_of(12, 1, 10)
+  later = Inquiry { ..choir(), number: 3, status: :offered(offer_of(rooms, 8)) }
+  var agent = Agent.new([choir(), later])
+  write_stays("Inn,2027-06-12,1,35")
+  if each(true, false) { agent = restarted(june(1)) } else { agent.press("r") }
+  expect agent.press("").contains("#3 Choir was offered 10")
+
+  agent.today = june(4)
+  agent.press("")
+  expect agent.press("y").contains("10×1 held to 8 Jun") and agent.free_on(12) == 5
+  expect restarted(june(4)).free_on(12) == 5
+}
+
+test "agreeing after midnight doesn't bring back the day before" {
+  var agent = Agent.new([
+    choir(),
+    Inquiry { ..wedding(), status: :confirmed(offer_of(block_of(20, 1, 40), 8)) },
+  ])
+  write_stays("Inn,2027-06-20,1,11")
+  agent.press("r")
+  agent.today = june(4)
+  expect agent.press("").contains("is confirmed for 40")
+
+  agent.today = june(3)
+  expect agent.press("y").contains("10×1 expired") and agent.state.desk.today == june(4)
+}
+
 test "whatever keys are pressed, on any screen, what's shown is what's saved" (
   choices: [u8; 40],
   columns: u8,
