@@ -121,6 +121,15 @@ pub fn App.submit_offer(edit self, form: OfferForm) {
   // No letter promises rooms that weren't first held and saved.
   claim before Folder.save_letter(_, _) { Hotel.make_offer returned _ and Folder.save returned _ }
 
+  // It's the letter for the offer that she entered, which is live on the desk that was last saved.
+  claim before Folder.save_letter(_, written) {
+    last Folder.save(_, saved) returned _
+      and form.offer(old @desk) returns offer
+      and saved.inquiry(form.slot).status == :offered(offer)
+      and written
+        == Letter.new(saved.property(form.slot).hotel.name, saved.inquiry(form.slot), offer)
+  }
+
   offer = form.offer(@desk)
   @change_hotel(form.slot.property, place => place.make_offer(form.slot.index, offer))
   @open_letter(form.slot)
@@ -128,6 +137,12 @@ pub fn App.submit_offer(edit self, form: OfferForm) {
 
 // Shows a live offer's letter, and saves it.
 pub fn App.open_letter(edit self, slot: Slot) {
+  claim before Folder.save_letter(_, written) {
+    (old @desk).inquiry(slot).status is :offered(offer)
+      and written
+        == Letter.new((old @desk).property(slot).hotel.name, (old @desk).inquiry(slot), offer)
+  }
+
   answered = @desk.inquiry(slot)
   :offered(offer) = answered.status else fail Problem(Refusal.no_live_offer.message)
   written = Letter.new(@desk.property(slot).hotel.name, answered, offer)
@@ -166,6 +181,12 @@ fn App.change_hotel(edit self, index: Size, change: fn(edit Hotel) fails Refusal
 
 // A change takes effect only once it's saved.
 pub fn App.commit(edit self, take next: Desk) {
+  claim if succeeds {
+    identical(@desk, old next) and last Folder.save(_, saved) returned _ and identical(saved, @desk)
+  } else {
+    identical(self, old self)
+  }
+
   @home.save(next)
   @show(next)
   @mode = :queue

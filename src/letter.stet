@@ -10,15 +10,22 @@ const columns = 70.0
 pub data Letter { reference: Text, text: Text }
 
 pub fn Letter.new(hotel: Str, answered: Inquiry, offer: Offer) -> Letter {
+  claim result.reference == "{answered.number}-{answered.offer_count}"
+
+  // It gives the offer's own dates, rooms, rate and expiration.
+  spec span = offer.block.span
+  claim result.text.contains("\n  Arrival    {dates.in_full(span.arrival)}\n")
+  claim result.text.contains("\n  Departure  {dates.in_full(span.arrival + span.nights)}\n")
+  claim result.text.contains("\n  Rooms      {offer.block.rooms}\n")
+  claim result.text.contains("\n  Rate       {dollars(offer.rate)} per room, per night\n")
+  claim result.text.contains("expires at the end of\n{dates.in_full(offer.expires)}.")
+
   reference: Text = "{answered.number}-{answered.offer_count}"
   opening: Text = if offer.block == answered.request.block {
     "Thank you for your inquiry. We are pleased to offer you:"
   } else {
     "Thank you for asking about {answered.request.block}. We would like to offer you this instead:"
   }
-
-  closing = "We are holding these rooms for you. This offer expires at the end of "
-    + "{dates.in_full(offer.expires)}. If you have not accepted it by then, they will be released."
 
   text = """
     {hotel}
@@ -36,7 +43,9 @@ pub fn Letter.new(hotel: Str, answered: Inquiry, offer: Offer) -> Letter {
       Rate       {dollars(offer.rate)} per room, per night
       Total      {dollars(offer.rate * offer.block.room_nights())} before tax
 
-    {wrapped(closing)}
+    We are holding these rooms for you. This offer expires at the end of
+    {dates.in_full(offer.expires)}. If you have not accepted it by then,
+    they will be released.
 
     Sincerely,
     Group Reservations, {hotel}

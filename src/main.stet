@@ -15,6 +15,10 @@ import ./folder { Folder }
 import ./problem { Problem }
 import ./view
 
+// Letters and inquiries are each written in one place, whose claims so cover them all.
+claim never uses Folder.save_letter except [App.open_letter]
+claim never uses Folder.save except [App.commit]
+
 // Prices group inquiries for the hotels in FOLDER, which has these files:
 //   hotels.csv  hotel,rooms,room_cost
 //   stays.csv   hotel,arrival,nights,rooms

@@ -125,6 +125,47 @@ test "a digit counters with that date, and the offer expires by the arrival" {
   expect agent.free_on(5) == 15 and agent.free_on(12) == 50
 }
 
+test "the letter, the saved offer and the held rooms all have the terms that were typed" {
+  var agent = Agent.new([wedding(), choir()])
+  agent.press("c2027-06-17\r3\r27\r1234.05\r2027-06-09\r")
+  expect Fs.files["desk/letters/offer-1-1.txt"].utf8() == """
+    Inn
+    Tuesday, 1 June 2027
+    Offer 1-1
+
+    Dear Okafor wedding,
+
+    Thank you for asking about 40 rooms for 1 night from Sat 12 Jun 2027.
+    We would like to offer you this instead:
+
+      Arrival    Thursday, 17 June 2027
+      Departure  Sunday, 20 June 2027
+      Nights     3
+      Rooms      27
+      Rate       $1,234.05 per room, per night
+      Total      $99,958.05 before tax
+
+    We are holding these rooms for you. This offer expires at the end of
+    Wednesday, 9 June 2027. If you have not accepted it by then,
+    they will be released.
+
+    Sincerely,
+    Group Reservations, Inn
+
+    """
+
+  agent = restarted(june(9))
+  typed = inquiry.Offer {
+    block: block_of(17, 3, 27),
+    rate: 1234.05,
+    made: june(1),
+    expires: june(9),
+  }
+
+  expect agent.state.desk.records()[0].inquiry.status == :offered(typed)
+  expect List.filled_by(5, day => agent.free_on(16 + day)) == [50, 23, 23, 23, 50]
+}
+
 test "rooms that another offer holds can't be offered" {
   var agent = Agent.new([wedding(), choir()])
   expect agent.press("c\r\r41\r\r\r").contains("Sorry, Sat 12 Jun 2027 has 40 rooms free")
