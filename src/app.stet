@@ -64,6 +64,11 @@ fn App.find_suggestions(edit self) {
 
 // A clock that's set back is ignored, since released rooms may have been offered to someone else.
 pub fn App.advance_to(edit self, today: Day) {
+  claim @desk.today == max(old @desk.today, today)
+  claim if today > old @desk.today and old @mode is not :bumping(_, _) {
+    identical(@desk, (old @desk).on_day(today))
+  }
+
   if today <= @desk.today { return }
   @announce_expired(desk.expiring_by(@desk.records(), today))
   @show(@desk.on_day(today))

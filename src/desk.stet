@@ -100,6 +100,14 @@ pub fn expiring_by(records: [Record], day: Day) -> List<Size> {
 }
 
 pub fn Desk.records(self) -> List<Record> {
+  // What's saved has every inquiry, under its own hotel, and nothing else.
+  claim result.size == @properties.sum(place => place.hotel.inquiries.size)
+  claim every place in @properties {
+    every each in place.hotel.inquiries {
+      result.has(Record { hotel: place.hotel.name, inquiry: each })
+    }
+  }
+
   @properties
     .flat_map(place => place.hotel.inquiries.map(each => Record {
       hotel: place.hotel.name,
@@ -154,6 +162,13 @@ pub fn Desk.changed<E>(self, index: Size, change: fn(edit Hotel) fails E) -> Des
 // The desk on a later day, with overdue offers expired and everything priced again.
 pub fn Desk.on_day(self, today: Day) -> Desk {
   require today >= @today
+
+  claim result.today == today and result.properties.size == @properties.size
+  claim every at, place in result.properties {
+    identical(place.forecast, @properties[at].forecast)
+      and place.hotel.has_same_stays(@properties[at].hotel)
+      and place.hotel.inquiries == @properties[at].hotel.inquiries.map(each => each.as_of(today))
+  }
 
   properties = @properties.map(before => {
     var place = before.hotel

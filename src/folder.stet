@@ -35,12 +35,17 @@ fn Folder.read_records(self) -> List<Record> {
 }
 
 pub fn Folder.save(self, current: Desk) {
+  claim if succeeds { io.save returned _ }
+  claim before io.save(_, contents) { contents == saved.encode(current.records()) }
+
   io.save("{@path}/inquiries.json", saved.encode(current.records())) catch e {
     fail Problem("can't save {e.unquoted()}")
   }
 }
 
 pub fn Folder.save_letter(self, written: Letter) {
+  claim before io.save(_, contents) { contents == written.text }
+
   {
     io.make_folders("{@path}/letters")
     io.save("{@path}/letters/offer-{written.reference}.txt", written.text)

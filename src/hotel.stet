@@ -35,6 +35,15 @@ pub spec fn Hotel.has_same_stays(self, other: Hotel) -> Bool {
   @name == other.name and @capacity == other.capacity and identical(@booked, other.booked)
 }
 
+// No inquiry is added, lost or renumbered, and only the one at that index may differ.
+spec fn Hotel.has_changed_only(self, before: Hotel, index: Int) -> Bool {
+  @has_same_stays(before)
+    and @inquiries.size == before.inquiries.size
+    and every at, each in @inquiries {
+      each.number == before.inquiries[at].number and (at == index or each == before.inquiries[at])
+    }
+}
+
 // The first night on which a block doesn't fit.
 pub data Shortage { night: Day, free: Int }
 
@@ -130,6 +139,9 @@ pub Refusal is Shown {
 pub fn Hotel.amend(edit self, index: Size, take request: Request) {
   require index < @inquiries.size
 
+  claim succeeds == ((old @inquiries)[index].status is :waiting)
+  claim @has_changed_only(old self, index)
+
   if @inquiries[index].status is not :waiting { fail Refusal.not_waiting }
   @inquiries[index].request = request
 }
@@ -150,6 +162,7 @@ pub fn Hotel.make_offer(edit self, index: Size, offer: Offer) {
   }
 
   claim if fails { identical(self, old self) }
+  claim @has_changed_only(old self, index)
 
   if @inquiries[index].status is not :waiting { fail Refusal.not_waiting }
   if offer.block.span.arrival < offer.made { fail Refusal.arrival_passed }
@@ -175,6 +188,7 @@ pub fn Hotel.accept(edit self, index: Size, today: Day) {
   }
 
   claim every night: Int { @taken(night) == (old self).taken(night) }
+  claim @has_changed_only(old self, index)
 
   :offered(offer) = @inquiries[index].status else fail Refusal.no_live_offer
   if not offer.is_live(today) { fail Refusal.no_live_offer }
@@ -183,6 +197,9 @@ pub fn Hotel.accept(edit self, index: Size, today: Day) {
 
 pub fn Hotel.decline(edit self, index: Size) {
   require index < @inquiries.size
+
+  claim succeeds == ((old @inquiries)[index].status is :waiting)
+  claim @has_changed_only(old self, index)
 
   if @inquiries[index].status is not :waiting { fail Refusal.not_waiting }
   @inquiries[index].status = :declined
@@ -195,6 +212,8 @@ pub fn Hotel.reopen(edit self, index: Size) {
   claim every night: Int {
     @taken(night) == (old self).taken(night) - (old @inquiries)[index].status.rooms_on(night)
   }
+
+  claim @has_changed_only(old self, index)
 
   @inquiries[index].status = :waiting
 }

@@ -45,6 +45,16 @@ pub fn decode(contents: [u8]) -> List<Record> {
   found.inquiries.map(each => each.restore())
 }
 
+// An inquiry comes back as it was saved, but a group that has left is still confirmed.
+pub proof fn reads_back(record: Record) {
+  claim SavedInquiry.new(record).restore()
+    == if record.inquiry.status is :departed(offer) {
+      Record { ..record, inquiry: Inquiry { ..record.inquiry, status: :confirmed(offer) } }
+    } else {
+      record
+    }
+}
+
 fn SavedInquiry.new(record: Record) -> SavedInquiry {
   Inquiry { number, request, status, offer_count } = record.inquiry
   SavedInquiry {
