@@ -12,9 +12,22 @@ pub data Suggestion { block: Block, shift: Int, break_even: Money, is_forecast: 
 // The cheapest come first, and then the nearest, but dates outside the forecast come last. If the
 // group can't have its own dates, any that it can have are better.
 pub fn better_dates(place: Property, asked: Block) -> List<Suggestion> {
+  claim result.size <= 5 and every each in result { can_move(place, asked, each) }
+
+  // Each has its true price, which is lower than that of the group's own dates.
+  claim every each in result {
+    place.appraise(each.block) is :priced(there) and there.break_even == each.break_even
+  }
+
+  claim if place.appraise(asked) is :priced(here) {
+    every each in result { each.break_even < here.break_even }
+  }
+
   own = place.appraise(asked)
   var found = List<Suggestion>()
   for shift in -reach_in_days..=reach_in_days {
+    invariant every each in found { can_move(place, asked, each) }
+
     moved = shifted(asked, shift) else continue
     :priced(there) = place.appraise(moved) else continue
     if own is :priced(here) and there.break_even >= here.break_even { continue }
@@ -31,6 +44,17 @@ pub fn better_dates(place: Property, asked: Block) -> List<Suggestion> {
 
   found.truncate(max_suggestions)
   found
+}
+
+// It's the same group, within two weeks, on nights that are still to come and have room for it.
+spec fn can_move(place: Property, asked: Block, suggested: Suggestion) -> Bool {
+  moved = suggested.block
+  moved.rooms == asked.rooms
+    and moved.span.nights == asked.span.nights
+    and moved.span.arrival - asked.span.arrival == suggested.shift
+    and -14 <= suggested.shift <= 14
+    and moved.span.arrival >= place.today
+    and place.hotel.has_room(moved)
 }
 
 fn shifted(asked: Block, days: Int) -> Block? {

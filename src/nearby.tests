@@ -1,3 +1,5 @@
+import random
+import ./block { Nights, Rooms }
 import ./fixtures { block_of, demand_of, june }
 import ./hotel { Hotel }
 import ./outlook { Demand, Forecast }
@@ -24,4 +26,75 @@ test "a group that doesn't fit gets dates that do, within two weeks and not in t
 
 test "dates that are cheap only for want of a forecast come last" {
   expect suggested(12, [demand_of(12, 1, 50, 100), demand_of(13, 1, 50, 80)]) == [13, 11, 10, 14, 5]
+}
+
+// A hotel of 4 rooms on 3 June. Few rates make for many ties, and its forecast may begin late or
+// end early.
+fn drawn_hotel(edit rng: random.Rng) -> Property {
+  var inn = Hotel.new("Inn", 4), demand = List<Demand>()
+  first = 1 + rng.below(15)
+  for day in first..first + rng.below(35) {
+    rate = money.Money.units(5000 * (1 + rng.below(3)))
+    demand.push(demand_of(day, 1 + rng.below(3), outlook.RoomCount.units(50 * rng.below(9)), rate))
+  }
+
+  for day in 1..45 {
+    if rng.below(6) == 0 { inn.add_stay(block_of(day, 1, 1 + rng.below(4))) }
+  }
+
+  Property.new(inn, Frozen.of(Forecast { demand }), june(3))
+}
+
+// Every date that's better, in the order of the calendar.
+fn all_better(place: Property, day: Int, nights: Nights, rooms: Rooms) -> List<Suggestion> {
+  own = place.appraise(block_of(day, nights, rooms))
+  var better = List<Suggestion>()
+  for other in max(day - 14, 3)..=day + 14 {
+    moved = block_of(other, nights, rooms)
+    :priced(there) = place.appraise(moved) else continue
+    first = place.forecast.demand.map(row => row.span.arrival).min() else Int.max_value()
+    end = place.forecast.demand.map(row => row.span.departure()).max() else 0
+    is_forecast = first <= june(other) and june(other + nights) <= end
+    is_cheaper = if own is :priced(here) { there.break_even < here.break_even } else { true }
+    if is_cheaper {
+      better.push(Suggestion {
+        block: moved,
+        shift: other - day,
+        break_even: there.break_even,
+        is_forecast,
+      })
+    }
+  }
+
+  better
+}
+
+fn Suggestion.beats(self, other: Suggestion) -> Bool {
+  if @is_forecast != other.is_forecast { return @is_forecast }
+  if @break_even != other.break_even { return @break_even < other.break_even }
+  if @shift.abs() != other.shift.abs() { return @shift.abs() < other.shift.abs() }
+  @shift < other.shift
+}
+
+test "the dates are the best of all that are better, in order, with one on the same weekday" (
+  seed: u32,
+) {
+  var rng = random.new(seed)
+  place = drawn_hotel(edit rng)
+  day = 1 + rng.below(28)
+  nights = 1 + rng.below(3)
+  rooms = 1 + rng.below(4)
+  found = better_dates(place, block_of(day, nights, rooms))
+  better = all_better(place, day, nights, rooms)
+
+  expect found.size == min(better.size, 5) and found.all(each => better.has(each))
+  for at in 1..found.size { expect found[at - 1].beats(found[at]) }
+
+  // Only the best on the group's weekday may take the place of a date that beats it.
+  same_weekday = better.filter(each => [-14, -7, 7, 14].has(each.shift))
+  kept = same_weekday.first_where(each => not same_weekday.any(other => other.beats(each)))
+  if kept is some(date) { expect found.has(date) }
+  for left_out in better.filter(each => not found.has(each)) {
+    expect found.all(each => each.beats(left_out) or kept == each)
+  }
 }
