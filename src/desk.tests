@@ -50,6 +50,24 @@ test "a hotel that has inquiries can't be dropped" {
   expect opened([Record { ..record_of(1, 5), hotel: "Ritz" }]) fails Problem { .. }
 }
 
+test "the queue has the waiting first, oldest first, and what's over last" {
+  terms = offer_of(block_of(12, 1, 5), 8)
+  gone = offer_of(block_of(0, 1, 5), 0)
+  statuses: List<Status> = [
+    :confirmed(gone),
+    :declined,
+    :expired(terms),
+    :confirmed(terms),
+    :offered(terms),
+  ]
+  records = List.filled_by(5, at => record_of(at + 1, 5, statuses[at]))
+    + [Record { ..record_of(6, 5), hotel: "lodge" }, record_of(7, 5)]
+
+  current = opened(records).desk
+  expect current.queue().map(slot => current.inquiry(slot).number) == [6, 7, 5, 4, 3, 2, 1]
+  expect current.next_number() == 8
+}
+
 type Group = Int where 0 <= it <= 2
 type Few = Int where 1 <= it <= 3
 type Step = offer(Group, Few, Few, Few) | accept(Group) | reopen(Group) | next_day | restart

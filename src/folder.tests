@@ -26,3 +26,8 @@ test "a letter is filed under its reference" {
   Folder { path: "desk" }.save_letter(Letter { reference: "7-2", text: "Dear all" })
   expect io.read_text("desk/letters/offer-7-2.txt") == "Dear all"
 }
+
+test "a damaged file isn't taken for an empty one, which would release its holds" {
+  Fs.files["desk/inquiries.json"] = each("", `{}`, `{"inquiries": [`).bytes
+  expect Folder { path: "desk" }.load(june(1)) fails Problem { .. }
+}

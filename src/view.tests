@@ -2,6 +2,7 @@
 import ./fixtures { block_of, disk_with_sheets, june, offer_of, request_for }
 import ./folder { Folder }
 import ./inquiry { Inquiry, Request }
+import ./nearby
 
 with Fs, Disk, FileInfo, FileControl = disk_with_sheets()
 
@@ -297,4 +298,51 @@ test "a price for nights that have no forecast is marked" {
   expect not agent.press("").contains("doesn't cover")
   screen = agent.press("nChoir\rInn\r2027-06-14\r2\r5\r\r")
   expect screen.contains("5×2 $0.00? waiting") and screen.contains("The forecast doesn't cover")
+}
+
+test "as days pass and saves fail, the screen, the saved file and the letters stay in step" (
+  choices: [u8; 14],
+) {
+  actions = ["o\r\r\r", "1\r\r\r\r\r\r", "c\r\r9\r90\r\r\r", "ay", "wy", "d", "r", down, "\x1b[A"]
+  var agent = Agent.new([wedding(), choir()])
+  for choice in choices {
+    Fs.denied = if choice % 7 == 6 { ["desk/inquiries.json"] } else { [] }
+    if choice % 5 == 4 and agent.today < june(10) { agent.today += 2 }
+    agent.press(actions[choice % actions.size])
+    agent.press("\x1b")
+    Fs.denied = []
+
+    current = agent.state.desk
+    expect current.records() == restarted(agent.today).state.desk.records()
+    for record in current.records() { expect_letters(record.inquiry) }
+
+    slot = agent.state.selected() else panic("there are two inquiries")
+    if current.inquiry(slot).status is :waiting {
+      asked = current.inquiry(slot).request.block
+      expect agent.state.suggestions == nearby.better_dates(current.property(slot), asked)
+    } else {
+      expect agent.state.suggestions.is_empty()
+    }
+  }
+}
+
+// There's none for an offer that wasn't made, and the latest has the latest terms.
+fn expect_letters(answered: Inquiry) {
+  expect not Fs.files.has("desk/letters/offer-{answered.number}-{answered.offer_count + 1}.txt")
+  text = Fs.files.get("desk/letters/offer-{answered.number}-{answered.offer_count}.txt") else return
+  offer = answered.status.offer() else return
+  expect text.contains("Rooms      {offer.block.rooms}\n")
+  expect text.contains("Arrival    {dates.in_full(offer.block.span.arrival)}")
+}
+
+test "the working shows the stays that are let in, and why a group has no room" {
+  Fs.files["desk/demand.csv"].extend("Inn,2027-06-08,2,25,90\n")
+  var agent = Agent.new([wedding()])
+  expect agent.press("").contains("Stays pushed out: 20, let in: 5")
+  screen = agent.press("\r")
+  expect screen.contains("Lost margin $13,100.00") and screen.contains("$180.00 +5 let in")
+  expect screen.contains("Wed 9 Jun 50 0 0 50 50 35 -15")
+
+  write_stays("Inn,2027-06-12,1,11")
+  expect agent.press("\rr\r").contains("Sat 12 Jun 50 11 0 39")
 }
