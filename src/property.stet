@@ -42,6 +42,12 @@ pub fn Property.new(take place: Hotel, take forecast: Frozen<Forecast>, today: D
 }
 
 pub fn Property.appraise(self, group: Block) -> Appraisal {
+  // The kept prices come from this same call, so the claims below hold for them too.
+  claim result == appraise(@hotel, @forecast.value, @outlook, @today, group)
+  claim if result is :priced(found) {
+    found.room_cost == @forecast.room_cost and found.displaced == @outlook.displaced_by(group)
+  }
+
   claim (result is :passed) == (group.span.arrival < @today)
   claim (result is :priced(_)) == (group.span.arrival >= @today and @hotel.has_room(group))
 
