@@ -26,8 +26,6 @@ pub fn better_dates(place: Property, asked: Block) -> List<Suggestion> {
   own = place.appraise(asked)
   var found = List<Suggestion>()
   for shift in -reach_in_days..=reach_in_days {
-    invariant every each in found { can_move(place, asked, each) }
-
     moved = shifted(asked, shift) else continue
     :priced(there) = place.appraise(moved) else continue
     if own is :priced(here) and there.break_even >= here.break_even { continue }

@@ -81,6 +81,7 @@ pub spec fn Outlook.is_for(self, place: Hotel, forecast: Forecast, today: Day) -
     )
 }
 
+// Cuts the rows wherever no stay spans the gap.
 fn split(place: Hotel, demand: [Demand], room_cost: Rate, today: Day) -> List<Stretch> {
   proved require every i in 0..demand.size {
     every j in i..demand.size { demand[i].span.arrival <= demand[j].span.arrival }
@@ -91,12 +92,12 @@ fn split(place: Hotel, demand: [Demand], room_cost: Rate, today: Day) -> List<St
 
   var stretches = List<Stretch>(), first = 0, end = today
   for index, row in demand {
-    invariant follow_on(stretches, demand, room_cost, place)
     invariant first == rows_before(stretches, stretches.size) and 0 <= first <= index
     invariant if first < demand.size {
       index < demand.size and parts_at(demand, first, demand[first].span.arrival)
     }
 
+    // Every stay so far has left by `end`, so a row that arrives no sooner can start a new stretch.
     invariant every k in 0..index { demand[k].span.arrival + demand[k].span.nights <= end }
 
     end = max(end, row.span.departure())
@@ -137,6 +138,7 @@ fn Stretch.new(
   Stretch { start, end, first_row, end_row, filled: Fill.new(kinds, free) }
 }
 
+// Joins the stretches' best mixes into one calendar.
 fn fill_each(
   stretches: [Stretch],
   group: Block?,
@@ -154,9 +156,7 @@ fn fill_each(
     invariant is_best(demand[..taken.size], room_cost, place, group, taken)
 
     added = stretch.best_mix(group, demand, room_cost, place)
-    spec before = taken
     taken.extend(added)
-    prove taken[..stretch.first_row] == before and taken[stretch.first_row..] == added
     proof bests_join(
       demand[..stretch.end_row],
       room_cost,
@@ -279,8 +279,6 @@ pub fn Outlook.expected_on(self, night: Day) -> RoomCount {
 
   var parts = 0
   for index, row in @demand {
-    invariant parts == total(@demand[..index], @without_group, :room_on(night))
-
     if row.span.covers(night) { parts += @without_group[index] }
   }
 

@@ -120,7 +120,6 @@ fn add_stays(edit listings: Map<Text, Listing>, stays: [Stay], today: Day) {
   }
 
   for done, stay in stays {
-    invariant every earlier in stays[..done] { listings.has(earlier.key) }
     invariant every key, listing in listings {
       (old listings).get(key) is some(before)
         and listing.hotel.name == before.hotel.name

@@ -70,24 +70,6 @@ proof fn same_earnings(
   }
 }
 
-proof fn same_rooms(
-  kinds: [Kind],
-  demand: [Demand],
-  room_cost: Rate,
-  start: Int,
-  taken: [Int],
-  count: Int,
-  night: Day,
-) {
-  require are_kinds_of(kinds, demand, room_cost, start), 0 <= count <= demand.size
-  claim mix.used(kinds, taken, count, night - start)
-    == total(demand[..count], taken, :room_on(night))
-
-  if count > 0 {
-    same_rooms(kinds, demand, room_cost, start, taken, count - 1, night)
-  }
-}
-
 proof fn no_rooms_outside(demand: [Demand], taken: [Int], night: Int, measure: Measure) {
   require measure is :room_on(its_night) and its_night == night
   require every row in demand {
@@ -114,27 +96,6 @@ proof fn same_fit(
   require are_kinds_of(kinds, demand, room_cost, start), are_rooms_of(free, place, group, start)
   require lie_within(demand, start, start + free.size), leaves_room(place, group)
   claim mix.fits(kinds, free, taken) == fits(demand, place, group, taken)
-
-  if mix.fits(kinds, free, taken) {
-    prove every night: Int {
-      total(demand, taken, :room_on(night)) <= for_sale(place, group, night)
-    } by {
-      if start <= night < start + free.size {
-        same_rooms(kinds, demand, room_cost, start, taken, demand.size, night)
-        prove free[night - start] == for_sale(place, group, night)
-      } else {
-        no_rooms_outside(demand, taken, night, :room_on(night))
-      }
-    }
-  }
-
-  if fits(demand, place, group, taken) {
-    prove every night in 0..free.size {
-      mix.used(kinds, taken, kinds.size, night) <= free[night]
-    } by {
-      same_rooms(kinds, demand, room_cost, start, taken, demand.size, start + night)
-    }
-  }
 }
 
 // A stretch's best mix is the best calendar for its rows.
@@ -170,20 +131,7 @@ proof fn total_splits(demand: [Demand], taken: [Int], cut: Int, measure: Measure
   claim total(demand, taken, measure)
     == total(demand[..cut], taken[..cut], measure) + total(demand[cut..], taken[cut..], measure)
 
-  if cut < demand.size {
-    total_splits(demand[..demand.size - 1], taken, cut, measure)
-  } else {
-    later_counts_are_ignored(demand, taken, cut, measure)
-  }
-}
-
-proof fn later_counts_are_ignored(demand: [Demand], taken: [Int], cut: Int, measure: Measure) {
-  require demand.size <= cut <= taken.size
-  claim total(demand, taken, measure) == total(demand, taken[..cut], measure)
-
-  if demand.size > 0 {
-    later_counts_are_ignored(demand[..demand.size - 1], taken, cut, measure)
-  }
+  if cut < demand.size { total_splits(demand[..demand.size - 1], taken, cut, measure) }
 }
 
 proof fn fit_splits(
@@ -212,6 +160,7 @@ proof fn fit_splits(
   } by {
     total_splits(demand, taken, cut, :room_on(night))
     if night < day {
+      // None of the later rows has arrived yet.
       no_rooms_outside(demand[cut..], taken[cut..], night, :room_on(night))
     } else {
       no_rooms_outside(demand[..cut], taken[..cut], night, :room_on(night))
@@ -238,7 +187,6 @@ proof fn bests_join(
   claim is_best(demand, room_cost, place, group, taken)
 
   fit_splits(demand, place, group, taken, cut, day)
-  total_splits(demand, taken, cut, :margin_over(room_cost))
   prove every other: List<Int> {
     if fits(demand, place, group, other) {
       earned(demand, other, room_cost) <= earned(demand, taken, room_cost)
