@@ -12,7 +12,9 @@
 3. An expired offer releases exactly its rooms, and can't be accepted.
 4. Waiting inquiries are priced again whenever rooms are held or released.
 5. At the break-even rate the hotel is no worse off with the group, and at a cent less it is.
-6. No letter promises rooms that weren't first held and saved.
+6. No letter promises rooms that weren't first held and saved, and its terms are the saved ones.
+7. Every row of stays.csv reaches its hotel, or the load is refused.
+8. Starting or reloading loses no inquiry, and bumps a hold only if it doesn't fit.
 
 ## Other rules
 - The break-even rate is the room cost, plus the lost margin spread over the group's room nights. Stays that fit into the gaps left by displaced ones count against the loss. Demand that's below the room cost, or was due before today, is left out.
@@ -21,7 +23,7 @@
 - An offer lasts through the end of its expiration date, by the computer's time zone. That's a week away unless the agent changes it, and never after the arrival. An expired inquiry doesn't wait again until she says so.
 - The proposed rate is the budget or the break-even rate, whichever is higher. With no budget, none is proposed. A rate below break-even is allowed, and its loss is shown.
 - The queue lists waiting inquiries first, oldest first. An arrow marks a rate that the latest change moved.
-- One bad row, stays that exceed capacity, or a missing hotel that has inquiries refuses the whole load. So does a spreadsheet whose first line doesn't name its columns, even an empty one. After a reload is refused or turned down, the earlier figures stay in use.
+- One bad row, stays that exceed capacity, or a missing hotel that has inquiries refuses the whole load. So does a spreadsheet with no heading line, even an empty one. After a reload is refused or turned down, the earlier figures stay in use.
 - If new spreadsheets leave no room for what's held, the agent is asked before anything is released. Confirmed groups get rooms first, and then the oldest offers. Between two that were offered on the same day, the older inquiry wins. If midnight passes before she answers, the question is worked out again, and goes away if everything now fits.
 - A change that can't be saved isn't made. Only one copy of the program can use a folder at a time.
 - Showing a letter writes its file again. A new offer gets a new file, and declining or withdrawing writes no letter.
