@@ -180,6 +180,8 @@ pub fn App.reload(edit self) {
 }
 
 fn App.change_hotel(edit self, index: Size, change: fn(edit Hotel) fails Refusal | Shortage) {
+  claim if succeeds { App.commit returned _ } else { identical(self, old self) }
+
   next = @desk.changed(index, change) catch e { fail Problem("{e}") }
   @commit(next)
 }

@@ -11,13 +11,15 @@ import zone
 import extra/term_ui as ui
 import ./app { App }
 import ./dates { Day }
+import ./desk
 import ./folder { Folder }
 import ./problem { Problem }
 import ./view
 
-// Letters and inquiries are each written in one place, whose claims so cover them all.
+// Each of these is done in one place, so the claims there cover the whole program.
 claim never uses Folder.save_letter except [App.open_letter]
 claim never uses Folder.save except [App.commit]
+claim never uses desk.Desk.changed except [App.change_hotel]
 
 // Prices group inquiries for the hotels in FOLDER, which has these files:
 //   hotels.csv  hotel,rooms,room_cost

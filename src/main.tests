@@ -1,7 +1,6 @@
 // These tests run the real main on a simulated machine.
 import extra/tui
 import server/scenarios { HostProcess, becomes_true, run_command, start_command, write_file }
-import ./desk { Record }
 import ./fixtures { block_of, inn_and_lodge, request_for }
 import ./inquiry { Inquiry }
 import ./saved
@@ -15,7 +14,7 @@ fn write_desk() {
   write_file("desk/stays.csv", files.stays)
   write_file("desk/demand.csv", files.demand)
   wedding = Inquiry { number: 1, request: request_for(block_of(12, 1, 40)) }
-  write_file("desk/inquiries.json", saved.encode([Record { hotel: "Inn", inquiry: wedding }]))
+  write_file("desk/inquiries.json", saved.encode([desk.Record { hotel: "Inn", inquiry: wedding }]))
 }
 
 fn screen(running: HostProcess) -> Text {
