@@ -346,3 +346,30 @@ test "the working shows the stays that are let in, and why a group has no room" 
   write_stays("Inn,2027-06-12,1,11")
   expect agent.press("\rr\r").contains("Sat 12 Jun 50 11 0 39")
 }
+
+// Its last arrivals are on 28 June, and some of those stay until 5 July.
+const sample = embed "../sample/"
+
+fn with_sample() -> Agent {
+  for (name, contents) in sample { Fs.files["desk/{name}"] = contents }
+  restarted(june(1))
+}
+
+test "the sample has the prices that README.md gives" {
+  var agent = with_sample()
+  screen = agent.press("")
+  expect screen.contains("$446.66 waiting") and screen.contains("5 Sat 26 Jun +14d $57.72 ")
+  expect not screen.contains("?")
+}
+
+test "a night after the last expected arrival is marked, though a long stay reaches it" {
+  var agent = with_sample()
+  expect agent.press("nBall\rH\r2027-06-19\r1\r40\r\r").contains("5 Sat 26 Jun +7d $57.72 ")
+  expect agent.press("nGala\rH\r2027-07-03\r1\r40\r\r").contains("$32.00? waiting")
+}
+
+test "one row for New Year's Eve doesn't make a forecast for August" {
+  var agent = with_sample()
+  Fs.files["desk/demand.csv"].extend("Harbor,2027-12-31,1,120,400\n")
+  expect agent.press("rnGala\rH\r2027-08-14\r1\r40\r\r").contains("$32.00? waiting")
+}
