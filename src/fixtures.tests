@@ -29,12 +29,13 @@ pub fn demand_of(day: Int, nights: Nights, rooms: Expected, rate: Rate) -> Deman
   Demand { span: span_of(day, nights), rooms, rate }
 }
 
-// The Inn expects 30 guests for the week of Saturday 12 June, and the Lodge expects nobody.
+// The Inn expects 30 guests for the week of Saturday 12 June, and nobody else in that week. The
+// Lodge has no forecast.
 pub fn inn_and_lodge(stays: Str = "") -> Sheets {
   Sheets {
     hotels: "hotel,rooms,room_cost\nInn,50,0\nLodge,20,15\n",
     stays: "hotel,arrival,nights,rooms\n{stays}",
-    demand: "hotel,arrival,nights,rooms,rate\nInn,2027-06-08,7,30,100\n",
+    demand: "hotel,arrival,nights,rooms,rate\nInn,2027-06-08,7,30,100\nInn,2027-06-14,1,0,100\n",
   }
 }
 

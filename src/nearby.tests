@@ -13,8 +13,8 @@ fn suggested(day: Int, demand: [Demand], stays: [Block] = []) -> List<Int> {
 }
 
 test "the cheapest and nearest come first, and the same weekday keeps a place" {
-  quiet_month = demand_of(1, 30, 1, 100)
-  expect suggested(12, [quiet_month, demand_of(11, 3, 50, 100), demand_of(14, 1, 50, 80)])
+  quiet_month = List.filled_by(30, day => demand_of(day + 1, 1, 1, 100))
+  expect suggested(12, quiet_month + [demand_of(11, 3, 50, 100), demand_of(14, 1, 50, 80)])
     == [10, 9, 15, 8, 5]
 }
 
@@ -53,8 +53,8 @@ fn all_better(place: Property, day: Int, nights: Nights, rooms: Rooms) -> List<S
     moved = block_of(other, nights, rooms)
     :priced(there) = place.appraise(moved) else continue
     first = place.forecast.demand.map(row => row.span.arrival).min() else Int.max_value()
-    end = place.forecast.demand.map(row => row.span.departure()).max() else 0
-    is_forecast = first <= june(other) and june(other + nights) <= end
+    last = place.forecast.demand.map(row => row.span.arrival).max() else 0
+    is_forecast = first <= june(other) and june(other + nights - 1) <= last
     is_cheaper = if own is :priced(here) { there.break_even < here.break_even } else { true }
     if is_cheaper {
       better.push(Suggestion {

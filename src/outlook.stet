@@ -22,10 +22,26 @@ pub data Demand { span: Span, rooms: Expected, rate: Rate }
 // `room_cost` is what the hotel spends on a room for each night that it's occupied.
 pub data Forecast { room_cost: Rate = 0, demand: List<Demand> = [] }
 
-// Outside the dates of its demand a hotel looks empty, though it may not be.
+// Some weekdays may have no arrivals, but a longer gap is taken for a hole in the forecast.
+const max_days_between_arrivals = 7
+
+// Where no arrivals were forecast a hotel looks empty, though it may not be. A long stay that
+// reaches a night says nothing of who else would come for it.
 pub fn Forecast.covers(self, span: Span) -> Bool {
-  @demand.any(row => row.span.arrival <= span.arrival)
-    and @demand.any(row => row.span.departure() >= span.departure())
+  last_night = span.departure() - 1
+  earliest = span.arrival - max_days_between_arrivals
+  latest = last_night + max_days_between_arrivals
+  nearby = @demand.filter(row => earliest <= row.span.arrival <= latest)
+
+  var reached: Day? = none
+  for day in nearby.map(row => row.span.arrival).sorted() {
+    follows_on = reached is some(before) and day - before <= max_days_between_arrivals
+    if day > span.arrival and not follows_on { return false }
+    if day >= last_night { return true }
+    reached = day
+  }
+
+  false
 }
 
 // Stays that lose their room for the whole of `span`, or gain one if `lost` is negative. `margin`
