@@ -373,3 +373,22 @@ test "one row for New Year's Eve doesn't make a forecast for August" {
   Fs.files["desk/demand.csv"].extend("Harbor,2027-12-31,1,120,400\n")
   expect agent.press("rnGala\rH\r2027-08-14\r1\r40\r\r").contains("$32.00? waiting")
 }
+
+test "showing a letter keeps what the agent has added to its file" {
+  var agent = Agent.new([wedding()])
+  agent.press("o\r\r\r")
+  Fs.files["desk/letters/offer-1-1.txt"].extend("P.S. Parking is free.\n")
+  agent.press("l")
+  expect Fs.files["desk/letters/offer-1-1.txt"].contains("Parking is free")
+}
+
+test "after going back to a backup, a new offer keeps the letter of one that was lost" {
+  var agent = Agent.new([])
+  backup = copy Fs.files["desk/inquiries.json"]
+  agent.press("nChoir\rInn\r2027-06-12\r1\r5\r90\ro\r\r")
+
+  Fs.files["desk/inquiries.json"] = backup
+  agent = restarted(june(1))
+  expect agent.press("nBand\rInn\r2027-06-19\r1\r5\r90\ro\r\r").contains("Dear Band")
+  expect Fs.files["desk/letters/offer-1-1.txt"].contains("Dear Choir")
+}
