@@ -21,6 +21,9 @@ claim never uses Folder.save_letter except [App.open_letter]
 claim never uses Folder.save except [App.commit]
 claim never uses desk.Desk.changed except [App.change_hotel]
 
+// Apart from saving the inquiries, nothing can replace or remove one of the agent's files.
+claim never uses files except [Folder.save, files.read, io.lock, io.make_folders, io.save_new]
+
 // Prices group inquiries for the hotels in FOLDER, which has these files:
 //   hotels.csv  hotel,rooms,room_cost
 //   stays.csv   hotel,arrival,nights,rooms
