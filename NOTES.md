@@ -15,6 +15,7 @@
 6. No letter promises rooms that weren't first held and saved, and its terms are the saved ones.
 7. Every row of stays.csv reaches its hotel, or the load is refused.
 8. Starting or reloading loses no inquiry, and bumps a hold only if it doesn't fit.
+9. No letter's file is ever replaced or removed.
 
 ## Other rules
 - The break-even rate is the room cost, plus the lost margin spread over the group's room nights. Stays that fit into the gaps left by displaced ones count against the loss. Demand that's below the room cost, or was due before today, is left out.
@@ -26,6 +27,6 @@
 - One bad row, stays that exceed capacity, or a missing hotel that has inquiries refuses the whole load. So does a spreadsheet with no heading line, even an empty one. After a reload is refused or turned down, the earlier figures stay in use.
 - If new spreadsheets leave no room for what's held, the agent is asked before anything is released. Confirmed groups get rooms first, and then the oldest offers. Between two that were offered on the same day, the older inquiry wins. If midnight passes before she answers, the question is worked out again, and goes away if everything now fits.
 - A change that can't be saved isn't made. Only one copy of the program can use a folder at a time.
-- Showing a letter writes its file again. A new offer gets a new file, and declining or withdrawing writes no letter.
+- Showing a letter writes its file again if it's missing. If a file of that name says something else, the letter goes beside it, as in "offer-1-1 (2).txt". A new offer gets a new file, and declining or withdrawing writes no letter.
 - The date never goes back while the program runs. Offers that expire under `--today` stay expired once a change is saved.
 - So that totals can't overflow, a count of rooms is at most 100,000, a stay 1,000 nights and a rate $1,000,000.

@@ -152,8 +152,11 @@ pub fn App.open_letter(edit self, slot: Slot) {
   :offered(offer) = answered.status else fail Problem(Refusal.no_live_offer.message)
   written = Letter.new(@desk.property(slot).hotel.name, answered, offer)
   @mode = :reading(written)
-  @home.save_letter(written) catch e { fail Problem("{e}. The rooms are held all the same.") }
-  @notice = :news("This letter is in letters/offer-{written.reference}.txt")
+  file = @home.save_letter(written) catch e {
+    fail Problem("{e}. The rooms are held all the same.")
+  }
+
+  @notice = :news("This letter is in letters/{file}")
 }
 
 pub fn App.accept(edit self, slot: Slot) {

@@ -43,12 +43,22 @@ pub fn Folder.save(self, current: Desk) {
   }
 }
 
-pub fn Folder.save_letter(self, written: Letter) {
-  claim before io.save(_, contents) { contents == written.text }
+// Returns the name of the letter's file. One that says something else is kept, since the agent may
+// have edited it, or it may be for an offer that an older inquiries.json doesn't know of.
+pub fn Folder.save_letter(self, written: Letter) -> Text {
+  claim before io.save_new(_, contents) { contents == written.text }
 
   {
     io.make_folders("{@path}/letters")
-    io.save("{@path}/letters/offer-{written.reference}.txt", written.text)
+    var name: Text = "offer-{written.reference}.txt", version = 1
+    while io.exists("{@path}/letters/{name}") {
+      if io.read("{@path}/letters/{name}") == written.text.bytes { return name }
+      version += 1
+      name = "offer-{written.reference} ({version}).txt"
+    }
+
+    io.save_new("{@path}/letters/{name}", written.text)
+    name
   } catch e {
     fail Problem("can't save {e.unquoted()}")
   }

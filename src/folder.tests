@@ -23,8 +23,19 @@ test "a file that can't be read isn't taken for an empty one" {
 }
 
 test "a letter is filed under its reference" {
-  Folder { path: "desk" }.save_letter(Letter { reference: "7-2", text: "Dear all" })
+  _ = Folder { path: "desk" }.save_letter(Letter { reference: "7-2", text: "Dear all" })
   expect io.read_text("desk/letters/offer-7-2.txt") == "Dear all"
+}
+
+test "letters that share a reference get one file each, however often they're saved" {
+  names: List<Text> = ["offer-7-2.txt", "offer-7-2 (2).txt", "offer-7-2 (3).txt"]
+  for at in [0, 0, 1, 2, 1, 0] {
+    written = Letter { reference: "7-2", text: "Dear {at}" }
+    expect Folder { path: "desk" }.save_letter(written) == names[at]
+  }
+
+  expect io.list_names("desk/letters") == names.sorted()
+  for at, name in names { expect io.read_text("desk/letters/{name}") == "Dear {at}" }
 }
 
 test "a damaged file isn't taken for an empty one, which would release its holds" {

@@ -286,7 +286,7 @@ test "whatever keys are pressed, on any screen, what's shown is what's saved" (
 
 test "a power cut never leaves a letter without its rooms" {
   var agent = Agent.new([wedding()])
-  Disk.power_loss_after = each(0..16)
+  Disk.power_loss_after = each(0..24)
   agent.press("o\r\r")
   Disk.restart(each(0..10))
   free = restarted(june(1)).free_on(12)
@@ -378,7 +378,7 @@ test "showing a letter keeps what the agent has added to its file" {
   var agent = Agent.new([wedding()])
   agent.press("o\r\r\r")
   Fs.files["desk/letters/offer-1-1.txt"].extend("P.S. Parking is free.\n")
-  agent.press("l")
+  expect agent.press("l").contains("This letter is in letters/offer-1-1 (2).txt")
   expect Fs.files["desk/letters/offer-1-1.txt"].contains("Parking is free")
 }
 
