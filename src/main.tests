@@ -66,3 +66,20 @@ test "with no key pressed, an offer expires when the clock passes its last day" 
     expect running.wait_for_exit(1s) == 0
   })
 }
+
+test "Enter on yesterday's quote doesn't offer a rate that wasn't shown" with scenarios {
+  scenarios.run(main, autostart: false, () => {
+    write_desk()
+    write_file("desk/demand.csv", "hotel,arrival,nights,rooms,rate\nInn,2999-01-01,7,30,100\n")
+    running = start_command("desk", has_terminal: true)
+    press(running, "nChoir\rInn\r2999-01-01\r1\r10\r90\ro\r\r\r", "held to")
+    press(running, "nBall\rInn\r2999-01-01\r1\r40\r90\ro\r", "A rate of $525.00")
+
+    // The computer sleeps until the choir's offer has expired.
+    scenarios.move_clock(8 * 24h)
+    press(running, "\r", "A rate of $350.00")
+    press(running, "\r", "Dear Ball")
+    running.type_text("q")
+    expect running.wait_for_exit(1s) == 0
+  })
+}

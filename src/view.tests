@@ -392,3 +392,24 @@ test "after going back to a backup, a new offer keeps the letter of one that was
   expect agent.press("nBand\rInn\r2027-06-19\r1\r5\r90\ro\r\r").contains("Dear Band")
   expect Fs.files["desk/letters/offer-1-1.txt"].contains("Dear Choir")
 }
+
+// Of 25 rooms, the choir's 10 leave too few for #3, and so enough for #4. Once the choir's offer
+// has expired, #3 fits and #4 doesn't.
+fn three_offers() -> List<Inquiry> {
+  [
+    choir(),
+    Inquiry { ..choir(), number: 3, status: :offered(offer_of(block_of(12, 1, 20), 8)) },
+    Inquiry { ..choir(), number: 4, status: :offered(offer_of(block_of(12, 1, 15), 8)) },
+  ]
+}
+
+test "a yes to yesterday's question doesn't release a group that it didn't name" {
+  var agent = Agent.new(three_offers())
+  write_stays("Inn,2027-06-12,1,25")
+  screen = agent.press("r")
+  expect screen.contains("#3 Choir was offered") and not screen.contains("#4")
+
+  agent.today = june(4)
+  expect agent.press("y").contains("#4 Choir was offered 15")
+  expect agent.press("y").contains("20×1 held to 8 Jun")
+}
