@@ -413,3 +413,18 @@ test "a yes to yesterday's question doesn't release a group that it didn't name"
   expect agent.press("y").contains("#4 Choir was offered 15")
   expect agent.press("y").contains("20×1 held to 8 Jun")
 }
+
+test "on any screen, the key that brings in a new day saves nothing" (choices: [u8; 3]) {
+  openings = ["o\r", "c\r\r5\r90\r", "e\r\r\r\r", "a", "w", "d", "r", down, "\x1b"]
+  var agent = Agent.new([wedding()] + three_offers())
+  write_stays("Inn,2027-06-12,1,25")
+  for choice in choices { agent.press(openings[choice % openings.size]) }
+
+  for key in ["\r", "y", "d", "w", "l"] {
+    var next_day = copy agent
+    next_day.today = june(4)
+    before = copy Fs.files
+    next_day.press(key)
+    expect Fs.files == before
+  }
+}
