@@ -28,5 +28,6 @@
 - If new spreadsheets leave no room for what's held, the agent is asked before anything is released. Confirmed groups get rooms first, and then the oldest offers. Between two that were offered on the same day, the older inquiry wins. If midnight passes before she answers, the question is worked out again, and goes away if everything now fits.
 - A change that can't be saved isn't made. Only one copy of the program can use a folder at a time.
 - Showing a letter writes its file again if it's missing. If a file of that name says something else, the letter goes beside it, as in "offer-1-1 (2).txt". A new offer gets a new file, and declining or withdrawing writes no letter.
+- A new day is noticed within ten seconds, or at the next key. For a second from then, a key that would save or reload anything is refused, since it was meant for yesterday's screen.
 - The date never goes back while the program runs. Offers that expire under `--today` stay expired once a change is saved.
 - So that totals can't overflow, a count of rooms is at most 100,000, a stay 1,000 nights and a rate $1,000,000.

@@ -35,6 +35,8 @@ pub type App {
   pub readonly suggestions: List<Suggestion> = [],
   pub notice: Notice? = none,
   pub mode: Mode = :queue,
+  // The day has only just changed, so any key was meant for yesterday's screen.
+  pub is_new_day: Bool = false,
 }
 
 pub fn App.new(take home: Folder, take opening: Opening) -> App {
@@ -70,6 +72,7 @@ pub fn App.advance_to(edit self, today: Day) {
   }
 
   if today <= @desk.today { return }
+  @is_new_day = true
   @announce_expired(desk.expiring_by(@desk.records(), today))
   @show(@desk.on_day(today))
 
@@ -204,6 +207,11 @@ pub fn App.commit(edit self, take next: Desk) {
 
 // Runs one of the agent's actions, and tells her if it fails.
 pub fn App.attempt(edit self, action: fn(edit App) fails Problem) {
+  if @is_new_day {
+    @notice = :warning("It's a new day, so nothing was done. Check the screen, and try again.")
+    return
+  }
+
   @notice = none
   action(edit self) catch e { @notice = :warning("Sorry, {e}") }
 }

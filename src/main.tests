@@ -1,4 +1,5 @@
 // These tests run the real main on a simulated machine.
+import tasks
 import extra/tui
 import server/scenarios { HostProcess, becomes_true, run_command, start_command, write_file }
 import ./fixtures { block_of, inn_and_lodge, request_for }
@@ -78,6 +79,7 @@ test "Enter on yesterday's quote doesn't offer a rate that wasn't shown" with sc
     // The computer sleeps until the choir's offer has expired.
     scenarios.move_clock(8 * 24h)
     press(running, "\r", "A rate of $350.00")
+    _ = tasks.sleep(1s)
     press(running, "\r", "Dear Ball")
     running.type_text("q")
     expect running.wait_for_exit(1s) == 0

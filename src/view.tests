@@ -25,9 +25,16 @@ fn restarted(today: Day) -> Agent {
   Agent { state: App.new(home, home.load(today)), session: ui.Session.new((80, 24)), today }
 }
 
-// Types the keys, and returns the words on the screen, less its borders and scrollbars.
+// Types the keys, and returns the words on the screen a second later.
 fn Agent.press(edit self, keys: Str) -> ignorable Text {
   @session.send_keys(keys, uses_alt: false)
+  _ = @look()
+  @session.advance(1s)
+  @look()
+}
+
+// The words on the screen, less its borders and scrollbars.
+fn Agent.look(edit self) -> Text {
   frame =
     @session.render((edit provider) => with ui.View = edit provider { show(edit @state, @today) })
   frame.text().replace("│", " ").replace("┃", " ").words().list().join(" ")
@@ -199,6 +206,7 @@ test "an offer that expires while the question is open can't be accepted" {
   var agent = Agent.new([choir()])
   agent.press("a")
   agent.today = june(4)
+  expect agent.press("y").contains("It's a new day") and agent.free_on(12) == 50
   expect agent.press("y").contains("no live offer") and agent.free_on(12) == 50
 }
 
@@ -307,7 +315,11 @@ test "as days pass and saves fail, the screen, the saved file and the letters st
   var agent = Agent.new([wedding(), choir()])
   for choice in choices {
     Fs.denied = if choice % 7 == 6 { ["desk/inquiries.json"] } else { [] }
-    if choice % 5 == 4 and agent.today < june(10) { agent.today += 2 }
+    if choice % 5 == 4 and agent.today < june(10) {
+      agent.today += 2
+      agent.press("")
+    }
+
     agent.press(actions[choice % actions.size])
     agent.press("\x1b")
     Fs.denied = []
