@@ -40,6 +40,10 @@ fn time_to_start(weeks: Int) -> Duration {
 }
 
 fn main() {
+  quarter = time_to_start(13)
   two_years = time_to_start(104)
   if two_years > 15s { panic("two years took {two_years}") }
+
+  // On any machine, eight times the calendar should take about 8 times as long, and not 64.
+  if two_years > quarter * 25 { panic("a quarter took {quarter}, but two years {two_years}") }
 }
