@@ -39,3 +39,19 @@ test "long, crowded calendars with many ties pass the check" (seed: u32) {
   night = rng.below(35)
   _ = filled.with_group(night, night + 2, min(free[night], free[night + 1]))
 }
+
+// The calendar is long beside most of its stays, so the solver leaves parts of it unsearched.
+test "a group of any length passes the check, anywhere in a long calendar" (seed: u32) {
+  var rng = random.new(seed), kinds = List<Kind>()
+  rates = 2 + rng.below(50)
+  for _ in 0..300 {
+    first = rng.below(60)
+    nights = 1 + rng.below(if rng.below(100) == 0 { 20 } else { 3 })
+    wanted = rng.below(9)
+    kinds.push(Kind { first, end: first + nights, wanted, margin: nights * rng.below(rates) })
+  }
+
+  filled = Fill.new(kinds, List.filled_by(80, _ => 10 + rng.below(30)))
+  night = rng.below(50)
+  _ = filled.with_group(night, night + 1 + rng.below(30), 1 + rng.below(10))
+}

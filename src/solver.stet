@@ -21,6 +21,8 @@ pub type Solver {
   potentials: List<Int> = [0],
   // The kinds that arrive or leave on each morning.
   touching: Frozen<List<List<Size>>>,
+  // For each morning, the latest one that a single move can reach from before it.
+  reach: Frozen<List<Size>>,
 }
 
 // Works through the nights in order. It accepts all who arrive, and then makes that night fit.
@@ -34,6 +36,7 @@ pub fn Solver.new(kinds: [Kind], free: [Int]) -> Solver {
   var solver = Solver {
     taken: List.filled(kinds.size, 0),
     touching: Frozen.of(List.filled(free.size + 1, List<Size>())),
+    reach: Frozen.of(reach_of(kinds, free.size)),
   }
 
   for night, rooms in free {
@@ -47,6 +50,13 @@ pub fn Solver.new(kinds: [Kind], free: [Int]) -> Solver {
   }
 
   solver
+}
+
+fn reach_of(kinds: [Kind], night_count: Size) -> List<Size> {
+  var reach: List<Size> = List.filled_by(night_count + 1, morning => morning)
+  for kind in kinds { reach[kind.first + 1] = max(reach[kind.first + 1], kind.end) }
+  for morning in 1..reach.size { reach[morning] = max(reach[morning], reach[morning - 1]) }
+  reach
 }
 
 pub fn Solver.prices(self) -> List<Int> {
@@ -116,23 +126,51 @@ fn Solver.each_move(self, kinds: [Kind], morning: Size, visit: fn(Move, Size, In
   }
 }
 
+// The mornings that are still worth searching, which keeps a search's work from growing with the
+// calendar. Once it has reached a run of mornings at no cost, and no move can jump that run, any
+// chain from beyond has to pass through it, and so can't be cheaper.
+type Window {
+  first: Size,
+  last: Size,
+  // For a morning at either end of such a run, the one at its other end.
+  other_end: List<Size?>,
+}
+
+fn Window.new(mornings: Size) -> Window {
+  Window { first: 0, last: mornings - 1, other_end: List.filled(mornings, none) }
+}
+
+fn Window.has(self, morning: Size) -> Bool { @first <= morning <= @last }
+
+fn Window.add_costless(edit self, morning: Size, goal: Size, reach: [Size]) {
+  from = if morning > @first { @other_end[morning - 1] else morning } else { morning }
+  to = if morning < @last { @other_end[morning + 1] else morning } else { morning }
+  @other_end[from] = to
+  @other_end[to] = from
+  if reach[from] > to { return }
+  if to < goal { @first = from } else { @last = to }
+}
+
 // Dijkstra's search. Each move is charged for its nights at their prices, which leaves no cost
 // negative, and the prices are then updated so that this still holds after the chain is applied.
 fn Solver.cheapest_chain(edit self, kinds: [Kind], start: Size, goal: Size) -> List<Move> {
   var routes: List<Route?> = List.filled(@potentials.size, none)
   var frontier = Heap<(Int, Size, Size)>(), settled = List<(Size, Int)>()
+  var window = Window.new(@potentials.size)
   routes[start] = Route { cost: 0, length: 0, from: start, last_move: none }
   frontier.push((0, 0, start), (a, b) => a < b)
 
   loop {
     (cost, length, morning) = frontier.pop((a, b) => a < b) else panic("those rooms aren't free")
+    if not window.has(morning) { continue }
     if routes[morning] is some(best) and (best.cost, best.length) < (cost, length) { continue }
     if morning == goal {
-      for (nearer, its_cost) in settled { @potentials[nearer] += cost - its_cost }
+      @update_prices(settled, window, cost)
       return moves_to(routes, goal)
     }
 
     settled.push((morning, cost))
+    if cost == 0 { window.add_costless(morning, goal, @reach.value) }
     @each_move(kinds, morning, (move, next, loss) => {
       total = cost + loss + @potentials[next] - @potentials[morning]
       if routes[next] is some(best) and (best.cost, best.length) <= (total, length + 1) { return }
@@ -140,6 +178,16 @@ fn Solver.cheapest_chain(edit self, kinds: [Kind], start: Size, goal: Size) -> L
       frontier.push((total, length + 1, next), (a, b) => a < b)
     })
   }
+}
+
+// The mornings beyond the window rise with the run that cut them off, so their prices don't change.
+fn Solver.update_prices(edit self, settled: [(Size, Int)], window: Window, goal_cost: Int) {
+  for (morning, cost) in settled {
+    if window.has(morning) { @potentials[morning] += goal_cost - cost }
+  }
+
+  for morning in 0..window.first { @potentials[morning] += goal_cost }
+  for morning in window.last + 1..@potentials.size { @potentials[morning] += goal_cost }
 }
 
 fn moves_to(routes: [Route?], goal: Size) -> List<Move> {
