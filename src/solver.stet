@@ -19,6 +19,8 @@ pub type Solver {
   empty: List<Int> = [],
   // A night's price is the rise from the morning before it to the morning after.
   potentials: List<Int> = [0],
+  // The kinds that arrive before this morning are in the mix, and the others are still to come.
+  arrived_before: Size = 0,
   // The kinds that arrive or leave on each morning.
   touching: Frozen<List<List<Size>>>,
   // For each morning, the latest one that a single move can reach from before it.
@@ -27,21 +29,21 @@ pub type Solver {
 
 // Works through the nights in order. It accepts all who arrive, and then makes that night fit.
 pub fn Solver.new(kinds: [Kind], free: [Int]) -> Solver {
-  var arriving = List.filled(free.size, List<Size>()), wanted = List.filled(free.size, 0)
+  var touching = List.filled(free.size + 1, List<Size>()), wanted = List.filled(free.size, 0)
   for k, kind in kinds {
-    arriving[kind.first].push(k)
+    touching[kind.first].push(k)
+    touching[kind.end].push(k)
     for night in kind.first..kind.end { wanted[night] += kind.wanted }
   }
 
   var solver = Solver {
     taken: List.filled(kinds.size, 0),
-    touching: Frozen.of(List.filled(free.size + 1, List<Size>())),
+    touching: Frozen.of(touching),
     reach: Frozen.of(reach_of(kinds, free.size)),
   }
 
   for night, rooms in free {
-    solver.extend_to(night + 1)
-    for k in arriving[night] { solver.accept_all(k, kinds[k]) }
+    solver.accept_arrivals(kinds, night)
     if wanted[night] > rooms {
       solver.remove_rooms(kinds, night, night + 1, wanted[night] - rooms)
     } else {
@@ -83,13 +85,13 @@ fn Solver.extend_to(edit self, morning: Size) {
   }
 }
 
-fn Solver.accept_all(edit self, k: Size, kind: Kind) {
-  @extend_to(kind.end)
-  @taken[k] = kind.wanted
-  @touching.edit_value(touching => {
-    touching[kind.first].push(k)
-    touching[kind.end].push(k)
-  })
+fn Solver.accept_arrivals(edit self, kinds: [Kind], morning: Size) {
+  @arrived_before = morning + 1
+  @extend_to(morning + 1)
+  for k in @touching.value[morning].filter(k => kinds[k].first == morning) {
+    @extend_to(kinds[k].end)
+    @taken[k] = kinds[k].wanted
+  }
 }
 
 // How many times a move can be made.
@@ -119,7 +121,9 @@ fn Solver.each_move(self, kinds: [Kind], morning: Size, visit: fn(Move, Size, In
   for k in @touching.value[morning] {
     kind = kinds[k]
     if kind.first == morning {
-      if @taken[k] < kind.wanted { visit(:take_stay(k), kind.end, -kind.margin) }
+      if morning < @arrived_before and @taken[k] < kind.wanted {
+        visit(:take_stay(k), kind.end, -kind.margin)
+      }
     } else if @taken[k] > 0 {
       visit(:drop_stay(k), kind.first, kind.margin)
     }

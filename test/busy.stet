@@ -11,8 +11,9 @@ fn date(day: Int) -> time.Date {
   time.date(Clock.now()).plus_days(day + 2) else panic("that's within a few years")
 }
 
-// One group a week is waiting.
-fn time_to_start(weeks: Int) -> Duration {
+// One group a week is waiting. This starts the program and declines the first, which prices them
+// all twice.
+fn time_to_answer(weeks: Int) -> Duration {
   var rng = random.new(1), demand = "hotel,arrival,nights,rooms,rate\n"
   for day in 0..weeks * 7 {
     for nights in 1..=14 {
@@ -35,14 +36,14 @@ fn time_to_start(weeks: Int) -> Duration {
   io.save("desk/demand.csv", demand)
   io.save("desk/inquiries.json", "\{\"inquiries\": [{inquiries.join(",")}]}")
   start = Clock.monotonic()
-  driver.run([("", "#1 Club")])
+  driver.run([("", "#1 Club"), ("d", "declined")])
   Clock.monotonic() - start
 }
 
 fn main() {
-  quarter = time_to_start(13)
-  two_years = time_to_start(104)
-  if two_years > 15s { panic("two years took {two_years}") }
+  quarter = time_to_answer(13)
+  two_years = time_to_answer(104)
+  if two_years > 30s { panic("two years took {two_years}") }
 
   // On any machine, eight times the calendar should take about 8 times as long, and not 64.
   if two_years > quarter * 25 { panic("a quarter took {quarter}, but two years {two_years}") }
