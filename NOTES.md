@@ -3,7 +3,11 @@
 ## Open questions
 - **How does a hotel fill up?** The spec doesn't say. We assume that it takes the mix of expected stays that earns the most, both with and without the group. A hotel that sells first come, first served would lose a different amount.
 - **Do live offers count when another inquiry is priced?** We assume so, in full, as if they'll be accepted. Waiting inquiries don't count against each other.
-- **Will a confirmed group turn up in the hotel's own list of stays?** We assume not. If it does, its rooms are counted twice, which errs toward refusing offers.
+- **Will a confirmed group turn up in the hotel's own list of stays?** We assume not. If it does, its rooms are counted twice. That raises other prices, refuses offers that would fit, and can ask the agent to release the group itself. A column that names the group in stays.csv would prevent it.
+- **Should an offer check that stays.csv hasn't changed?** We assume not: the spreadsheets are read only at the start and on `r`. Until then, or after a reload is refused or turned down, she can offer rooms that the file shows as sold, with no warning. The alternative is to refuse offers until the new files are loaded.
+- **Should `--today` save anything?** We assume so. But one change under a later date expires real offers for good, though their letters still promise the rooms. The alternative is a trial that saves nothing.
+- **Does anything else change inquiries.json?** We assume not. If it's edited, synced or restored while the program runs, the next answer overwrites that. If it's missing, the queue starts empty and holds nothing, even if there are letters. The alternative is to refuse in both cases.
+- **Do the hotels overbook on purpose?** We assume not, so one night over capacity in stays.csv stops every hotel from loading. The alternative is to treat that night as full.
 - **Are there room types, taxes, banquets or other currencies?** We assume one kind of room, and rates in dollars before tax.
 
 ## Rules that must always hold
@@ -29,5 +33,5 @@
 - A change that can't be saved isn't made. Only one copy of the program can use a folder at a time.
 - Showing a letter writes its file again if it's missing. If a file of that name says something else, the letter goes beside it, as in "offer-1-1 (2).txt". A new offer gets a new file, and declining or withdrawing writes no letter.
 - A new day is noticed within ten seconds, or at the next key. For a second from then, a key that would save or reload anything is refused, since it was meant for yesterday's screen.
-- The date never goes back while the program runs. Offers that expire under `--today` stay expired once a change is saved.
+- The date never goes back while the program runs.
 - So that totals can't overflow, a count of rooms is at most 100,000, a stay 1,000 nights and a rate $1,000,000.
