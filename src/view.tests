@@ -440,3 +440,35 @@ test "on any screen, the key that brings in a new day saves nothing" (choices: [
     expect Fs.files == before
   }
 }
+
+test "a quote is refused if stays.csv changes while its form is open, until it's reloaded" {
+  var agent = with_sample()
+  agent.press("o")
+  Fs.files["desk/stays.csv"].extend("Harbor,2027-06-12,1,10\n")
+  before = copy Fs.files
+  screen = agent.press("\r\r")
+  expect screen.contains("stays.csv") and screen.contains("to reload")
+  expect agent.press("\x1b").contains("$446.66 waiting") and Fs.files == before
+
+  expect agent.press("r").contains("$559.37 waiting")
+  agent.press("o\r\r")
+  expect Fs.files["desk/letters/offer-1-1.txt"].contains("$559.37 per room")
+}
+
+const home_key = "\x1b[H"
+const end_key = "\x1b[F"
+
+test "after a refused reload only offers are refused, until the spreadsheet is as it was" {
+  var agent = with_sample()
+  agent.press("{down}{down}o\r\r\r")
+  first = copy Fs.files["desk/stays.csv"]
+  Fs.files["desk/stays.csv"].extend("Harbor,2027-06-12,1,100\n")
+  expect agent.press("r").contains("would overbook Harbor")
+  expect agent.press("{home_key}o\r\r").contains("stays.csv has changed")
+  expect agent.press("\x1b{end_key}ay").contains("14×3 confirmed")
+  expect agent.press("{home_key}{down}{down}d").contains("32×2 declined")
+
+  Fs.files["desk/stays.csv"] = first
+  agent.press("{home_key}o\r\r")
+  expect Fs.files["desk/letters/offer-1-1.txt"].contains("$446.66 per room")
+}
