@@ -126,6 +126,11 @@ pub fn App.submit_inquiry(edit self, form: InquiryForm) {
 }
 
 pub fn App.submit_offer(edit self, form: OfferForm) {
+  // No offer is made from spreadsheets that have since changed.
+  claim before Folder.save(_, saved) {
+    last Folder.read_sheets(_) returned found and found == saved.files.value
+  }
+
   // No letter promises rooms that weren't first held and saved.
   claim before Folder.save_letter(_, _) { Hotel.make_offer returned _ and Folder.save returned _ }
 

@@ -8,7 +8,12 @@ import ./property { Appraisal, Property }
 import ./restore { Bumped }
 import ./sheets { Listing, Sheets }
 
-pub type Desk { pub readonly today: Day, pub readonly properties: List<Frozen<Property>> }
+// `files` has the spreadsheets that its rooms and prices come from.
+pub type Desk {
+  pub readonly today: Day,
+  pub readonly properties: List<Frozen<Property>>,
+  pub readonly files: Frozen<Sheets>,
+}
   // Every hotel is priced as of the desk's own day.
   claim every place in @properties { place.today == @today }
 
@@ -24,13 +29,13 @@ pub type Opening {
   pub readonly desk: Desk,
   pub readonly bumped: List<Bumped>,
   pub readonly expired: List<Size>,
-  files: Frozen<Sheets>,
   records: List<Record>,
 }
 
 // Gives each hotel its inquiries back, with their rooms if those are still free.
 pub fn open(take files: Sheets, records: [Record], today: Day) -> Opening {
   claim if succeeds { result.desk.today == today and files.parse(today) returns _ }
+  claim if succeeds { result.desk.files.value == files }
   claim if files.parse(today) returns listings {
     succeeds == every record in records {
       any listing in listings { is_same_name(listing.hotel.name, record.hotel) }
@@ -57,14 +62,16 @@ pub fn open(take files: Sheets, records: [Record], today: Day) -> Opening {
   }
 
   expired = expiring_by(records, today)
-  Opening { desk: Desk { today, properties }, bumped, expired, files: Frozen.of(files), records }
+  Opening { desk: Desk { today, properties, files: Frozen.of(files) }, bumped, expired, records }
 }
 
 // By a later day some rooms may be free again, so that a hold that was bumped now fits.
 pub fn Opening.on_day(self, today: Day) -> Opening {
   require today >= @desk.today
 
-  open(@files.value, @records, today) catch _ { panic("what loaded once loads on any later day") }
+  open(@desk.files.value, @records, today) catch _ {
+    panic("what loaded once loads on any later day")
+  }
 }
 
 // The inquiries of each hotel.
@@ -156,7 +163,7 @@ pub fn Desk.changed<E>(self, index: Size, change: fn(edit Hotel) fails E) -> Des
   var place = @properties[index].hotel, properties = @properties
   change(edit place)
   properties[index] = Frozen.of(Property.new(place, @properties[index].forecast, @today))
-  Desk { today: @today, properties }
+  Desk { today: @today, properties, files: @files }
 }
 
 // The desk on a later day, with overdue offers expired and everything priced again.
@@ -176,5 +183,5 @@ pub fn Desk.on_day(self, today: Day) -> Desk {
     Frozen.of(Property.new(place, before.forecast, today))
   })
 
-  Desk { today, properties }
+  Desk { today, properties, files: @files }
 }

@@ -13,6 +13,7 @@ import ./app { App }
 import ./dates { Day }
 import ./desk
 import ./folder { Folder }
+import ./hotel { Hotel }
 import ./problem { Problem }
 import ./view
 
@@ -20,6 +21,7 @@ import ./view
 claim never uses Folder.save_letter except [App.open_letter]
 claim never uses Folder.save except [App.commit]
 claim never uses desk.Desk.changed except [App.change_hotel]
+claim never uses Hotel.make_offer except [App.submit_offer]
 
 // Apart from saving the inquiries, nothing can replace or remove one of the agent's files.
 claim never uses files except [Folder.save, files.read, io.lock, io.make_folders, io.save_new]

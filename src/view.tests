@@ -472,3 +472,53 @@ test "after a refused reload only offers are refused, until the spreadsheet is a
   agent.press("{home_key}o\r\r")
   expect Fs.files["desk/letters/offer-1-1.txt"].contains("$446.66 per room")
 }
+
+type Tampering = blank_line | same_size | bad_row | not_text | removed
+
+fn tamper(path: Str, how: Tampering) {
+  match how {
+    :blank_line => Fs.files[path].extend("\n")
+    :same_size => Fs.files[path] = Fs.files[path].replace("hotel", "Hotel")
+    :bad_row => Fs.files[path].extend("oops\n")
+    :not_text => Fs.files[path] = [0xff]
+    :removed => _ = Fs.files.swap_remove(path)
+  }
+}
+
+// The keys change nothing, on the disk or on the desk, and the screen has each of those words.
+fn Agent.expect_refusal(edit self, keys: Str, words: [Str]) {
+  files = copy Fs.files
+  records = @state.desk.records()
+  screen = @press(keys)
+  expect Fs.files == files and @state.desk.records() == records
+  for word in words { expect screen.contains(word) }
+}
+
+test "an offer is made exactly when the spreadsheets are the ones in use" {
+  var agent = Agent.new([wedding()])
+  file = each("hotels.csv", "stays.csv", "demand.csv")
+  how = each(Tampering.all)
+  offers = ["o\r\r", "c\r\r5\r\r\r", "1\r\r\r\r\r"]
+  tamper("desk/{file}", how)
+  for keys in offers { agent.expect_refusal("\x1b{keys}", [file, "to reload"]) }
+
+  agent.press("\x1br")
+  for keys in offers {
+    if how is :blank_line | :same_size {
+      expect agent.press(keys).contains("Dear Okafor")
+      agent.press("\rwy")
+    } else {
+      agent.expect_refusal("\x1b{keys}", [file, "to reload"])
+    }
+  }
+}
+
+test "spreadsheets that bump a hold are in use only once that's agreed to, or no longer needed" {
+  var agent = Agent.new([wedding(), choir()])
+  write_stays("Inn,2027-06-12,1,45")
+  agent.expect_refusal("rno\r\r", ["stays.csv", "to reload"])
+  agent.press("\x1br")
+  if each(true, false) { agent.press("y") } else { agent.today = june(4) }
+  agent.press("")
+  expect agent.press("c\r\r5\r\r\r").contains("Dear Okafor") and agent.free_on(12) == 0
+}
