@@ -143,6 +143,7 @@ pub fn App.submit_offer(edit self, form: OfferForm) {
         == Letter.new(saved.property(form.slot).hotel.name, saved.inquiry(form.slot), offer)
   }
 
+  @home.check_sheets(@desk.files.value)
   offer = form.offer(@desk)
   @change_hotel(form.slot.property, place => place.make_offer(form.slot.index, offer))
   @open_letter(form.slot)

@@ -160,6 +160,8 @@ pub fn Desk.next_number(self) -> Size { (@records().last()?.inquiry.number else 
 
 // The desk after a change to one hotel, whose waiting inquiries are priced again.
 pub fn Desk.changed<E>(self, index: Size, change: fn(edit Hotel) fails E) -> Desk {
+  claim if succeeds { identical(result.files, @files) }
+
   var place = @properties[index].hotel, properties = @properties
   change(edit place)
   properties[index] = Frozen.of(Property.new(place, @properties[index].forecast, @today))
@@ -171,6 +173,7 @@ pub fn Desk.on_day(self, today: Day) -> Desk {
   require today >= @today
 
   claim result.today == today and result.properties.size == @properties.size
+  claim identical(result.files, @files)
   claim every at, place in result.properties {
     identical(place.forecast, @properties[at].forecast)
       and place.hotel.has_same_stays(@properties[at].hotel)

@@ -25,6 +25,12 @@ pub fn Folder.read_sheets(self) -> Sheets {
   }
 }
 
+pub fn Folder.check_sheets(self, in_use: Sheets) {
+  advice = "Press Esc, then r to reload."
+  found = @read_sheets() catch e { fail Problem("{e}. {advice}") }
+  if found.changed_file(in_use) is some(file) { fail Problem("{file} has changed. {advice}") }
+}
+
 fn Folder.read_records(self) -> List<Record> {
   contents = io.read("{@path}/inquiries.json") catch e {
     if e.reason is :missing { return [] }

@@ -13,6 +13,14 @@ import ./problem { Problem }
 // The text of each file.
 pub data Sheets { hotels: Text, stays: Text, demand: Text }
 
+// The name of a file whose text differs, if there is one.
+pub fn Sheets.changed_file(self, other: Sheets) -> Text? {
+  if @hotels != other.hotels { return "hotels.csv" }
+  if @stays != other.stays { return "stays.csv" }
+  if @demand != other.demand { return "demand.csv" }
+  none
+}
+
 // A hotel with its confirmed stays, but no inquiries yet.
 pub data Listing { hotel: Hotel, forecast: Forecast }
 

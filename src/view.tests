@@ -431,6 +431,7 @@ test "on any screen, the key that brings in a new day saves nothing" (choices: [
   var agent = Agent.new([wedding()] + three_offers())
   write_stays("Inn,2027-06-12,1,25")
   for choice in choices { agent.press(openings[choice % openings.size]) }
+  write_stays("")  // Or else an offer would be refused on any day.
 
   for key in ["\r", "y", "d", "w", "l"] {
     var next_day = copy agent
