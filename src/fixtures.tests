@@ -48,3 +48,6 @@ pub fn disk_with_sheets() -> FakeDisk {
   disk.files["desk/demand.csv"] = files.demand.bytes
   disk
 }
+
+// Its last arrivals are on 28 June, and some of those stay until 5 July.
+pub const sample = embed "../sample/"

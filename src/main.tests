@@ -2,7 +2,7 @@
 import tasks
 import extra/tui
 import server/scenarios { HostProcess, becomes_true, run_command, start_command, write_file }
-import ./fixtures { block_of, inn_and_lodge, request_for }
+import ./fixtures { block_of, inn_and_lodge, request_for, sample }
 import ./inquiry { Inquiry }
 import ./saved
 
@@ -83,5 +83,44 @@ test "Enter on yesterday's quote doesn't offer a rate that wasn't shown" with sc
     press(running, "\r", "Dear Ball")
     running.type_text("q")
     expect running.wait_for_exit(1s) == 0
+  })
+}
+
+fn write_sample() {
+  for (name, contents) in sample { write_file("desk/{name}", contents) }
+}
+
+fn files_on_disk() -> Map<Text, List<u8>> {
+  scenarios.main_host().edit_disk(disk => copy disk.files)
+}
+
+// Starts the program, presses each step's keys and waits for its text, and then quits.
+fn visit(command: Str, steps: [(Str, Str)]) {
+  running = start_command(command, has_terminal: true)
+  for (keys, expected) in steps { press(running, keys, expected) }
+  running.type_text("q")
+  expect running.wait_for_exit(1s) == 0
+}
+
+test "looking at a later day expires no real offer, and changes no file" with scenarios {
+  scenarios.run(main, autostart: false, () => {
+    write_sample()
+    visit(arguments, [("o\r2027-06-08\r", "letters/offer-1-1.txt")])
+    scenarios.remove_file("desk/letters/offer-1-1.txt")
+    before = files_on_disk()
+
+    visit("desk --today 2027-06-09", [
+      ("", "#2 Dental congress"),
+      ("d", "--save"),
+      ("\x1b[F", "The offer expired after Tue 8 Jun"),
+      ("", "looking only"),
+    ])
+    visit("desk --today 2027-06-01", [
+      ("", "#2 Dental congress"),
+      ("", "d decline"),
+      ("\x1b[F", "held to 8 Jun"),
+      ("l", "Dear Okafor wedding"),
+    ])
+    expect files_on_disk() == before
   })
 }

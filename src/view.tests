@@ -1,5 +1,5 @@
 // A Session runs the view with no terminal.
-import ./fixtures { block_of, disk_with_sheets, june, offer_of, request_for }
+import ./fixtures { block_of, disk_with_sheets, june, offer_of, request_for, sample }
 import ./folder { Folder }
 import ./inquiry { Inquiry, Request }
 import ./nearby
@@ -358,9 +358,6 @@ test "the working shows the stays that are let in, and why a group has no room" 
   write_stays("Inn,2027-06-12,1,11")
   expect agent.press("\rr\r").contains("Sat 12 Jun 50 11 0 39")
 }
-
-// Its last arrivals are on 28 June, and some of those stay until 5 July.
-const sample = embed "../sample/"
 
 fn with_sample() -> Agent {
   for (name, contents) in sample { Fs.files["desk/{name}"] = contents }
