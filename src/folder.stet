@@ -7,7 +7,8 @@ import ./problem { Problem }
 import ./saved
 import ./sheets { Sheets }
 
-pub data Folder { path: Path }
+// A run that's only looking creates, changes and removes no file.
+pub data Folder { path: Path, is_looking: Bool = false }
 
 pub fn Folder.load(self, today: Day) -> Opening {
   desk.open(@read_sheets(), @read_records(), today)
@@ -41,6 +42,8 @@ fn Folder.read_records(self) -> List<Record> {
 }
 
 pub fn Folder.save(self, current: Desk) {
+  claim never uses files except [io.save]
+  claim if @is_looking { io.save never called }
   claim if succeeds { io.save returned _ }
   claim before io.save(_, contents) { contents == saved.encode(current.records()) }
 
@@ -52,6 +55,7 @@ pub fn Folder.save(self, current: Desk) {
 // Returns the name of the letter's file. One that says something else is kept, since the agent may
 // have edited it, or it may be for an offer that an older inquiries.json doesn't know of.
 pub fn Folder.save_letter(self, written: Letter) -> Text {
+  claim if @is_looking { io.make_folders never called and io.save_new never called }
   claim before io.save_new(_, contents) { contents == written.text }
 
   {

@@ -26,13 +26,17 @@ claim never uses Hotel.make_offer except [App.submit_offer]
 // Apart from saving the inquiries, nothing can replace or remove one of the agent's files.
 claim never uses files except [Folder.save, files.read, io.lock, io.make_folders, io.save_new]
 
+// Only these two write anything, and each claims not to in a run that's only looking.
+claim never uses files except [Folder.save, Folder.save_letter, files.read, io.lock]
+
 // Prices group inquiries for the hotels in FOLDER, which has these files:
 //   hotels.csv  hotel,rooms,room_cost
 //   stays.csv   hotel,arrival,nights,rooms
 //   demand.csv  hotel,arrival,nights,rooms,rate
 data Options {
   folder: cli.File,
-  today: time.Date?,  // act as if it were this day, such as 2027-06-01
+  today: time.Date?,  // look at the queue as if it were this day, such as 2027-06-01
+  save: Bool,         // with --today, save answers and write letters too
 }
 
 Options is cli.Cli { folder as "FOLDER" }
@@ -55,7 +59,8 @@ fn Calendar.today(self) -> Day {
 }
 
 fn run(options: Options) -> ui.Ending {
-  home = Folder { path: options.folder.path() }
+  is_looking = options.today is not none and not options.save
+  home = Folder { path: options.folder.path(), is_looking }
 
   // Two copies could each offer the same rooms.
   _lock = io.lock("{home.path}/", 0s) catch e {

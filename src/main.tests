@@ -6,7 +6,7 @@ import ./fixtures { block_of, inn_and_lodge, request_for, sample }
 import ./inquiry { Inquiry }
 import ./saved
 
-const arguments = "desk --today 2027-06-01"
+const arguments = "desk --today 2027-06-01 --save"
 
 // A wedding is waiting for 40 rooms at the Inn.
 fn write_desk() {
@@ -122,5 +122,21 @@ test "looking at a later day expires no real offer, and changes no file" with sc
       ("l", "Dear Okafor wedding"),
     ])
     expect files_on_disk() == before
+  })
+}
+
+test "only --today without --save is looking, whatever its date" with scenarios {
+  scenarios.run(main, autostart: false, () => {
+    now = time.date(Clock.now())
+    for flags in ["", " --save", " --today {now} --save", " --today {now}", " --today 2001-01-01"] {
+      write_desk()
+      is_saved = flags.is_empty() or flags.ends_with("--save")
+      running = start_command("desk{flags}", has_terminal: true)
+      press(running, "d", if is_saved { "Declined." } else { "--save" })
+      expect screen(running).lines()[0].contains("looking only") != is_saved
+      expect scenarios.holds(scenarios.read_file("desk/inquiries.json"), "declined") == is_saved
+      running.type_text("q")
+      expect running.wait_for_exit(1s) == 0
+    }
   })
 }

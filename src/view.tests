@@ -20,8 +20,8 @@ fn Agent.new(inquiries: [Inquiry]) -> Agent {
   restarted(june(1))
 }
 
-fn restarted(today: Day) -> Agent {
-  home = Folder { path: "desk" }
+fn restarted(today: Day, is_looking: Bool = false) -> Agent {
+  home = Folder { path: "desk", is_looking }
   Agent { state: App.new(home, home.load(today)), session: ui.Session.new((80, 24)), today }
 }
 
@@ -519,4 +519,43 @@ test "spreadsheets that bump a hold are in use only once that's agreed to, or no
   if each(true, false) { agent.press("y") } else { agent.today = june(4) }
   agent.press("")
   expect agent.press("c\r\r5\r\r\r").contains("Dear Okafor") and agent.free_on(12) == 0
+}
+
+test "while only looking, every answer is refused" {
+  _ = Agent.new([wedding(), choir(), Inquiry { ..wedding(), number: 3, status: :declined }])
+  var agent = restarted(june(1), is_looking: true)
+  answers: List<Text> = [
+    "o\r\r",
+    "c\r\r5\r\r\r",
+    "1\r\r\r\r\r",
+    "d",
+    "es\r\r\r\r\r",
+    "nBand\rInn\r2027-06-19\r1\r5\r90\r",
+    "{down}ay",
+    "wy",
+    "{down}w",
+  ]
+
+  for keys in answers {
+    agent.expect_refusal("\x1b{keys}", ["looking only", "--save"])
+  }
+
+  write_stays("Inn,2027-06-12,1,45")
+  agent.expect_refusal("ry", ["leave no room", "--save"])
+  agent = restarted(june(1), is_looking: true)
+  agent.expect_refusal("y", ["leave no room", "--save"])
+}
+
+test "while only looking, prices, nights, forms, reloading and letters work, and write nothing" {
+  _ = Agent.new([wedding(), choir()])
+  var agent = restarted(june(1), is_looking: true)
+  write_stays("Inn,2027-06-12,1,10")
+  (files, folders) = (copy Fs.files, copy Fs.folders)
+  expect agent.press("").contains("1 Fri 11 Jun -1d $350.00")
+  expect agent.press("\r").contains("pushed out")
+  expect agent.press("\ro").contains("A rate of $525.00 gains $0.00")
+  expect agent.press("\x1br").contains("no room waiting")
+  screen = agent.press("{down}l")
+  expect screen.contains("Dear Choir") and screen.contains("this letter wasn't written")
+  expect Fs.files == files and Fs.folders == folders
 }
