@@ -165,7 +165,10 @@ pub fn App.open_letter(edit self, slot: Slot) {
     fail Problem("{e}. The rooms are held all the same.")
   }
 
-  @notice = :news("This letter is in letters/{file}")
+  @notice = match file {
+    some(name) => :news("This letter is in letters/{name}")
+    none => :news("You're only looking, so this letter wasn't written.")
+  }
 }
 
 pub fn App.accept(edit self, slot: Slot) {

@@ -47,16 +47,23 @@ pub fn Folder.save(self, current: Desk) {
   claim if succeeds { io.save returned _ }
   claim before io.save(_, contents) { contents == saved.encode(current.records()) }
 
+  if @is_looking {
+    fail Problem("you're only looking. To make changes, start with --save.")
+  }
+
   io.save("{@path}/inquiries.json", saved.encode(current.records())) catch e {
     fail Problem("can't save {e.unquoted()}")
   }
 }
 
-// Returns the name of the letter's file. One that says something else is kept, since the agent may
-// have edited it, or it may be for an offer that an older inquiries.json doesn't know of.
-pub fn Folder.save_letter(self, written: Letter) -> Text {
+// Returns the name of the letter's file, or none if this run is only looking. A file that says
+// something else is kept, since the agent may have edited it, or it may be for an offer that an
+// older inquiries.json doesn't know of.
+pub fn Folder.save_letter(self, written: Letter) -> Text? {
   claim if @is_looking { io.make_folders never called and io.save_new never called }
   claim before io.save_new(_, contents) { contents == written.text }
+
+  if @is_looking { return none }
 
   {
     io.make_folders("{@path}/letters")

@@ -22,6 +22,7 @@ pub fn show(edit state: App, today: Day) {
 
   ui.row(() => {
     ui.label("Should We Take the Group", style: styles.strong, width: :fill)
+    if state.home.is_looking { ui.label("looking only  ", style: styles.pending) }
     ui.label(dates.with_year(state.desk.today))
   })
 
