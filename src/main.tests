@@ -140,3 +140,22 @@ test "only --today without --save is looking, whatever its date" with scenarios 
     }
   })
 }
+
+test "it won't start without inquiries.json while a letter is out" with scenarios {
+  scenarios.run(main, autostart: false, () => {
+    write_sample()
+    visit(arguments, [("o\r\r", "letters/offer-1-1.txt")])
+    scenarios.remove_file("desk/inquiries.json")
+    before = files_on_disk()
+    refused = start_command(arguments, has_terminal: true)
+    expect refused.wait_for_exit(5s) == 1 and files_on_disk() == before
+    expect refused.terminal_output().contains("Restore inquiries.json, or move the letters away.")
+
+    scenarios.main_host().run_function(() => {
+      io.rename("desk/letters", "letters") catch e { panic("{e}") }
+    })
+
+    visit(arguments, [("", "no inquiries yet"), ("nBand\rH\r2027-06-19\r1\r5\r\r", "#1 Band")])
+    expect scenarios.holds(scenarios.read_file("desk/inquiries.json"), "Band")
+  })
+}

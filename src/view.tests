@@ -559,3 +559,16 @@ test "while only looking, prices, nights, forms, reloading and letters work, and
   expect screen.contains("Dear Choir") and screen.contains("this letter wasn't written")
   expect Fs.files == files and Fs.folders == folders
 }
+
+test "an edit to inquiries.json is kept, and answers are refused until the next start" {
+  var agent = with_sample()
+  edited = Fs.files["desk/inquiries.json"].replace("Dental congress", "Dental society")
+  Fs.files["desk/inquiries.json"] = edited
+  for keys in ["d", "rd"] {
+    agent.expect_refusal(keys, ["inquiries.json", "$446.66 waiting"])
+  }
+
+  agent = restarted(june(1))
+  expect agent.press("d").contains("40×1 declined")
+  expect agent.press("{home_key}d").contains("Dental society Harbor Tue 15 Jun 35×2 declined")
+}
