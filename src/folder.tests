@@ -42,3 +42,24 @@ test "a damaged file isn't taken for an empty one, which would release its holds
   Fs.files["desk/inquiries.json"] = each("", `{}`, `{"inquiries": [`).bytes
   expect Folder { path: "desk" }.load(june(1)) fails Problem { .. }
 }
+
+fn is_refused_at_start() -> Bool {
+  _ = Folder { path: "desk" }.load(june(1)) catch _ { return true }
+  false
+}
+
+test "with no inquiries.json, any offer's letter refuses the start" {
+  name = each("offer-1-1.txt", "offer-7-2 (2).txt", "offer-old.pdf", "offer-")
+  Fs.files["desk/letters/{name}"] = []
+  Fs.files["desk/letters/a note.txt"] = []
+  if each(false, true) { Fs.denied = ["desk/letters"] }
+  expect is_refused_at_start()
+  Fs.files["desk/inquiries.json"] = saved.encode([]).bytes
+  expect not is_refused_at_start()
+}
+
+test "with no inquiries.json, other files don't refuse the start" {
+  other = each("offer-1-1.txt", "letters", "letters/my offer-1.txt", "letters/offer-drafts/a.txt")
+  Fs.files["desk/{other}"] = []
+  expect not is_refused_at_start()
+}

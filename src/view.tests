@@ -521,9 +521,12 @@ test "spreadsheets that bump a hold are in use only once that's agreed to, or no
   expect agent.press("c\r\r5\r\r\r").contains("Dear Okafor") and agent.free_on(12) == 0
 }
 
-test "while only looking, every answer is refused" {
-  _ = Agent.new([wedding(), choir(), Inquiry { ..wedding(), number: 3, status: :declined }])
-  var agent = restarted(june(1), is_looking: true)
+fn waiting_held_and_declined() -> List<Inquiry> {
+  [wedding(), choir(), Inquiry { ..wedding(), number: 3, status: :declined }]
+}
+
+// Tries each thing that would save, on a queue of those three.
+fn Agent.expect_every_answer_refused(edit self, words: [Str]) {
   answers: List<Text> = [
     "o\r\r",
     "c\r\r5\r\r\r",
@@ -536,12 +539,17 @@ test "while only looking, every answer is refused" {
     "{down}w",
   ]
 
-  for keys in answers {
-    agent.expect_refusal("\x1b{keys}", ["looking only", "--save"])
-  }
+  for keys in answers { @expect_refusal("\x1b{keys}", words) }
 
   write_stays("Inn,2027-06-12,1,45")
-  agent.expect_refusal("ry", ["leave no room", "--save"])
+  @expect_refusal("ry", ["leave no room"])
+  @expect_refusal("y", words)
+}
+
+test "while only looking, every answer is refused" {
+  _ = Agent.new(waiting_held_and_declined())
+  var agent = restarted(june(1), is_looking: true)
+  agent.expect_every_answer_refused(["looking only", "--save"])
   agent = restarted(june(1), is_looking: true)
   agent.expect_refusal("y", ["leave no room", "--save"])
 }
@@ -571,4 +579,30 @@ test "an edit to inquiries.json is kept, and answers are refused until the next 
   agent = restarted(june(1))
   expect agent.press("d").contains("40×1 declined")
   expect agent.press("{home_key}d").contains("Dental society Harbor Tue 15 Jun 35×2 declined")
+}
+
+test "every answer is refused once someone else has changed inquiries.json" {
+  var agent = Agent.new(waiting_held_and_declined())
+  tamper("desk/inquiries.json", each(Tampering.all))
+  agent.expect_every_answer_refused(["inquiries.json", "quit and start again"])
+}
+
+test "a save is refused while inquiries.json can't be read or differs, and no longer" {
+  var agent = Agent.new([wedding()])
+  agent.press("d")
+  written = copy Fs.files["desk/inquiries.json"]
+  Fs.denied = ["desk/inquiries.json"]
+  agent.expect_refusal("w", ["inquiries.json", "quit and start again"])
+  Fs.denied = []
+  tamper("desk/inquiries.json", :blank_line)
+  agent.expect_refusal("w", ["inquiries.json", "quit and start again"])
+  Fs.files["desk/inquiries.json"] = written
+  expect agent.press("w").contains("$350.00 waiting")
+}
+
+test "an inquiries.json that turns up after an empty start is kept" {
+  var agent = restarted(june(1))
+  Fs.files["desk/inquiries.json"] = each("", `{"inquiries":[]}`).bytes
+  agent.press("nBand\rInn\r2027-06-19\r1\r5\r")
+  agent.expect_refusal("\r", ["inquiries.json", "quit and start again"])
 }
