@@ -4,7 +4,6 @@
 - **How does a hotel fill up?** The spec doesn't say. We assume that it takes the mix of expected stays that earns the most, both with and without the group. A hotel that sells first come, first served would lose a different amount.
 - **Do live offers count when another inquiry is priced?** We assume so, in full, as if they'll be accepted. Waiting inquiries don't count against each other.
 - **Will a confirmed group turn up in the hotel's own list of stays?** We assume not. If it does, its rooms are counted twice. That raises other prices, refuses offers that would fit, and can ask the agent to release the group itself. A column that names the group in stays.csv would prevent it.
-- **Does anything else change inquiries.json?** We assume not. If it's edited, synced or restored while the program runs, the next answer overwrites that. If it's missing, the queue starts empty and holds nothing, even if there are letters. The alternative is to refuse in both cases.
 - **Do the hotels overbook on purpose?** We assume not, so one night over capacity in stays.csv stops every hotel from loading. The alternative is to treat that night as full.
 - **Are there room types, taxes, banquets or other currencies?** We assume one kind of room, and rates in dollars before tax.
 
@@ -20,6 +19,7 @@
 9. No letter's file is ever replaced or removed.
 10. No offer is made from spreadsheets that have since changed.
 11. A run that's only looking creates, changes and removes no file.
+12. An answer never overwrites an earlier change that someone else made to inquiries.json.
 
 ## Other rules
 - The break-even rate is the room cost, plus the lost margin spread over the group's room nights. Stays that fit into the gaps left by displaced ones count against the loss. Demand that's below the room cost, or was due before today, is left out.
@@ -32,6 +32,8 @@
 - A quote or a counter is refused while any spreadsheet can't be read, or differs by so much as a byte from the one in use. The files are compared when she finishes the form. Other answers still work, including accepting a live offer.
 - If new spreadsheets leave no room for what's held, the agent is asked before anything is released. Confirmed groups get rooms first, and then the oldest offers. Between two that were offered on the same day, the older inquiry wins. If midnight passes before she answers, the question is worked out again, and goes away if everything now fits.
 - A change that can't be saved isn't made. Only one copy of the program can use a folder at a time, even to look.
+- Every save is refused while inquiries.json can't be read, or isn't as the program last read or wrote it: changed in content, gone or newly there. Reloading doesn't read it, so she has to quit and start again. That's also so if a failing disk takes a save but reports an error.
+- If inquiries.json is missing, the program won't start while letters/ has a file whose name begins "offer-", or can't be listed. Otherwise the queue starts empty.
 - `--today` without `--save` only looks, whatever its date. Letters are shown but not written, and anything that would save is refused. That includes a yes to releasing holds, so if she's asked that at the start, she can only quit.
 - Showing a letter writes its file again if it's missing. If a file of that name says something else, the letter goes beside it, as in "offer-1-1 (2).txt". A new offer gets a new file, and declining or withdrawing writes no letter.
 - A new day is noticed within ten seconds, or at the next key. For a second from then, a key that would save or reload anything is refused, since it was meant for yesterday's screen.

@@ -1,4 +1,5 @@
 // The agent's folder. Her spreadsheets are only ever read.
+import file_changes { Snapshot }
 import io
 import ./dates { Day }
 import ./desk { Desk, Opening, Record }
@@ -7,10 +8,20 @@ import ./problem { Problem }
 import ./saved
 import ./sheets { Sheets }
 
-// A run that's only looking creates, changes and removes no file.
-pub data Folder { path: Path, is_looking: Bool = false }
+pub type Folder {
+  pub readonly path: Path,
+  // A run that's only looking creates, changes and removes no file.
+  pub readonly is_looking: Bool,
+  // inquiries.json, as this run last read or wrote it.
+  last_seen: Frozen<Snapshot>,
+}
+  claim every method { @is_looking == old @is_looking }
 
-pub fn Folder.load(self, today: Day) -> Opening {
+pub fn Folder.new(take path: Path, is_looking: Bool = false) -> Folder {
+  Folder { path, is_looking, last_seen: Frozen.of(Snapshot { bytes: none }) }
+}
+
+pub fn Folder.load(edit self, today: Day) -> Opening {
   desk.open(@read_sheets(), @read_records(), today)
 }
 
@@ -32,28 +43,61 @@ pub fn Folder.check_sheets(self, in_use: Sheets) {
   if found.changed_file(in_use) is some(file) { fail Problem("{file} has changed. {advice}") }
 }
 
-fn Folder.read_records(self) -> List<Record> {
-  contents = io.read("{@path}/inquiries.json") catch e {
-    if e.reason is :missing { return [] }
+fn Folder.read_records(edit self) -> List<Record> {
+  found = file_changes.snapshot("{@path}/inquiries.json") catch e {
     fail Problem("can't read {e.unquoted()}")
   }
 
+  if found.bytes is none and @has_letters() {
+    advice = "Restore inquiries.json, or move the letters away."
+    fail Problem("inquiries.json is missing, but letters/ has offers. {advice}")
+  }
+
+  @last_seen = Frozen.of(found)
+  contents = found.bytes else return []
   saved.decode(contents) catch e { fail Problem("inquiries.json is damaged: {e}") }
 }
 
-pub fn Folder.save(self, current: Desk) {
-  claim never uses files except [io.save]
-  claim if @is_looking { io.save never called }
-  claim if succeeds { io.save returned _ }
-  claim before io.save(_, contents) { contents == saved.encode(current.records()) }
+fn Folder.has_letters(self) -> Bool {
+  entries = io.list("{@path}/letters") catch e {
+    if e.reason is :missing | :not_folder { return false }
+    fail Problem("inquiries.json is missing, and can't be checked against {e.unquoted()}")
+  }
+
+  entries.any(entry => entry.name.starts_with("offer-") and entry.stat.kind is not :folder)
+}
+
+pub fn Folder.save(edit self, current: Desk) {
+  claim never uses files except [files.read, Snapshot.replace_if_unchanged]
+  claim if old @is_looking { Snapshot.replace_if_unchanged never called }
+
+  // It replaces only what this run last read or wrote, and so never someone else's change.
+  claim before Snapshot.replace_if_unchanged(expected, _, contents) {
+    expected == old @last_seen.value and contents == saved.encode(current.records())
+  }
+
+  claim if succeeds {
+    last Snapshot.replace_if_unchanged(_, _, contents) returned _ and @last_seen.bytes == contents
+  } else {
+    identical(self, old self)
+  }
 
   if @is_looking {
     fail Problem("you're only looking. To make changes, start with --save.")
   }
 
-  io.save("{@path}/inquiries.json", saved.encode(current.records())) catch e {
+  // A file that can't be read may have been changed, which a failure to write doesn't suggest.
+  file: Path = "{@path}/inquiries.json"
+  advice = "Please quit and start again."
+  _ = file_changes.snapshot(file) catch e { fail Problem("can't save {e.unquoted()}. {advice}") }
+
+  encoded = saved.encode(current.records())
+  @last_seen.value.replace_if_unchanged(file, encoded) catch e {
+    if e.reason is :changed { fail Problem("inquiries.json has changed. {advice}") }
     fail Problem("can't save {e.unquoted()}")
   }
+
+  @last_seen = Frozen.of(Snapshot { bytes: encoded.into_bytes() })
 }
 
 // Returns the name of the letter's file, or none if this run is only looking. A file that says

@@ -3,8 +3,14 @@ import ./inquiry { Inquiry }
 
 with Fs, Disk, FileInfo, FileControl = disk_with_sheets()
 
+fn is_refused_at_start() -> Bool {
+  var home = Folder("desk")
+  _ = home.load(june(1)) catch _ { return true }
+  false
+}
+
 test "a saved offer still holds its rooms at the next start" {
-  home = Folder { path: "desk" }
+  var home = Folder("desk")
   wanted = block_of(12, 1, 40)
   offered = Inquiry {
     number: 1,
@@ -12,18 +18,19 @@ test "a saved offer still holds its rooms at the next start" {
     status: :offered(offer_of(wanted, 8)),
   }
 
-  home.save(home.load(june(1)).desk.changed(0, inn => inn.add_inquiry(offered)))
+  opening = home.load(june(1))
+  home.save(opening.desk.changed(0, inn => inn.add_inquiry(offered)))
   expect home.load(june(2)).desk.properties[0].hotel.free_on(june(12)) == 10
 }
 
 test "a file that can't be read isn't taken for an empty one" {
   Fs.files["desk/inquiries.json"] = saved.encode([]).bytes
   Fs.denied = [each("desk/inquiries.json", "desk/stays.csv")]
-  expect Folder { path: "desk" }.load(june(1)) fails Problem { .. }
+  expect is_refused_at_start()
 }
 
 test "a letter is filed under its reference" {
-  _ = Folder { path: "desk" }.save_letter(Letter { reference: "7-2", text: "Dear all" })
+  _ = Folder("desk").save_letter(Letter { reference: "7-2", text: "Dear all" })
   expect io.read_text("desk/letters/offer-7-2.txt") == "Dear all"
 }
 
@@ -31,7 +38,7 @@ test "letters that share a reference get one file each, however often they're sa
   names: List<Text> = ["offer-7-2.txt", "offer-7-2 (2).txt", "offer-7-2 (3).txt"]
   for at in [0, 0, 1, 2, 1, 0] {
     written = Letter { reference: "7-2", text: "Dear {at}" }
-    expect Folder { path: "desk" }.save_letter(written) == names[at]
+    expect Folder("desk").save_letter(written) == names[at]
   }
 
   expect io.list_names("desk/letters") == names.sorted()
@@ -40,12 +47,7 @@ test "letters that share a reference get one file each, however often they're sa
 
 test "a damaged file isn't taken for an empty one, which would release its holds" {
   Fs.files["desk/inquiries.json"] = each("", `{}`, `{"inquiries": [`).bytes
-  expect Folder { path: "desk" }.load(june(1)) fails Problem { .. }
-}
-
-fn is_refused_at_start() -> Bool {
-  _ = Folder { path: "desk" }.load(june(1)) catch _ { return true }
-  false
+  expect is_refused_at_start()
 }
 
 test "with no inquiries.json, any offer's letter refuses the start" {

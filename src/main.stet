@@ -60,7 +60,7 @@ fn Calendar.today(self) -> Day {
 
 fn run(options: Options) -> ui.Ending {
   is_looking = options.today is not none and not options.save
-  home = Folder { path: options.folder.path(), is_looking }
+  var home = Folder(options.folder.path(), is_looking)
 
   // Two copies could each offer the same rooms.
   _lock = io.lock("{home.path}/", 0s) catch e {
@@ -69,11 +69,15 @@ fn run(options: Options) -> ui.Ending {
   }
 
   calendar = Calendar.new(options.today)
-  var state = App.new(home, home.load(calendar.today()))
+  opening = home.load(calendar.today())
+  var state = App.new(home, opening)
   run_on_screen(edit state, calendar) catch e { fail Problem("can't use the terminal: {e}") }
 }
 
 fn run_on_screen(edit state: App, calendar: Calendar) -> ui.Ending {
+  // Reading inquiries.json again would let the next answer overwrite what had changed in it.
+  claim never uses Folder.load
+
   (ending, received) = terminal.full_screen(time_to_stop, screen => with ScreenIo = screen.io() {
     options = ui.Options { uses_alt: false, uses_mouse: false }
     ui.run(edit state, options, (edit draft, edit provider) => with ui.View = edit provider {

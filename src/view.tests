@@ -12,8 +12,9 @@ type Agent { state: App, session: ui.Session, today: Day }
 
 // Starts on 1 June, with these inquiries saved for the Inn.
 fn Agent.new(inquiries: [Inquiry]) -> Agent {
-  home = Folder { path: "desk" }
-  home.save(home.load(june(1)).desk.changed(0, inn => {
+  var home = Folder("desk")
+  opening = home.load(june(1))
+  home.save(opening.desk.changed(0, inn => {
     for each in inquiries { inn.add_inquiry(each) }
   }))
 
@@ -21,8 +22,9 @@ fn Agent.new(inquiries: [Inquiry]) -> Agent {
 }
 
 fn restarted(today: Day, is_looking: Bool = false) -> Agent {
-  home = Folder { path: "desk", is_looking }
-  Agent { state: App.new(home, home.load(today)), session: ui.Session.new((80, 24)), today }
+  var home = Folder("desk", is_looking)
+  opening = home.load(today)
+  Agent { state: App.new(home, opening), session: ui.Session.new((80, 24)), today }
 }
 
 // Types the keys, and returns the words on the screen a second later.
@@ -605,4 +607,17 @@ test "an inquiries.json that turns up after an empty start is kept" {
   Fs.files["desk/inquiries.json"] = each("", `{"inquiries":[]}`).bytes
   agent.press("nBand\rInn\r2027-06-19\r1\r5\r")
   agent.expect_refusal("\r", ["inquiries.json", "quit and start again"])
+}
+
+test "after the disk fails a save, it can be tried again unless it reached the file" {
+  var agent = Agent.new([wedding()])
+  before = copy Fs.files["desk/inquiries.json"]
+  Fs.failing_changes = [each(0..16)]
+  if not agent.press("d").contains("can't save") {
+    expect Fs.files["desk/inquiries.json"].contains("declined")
+  } else if Fs.files["desk/inquiries.json"] == before {
+    expect agent.press("d").contains("40×1 declined")
+  } else {
+    agent.expect_refusal("d", ["inquiries.json", "quit and start again"])
+  }
 }
