@@ -159,3 +159,23 @@ test "it won't start without inquiries.json while a letter is out" with scenario
     expect scenarios.holds(scenarios.read_file("desk/inquiries.json"), "Band")
   })
 }
+
+test "two ditto marks don't hide the stays between them" with scenarios {
+  scenarios.run(main, autostart: false, () => {
+    stays = """
+      hotel,arrival,nights,rooms,notes
+      Harbor,2027-06-10,1,1,"
+      Harbor,2027-06-12,1,100,tour
+      Harbor,2027-06-14,1,1,"
+
+      """
+    write_sample()
+    write_file("desk/stays.csv", stays)
+    refused = start_command(arguments, has_terminal: true)
+    expect refused.wait_for_exit(5s) == 1
+    expect refused.terminal_output().contains("stays.csv, line 2: a cell has a line break")
+
+    write_file("desk/stays.csv", stays.replace(`"`, `"late, 2 cots"`))
+    visit(arguments, [("", "#1 Okafor wedding"), ("", "No room: Sat 12 Jun 2027 has 20 rooms")])
+  })
+}
