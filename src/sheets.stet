@@ -171,9 +171,16 @@ spec fn filled_rows(rows: [List<List<u8>>]) -> Int {
   rows.count(row => not row.all(cell => every c in utf8_chars(cell) { is_blank_char(c) }))
 }
 
+spec fn rows_with_line_breaks(rows: [List<List<u8>>]) -> Int {
+  rows.count(row => row.any(cell => cell.has('\n') or cell.has('\r')))
+}
+
 fn read_rows<T: csv.Csv + Owned>(file: Str, text: Str) -> List<Row<T>> {
   // No row below the heading is left out, unless it's blank.
   claim if succeeds { result.size == filled_rows(rows_below_heading(text)) }
+
+  // Nor can a line be hidden inside one of their cells.
+  claim if succeeds { rows_with_line_breaks(rows_below_heading(text)) == 0 }
 
   {
     var reader = csv.named_reader(text, ','), rows = List<Row<T>>()

@@ -159,3 +159,62 @@ test "every row of demand.csv reaches its own hotel" (lines: Lines) {
       )
   }
 }
+
+// Each file has two more columns than it needs, a blank line at the top and three rows.
+fn lines_with_notes(file: Str) -> List<Text> {
+  (heading, cells) = match file {
+    "hotels.csv" => ("hotel,rooms,room_cost", "50,0")
+    "stays.csv" => ("hotel,arrival,nights,rooms", "2027-06-12,1,5")
+    else => ("hotel,arrival,nights,rooms,rate", "2027-06-12,1,5,90")
+  }
+
+  [
+    "",
+    "{heading},notes,",
+    "Inn,{cells},late,",
+    "{",".repeat(heading.count(","))},,",
+    "Lodge,{cells},,",
+  ]
+}
+
+fn complaint_about(file: Str, text: Str) -> Text {
+  var files = with_rows("Inn,50,0\nLodge,50,0")
+  match file {
+    "hotels.csv" => files.hotels = text
+    "stays.csv" => files.stays = text
+    else => files.demand = text
+  }
+
+  files.complaint()
+}
+
+test "a line break in any cell of any file is refused, at the line where its row starts" {
+  file = each("hotels.csv", "stays.csv", "demand.csv")
+  (line_break, line_end) = each(("\n", "\n"), ("\n", "\r\n"), ("\r\n", "\r\n"), ("\r", "\n"))
+  sound = lines_with_notes(file)
+  expect complaint_about(file, sound.join(line_end)) == "none"
+  for row in 1..sound.size {
+    for column in 0..=sound[row].count(",") {
+      var lines = copy sound, cells: List<Text> = sound[row].split(',').map(cell => "{cell}")
+      cells[column] = "\"{cells[column]}{line_break}\""
+      lines[row] = cells.join(",")
+      expect complaint_about(file, lines.join(line_end))
+        .starts_with("{file}, line {row + 1}: a cell has a line break")
+    }
+  }
+}
+
+test "a ditto mark is reported at its own row, whatever the next quote mark is" {
+  file = each("hotels.csv", "stays.csv", "demand.csv")
+  row = each(1..=3)
+  var lines = lines_with_notes(file)
+  lines[row] += `"`
+  lines[4] += each("", `"`, `",`, `"late, 2 cots"`, `32" screen`)
+  expect complaint_about(file, lines.join("\n")).starts_with("{file}, line {row + 1}: ")
+}
+
+test "a quoted cell may still hold commas and quote marks" {
+  text = lines_with_notes("stays.csv").join("\n").replace("late", `"late, 32"" screen"`)
+  expect complaint_about("stays.csv", text) == "none"
+  expect complaint_about("stays.csv", "{text}5\"").starts_with("stays.csv, line 5: ")
+}
