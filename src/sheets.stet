@@ -184,12 +184,16 @@ fn read_rows<T: csv.Csv + Owned>(file: Str, text: Str) -> List<Row<T>> {
 
   {
     var reader = csv.named_reader(text, ','), rows = List<Row<T>>()
+    check_one_line(reader.names, reader.line)
     reader.rename_columns(name => name.trim().lower_ascii())
     check_heading(reader.names, csv.column_names<T>())
     while reader.next() {
       invariant rows.size + filled_rows(csv.table_of(reader.remaining(), ','))
         == filled_rows(rows_below_heading(text))
+      invariant rows_with_line_breaks(csv.table_of(reader.remaining(), ','))
+        == rows_with_line_breaks(rows_below_heading(text))
 
+      check_one_line(reader.row, reader.line)
       if reader.row.all(cell => cell.is_blank()) { continue }
       cells = reader.decode<T>(csv.RecordOptions { trim_cells: true })
       rows.push(Row { line: reader.line, cells })
@@ -198,11 +202,30 @@ fn read_rows<T: csv.Csv + Owned>(file: Str, text: Str) -> List<Row<T>> {
     rows
   } catch e {
     fail match e {
-      csv.ParseError(bad) => bad_row(file, bad.line, bad.kind.message().text())
+      csv.ParseError(bad) => bad_syntax(file, text, bad)
       csv.RecordError(bad) => bad_row(file, bad.line, "{bad.column} {bad.message}")
       Problem(bad) => Problem("{file}, {bad}")
     }
   }
+}
+
+const line_break_reason = "a cell has a line break. Is there a lone quote mark?"
+
+// CSV allows a line break between quote marks, but then two ditto marks hide the rows between them.
+fn check_one_line(cells: [Text], line: Int) {
+  if cells.any(cell => cell.has('\n') or cell.has('\r')) {
+    fail Problem("line {line}: {line_break_reason}")
+  }
+}
+
+// After a line that leaves a quote open, the reader may not fail until many lines further down.
+fn bad_syntax(file: Str, text: Str, bad: csv.ParseError) -> Problem {
+  left_open = text.lines().find_where(line => line.count(`"`) % 2 == 1)
+  if left_open is some(index) and index + 1 < bad.line {
+    return bad_row(file, index + 1, line_break_reason)
+  }
+
+  bad_row(file, bad.line, bad.kind.message().text())
 }
 
 // Without this, a lone row with no heading would be taken for the heading, and so be skipped.
