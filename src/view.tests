@@ -621,3 +621,11 @@ test "after the disk fails a save, it can be tried again unless it reached the f
     agent.expect_refusal("d", ["inquiries.json", "quit and start again"])
   }
 }
+
+test "on a small screen, a counteroffer's form doesn't hide why it was refused" {
+  var agent = with_sample()
+  agent.session.resize((60, 14))
+  screen = agent.press("c\r\r\r\r2027-06-13\r")
+  expect screen.contains("Counteroffer for Okafor") and screen.contains("Expires 2027-06-13")
+  expect screen.contains("an offer can't expire after the group arrives")
+}
