@@ -37,5 +37,6 @@
 - `--today` without `--save` only looks, whatever its date. Letters are shown but not written, and anything that would save is refused. That includes a yes to releasing holds, so if she's asked that at the start, she can only quit.
 - Showing a letter writes its file again if it's missing. If a file of that name says something else, the letter goes beside it, as in "offer-1-1 (2).txt". A new offer gets a new file, and declining or withdrawing writes no letter.
 - A new day is noticed within ten seconds, or at the next key. For a second from then, a key that would save or reload anything is refused, since it was meant for yesterday's screen.
+- On a screen of at least 60 columns by 14 rows, a refusal can be read in full. Its form or question stays open, and may have its last rows covered.
 - The date never goes back while the program runs.
 - So that totals can't overflow, a count of rooms is at most 100,000, a stay 1,000 nights and a rate $1,000,000.

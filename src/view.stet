@@ -37,9 +37,13 @@ pub fn show(edit state: App, today: Day) {
     :bumping(opening, is_starting) => bump_screen(edit state, opening, is_starting)
   }
 
-  if state.notice is some(notice) { notice_line(notice) }
   if ui.is_pressed(:char('q'), help: "quit") { ui.quit() }
-  ui.key_help()
+  footer(state.notice)
+
+  // A form or a question may cover the footer, so one with a warning is drawn again on top.
+  if state.notice is some(:warning(_)) {
+    ui.overlay(:bottom_left, width: :fill, () => footer(state.notice))
+  }
 }
 
 fn queue_and_summary(edit state: App) {
@@ -178,9 +182,12 @@ fn back_keys(edit state: App) {
   if ui.is_pressed(:escape, help: "back") or ui.is_pressed(:enter) { state.go_back() }
 }
 
-fn notice_line(notice: Notice) {
+fn footer(notice: Notice?) {
   match notice {
-    :news(text) => ui.label(text, style: styles.pending)
-    :warning(text) => ui.text(text, style: styles.bad)
+    some(:news(text)) => ui.label(text, style: styles.pending)
+    some(:warning(text)) => ui.text(text, style: styles.bad)
+    none => {}
   }
+
+  ui.key_help()
 }

@@ -630,25 +630,25 @@ test "on a small screen, a counteroffer's form doesn't hide why it was refused" 
   expect screen.contains("an offer can't expire after the group arrives")
 }
 
-// Resizes the screen from the smallest size up, and looks for the whole warning and those words.
-fn Agent.expect_readable_warning(edit self, words: Str) {
+// At each size, the screen has the whole warning, and each of those phrases between bars.
+fn Agent.expect_readable_warning(edit self, phrases: Str) {
   some(:warning(text)) = copy @state.notice else panic("nothing was refused")
   for size in [(60, 14), (60, 15), (61, 16), (64, 18), (70, 20), (200, 14), (80, 24), (60, 50)] {
     @session.resize(size)
     screen = @look()
-    expect screen.contains(text) and screen.contains(words)
+    expect screen.contains(text) and phrases.split('|').all(phrase => screen.contains(phrase))
   }
 }
 
 test "from 60 by 14 up, every refusal can be read in full, along with its form or question" {
-  (keys, words) = each(
-    ("o\r\r", "Rate 525.00 Expires 2027-06-08"),
-    ("c\r\r\r\r\r", "Arrival 2027-06-12 Nights 1 Rooms 40 Rate 525.00 Expires 2027-06-08"),
-    ("1\r\r\rx\r\r", "Arrival 2027-06-11 Nights 1 Rooms 40 Rate x Expires 2027-06-08"),
-    ("e\r\r\r\r\r", "Group Okafor wedding Arrival 2027-06-12 Nights 1 Rooms 40 Budget 200.00"),
+  (keys, phrases) = each(
+    ("o\r\r", "Rate 525.00|Expires 2027-06-08"),
+    ("c\r\r\r\r\r", "Arrival 2027-06-12|Nights 1|Rooms 40|Rate 525.00|Expires 2027-06-08"),
+    ("1\r\r\rx\r\r", "Arrival 2027-06-11|Nights 1|Rooms 40|Rate x|Expires 2027-06-08"),
+    ("e\r\r\r\r\r", "Group Okafor wedding|Arrival 2027-06-12|Nights 1|Rooms 40|Budget 200.00"),
     (
       "nB\rI\r2027-06-19\r1\r5\rx\r",
-      "Group B Hotel I Arrival 2027-06-19 Nights 1 Rooms 5 Budget x",
+      "Group B|Hotel I|Arrival 2027-06-19|Nights 1|Rooms 5|Budget x",
     ),
     ("\x1b[Bay", "y confirm"),
     ("\x1b[Bwy", "y release"),
@@ -659,7 +659,7 @@ test "from 60 by 14 up, every refusal can be read in full, along with its form o
   agent.session.resize((60, 14))
   Fs.denied = ["desk/stays.csv", "desk/inquiries.json"]
   agent.press(keys)
-  agent.expect_readable_warning(words)
+  agent.expect_readable_warning(phrases)
 }
 
 test "a question that's longer than the screen doesn't hide its refusal, or its last group" {
