@@ -140,6 +140,10 @@ pub fn Hotel.amend(edit self, index: Size, take request: Request) {
   require index < @inquiries.size
 
   claim succeeds == ((old @inquiries)[index].status is :waiting)
+  claim if succeeds {
+    @inquiries[index] == Inquiry { ..(old @inquiries)[index], request }
+  }
+
   claim @has_changed_only(old self, index)
 
   if @inquiries[index].status is not :waiting { fail Refusal.not_waiting }

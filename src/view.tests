@@ -675,3 +675,13 @@ test "a question that's longer than the screen doesn't hide its refusal, or its 
   expect screen.contains("#30 Choir was offered 1, but Sat 12 Jun 2027 has 0 rooms free.")
   expect screen.contains("--save")
 }
+
+test "a corrected name and budget are shown, and are still there at the next start" {
+  var agent = with_sample()
+  corrected = agent.press("e\x15Okafor-Lee wedding\r\r\r\r\x15450\r")
+  agent = restarted(june(1))
+  for screen in [corrected, agent.press("")] {
+    expect screen.contains("#1 Okafor-Lee wedding, at Harbor")
+    expect screen.contains("Their $450.00 budget gains $133.80")
+  }
+}
