@@ -1,12 +1,5 @@
 # Notes
 
-## Open questions
-- **How does a hotel fill up?** The spec doesn't say. We assume that it takes the mix of expected stays that earns the most, both with and without the group. A hotel that sells first come, first served would lose a different amount.
-- **Do live offers count when another inquiry is priced?** We assume so, in full, as if they'll be accepted. Waiting inquiries don't count against each other.
-- **Will a confirmed group turn up in the hotel's own list of stays?** We assume not. If it does, its rooms are counted twice. That raises other prices, refuses offers that would fit, and can ask the agent to release the group itself. A column that names the group in stays.csv would prevent it.
-- **Do the hotels overbook on purpose?** We assume not, so one night over capacity in stays.csv stops every hotel from loading. The alternative is to treat that night as full.
-- **Are there room types, taxes, banquets or other currencies?** We assume one kind of room, and rates in dollars before tax.
-
 ## Rules that must always hold
 1. Confirmed rooms and live offers never exceed a hotel's capacity on any night.
 2. A displaced stay loses all its nights, and is counted once.
@@ -22,13 +15,17 @@
 12. An answer never overwrites an earlier change that someone else made to inquiries.json.
 
 ## Other rules
+- A hotel takes the mix of expected stays that earns the most, both with and without the group.
+- Live offers count in full when another inquiry is priced. Waiting inquiries don't count against each other.
+- Every row of stays.csv counts on top of the groups that are confirmed here, so a group that's in both counts twice.
+- There is one kind of room, priced in dollars before tax.
 - The break-even rate is the room cost, plus the lost margin spread over the group's room nights. Stays that fit into the gaps left by displaced ones count against the loss. Demand that's below the room cost, or was due before today, is left out.
 - Better dates are the five cheapest within 14 days, and then the nearest and the earliest. The best on the same weekday always gets a place. If the group doesn't fit its own dates, any that it fits are better.
 - A hotel's forecast runs from its first arrival day to its last, but for any gap of more than 7 days between two. A row of 0 rooms counts as an arrival day. A price for any night outside the forecast is marked with a question mark, and such dates are suggested last.
 - An offer lasts through the end of its expiration date, by the computer's time zone. That's a week away unless the agent changes it, and never after the arrival. An expired inquiry doesn't wait again until she says so.
 - The proposed rate is the budget or the break-even rate, whichever is higher. With no budget, none is proposed. A rate below break-even is allowed, and its loss is shown.
 - The queue lists waiting inquiries first, oldest first. An arrow marks a rate that the latest change moved.
-- One bad row, stays that exceed capacity, or a missing hotel that has inquiries refuses the whole load. So does a spreadsheet with no heading line, even an empty one. After a reload is refused or turned down, the earlier figures stay in use.
+- One bad row, stays that exceed capacity on any night, or a missing hotel that has inquiries refuses the whole load, for every hotel. So does a spreadsheet with no heading line, even an empty one. After a reload is refused or turned down, the earlier figures stay in use.
 - A quote or a counter is refused while any spreadsheet can't be read, or differs by so much as a byte from the one in use. The files are compared when she finishes the form. Other answers still work, including accepting a live offer.
 - If new spreadsheets leave no room for what's held, the agent is asked before anything is released. Confirmed groups get rooms first, and then the oldest offers. Between two that were offered on the same day, the older inquiry wins. If midnight passes before she answers, the question is worked out again, and goes away if everything now fits.
 - A change that can't be saved isn't made. Only one copy of the program can use a folder at a time, even to look.
