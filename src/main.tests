@@ -125,6 +125,16 @@ test "looking at a later day expires no real offer, and changes no file" with sc
   })
 }
 
+test "looking at a folder that has never been used leaves nothing in it" with scenarios {
+  scenarios.run(main, autostart: false, () => {
+    write_sample()
+    scenarios.remove_file("desk/inquiries.json")
+    before = files_on_disk()
+    visit("desk --today 2027-06-01", [("", "no inquiries yet"), ("r", "were loaded")])
+    expect files_on_disk() == before
+  })
+}
+
 test "only --today without --save is looking, whatever its date" with scenarios {
   scenarios.run(main, autostart: false, () => {
     now = time.date(Clock.now())
