@@ -158,7 +158,6 @@ proof fn fit_splits(
       and (total(demand[..cut], taken[..cut], :room_on(night)) == 0
         or total(demand[cut..], taken[cut..], :room_on(night)) == 0)
   } by {
-    total_splits(demand, taken, cut, :room_on(night))
     if night < day {
       // None of the later rows has arrived yet.
       no_rooms_outside(demand[cut..], taken[cut..], night, :room_on(night))
