@@ -1,5 +1,8 @@
 # Notes
 
+## Open questions
+- May a counter have a list of more than 31 nights? A list has at most 31 numbers, but what fits is for any inquiry with no room, and one number can cover 1,000 nights. For now the limit is on what she types. What fits is shown and proposed at any length, and can be offered if she keeps it.
+
 ## Rules that must always hold
 1. Confirmed rooms and live offers never exceed a hotel's capacity on any night.
 2. A displaced stay loses all its nights, and is counted once.
@@ -13,14 +16,23 @@
 10. No offer is made from spreadsheets that have since changed.
 11. A run that's only looking creates, changes and removes no file.
 12. An answer never overwrites an earlier change that someone else made to inquiries.json.
+13. On every night, the rooms that an offer is priced for, holds, promises in its letter and later releases are the same number: that night's own.
+14. What fits is, on each night, the most that the hotel can give without exceeding what was asked.
+15. A list of equal numbers is in every way that one number, with the same prices and letters, byte for byte.
 
 ## Other rules
 - A hotel takes the mix of expected stays that earns the most, both with and without the group.
 - Live offers count in full when another inquiry is priced. Waiting inquiries don't count against each other.
 - Every row of stays.csv counts on top of the groups that are confirmed here, so a group that's in both counts twice.
 - There is one kind of room, priced in dollars before tax.
-- The break-even rate is the room cost, plus the lost margin spread over the group's room nights. Stays that fit into the gaps left by displaced ones count against the loss. Demand that's below the room cost, or was due before today, is left out.
-- Better dates are the five cheapest within 14 days, and then the nearest and the earliest. The best on the same weekday always gets a place. If the group doesn't fit its own dates, any that it fits are better.
+- A night of 0 rooms holds nothing, but counts among the group's nights, and so can put a question mark on its price.
+- A group fits if each night has that night's rooms free. "No room" names the first night that's short, and the question about releasing holds gives the rooms held on that night.
+- The break-even rate is the room cost, plus the lost margin spread over the sum of the nights' rooms. Stays that fit into the gaps left by displaced ones count against the loss. Demand that's below the room cost, or was due before today, is left out.
+- Better dates are the five cheapest within 14 days, and then the nearest and the earliest. The best on the same weekday always gets a place. If the group doesn't fit its own dates, any that it fits are better. A better date moves a whole list, in order.
+- What fits is shown, and `f` is listed and works, only for a waiting inquiry with no room, and only if each night that it wants has a room free.
+- A counter that keeps a proposed list has to keep its number of nights too. An offer that differs from the request on any night is worded as a counter.
+- Where the rooms differ, a letter gives the room nights and then a line for each night, including any of 0. It never cuts a list. A screen cuts one that's too long for its place with "…", after a whole number.
+- The nights screen gives the group's rooms on every night, even if it has no room or its arrival has passed.
 - A hotel's forecast runs from its first arrival day to its last, but for any gap of more than 7 days between two. A row of 0 rooms counts as an arrival day. A price for any night outside the forecast is marked with a question mark, and such dates are suggested last.
 - An offer lasts through the end of its expiration date, by the computer's time zone. That's a week away unless the agent changes it, and never after the arrival. An expired inquiry doesn't wait again until she says so.
 - The proposed rate is the budget or the break-even rate, whichever is higher. With no budget, none is proposed. A rate below break-even is allowed, and its loss is shown.
