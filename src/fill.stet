@@ -22,30 +22,35 @@ fn check(kinds: [Kind], free: [Int], solved: Solver) {
 // How many stays of each kind get a room if there's no group.
 pub fn Fill.without_group(self) -> [Int] { @solver.taken }
 
-// How many get a room if a group has `rooms` on the nights `first..end`.
-pub fn Fill.with_group(self, first: Size, end: Size, rooms: Size) -> List<Int> {
-  require first < end <= @free.size
+// How many get a room if a group has `rooms`, a number for each night from `first` on.
+pub fn Fill.with_group(self, first: Size, rooms: [Size]) -> List<Int> {
+  require first + rooms.size <= @free.size
 
-  claim is_best(@kinds, left_free(@free, first, end, rooms), result)
+  claim is_best(@kinds, left_free(@free, first, rooms), result)
 
   // Giving up rooms never shows as a gain, which would price a group below its cost.
   claim earned(@kinds, result, @kinds.size) <= earned(@kinds, @without_group(), @kinds.size)
 
   var solved = copy @solver
-  solved.remove_rooms(@kinds, first, end, rooms)
-  check(@kinds, left_free(@free, first, end, rooms), solved)
+  var night = first
+  for run in rooms.chunks_by(count => count) {
+    solved.remove_rooms(@kinds, night, night + run.size, run[0])
+    night += run.size
+  }
+
+  check(@kinds, left_free(@free, first, rooms), solved)
   prove fits(@kinds, @free, solved.taken)
   solved.taken
 }
 
-pub fn left_free(free: [Int], first: Size, end: Size, rooms: Size) -> List<Int> {
+pub fn left_free(free: [Int], first: Size, rooms: [Size]) -> List<Int> {
   claim result.size == free.size
   claim every night, left in result {
-    free[night] - left == if first <= night < end { rooms } else { 0 }
+    free[night] - left == if first <= night < first + rooms.size { rooms[night - first] } else { 0 }
   }
 
-  List.filled_by(free.size, night => if first <= night < end {
-    free[night] - rooms
+  List.filled_by(free.size, night => if first <= night < first + rooms.size {
+    free[night] - rooms[night - first]
   } else {
     free[night]
   })

@@ -10,14 +10,18 @@ test "two short stays beat a dearer long one" {
     [1, 1],
   )
   expect filled.without_group() == [0, 1, 1]
-  expect changes(filled.without_group(), filled.with_group(1, 2, 1))
-    == [Change { kind: 2, lost: 1 }]
+  expect changes(filled.without_group(), filled.with_group(1, [1])) == [Change { kind: 2, lost: 1 }]
 }
 
 test "stays of equal worth aren't reshuffled on nights that the group doesn't affect" {
   kinds = List.filled_by(20, k => Kind { first: k / 4, end: k / 4 + 1, wanted: 3, margin: 100 })
   filled = Fill.new(kinds, List.filled(5, 7))
-  expect changes(filled.without_group(), filled.with_group(2, 3, 1)).size == 1
+  expect changes(filled.without_group(), filled.with_group(2, [1])).size == 1
+}
+
+test "a stay that's pushed out on one night leaves its room for the group's other nights" {
+  filled = Fill.new([Kind { first: 0, end: 4, wanted: 9, margin: 100 }], [9, 9, 9, 9])
+  expect filled.with_group(0, [2, 0, 5, 3]) == [4]
 }
 
 // A fill panics if its mix isn't the best.
@@ -37,7 +41,7 @@ test "long, crowded calendars with many ties pass the check" (seed: u32) {
   free = List.filled_by(36, _ => rng.below(40))
   filled = Fill.new(kinds, free)
   night = rng.below(35)
-  _ = filled.with_group(night, night + 2, min(free[night], free[night + 1]))
+  _ = filled.with_group(night, List.filled(2, min(free[night], free[night + 1])))
 }
 
 // The calendar is long beside most of its stays, so the solver leaves parts of it unsearched.
@@ -53,5 +57,6 @@ test "a group of any length passes the check, anywhere in a long calendar" (seed
 
   filled = Fill.new(kinds, List.filled_by(80, _ => 10 + rng.below(30)))
   night = rng.below(50)
-  _ = filled.with_group(night, night + 1 + rng.below(30), 1 + rng.below(10))
+  _ = filled.with_group(night, List.filled(1 + rng.below(30), 1 + rng.below(10)))
+  _ = filled.with_group(night, List.filled_by(1 + rng.below(30), _ => rng.below(11)))
 }

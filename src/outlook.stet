@@ -201,10 +201,14 @@ fn Stretch.best_mix(
     first = max(rooms.span.arrival, @start) - @start
     end = min(rooms.span.departure(), @end) - @start
     if first < end {
-      taken = @filled.with_group(first, end, rooms.rooms * parts_per_room)
+      parts: List<Size> = List.filled_by(
+        end - first,
+        night => rooms.rooms_on(@start + first + night) * parts_per_room,
+      )
+      taken = @filled.with_group(first, parts)
       proof same_best(
         @filled.kinds,
-        fill.left_free(@filled.free, first, end, rooms.rooms * parts_per_room),
+        fill.left_free(@filled.free, first, parts),
         demand[@first_row..@end_row],
         room_cost,
         place,
