@@ -20,19 +20,66 @@ pub fn Span.departure(self) -> Day { @arrival + @nights }
 
 pub fn Span.covers(self, night: Int) -> Bool { @arrival <= night < @arrival + @nights }
 
-pub data Block { span: Span, rooms: Rooms }
+// A tour that leaves and returns has no rooms on the nights between.
+pub type NightRooms = Int where 0 <= it <= max_rooms
 
-pub fn Block.rooms_on(self, night: Int) -> Int {
-  claim result == if 0 <= night - @span.arrival < @span.nights { @rooms } else { 0 }
+// Equal numbers are never a list, so a block can be written in only one way.
+pub type RoomList = List<NightRooms>
+  where it.size >= 2 and it[0] >= 1 and it[it.size - 1] >= 1 and it.any(rooms => rooms != it[0])
 
-  if @span.covers(night) { @rooms } else { 0 }
+pub type Allotment = same(Rooms) | by_night(RoomList)
+
+pub Allotment is Shown {
+  fn text(self) -> Text {
+    match self {
+      :same(rooms) => "{rooms}"
+      :by_night(counts) => counts.map(rooms => "{rooms}").join("/")
+    }
+  }
 }
 
-pub fn Block.room_nights(self) -> Int { @rooms * @span.nights }
+pub data Block { span: Span, rooms: Allotment }
+  where if rooms is :by_night(counts) { counts.size == span.nights } else { true }
+
+// Returns none unless there's a number for each night, and the first and last have a room.
+pub fn Block.listing(span: Span, counts: [NightRooms]) -> Block? {
+  if counts.size != span.nights or counts[0] == 0 or counts[counts.size - 1] == 0 { return none }
+  differs = counts.any(rooms => rooms != counts[0])
+  Block { span, rooms: if differs { :by_night(counts) } else { :same(counts[0]) } }
+}
+
+pub fn Block.rooms_on(self, night: Int) -> NightRooms {
+  claim result
+    == if 0 <= night - @span.arrival < @span.nights {
+      match @rooms {
+        :same(rooms) => rooms
+        :by_night(counts) => counts[night - @span.arrival]
+      }
+    } else {
+      0
+    }
+
+  if not @span.covers(night) { return 0 }
+  match @rooms {
+    :same(rooms) => rooms
+    :by_night(counts) => counts[night - @span.arrival]
+  }
+}
+
+pub fn Block.room_nights(self) -> Int {
+  match @rooms {
+    :same(rooms) => rooms * @span.nights
+    :by_night(counts) => counts.sum(rooms => Int(rooms))
+  }
+}
 
 pub Block is Shown {
   fn text(self) -> Text {
-    rooms = @rooms.with_noun("room", "rooms")
+    rooms: Text = match @rooms {
+      :same(count) => count.with_noun("room", "rooms")
+      :by_night(_) => "{@rooms} rooms"
+    }
+
     "{rooms} for {@span.nights.with_noun("night", "nights")} from {dates.with_year(@span.arrival)}"
   }
 }

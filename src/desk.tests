@@ -1,5 +1,5 @@
-import ./block { Rooms }
-import ./fixtures { block_of, inn_and_lodge, june, offer_of, request_for }
+import ./block { NightRooms, Rooms }
+import ./fixtures { block_of, inn_and_lodge, june, list_of, offer_of, request_for }
 import ./money { Money }
 
 // These are all for 12 June at the Inn.
@@ -70,13 +70,25 @@ test "the queue has the waiting first, oldest first, and what's over last" {
 
 type Group = Int where 0 <= it <= 2
 type Few = Int where 1 <= it <= 3
-type Step = offer(Group, Few, Few, Few) | accept(Group) | reopen(Group) | next_day | restart
+type NoneOrFew = Int where 0 <= it <= 3
+
+// Dozens of rooms: the same on some nights, or a number for each of three.
+type Dozens = same(nights: Few, dozens: Few) | by_night(Few, NoneOrFew, Few)
+
+fn Dozens.rooms(self) -> List<NightRooms> {
+  match self {
+    :same(nights, dozens) => List.filled(nights, dozens * 12)
+    :by_night(first, second, third) => [first * 12, second * 12, third * 12]
+  }
+}
+
+type Step = offer(Group, Few, Dozens) | accept(Group) | reopen(Group) | next_day | restart
 
 // The model keeps a tally of rooms for each day of June, which it changes a hold at a time.
-data Hold { day: Int, nights: Int, rooms: Int, expires: Int? }
+data Hold { day: Int, rooms: List<NightRooms>, expires: Int? }
 
 fn Hold.add_to(self, edit tally: List<Int>, sign: Int) {
-  for day in @day..@day + @nights { tally[day] += sign * @rooms }
+  for at, rooms in @rooms { tally[@day + at] += sign * rooms }
 }
 
 test "the free rooms agree with a tally, whatever the agent does" (steps: [Step; 16]) {
@@ -86,16 +98,17 @@ test "the free rooms agree with a tally, whatever the agent does" (steps: [Step;
     numbers = current.properties[0].hotel.inquiries.map(each => each.number)
     indexes = List.filled_by(3, group => numbers.find(group + 1) else panic("an inquiry was lost"))
     match step {
-      :offer(group, day, nights, dozens) => {
-        hold = Hold { day: 20 + day, nights, rooms: dozens * 12, expires: today + 1 }
-        terms = offer_of(block_of(hold.day, nights, hold.rooms), today + 1)
+      :offer(group, day, dozens) => {
+        hold = Hold { day: 20 + day, rooms: dozens.rooms(), expires: today + 1 }
+        terms = offer_of(list_of(hold.day, hold.rooms), today + 1)
         current = current.changed(0, inn => inn.make_offer(indexes[group], terms)) catch _ {
           current
         }
 
-        fits = tally[hold.day..hold.day + nights].all(rooms => rooms + hold.rooms <= 50)
-        if fits and not holds.has(group) and not lapsed.has(group) {
-          hold.add_to(edit tally, 1)
+        var with_hold = copy tally
+        hold.add_to(edit with_hold, 1)
+        if with_hold.all(rooms => rooms <= 50) and not holds.has(group) and not lapsed.has(group) {
+          tally = with_hold
           holds[group] = hold
         }
       }

@@ -1,6 +1,6 @@
 // Short ways for tests to write their values.
 import system { FakeDisk }
-import ./block { Block, Nights, Rooms, Span }
+import ./block { Block, NightRooms, Nights, Rooms, Span }
 import ./dates { Day }
 import ./inquiry { Offer, Request }
 import ./money { Rate }
@@ -15,7 +15,11 @@ pub fn june(day: Int) -> Day {
 pub fn span_of(day: Int, nights: Nights) -> Span { Span { arrival: june(day), nights } }
 
 pub fn block_of(day: Int, nights: Nights, rooms: Rooms) -> Block {
-  Block { span: span_of(day, nights), rooms }
+  Block { span: span_of(day, nights), rooms: :same(rooms) }
+}
+
+pub fn list_of(day: Int, counts: [NightRooms]) -> Block {
+  Block.listing(span_of(day, counts.size), counts) else panic("a list can't start or end with 0")
 }
 
 pub fn request_for(wanted: Block) -> Request { Request { group: "Okafor wedding", block: wanted } }

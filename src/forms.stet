@@ -1,6 +1,6 @@
 // What the agent has typed into a form, and what it means.
 import unicode
-import ./block { Block, Nights, Rooms, Span, max_nights, max_rooms }
+import ./block { Block, NightRooms, Nights, Span, max_nights, max_rooms }
 import ./dates { Day }
 import ./desk { Desk, Slot }
 import ./inquiry { Offer, Request }
@@ -8,6 +8,7 @@ import ./money { Rate }
 import ./problem { Problem }
 
 const usual_days_to_answer = 7
+const max_typed_list = 31
 
 pub data BlockFields { arrival: Text = "", nights: Text = "", rooms: Text = "" }
 
@@ -22,9 +23,16 @@ pub fn BlockFields.of(rooms: Block) -> BlockFields {
 fn BlockFields.parse(self) -> Block {
   arrival = parse_day("arrival", @arrival)
   nights: Nights = parse_count("nights", @nights, max_nights)
-  rooms: Rooms = parse_count("rooms", @rooms, max_rooms)
+  counts = parse_rooms(@rooms)
   span = Span.starting(arrival, nights) else fail Problem("the stay ends after the year 9999")
-  Block { span, rooms }
+  if counts is [rooms] { return Block { span, rooms: :same(rooms) } }
+  if counts.size != nights {
+    fail Problem(
+      "the list of rooms has {counts.size} numbers for {nights.with_noun("night", "nights")}"
+    )
+  }
+
+  Block.listing(span, counts) else fail Problem("the first and last nights need at least 1 room")
 }
 
 // `slot` is the inquiry that's being corrected, or none for a new one.
@@ -114,6 +122,20 @@ fn parse_day(field: Str, typed: Str) -> Day {
 fn parse_count(field: Str, typed: Str, most: Int) -> Int {
   if typed.trim().to_int() is some(count) and 1 <= count <= most { return count }
   fail Problem("the {field} must be a whole number from 1 to {most.with_commas()}")
+}
+
+// One number for all the nights, or one for each, as in 15/40/5.
+fn parse_rooms(typed: Str) -> List<NightRooms> {
+  if not typed.has('/') { return [parse_count("rooms", typed, max_rooms)] }
+  parts = typed.split('/').list()
+  if parts.size > max_typed_list {
+    fail Problem("a list of rooms can have at most {max_typed_list} numbers")
+  }
+
+  parts.map(part => {
+    if part.trim().to_int() is some(count) and 0 <= count <= max_rooms { return count }
+    fail Problem("each night's rooms must be a whole number from 0 to {max_rooms.with_commas()}")
+  })
 }
 
 fn parse_rate(field: Str, typed: Str) -> Rate {

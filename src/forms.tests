@@ -1,4 +1,4 @@
-import ./fixtures { block_of, june }
+import ./fixtures { block_of, june, list_of }
 
 test "a block reads back from its fields" (rooms: Block) {
   expect BlockFields.of(rooms).parse() == rooms
@@ -25,4 +25,18 @@ test "a hotel is chosen by its name, or by enough of it" {
   expect InquiryForm { hotel: "l" }.hotel_index(names) == 2
   expect InquiryForm { hotel: each("", "i", "Ritz") }.hotel_index(names) fails Problem { .. }
   expect InquiryForm {}.hotel_index(names[..1]) == 0
+}
+
+fn typed_block(nights: Int, rooms: Str) -> Block {
+  BlockFields { arrival: "2027-06-11", nights: "{nights}", rooms }.parse()
+}
+
+test "a list may have spaces, zeros between its ends and up to 31 numbers" {
+  expect typed_block(3, " 15 / 0/100000 ").rooms == :by_night([15, 0, 100_000])
+  expect typed_block(31, "1/".repeat(30) + "2") == list_of(11, List.filled(30, 1) + [2])
+  expect typed_block(2, "45/45") == block_of(11, 2, 45)
+}
+
+test "a list of equal numbers still needs one for each night" {
+  expect typed_block(each(1, 3), "45/45") fails Problem { .. }
 }

@@ -26,7 +26,7 @@ pub spec fn Hotel.taken(self, night: Int) -> Int {
 
 pub spec fn Hotel.has_room(self, wanted: Block) -> Bool {
   every night in wanted.span.arrival..wanted.span.departure() {
-    @taken(night) + wanted.rooms <= @capacity
+    @taken(night) + wanted.rooms_on(night) <= @capacity
   }
 }
 
@@ -76,7 +76,7 @@ pub fn Hotel.shortage(self, wanted: Block) -> Shortage? {
 
   for night in wanted.span.arrival..wanted.span.departure() {
     free = @free_on(night)
-    if free < wanted.rooms { return Shortage { night, free } }
+    if free < wanted.rooms_on(night) { return Shortage { night, free } }
   }
 
   none
@@ -109,7 +109,7 @@ fn add_rooms(edit booked: Map<Int, Size>, stay: Block) {
         == ((old booked).get(night) else 0) + if night < next { stay.rooms_on(night) } else { 0 }
     }
 
-    booked[next] = (booked.get(next) else 0) + stay.rooms
+    booked[next] = (booked.get(next) else 0) + stay.rooms_on(next)
   }
 }
 
@@ -174,12 +174,8 @@ pub fn Hotel.make_offer(edit self, index: Size, offer: Offer) {
   if offer.expires > offer.block.span.arrival { fail Refusal.expires_after_arrival }
   if @shortage(offer.block) is some(shortage) { fail shortage }
 
-  answered = @inquiries[index]
-  @inquiries[index] = Inquiry {
-    ..answered,
-    status: :offered(offer),
-    offer_count: answered.offer_count + 1,
-  }
+  @inquiries[index].offer_count += 1
+  @inquiries[index].status = :offered(offer)
 }
 
 // The group says yes, and keeps the rooms that were held for it.
@@ -194,7 +190,7 @@ pub fn Hotel.accept(edit self, index: Size, today: Day) {
   claim every night: Int { @taken(night) == (old self).taken(night) }
   claim @has_changed_only(old self, index)
 
-  :offered(offer) = @inquiries[index].status else fail Refusal.no_live_offer
+  :offered(offer) = copy @inquiries[index].status else fail Refusal.no_live_offer
   if not offer.is_live(today) { fail Refusal.no_live_offer }
   @inquiries[index].status = :confirmed(offer)
 }

@@ -1,4 +1,4 @@
-import ./fixtures { block_of, june, offer_of, request_for }
+import ./fixtures { block_of, june, list_of, offer_of, request_for }
 
 fn Hotel.free_from(self, first: Int, last: Int) -> List<Int> {
   List.filled_by(last - first + 1, i => @free_on(june(first + i)))
@@ -94,4 +94,27 @@ test "an inquiry that has been answered can't be changed or declined" {
   inn.decline(1)
   expect inn.decline(0) fails :not_waiting
   expect inn.amend(each(0, 1), request_for(block_of(5, 1, 1))) fails :not_waiting
+}
+
+test "a list holds each night's own rooms, and releases just those" {
+  var inn = inn_with_rivals()
+  inn.add_stay(block_of(12, 1, 50))
+  inn.add_stay(block_of(13, 1, 45))
+  inn.make_offer(0, offer_of(list_of(11, [40, 0, 5]), 8))
+  expect inn.free_from(10, 14) == [50, 10, 0, 0, 50]
+  if each(true, false) {
+    inn.expire_offers(june(9))
+  } else {
+    inn.accept(0, june(8))
+    expect inn.free_from(10, 14) == [50, 10, 0, 0, 50]
+    inn.reopen(0)
+  }
+
+  expect inn.free_from(10, 14) == [50, 50, 0, 5, 50]
+}
+
+test "a list's shortage is its first night that's short, and not its busiest" {
+  var inn = Hotel.new("Inn", 50)
+  inn.add_stay(block_of(11, 3, 40))
+  expect inn.shortage(list_of(11, [10, 11, 40])) == Shortage { night: june(12), free: 10 }
 }

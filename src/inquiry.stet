@@ -37,7 +37,11 @@ pub fn Status.rooms_on(self, night: Int) -> Int {
   claim result
     == if self is :offered(offer) | :confirmed(offer) { offer.block.rooms_on(night) } else { 0 }
 
-  if @held() is some(held) { held.rooms_on(night) } else { 0 }
+  // This is asked for every night of the calendar, and `held` would copy a list each time.
+  match self {
+    :offered(offer) | :confirmed(offer) => offer.block.rooms_on(night)
+    :waiting | :expired(_) | :departed(_) | :declined => 0
+  }
 }
 
 // The inquiry as it stands on that day, by when its offer may have expired.

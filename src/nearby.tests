@@ -1,6 +1,6 @@
 import random
-import ./block { Nights, Rooms }
-import ./fixtures { block_of, demand_of, june }
+import ./block { NightRooms }
+import ./fixtures { block_of, demand_of, june, list_of }
 import ./hotel { Hotel }
 import ./outlook { Demand, Forecast }
 
@@ -46,15 +46,15 @@ fn drawn_hotel(edit rng: random.Rng) -> Property {
 }
 
 // Every date that's better, in the order of the calendar.
-fn all_better(place: Property, day: Int, nights: Nights, rooms: Rooms) -> List<Suggestion> {
-  own = place.appraise(block_of(day, nights, rooms))
+fn all_better(place: Property, day: Int, rooms: [NightRooms]) -> List<Suggestion> {
+  own = place.appraise(list_of(day, rooms))
   var better = List<Suggestion>()
   for other in max(day - 14, 3)..=day + 14 {
-    moved = block_of(other, nights, rooms)
+    moved = list_of(other, rooms)
     :priced(there) = place.appraise(moved) else continue
     first = place.forecast.demand.map(row => row.span.arrival).min() else Int.max_value()
     last = place.forecast.demand.map(row => row.span.arrival).max() else 0
-    is_forecast = first <= june(other) and june(other + nights - 1) <= last
+    is_forecast = first <= june(other) and june(other + rooms.size - 1) <= last
     is_cheaper = if own is :priced(here) { there.break_even < here.break_even } else { true }
     if is_cheaper {
       better.push(Suggestion {
@@ -78,14 +78,16 @@ fn Suggestion.beats(self, other: Suggestion) -> Bool {
 
 test "the dates are the best of all that are better, in order, with one on the same weekday" (
   seed: u32,
+  is_list: Bool,
 ) {
   var rng = random.new(seed)
   place = drawn_hotel(edit rng)
   day = 1 + rng.below(28)
   nights = 1 + rng.below(3)
-  rooms = 1 + rng.below(4)
-  found = better_dates(place, block_of(day, nights, rooms))
-  better = all_better(place, day, nights, rooms)
+  var rooms: List<NightRooms> = List.filled(nights, 1 + rng.below(4))
+  if is_list { rooms += [rng.below(5), 1 + rng.below(4)] }
+  found = better_dates(place, list_of(day, rooms))
+  better = all_better(place, day, rooms)
 
   expect found.size == min(better.size, 5) and found.all(each => better.has(each))
   for at in 1..found.size { expect found[at - 1].beats(found[at]) }

@@ -16,12 +16,12 @@ pub type Price {
   // The break-even rate is the lowest, to the cent, at which the hotel is no worse off.
   claim exact_gain(@group, @room_cost, @displaced, @break_even.units) >= 0
   claim exact_gain(@group, @room_cost, @displaced, @break_even.units - 1) < 0
-  claim @own_cost.units == @room_cost.units * (@group.rooms * @group.span.nights)
+  claim @own_cost.units == @room_cost.units * @group.room_nights()
   claim 0 <= @lost_margin.units * 100 - margin_lost(@displaced) < 100
 
 // In hundredths of a cent, for a rate in cents.
 spec fn exact_gain(group: Block, room_cost: Rate, displaced: [Displaced], rate: Int) -> Int {
-  (rate - room_cost.units) * (group.rooms * group.span.nights) * 100 - margin_lost(displaced)
+  (rate - room_cost.units) * group.room_nights() * 100 - margin_lost(displaced)
 }
 
 pub fn Price.new(group: Block, room_cost: Rate, take displaced: List<Displaced>) -> Price {

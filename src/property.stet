@@ -80,7 +80,7 @@ spec fn Property.is_break_even(
 ) -> Bool {
   alone = calendar.earned(@outlook.demand, without, @forecast.room_cost)
   others = calendar.earned(@outlook.demand, beside, @forecast.room_cost)
-  room_nights = group.rooms * group.span.nights
+  room_nights = group.room_nights()
   margin = rate.units - @forecast.room_cost.units
   others + 100 * room_nights * (margin - 1) < alone <= others + 100 * room_nights * margin
 }

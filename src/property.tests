@@ -1,4 +1,4 @@
-import ./fixtures { block_of, demand_of, june, offer_of, request_for }
+import ./fixtures { block_of, demand_of, june, list_of, offer_of, request_for }
 import ./inquiry { Inquiry, Status }
 import ./money { Rate }
 
@@ -112,6 +112,7 @@ test "the price agrees with trying every way to fill the hotel" (
 
 // This model counts in quarters of a room, and its today is 2 June.
 type AnyDay = Int where 1 <= it <= 7
+type NoneOrFew = Int where 0 <= it <= 3
 type Quarters = Int where 0 <= it <= 5
 type Standing = booked | offered | confirmed | expired | waiting | declined
 data PartStay { day: AnyDay, nights: Few, quarters: Quarters, cents: u8 }
@@ -151,13 +152,15 @@ fn Holder.add_to(self, edit place: Hotel) {
   place.add_inquiry(Inquiry { number: 1, request: request_for(block_of(3, 3, 2)), status })
 }
 
-test "the price agrees too with holds, parts of a room and demand that's past" (
+test "the price agrees too with lists, holds, parts of a room and demand that's past" (
   stays: [PartStay; 5],
   holders: [Holder; 3],
   day: AnyDay,
   nights: Few,
+  ends: [Few; 2],
+  between: [NoneOrFew; 2],
 ) {
-  var small = Hotel.new("Small", 3), free = List.filled(10, 12)
+  var small = Hotel.new("Small", 3), free = List.filled(11, 12)
   for holder in holders {
     holder.add_to(edit small)
     if holder.standing is :booked | :offered | :confirmed {
@@ -172,9 +175,18 @@ test "the price agrees too with holds, parts of a room and demand that's past" (
 
   inn = Property.new(small, Frozen.of(Forecast { room_cost: 0.20, demand }), june(2))
   best = most_quarters_earned(stays, free)
-  for rooms in 1..=3 {
-    group = block_of(day, nights, rooms)
-    left = without_quarters(free, day, nights, rooms * 4)
+  var lists: List<List<block.NightRooms>> = [
+    [ends[0], ends[1]],
+    [ends[0], between[0], ends[1]],
+    [ends[0], between[0], between[1], ends[1]],
+  ]
+  for rooms in 1..=3 { lists.push(List.filled(nights, rooms)) }
+
+  for counts in lists {
+    group = list_of(day, counts)
+    var left = free
+    for at, rooms in counts { left = without_quarters(left, day + at, 1, rooms * 4) }
+    expect group.room_nights() * 4 == free.sum() - left.sum()
     if day < 2 {
       expect inn.appraise(group) is :passed
     } else if left.any(quarters => quarters < 0) {

@@ -1,7 +1,7 @@
 // The inquiries as JSON, with dates that a person can read.
 import json { Json }
 import time
-import ./block { Block, Nights, Rooms, Span }
+import ./block { Block, NightRooms, Nights, Rooms, Span }
 import ./dates
 import ./desk { Record }
 import ./inquiry { Inquiry, Offer, Request, Status }
@@ -21,7 +21,15 @@ data SavedInquiry {
   offer_count: Size = 0,
 }
 
-data SavedBlock { arrival: time.Date, nights: Nights, rooms: Rooms }
+// It has either `rooms` or `rooms_by_night`. So a program from before lists refuses one, and can't
+// take it for the same rooms every night.
+data SavedBlock {
+  arrival: time.Date,
+  nights: Nights,
+  rooms: Rooms? = none,
+  rooms_by_night: List<NightRooms>? = none,
+}
+
 data SavedOffer { block: SavedBlock, rate: Rate, made: time.Date, expires: time.Date }
 
 type SavedStatus =
@@ -121,15 +129,20 @@ fn SavedOffer.restore(self) -> Offer {
 }
 
 fn SavedBlock.new(rooms: Block) -> SavedBlock {
-  SavedBlock {
-    arrival: dates.to_date(rooms.span.arrival),
-    nights: rooms.span.nights,
-    rooms: rooms.rooms,
+  dated = SavedBlock { arrival: dates.to_date(rooms.span.arrival), nights: rooms.span.nights }
+  match rooms.rooms {
+    :same(count) => SavedBlock { ..dated, rooms: count }
+    :by_night(counts) => SavedBlock { ..dated, rooms_by_night: counts }
   }
 }
 
 fn SavedBlock.restore(self) -> Block {
   span = Span.starting(@arrival.day_number(), @nights)
     else fail Problem("a stay ends after the year 9999")
-  Block { span, rooms: @rooms }
+  match (@rooms, @rooms_by_night) {
+    (some(count), none) => Block { span, rooms: :same(count) }
+    (none, some(counts)) => Block.listing(span, counts)
+      else fail Problem("rooms_by_night needs a number for each night, with no 0 first or last")
+    else => fail Problem("a stay needs either rooms or rooms_by_night")
+  }
 }

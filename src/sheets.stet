@@ -106,7 +106,7 @@ fn read_stays(text: Str) -> List<Stay> {
     key: unicode.name_key(cells.hotel),
     block: Block {
       span: span_of("stays.csv", line, cells.arrival, cells.nights),
-      rooms: cells.rooms,
+      rooms: :same(cells.rooms),
     },
   })
 }

@@ -1,5 +1,5 @@
 // A Session runs the view with no terminal.
-import ./fixtures { block_of, disk_with_sheets, june, offer_of, request_for, sample }
+import ./fixtures { block_of, disk_with_sheets, june, list_of, offer_of, request_for, sample }
 import ./folder { Folder }
 import ./inquiry { Inquiry, Request }
 import ./nearby
@@ -684,4 +684,51 @@ test "a corrected name and budget are shown, and are still there at the next sta
     expect screen.contains("#1 Okafor-Lee wedding, at Harbor")
     expect screen.contains("Their $450.00 budget gains $133.80")
   }
+}
+
+test "a list that breaks a rule is refused with the reason, and its form stays open" {
+  (nights, rooms, reason) = each(
+    (3, "15/40", "2 numbers for 3 nights"),
+    (3, "15/40/5/5", "4 numbers for 3 nights"),
+    (3, "0/40/5", "first and last nights"),
+    (3, "15/40/0", "first and last nights"),
+    (3, "0/0/0", "first and last nights"),
+    (3, "15//5", "whole number"),
+    (3, "15/40/5/", "whole number"),
+    (3, "15/-1/5", "whole number"),
+    (3, "15/2.5/5", "whole number"),
+    (3, "15/100001/5", "from 0 to 100,000"),
+    (32, "1/2/1/2/1/2/1/2/1/2/1/2/1/2/1/2/1/2/1/2/1/2/1/2/1/2/1/2/1/2/1/2", "at most 31 numbers"),
+  )
+
+  var agent = with_sample()
+  agent.expect_refusal("nShah\rH\r2027-06-11\r{nights}\r{rooms}\r\r", ["New inquiry", reason])
+}
+
+test "a correction's list is priced in order, and equal numbers are that one number" {
+  var agent = with_sample()
+  agent.press("{end_key}o\r\r")
+  untouched = Fs.files.swap_remove("desk/letters/offer-5-1.txt") else panic("it was quoted")
+
+  agent = with_sample()
+  expect agent.press("{end_key}e\r\r\r\x1545/20\r\r").contains("Break-even rate $263.57")
+  expect agent.press("e").contains("Rooms 45/20")
+  expect agent.press("\r\r\r\x1520 / 45\r\r").contains("Break-even rate $342.64")
+  expect agent.press("e\r\r\r\x1545/45\r\r").contains("Jun 45×2 ↓ $271.44")
+  agent.press("o\r\r")
+  expect Fs.files["desk/letters/offer-5-1.txt"] == untouched
+}
+
+// The sample, with this as #6 and selected.
+fn with_shah_wedding() -> Agent {
+  var agent = with_sample()
+  agent.press("nShah wedding\rHarbor\r2027-06-11\r3\r15/40/5\r310\r")
+  agent
+}
+
+test "a counter that changes the nights has to change the list too" {
+  var agent = with_shah_wedding()
+  agent.expect_refusal("c\r2\r\r\r\r", ["Rooms 15/40/5", "3 numbers for 2 nights"])
+  expect agent.press("\x1b[A\x1b[A15/40\r\r\r").contains("Dear Shah wedding")
+  expect agent.state.desk.records()[5].inquiry.status.held() == list_of(11, [15, 40])
 }
