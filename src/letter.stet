@@ -1,6 +1,7 @@
 // The letter that goes to a group. It says nothing of the hotel's own figures.
 import unicode
 import unicode/wrapping
+import ./block { Block }
 import ./dates
 import ./inquiry { Inquiry, Offer }
 import ./money { dollars }
@@ -16,7 +17,7 @@ pub fn Letter.new(hotel: Str, answered: Inquiry, offer: Offer) -> Letter {
   spec span = offer.block.span
   claim result.text.contains("\n  Arrival    {dates.in_full(span.arrival)}\n")
   claim result.text.contains("\n  Departure  {dates.in_full(span.arrival + span.nights)}\n")
-  claim result.text.contains("\n  Rooms      {offer.block.rooms}\n")
+  claim result.text.contains("\n  Rooms      {rooms_promised(offer.block)}\n")
   claim result.text.contains("\n  Rate       {dollars(offer.rate)} per room, per night\n")
   claim result.text.contains("expires at the end of\n{dates.in_full(offer.expires)}.")
 
@@ -39,7 +40,7 @@ pub fn Letter.new(hotel: Str, answered: Inquiry, offer: Offer) -> Letter {
       Arrival    {dates.in_full(offer.block.span.arrival)}
       Departure  {dates.in_full(offer.block.span.departure())}
       Nights     {offer.block.span.nights}
-      Rooms      {offer.block.rooms}
+      Rooms      {rooms_promised(offer.block)}
       Rate       {dollars(offer.rate)} per room, per night
       Total      {dollars(offer.rate * offer.block.room_nights())} before tax
 
@@ -52,6 +53,25 @@ pub fn Letter.new(hotel: Str, answered: Inquiry, offer: Offer) -> Letter {
 
     """
   Letter { reference, text }
+}
+
+fn rooms_promised(offered: Block) -> Text {
+  claim if offered.rooms is :same(rooms) {
+    result == "{rooms}"
+  } else {
+    result.starts_with("{offered.room_nights()} room nights")
+      and every night in offered.span.arrival..offered.span.departure() {
+        result.contains("\n             {offered.rooms_on(night)} on {dates.in_full(night)}")
+      }
+  }
+
+  if offered.rooms is :same(rooms) { return "{rooms}" }
+  var text: Text = "{offered.room_nights()} room nights"
+  for night in offered.span.arrival..offered.span.departure() {
+    text += "\n             {offered.rooms_on(night)} on {dates.in_full(night)}"
+  }
+
+  text
 }
 
 fn wrapped(paragraph: Str) -> Text {

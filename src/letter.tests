@@ -1,5 +1,5 @@
 import ./block { Block }
-import ./fixtures { block_of, offer_of, request_for }
+import ./fixtures { block_of, list_of, offer_of, request_for }
 
 // The words of a letter to a group that asked for 40 rooms on 12 and 13 June.
 fn offering(offered: Block) -> Text {
@@ -19,4 +19,13 @@ test "a counteroffer says what was asked for, and what's offered instead" {
   text = offering(block_of(19, 2, 30))
   expect text.contains("about 40 rooms for 2 nights from Sat 12 Jun 2027")
   expect text.contains("instead: Arrival Saturday, 19 June 2027") and text.contains("$12,000.00")
+}
+
+test "the same room nights in another order are a counteroffer, and neither list is cut" {
+  asked = list_of(1, List.filled(30, 100) + [5])
+  offered = list_of(1, [5] + List.filled(30, 100))
+  answered = Inquiry { number: 7, request: request_for(asked) }
+  text = Letter.new("Inn", answered, offer_of(offered, 1)).text
+  expect text.contains("100/".repeat(30) + "5") and text.contains("instead")
+  expect text.count("  100 on ") == 30 and text.contains("  100 on Thursday, 1 July 2027\n  Rate")
 }

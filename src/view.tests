@@ -732,3 +732,35 @@ test "a counter that changes the nights has to change the list too" {
   expect agent.press("\x1b[A\x1b[A15/40\r\r\r").contains("Dear Shah wedding")
   expect agent.state.desk.records()[5].inquiry.status.held() == list_of(11, [15, 40])
 }
+
+test "a list's letter has a line for each night" {
+  var agent = with_shah_wedding()
+  expect agent.press("o\r\r").contains("We are pleased to offer you")
+  lines = """
+      Arrival    Friday, 11 June 2027
+      Departure  Monday, 14 June 2027
+      Nights     3
+      Rooms      60 room nights
+                 15 on Friday, 11 June 2027
+                 40 on Saturday, 12 June 2027
+                 5 on Sunday, 13 June 2027
+      Rate       $310.00 per room, per night
+      Total      $18,600.00 before tax
+    """
+  expect Fs.files["desk/letters/offer-6-1.txt"].contains(lines)
+}
+
+fn with_full_saturday() -> Agent {
+  _ = with_sample()
+  Fs.files["desk/stays.csv"].extend("Harbor,2027-06-12,1,77\n")
+  restarted(june(1))
+}
+
+test "a tour can be away for a night that's full" {
+  var agent = with_full_saturday()
+  expect agent.press("nTour\rH\r2027-06-11\r3\r20/0/10\r100\r").contains("Break-even rate $32.00")
+  agent.press("o\r\r")
+  for words in [" 30 room nights", " 0 on Saturday, 12 June 2027", "Total      $3,000.00"] {
+    expect Fs.files["desk/letters/offer-6-1.txt"].contains(words)
+  }
+}
