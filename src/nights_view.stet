@@ -28,7 +28,7 @@ pub fn show(current: Desk, slot: Slot) {
         }
       }
       :no_room(_) => section("Rooms on each night", free_rows(place, request.block))
-      :passed => {}
+      :passed => section("Rooms on each night", group_rows(request.block))
     }
   })
 }
@@ -58,8 +58,21 @@ fn room_cells(place: Property, night: Day) -> List<Text> {
 }
 
 fn free_rows(place: Property, group: Block) -> List<List<Text>> {
-  var rows: List<List<Text>> = [room_headings]
-  for night in group.span.arrival..group.span.departure() { rows.push(room_cells(place, night)) }
+  var rows: List<List<Text>> = [room_headings + ["Group"]]
+  for night in group.span.arrival..group.span.departure() {
+    rows.push(room_cells(place, night) + ["{group.rooms_on(night)}"])
+  }
+
+  rows
+}
+
+// Stays that have left aren't loaded, so the hotel has no true figures for nights that are past.
+fn group_rows(group: Block) -> List<List<Text>> {
+  var rows: List<List<Text>> = [["Night", "Group"]]
+  for night in group.span.arrival..group.span.departure() {
+    rows.push([dates.short(night), "{group.rooms_on(night)}"])
+  }
+
   rows
 }
 
@@ -75,7 +88,7 @@ fn calendar(place: Property, group: Block, displaced: [Displaced]) -> List<List<
   for night in first..end {
     without = place.outlook.expected_on(night)
     lost = displaced.filter(stays => stays.span.covers(night)).sum(stays => stays.lost)
-    in_group: Text = if group.span.covers(night) { "{group.rooms}" } else { "" }
+    in_group: Text = if group.span.covers(night) { "{group.rooms_on(night)}" } else { "" }
     rows.push(
       room_cells(place, night) + [count(without), count(without - lost), change(-lost), in_group]
     )

@@ -2,6 +2,7 @@
 import extra/term_ui as ui
 import extra/tui { Style }
 import ./app { App }
+import ./block { Block }
 import ./dates
 import ./desk { Slot }
 import ./inquiry { Status }
@@ -35,9 +36,16 @@ fn cell(state: App, slot: Slot, column: Size) -> (Text, Style) {
     1 => (shown.request.group, styles.plain)
     2 => (state.desk.property(slot).hotel.name, styles.plain)
     3 => (dates.short(rooms.span.arrival), styles.plain)
-    4 => ("{rooms.rooms}×{rooms.span.nights}", styles.plain)
+    4 => (size_cell(rooms), styles.plain)
     5 => break_even_cell(state, slot)
     else => status_cell(shown.status)
+  }
+}
+
+fn size_cell(group: Block) -> Text {
+  match group.rooms {
+    :same(rooms) => "{rooms}×{group.span.nights}"
+    :by_night(counts) => "≤{counts.max() else panic("a list isn't empty")}×{group.span.nights}"
   }
 }
 

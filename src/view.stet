@@ -154,7 +154,8 @@ fn bump_screen(edit state: App, opening: Opening, is_starting: Bool) {
   for each in opening.bumped {
     holder = each.inquiry
     kind = if holder.status is :confirmed(_) { "is confirmed for" } else { "was offered" }
-    details += "\n#{holder.number} {holder.request.group} {kind} {holder.block().rooms}, "
+    rooms = holder.status.rooms_on(each.shortage.night)
+    details += "\n#{holder.number} {holder.request.group} {kind} {rooms}, "
     details += "but {each.shortage}."
   }
 

@@ -759,8 +759,68 @@ fn with_full_saturday() -> Agent {
 test "a tour can be away for a night that's full" {
   var agent = with_full_saturday()
   expect agent.press("nTour\rH\r2027-06-11\r3\r20/0/10\r100\r").contains("Break-even rate $32.00")
-  agent.press("o\r\r")
+  expect agent.press("\r").contains("Sat 12 Jun 120 120 0 0 0 0 0 0 Sun")
+  agent.press("\ro\r\r")
   for words in [" 30 room nights", " 0 on Saturday, 12 June 2027", "Total      $3,000.00"] {
     expect Fs.files["desk/letters/offer-6-1.txt"].contains(words)
   }
+}
+
+test "a list is shown with its busiest night, its one rate, its nights and its better dates" {
+  var agent = with_shah_wedding()
+  screen = agent.press("")
+  for words in [
+    "6 Shah wedding Harbor Fri 11 Jun ≤40×3 $308.44 waiting",
+    "Asked for 15/40/5 rooms for 3 nights from Fri 11 Jun 2027",
+    "Lost margin $16,586.20",
+    "Cost of the group's rooms $1,920.00",
+    "budget gains $93.80",
+    "1 Sat 5 Jun -6d $32.00",
+    "2 Sat 19 Jun +8d $32.00",
+    "3 Wed 2 Jun -9d $32.00",
+    "4 Tue 1 Jun -10d $32.00",
+    "5 Fri 25 Jun +14d $49.15",
+  ] {
+    expect screen.contains(words)
+  }
+
+  // The group's rooms end each row, and so come just before the next night.
+  nights = agent.press("\r")
+  expect [" 15 Sat 12 Jun", " 40 Sun 13 Jun", " 5 Mon 14 Jun"].all(words => nights.contains(words))
+  expect agent.press("\r5").contains("15/40/5 rooms for 3 nights from Fri 25 Jun 2027")
+}
+
+test "a list's hold reprices the others, survives a restart and expires night by night" {
+  var agent = with_shah_wedding()
+  quoted = agent.press("5\x1bo\r\r\r{home_key}")
+  agent = restarted(june(1))
+  for shown in [quoted, agent.press("")] {
+    screen = shown.replace("↑ ", "").replace("↓ ", "")
+    expect ["35×2 $109.85", "40×1 no room", "45×2 no room"].all(words => screen.contains(words))
+    expect screen.contains("Sat 12 Jun 2027 has 37 rooms free") and screen.contains("≤40×3 held")
+  }
+
+  agent = restarted(june(9))
+  later = agent.press("")
+  expect ["≤40×3 expired", "40×1 $261.35", "45×2 $160.47"].all(words => later.contains(words))
+}
+
+test "a list is bumped only for a night that's short, and the question gives that night's rooms" {
+  var agent = with_shah_wedding()
+  agent.press("o\r\r\r")
+  Fs.files["desk/stays.csv"].extend("Harbor,2027-06-13,1,73\n")
+  screen = agent.press("r")
+  expect screen.contains("were loaded") and screen.contains("≤40×3 held")
+  Fs.files["desk/stays.csv"].extend("Harbor,2027-06-13,1,1\n")
+  expect agent.press("r")
+    .contains("#6 Shah wedding was offered 5, but Sun 13 Jun 2027 has 4 rooms free")
+  expect agent.press("y").contains("≤40×3 no room waiting")
+}
+
+test "the nights screen gives the rooms of a group that has no price" {
+  var agent = Agent.new([Inquiry { number: 1, request: request_for(list_of(11, [15, 0, 51])) }])
+  expect agent.press("\r")
+    .contains("Group Fri 11 Jun 50 0 0 50 15 Sat 12 Jun 50 0 0 50 0 Sun 13 Jun 50 0 0 50 51")
+  agent.today = june(12)
+  expect agent.press("").contains("Group Fri 11 Jun 15 Sat 12 Jun 0 Sun 13 Jun 51")
 }
