@@ -8,6 +8,7 @@ import ./inquiry { Inquiry }
 import ./letter { Letter }
 import ./money { Money }
 import ./nearby { Suggestion }
+import ./price { Price }
 import ./problem { Problem }
 
 pub type Notice = news(Text) | warning(Text)
@@ -33,6 +34,8 @@ pub type App {
   pub readonly earlier_rates: Map<Size, Money> = Map(),
   // Better dates for the selected inquiry.
   pub readonly suggestions: List<Suggestion> = [],
+  // What the selected inquiry could have on its own dates, if it has no room.
+  pub readonly what_fits: Price? = none,
   pub notice: Notice? = none,
   pub mode: Mode = :queue,
   // The day has only just changed, so any key was meant for yesterday's screen.
@@ -59,8 +62,11 @@ pub fn App.select(edit self, row: Size) {
 
 fn App.find_suggestions(edit self) {
   @suggestions.clear()
+  @what_fits = none
   if @selected() is some(slot) and @desk.inquiry(slot).status is :waiting {
-    @suggestions = nearby.better_dates(@desk.property(slot), @desk.inquiry(slot).request.block)
+    asked = @desk.inquiry(slot).request.block
+    @suggestions = nearby.better_dates(@desk.property(slot), asked)
+    @what_fits = @desk.property(slot).what_fits(asked)
   }
 }
 

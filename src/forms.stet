@@ -20,10 +20,10 @@ pub fn BlockFields.of(rooms: Block) -> BlockFields {
   }
 }
 
-fn BlockFields.parse(self) -> Block {
+fn BlockFields.parse(self, longest_list: Int = max_typed_list) -> Block {
   arrival = parse_day("arrival", @arrival)
   nights: Nights = parse_count("nights", @nights, max_nights)
-  counts = parse_rooms(@rooms)
+  counts = parse_rooms(@rooms, longest_list)
   span = Span.starting(arrival, nights) else fail Problem("the stay ends after the year 9999")
   if counts is [rooms] { return Block { span, rooms: :same(rooms) } }
   if counts.size != nights {
@@ -80,12 +80,14 @@ pub data OfferForm {
 }
 
 pub fn OfferForm.chosen_block(self) -> Block {
+  // What fits a long stay can be a longer list than she may type.
+  longest_list = if @block.rooms.is_blank() { max_nights } else { max_typed_list }
   usual = BlockFields.of(@proposed)
   BlockFields {
     arrival: if @block.arrival.is_blank() { usual.arrival } else { @block.arrival },
     nights: if @block.nights.is_blank() { usual.nights } else { @block.nights },
     rooms: if @block.rooms.is_blank() { usual.rooms } else { @block.rooms },
-  }.parse()
+  }.parse(longest_list)
 }
 
 // With no budget to go by there's none, since a quiet night's break-even would give the rooms away.
@@ -125,11 +127,11 @@ fn parse_count(field: Str, typed: Str, most: Int) -> Int {
 }
 
 // One number for all the nights, or one for each, as in 15/40/5.
-fn parse_rooms(typed: Str) -> List<NightRooms> {
+fn parse_rooms(typed: Str, longest_list: Int) -> List<NightRooms> {
   if not typed.has('/') { return [parse_count("rooms", typed, max_rooms)] }
   parts = typed.split('/').list()
-  if parts.size > max_typed_list {
-    fail Problem("a list of rooms can have at most {max_typed_list} numbers")
+  if parts.size > longest_list {
+    fail Problem("a list of rooms can have at most {longest_list} numbers")
   }
 
   parts.map(part => {

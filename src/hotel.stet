@@ -1,5 +1,5 @@
 // One hotel's rooms, and who has them. Only this module can hold or release a room.
-import ./block { Block, Rooms }
+import ./block { Block, NightRooms, Rooms }
 import ./dates { Day }
 import ./inquiry { Inquiry, Offer, Request }
 
@@ -80,6 +80,36 @@ pub fn Hotel.shortage(self, wanted: Block) -> Shortage? {
   }
 
   none
+}
+
+// Cuts each night to the rooms that are free. Returns none if a night that's wanted has none.
+pub fn Hotel.cut_to_fit(self, wanted: Block) -> Block? {
+  claim (result is none) == @has_full_night(wanted)
+  claim if result is some(cut) { @is_most_that_fits(cut, wanted) }
+
+  counts: List<NightRooms> = List.filled_by(wanted.span.nights, at => {
+    night = wanted.span.arrival + at
+    min(wanted.rooms_on(night), @free_on(night))
+  })
+
+  for at, rooms in counts {
+    if rooms == 0 and wanted.rooms_on(wanted.span.arrival + at) > 0 { return none }
+  }
+
+  Block.listing(wanted.span, counts)
+}
+
+pub spec fn Hotel.has_full_night(self, wanted: Block) -> Bool {
+  any night: Int { wanted.rooms_on(night) > 0 and @taken(night) == @capacity }
+}
+
+// It fits and is no more than was wanted, and one more room on any night would undo one of those.
+pub spec fn Hotel.is_most_that_fits(self, cut: Block, wanted: Block) -> Bool {
+  cut.span == wanted.span and @has_room(cut) and every night: Int {
+    cut.rooms_on(night) == wanted.rooms_on(night)
+      or (cut.rooms_on(night) < wanted.rooms_on(night)
+        and @taken(night) + cut.rooms_on(night) == @capacity)
+  }
 }
 
 // Records an ordinary confirmed stay.

@@ -67,6 +67,21 @@ pub fn Property.appraise(self, group: Block) -> Appraisal {
   appraise(@hotel, @forecast.value, @outlook, @today, group)
 }
 
+// For a group that has no room, the price of the most that it could have on its own dates.
+pub fn Property.what_fits(self, asked: Block) -> Price? {
+  claim (result is not none)
+    == (asked.span.arrival >= @today
+      and not @hotel.has_room(asked)
+      and not @hotel.has_full_night(asked))
+  claim if result is some(found) {
+    @hotel.is_most_that_fits(found.group, asked) and @appraise(found.group) == :priced(found)
+  }
+
+  if @hotel.shortage(asked) is none { return none }
+  cut = try @hotel.cut_to_fit(asked)
+  if @appraise(cut) is :priced(found) { found } else { none }
+}
+
 spec fn Property.is_best(self, group: Block?, taken: [Int]) -> Bool {
   calendar.is_best(@outlook.demand, @forecast.room_cost, @hotel, group, taken)
 }

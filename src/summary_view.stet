@@ -17,15 +17,12 @@ pub fn show(state: App, slot: Slot) {
     ui.label("Asked for {shown.request.block}")
     appraisal = state.desk.appraisal(slot) else return outcome(shown)
     ui.row(gap: 2, () => {
-      ui.column(
-        width: :fill,
-        () => verdict(
-          state.desk.property(slot),
-          shown.request,
-          appraisal,
-          state.earlier_rates.get(shown.number),
-        ),
-      )
+      ui.column(width: :fill, () => {
+        place = state.desk.property(slot)
+        verdict(place, shown.request, appraisal, state.earlier_rates.get(shown.number))
+        if state.what_fits is some(found) { what_fits(place, found) }
+      })
+
       ui.column(width: :fixed(30), () => better_dates(state.suggestions))
     })
   })
@@ -62,6 +59,11 @@ pub fn verdict(
   }
 
   if not place.forecast.covers(request.block.span) { forecast_warning() }
+}
+
+fn what_fits(place: Property, found: Price) {
+  doubt = if place.forecast.covers(found.group.span) { "" } else { "?" }
+  ui.label("What fits: {found.group.rooms} at {dollars(found.break_even)}{doubt}")
 }
 
 pub fn forecast_warning() {

@@ -83,6 +83,10 @@ fn waiting_keys(edit state: App, slot: Slot) {
   counter = OfferForm { ..quote, is_counter: true }
   if ui.is_pressed(:char('o'), help: "quote") { state.mode = :offering(quote) }
   if ui.is_pressed(:char('c'), help: "counter") { state.mode = :offering(counter) }
+  if state.what_fits is some(found) and ui.is_pressed(:char('f'), help: "fits") {
+    state.mode = :offering(OfferForm { ..counter, proposed: found.group })
+  }
+
   for index, suggestion in state.suggestions {
     if ui.is_pressed(:char(Char('1' + u8(index)))) {
       state.mode = :offering(OfferForm { ..counter, proposed: suggestion.block })

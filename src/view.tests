@@ -334,8 +334,9 @@ test "as days pass and saves fail, the screen, the saved file and the letters st
     if current.inquiry(slot).status is :waiting {
       asked = current.inquiry(slot).request.block
       expect agent.state.suggestions == nearby.better_dates(current.property(slot), asked)
+      expect agent.state.what_fits == current.property(slot).what_fits(asked)
     } else {
-      expect agent.state.suggestions.is_empty()
+      expect agent.state.suggestions.is_empty() and agent.state.what_fits is none
     }
   }
 }
@@ -815,6 +816,7 @@ test "a list is bumped only for a night that's short, and the question gives tha
   expect agent.press("r")
     .contains("#6 Shah wedding was offered 5, but Sun 13 Jun 2027 has 4 rooms free")
   expect agent.press("y").contains("≤40×3 no room waiting")
+  expect agent.press("").contains("What fits: 15/40/4 at")
 }
 
 test "the nights screen gives the rooms of a group that has no price" {
@@ -823,4 +825,47 @@ test "the nights screen gives the rooms of a group that has no price" {
     .contains("Group Fri 11 Jun 50 0 0 50 15 Sat 12 Jun 50 0 0 50 0 Sun 13 Jun 50 0 0 50 51")
   agent.today = june(12)
   expect agent.press("").contains("Group Fri 11 Jun 15 Sat 12 Jun 0 Sun 13 Jun 51")
+}
+
+test "f counters with what fits, and does nothing where there's no such line" {
+  var agent = with_shah_wedding()
+  expect agent.press("o\r\r\r{home_key}").contains("What fits: 37 at $753.00 ")
+  screen = agent.press(down.repeat(4))
+  expect screen.contains("What fits: 45/37 at $357.53 ")
+  expect screen.contains("f fits") and screen.contains("q quit")
+
+  agent.press("f\r\r\r\r\r")
+  for words in ["instead:", " 82 room nights", "Total      $29,317.46"] {
+    expect Fs.files["desk/letters/offer-5-1.txt"].contains(words)
+  }
+
+  // These are the new offer, a group whose night is now full, and one that has room.
+  for keys in ["\r", home_key, down] {
+    before = agent.press(keys)
+    expect not before.contains("fits") and agent.press("f") == before
+  }
+}
+
+test "what fits leaves the nights that already do" {
+  var agent = with_sample()
+  expect agent.press(down.repeat(3)).contains("What fits: 26 at $148.43 ")
+  screen = agent.press("e\r\r\r\x1520/32\r\r")
+  expect screen.contains("No room: Sat 19 Jun 2027 has 26 rooms free.")
+  expect screen.contains("What fits: 20/26 at $164.66 ")
+  agent.today = june(19)
+  expect not agent.press("").contains("fits")
+}
+
+test "a full night that the group doesn't want leaves something that fits" {
+  var agent = with_full_saturday()
+  expect agent.press("nTour\rH\r2027-06-11\r3\r80/0/10\r100\r")
+    .contains("What fits: 75/0/10 at $79.54 ")
+}
+
+test "what fits can be offered and saved, even if it's too long a list to type" {
+  write_stays("Inn,2027-06-21,1,45")
+  var agent = Agent.new([Inquiry { number: 1, request: request_for(block_of(20, 40, 10)) }])
+  expect agent.press("f\r\r\r90\r\r").contains("395 room nights")
+  agent = restarted(june(1))
+  expect [20, 21, 59, 60].map(day => agent.free_on(day)) == [40, 0, 40, 50]
 }
