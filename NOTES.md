@@ -31,7 +31,7 @@
 - Better dates are the five cheapest within 14 days, and then the nearest and the earliest. The best on the same weekday always gets a place. If the group doesn't fit its own dates, any that it fits are better. A better date moves a whole list, in order.
 - What fits is shown, and `f` is listed and works, only for a waiting inquiry with no room, and only if each night that it wants has a room free.
 - A counter that keeps a proposed list has to keep its number of nights too. An offer that differs from the request on any night is worded as a counter.
-- Where the rooms differ, a letter gives the room nights and then a line for each night, including any of 0. It never cuts a list. A screen cuts one that's too long for its place with "…", after a whole number.
+- Where the rooms differ, a letter gives the room nights and then a line for each night, including any of 0. It never cuts a list. A screen cuts one that's too long for its place with "…", and a form scrolls it as she types.
 - The nights screen gives the group's rooms on every night, even if it has no room or its arrival has passed.
 - A hotel's forecast runs from its first arrival day to its last, but for any gap of more than 7 days between two. A row of 0 rooms counts as an arrival day. A price for any night outside the forecast is marked with a question mark, and such dates are suggested last.
 - An offer lasts through the end of its expiration date, by the computer's time zone. That's a week away unless the agent changes it, and never after the arrival. An expired inquiry doesn't wait again until she says so.

@@ -38,6 +38,22 @@ pub Allotment is Shown {
   }
 }
 
+// Drops numbers from the end of this list, where `line` has it, until the line fits the columns.
+pub fn Allotment.cut_in(self, line: Str, columns: Int) -> Text {
+  excess = line.char_count() - columns
+  if self is :same(_) or excess <= 0 { return line }
+  whole = @text()
+  fitting = whole.first_bytes(max(whole.size - excess - 1, 0))
+  kept = if fitting.find_last('/') is some(at) { fitting[..at + 1] } else { "" }
+  line.replace(whole, "{kept}…")
+}
+
+test "a list is cut only if it has to be, and never inside a number" {
+  list = Allotment.by_night([15, 40, 500])
+  expect [15, 14, 13, 12, 10, 9, 0].map(columns => list.cut_in("{list} at $9", columns)).join(", ")
+    == "15/40/500 at $9, 15/40/… at $9, 15/40/… at $9, 15/… at $9, 15/… at $9, … at $9, … at $9"
+}
+
 pub data Block { span: Span, rooms: Allotment }
   where if rooms is :by_night(counts) { counts.size == span.nights } else { true }
 

@@ -8,6 +8,12 @@ import ./money { dollars }
 import ./styles
 import ./summary_view
 
+const dialog_width = 64
+const name_width = 9
+
+// What's left inside a dialog's border and padding.
+pub const text_width = dialog_width - 6
+
 pub type Reply = undecided | submitted | canceled
 
 pub fn inquiry_dialog(current: Desk, edit form: InquiryForm) -> Reply {
@@ -27,7 +33,7 @@ pub fn inquiry_dialog(current: Desk, edit form: InquiryForm) -> Reply {
       ui.focus("Arrival")
     }
 
-    block_fields(edit form.block, BlockFields { arrival: "YYYY-MM-DD" }, next: "Budget")
+    block_fields(edit form.block, none, next: "Budget")
     field("Budget", edit form.budget, "the rate that they hope for, if any")
   })
 }
@@ -43,9 +49,7 @@ pub fn offer_dialog(current: Desk, edit form: OfferForm) -> Reply {
 
   hint = "Type over a value, or keep it with Enter."
   dialog("{kind} for {current.inquiry(form.slot).request.group}", hint, () => {
-    if form.is_counter {
-      block_fields(edit form.block, BlockFields.of(form.proposed), next: "Rate")
-    }
+    if form.is_counter { block_fields(edit form.block, form.proposed, next: "Rate") }
 
     if field("Rate", edit form.rate, usual_rate) { ui.focus("Expires") }
     is_done = field("Expires", edit form.expires, usual_expiry)
@@ -59,7 +63,7 @@ pub fn offer_dialog(current: Desk, edit form: OfferForm) -> Reply {
 }
 
 fn preview(current: Desk, form: OfferForm, rooms: Block) {
-  ui.label("{rooms}")
+  summary_view.rooms_label("{rooms}", rooms)
   appraisal = current.property(form.slot).appraise(rooms)
   summary_view.headline(appraisal)
   :priced(found) = appraisal else return
@@ -70,12 +74,17 @@ fn preview(current: Desk, form: OfferForm, rooms: Block) {
 
 pub fn question(title: Str, details: Str, yes: Str, no: Str) -> Reply {
   var reply = Reply.undecided
-  ui.dialog("question", title, width: :fixed(64), () => ui.column(gap: 1, padding: (1, 0), () => {
-    ui.text(details)
-    if ui.is_pressed(:char('y'), help: yes) { reply = :submitted }
-    if ui.is_pressed(:char('n'), help: no) or ui.is_pressed(:escape) { reply = :canceled }
-    ui.key_help()
-  }))
+  ui.dialog(
+    "question",
+    title,
+    width: :fixed(dialog_width),
+    () => ui.column(gap: 1, padding: (1, 0), () => {
+      ui.text(details)
+      if ui.is_pressed(:char('y'), help: yes) { reply = :submitted }
+      if ui.is_pressed(:char('n'), help: no) or ui.is_pressed(:escape) { reply = :canceled }
+      ui.key_help()
+    }),
+  )
 
   reply
 }
@@ -83,7 +92,7 @@ pub fn question(title: Str, details: Str, yes: Str, no: Str) -> Reply {
 // `fields` returns true when Enter is pressed in the last of them.
 fn dialog(title: Str, hint: Str, fields: fn() -> Bool) -> Reply {
   var reply = Reply.undecided
-  ui.dialog("form", title, width: :fixed(64), () => ui.column(padding: (1, 0), () => {
+  ui.dialog("form", title, width: :fixed(dialog_width), () => ui.column(padding: (1, 0), () => {
     if fields() { reply = :submitted }
     if ui.is_pressed(:escape, help: "cancel") { reply = :canceled }
     ui.separator()
@@ -93,17 +102,26 @@ fn dialog(title: Str, hint: Str, fields: fn() -> Bool) -> Reply {
   reply
 }
 
-fn block_fields(edit typed: BlockFields, placeholders: BlockFields, next: Str) {
+fn block_fields(edit typed: BlockFields, proposed: Block?, next: Str) {
+  placeholders = proposed.map(usual => BlockFields.of(usual))
+    else BlockFields { arrival: "YYYY-MM-DD" }
   if field("Arrival", edit typed.arrival, placeholders.arrival) { ui.focus("Nights") }
   if field("Nights", edit typed.nights, placeholders.nights) { ui.focus("Rooms") }
-  if field("Rooms", edit typed.rooms, placeholders.rooms) { ui.focus(next) }
+  ui.with_size(height: :fixed(1), (columns, _) => ui.row(() => {
+    width = columns - name_width
+    rooms = proposed?.rooms.cut_in(placeholders.rooms, width) else ""
+    if field("Rooms", edit typed.rooms, rooms) { ui.focus(next) }
+
+    // An input scrolls while it has the focus, and otherwise gives no sign that there's more.
+    if typed.rooms.char_count() > width and not ui.has_focus("Rooms") { ui.label("…") }
+  }))
 }
 
 fn field(name: Str, edit typed: Text, placeholder: Str = "") -> Bool {
   var is_entered = false
   ui.row(() => {
     style = if ui.has_focus(name) { styles.strong } else { styles.plain }
-    ui.label(name, style: style, width: :fixed(9))
+    ui.label(name, style: style, width: :fixed(name_width))
     is_entered = ui.text_input(name, edit typed, placeholder)
   })
 

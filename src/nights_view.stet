@@ -15,7 +15,11 @@ pub fn show(current: Desk, slot: Slot) {
   place = current.property(slot)
   appraisal = current.appraisal(slot) else return
   ui.scroll("nights", () => {
-    ui.text("{request.group}: {request.block}, at {place.hotel.name}")
+    ui.with_size(height: :fit, (columns, _) => {
+      asked = request.block.rooms.cut_in(request.block.text(), columns)
+      ui.text("{request.group}: {asked}, at {place.hotel.name}")
+    })
+
     summary_view.verdict(place, request, appraisal)
     match appraisal {
       :priced(found) => {

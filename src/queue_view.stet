@@ -9,17 +9,19 @@ import ./inquiry { Status }
 import ./money { dollars }
 import ./styles
 
-const columns = [
-  ui.TableColumn { title: "#", width: :fixed(5), align: :right },
-  ui.TableColumn { title: "Group", width: :weighted(2) },
-  ui.TableColumn { title: "Hotel", width: :weighted(1) },
-  ui.TableColumn { title: "Arrives", width: :fixed(10) },
-  ui.TableColumn { title: "Rms×Nts", width: :fixed(7), align: :right },
-  ui.TableColumn { title: "Break-even", width: :fixed(11), align: :right },
-  ui.TableColumn { title: "Status", width: :fixed(14) },
-]
+const size_title = "Rms×Nts"
 
 pub fn show(edit state: App) {
+  columns = [
+    ui.TableColumn { title: "#", width: :fixed(5), align: :right },
+    ui.TableColumn { title: "Group", width: :weighted(2) },
+    ui.TableColumn { title: "Hotel", width: :weighted(1) },
+    ui.TableColumn { title: "Arrives", width: :fixed(10) },
+    ui.TableColumn { title: size_title, width: :fixed(size_width(state)), align: :right },
+    ui.TableColumn { title: "Break-even", width: :fixed(11), align: :right },
+    ui.TableColumn { title: "Status", width: :fixed(14) },
+  ]
+
   row = ui.table_list("queue", columns, state.queue.size, state.row, (index, column) => {
     (text, style) = cell(state, state.queue[index], column)
     ui.label(text, style: style, align: columns[column].align)
@@ -40,6 +42,17 @@ fn cell(state: App, slot: Slot, column: Size) -> (Text, Style) {
     5 => break_even_cell(state, slot)
     else => status_cell(shown.status)
   }
+}
+
+// A list's "≤" takes a column, which mustn't cost it its nights.
+fn size_width(state: App) -> Size {
+  var width = size_title.char_count()
+  for slot in state.queue {
+    group = state.desk.inquiry(slot).block()
+    if group.rooms is :by_night(_) { width = max(width, size_cell(group).char_count()) }
+  }
+
+  width
 }
 
 fn size_cell(group: Block) -> Text {

@@ -1,6 +1,8 @@
 // The panel below the queue, which has what the agent needs to answer the selected inquiry.
 import extra/term_ui as ui
+import extra/tui { Style }
 import ./app { App }
+import ./block { Block }
 import ./dates
 import ./desk { Slot }
 import ./inquiry { Inquiry, Request }
@@ -14,7 +16,7 @@ pub fn show(state: App, slot: Slot) {
   shown = state.desk.inquiry(slot)
   title = "#{shown.number} {shown.request.group}, at {state.desk.property(slot).hotel.name}"
   ui.panel(title, height: :fixed(9), padding: (1, 0), () => {
-    ui.label("Asked for {shown.request.block}")
+    rooms_label("Asked for {shown.request.block}", shown.request.block)
     appraisal = state.desk.appraisal(slot) else return outcome(shown)
     ui.row(gap: 2, () => {
       ui.column(width: :fill, () => {
@@ -25,6 +27,13 @@ pub fn show(state: App, slot: Slot) {
 
       ui.column(width: :fixed(30), () => better_dates(state.suggestions))
     })
+  })
+}
+
+// A line that gives the group's rooms. A long list is cut, so that what follows it still shows.
+pub fn rooms_label(line: Str, group: Block, style: Style = styles.plain) {
+  ui.with_size(height: :fixed(1), (columns, _) => {
+    ui.label(group.rooms.cut_in(line, columns), style: style)
   })
 }
 
@@ -63,7 +72,7 @@ pub fn verdict(
 
 fn what_fits(place: Property, found: Price) {
   doubt = if place.forecast.covers(found.group.span) { "" } else { "?" }
-  ui.label("What fits: {found.group.rooms} at {dollars(found.break_even)}{doubt}")
+  rooms_label("What fits: {found.group.rooms} at {dollars(found.break_even)}{doubt}", found.group)
 }
 
 pub fn forecast_warning() {
@@ -105,7 +114,7 @@ fn better_dates(suggestions: [Suggestion]) {
 
 fn outcome(answered: Inquiry) {
   offer = answered.status.offer() else return ui.label("Declined.")
-  ui.label("Offered {offer.block} at {dollars(offer.rate)}", style: styles.strong)
+  rooms_label("Offered {offer.block} at {dollars(offer.rate)}", offer.block, styles.strong)
   last_day = dates.with_year(offer.expires)
   match answered.status {
     :offered(_) =>

@@ -832,7 +832,7 @@ test "f counters with what fits, and does nothing where there's no such line" {
   expect agent.press("o\r\r\r{home_key}").contains("What fits: 37 at $753.00 ")
   screen = agent.press(down.repeat(4))
   expect screen.contains("What fits: 45/37 at $357.53 ")
-  expect screen.contains("f fits") and screen.contains("q quit")
+  expect screen.contains("f propose what fits") and screen.contains("q quit")
 
   agent.press("f\r\r\r\r\r")
   for words in ["instead:", " 82 room nights", "Total      $29,317.46"] {
@@ -868,4 +868,23 @@ test "what fits can be offered and saved, even if it's too long a list to type" 
   expect agent.press("f\r\r\r90\r\r").contains("395 room nights")
   agent = restarted(june(1))
   expect [20, 21, 59, 60].map(day => agent.free_on(day)) == [40, 0, 40, 50]
+}
+
+test "at 80 columns a long list is cut, and the date or rate after it still shows" {
+  asked = list_of(20, List.filled(30, 10) + [100_000])
+  var agent = Agent.new([Inquiry { number: 1, request: request_for(asked) }])
+  cut = "/10/… rooms for 31 nights from Sun 20 Jun 2027"
+  screen = agent.press("")
+  expect screen.contains(cut) and screen.contains("/10/… at $0.00? ")
+  expect screen.contains("≤100000×31 no room")
+  expect agent.press("\r").contains("{cut}, at Inn")
+  expect agent.press("\re").contains("/10/… Budget")
+
+  form = agent.press("\x1bf")
+  expect form.contains("{cut} Break-even") and form.contains("/10/… Rate")
+  expect agent.press("\r\r\r1000000\r\r\r").contains("{cut} at $1,000,000.00")
+  expect agent.press("a").contains("Okafor wedding: 10/10/10/10{cut}")
+
+  agent.session.resize((200, 24))
+  expect agent.press("n").contains("/10/50 rooms for 31 nights")
 }
