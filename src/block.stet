@@ -59,6 +59,13 @@ pub data Block { span: Span, rooms: Allotment }
 
 // Returns none unless there's a number for each night, and the first and last have a room.
 pub fn Block.listing(span: Span, counts: [NightRooms]) -> Block? {
+  claim (result is not none)
+    == (counts.size == span.nights and counts[0] >= 1 and counts[counts.size - 1] >= 1)
+  claim if result is some(listed) {
+    listed.span == span
+      and every at, rooms in counts { listed.rooms_on(span.arrival + at) == rooms }
+  }
+
   if counts.size != span.nights or counts[0] == 0 or counts[counts.size - 1] == 0 { return none }
   differs = counts.any(rooms => rooms != counts[0])
   Block { span, rooms: if differs { :by_night(counts) } else { :same(counts[0]) } }
@@ -83,6 +90,9 @@ pub fn Block.rooms_on(self, night: Int) -> NightRooms {
 }
 
 pub fn Block.room_nights(self) -> Int {
+  // A price and a letter's total count just the rooms that are held.
+  claim result == range_list(@span.arrival, @span.departure()).sum(night => @rooms_on(night))
+
   match @rooms {
     :same(rooms) => rooms * @span.nights
     :by_night(counts) => counts.sum(rooms => Int(rooms))

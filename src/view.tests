@@ -313,7 +313,19 @@ test "a price for nights that have no forecast is marked" {
 test "as days pass and saves fail, the screen, the saved file and the letters stay in step" (
   choices: [u8; 14],
 ) {
-  actions = ["o\r\r\r", "1\r\r\r\r\r\r", "c\r\r9\r90\r\r\r", "ay", "wy", "d", "r", down, "\x1b[A"]
+  actions = [
+    "o\r\r\r",
+    "1\r\r\r\r\r\r",
+    "c\r\r9\r90\r\r\r",
+    "c\r3\r12/0/4\r90\r\r\r",
+    "e\r\r\x152\r\x1545/60\r\rf\r\r\r90\r\r",
+    "ay",
+    "wy",
+    "d",
+    "r",
+    down,
+    "\x1b[A",
+  ]
   var agent = Agent.new([wedding(), choir()])
   for choice in choices {
     Fs.denied = if choice % 7 == 6 { ["desk/inquiries.json"] } else { [] }
@@ -346,7 +358,13 @@ fn expect_letters(answered: Inquiry) {
   expect not Fs.files.has("desk/letters/offer-{answered.number}-{answered.offer_count + 1}.txt")
   text = Fs.files.get("desk/letters/offer-{answered.number}-{answered.offer_count}.txt") else return
   offer = answered.status.offer() else return
-  expect text.contains("Rooms      {offer.block.rooms}\n")
+  match offer.block.rooms {
+    :same(rooms) => expect text.contains("Rooms      {rooms}\n")
+    :by_night(counts) => for at, rooms in counts {
+      expect text.contains(" {rooms} on {dates.in_full(offer.block.span.arrival + at)}\n")
+    }
+  }
+
   expect text.contains("Arrival    {dates.in_full(offer.block.span.arrival)}")
 }
 
