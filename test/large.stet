@@ -1,5 +1,6 @@
 // Two busy hotels of 1,000 rooms, each with a year of demand for stays of up to two weeks at three
-// rates, 36,500 confirmed stays and 200 waiting inquiries.
+// rates, 36,500 confirmed stays and 200 waiting inquiries. It ends by offering what fits of the
+// longest list and the longest stay.
 import io
 import random
 import time
@@ -46,5 +47,9 @@ fn main() {
     ("\r\r", "Dear Club"),
     ("\ray", "The group has accepted"),
     ("r", "were loaded"),
+    ("nTour\rN\r{date(30)}\r31\r{"150/0/20/".repeat(10)}100000\r200\r", "What fits: 150/0/20/"),
+    ("f\r\r\r\r\r", "Dear Tour"),
+    ("\rnCrew\rS\r{date(0)}\r1000\r100000\r200\r", "Crew, at South"),
+    ("f\r\r\r\r\r", "Dear Crew"),
   ])
 }
