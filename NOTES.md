@@ -1,7 +1,7 @@
 # Notes
 
 ## Open questions
-- May a counter have a list of more than 31 nights? A list has at most 31 numbers, but what fits is for any inquiry with no room, and one number can cover 1,000 nights. For now the limit is on what she types. What fits is shown and proposed at any length, and can be offered if she keeps it.
+- May a live offer be extended while a spreadsheet has changed and isn't reloaded? It holds no new rooms, but its new letter promises them for longer, and they may be gone. For now rule 10 covers every extension, so she has to reload first.
 
 ## Rules that must always hold
 1. Confirmed rooms and live offers never exceed a hotel's capacity on any night.
@@ -13,12 +13,14 @@
 7. Every row of stays.csv reaches its hotel, or the load is refused.
 8. Starting or reloading loses no inquiry, and bumps a hold only if it doesn't fit.
 9. No letter's file is ever replaced or removed.
-10. No offer is made from spreadsheets that have since changed.
+10. No offer is made or extended from spreadsheets that have since changed.
 11. A run that's only looking creates, changes and removes no file.
 12. An answer never overwrites an earlier change that someone else made to inquiries.json.
 13. On every night, the rooms that an offer is priced for, holds, promises in its letter and later releases are the same number: that night's own.
 14. What fits is, on each night, the most that the hotel can give without exceeding what was asked.
 15. A list of equal numbers is in every way that one number, with the same prices and letters, byte for byte.
+16. Extending an offer never changes its arrival, nights, rooms or rate.
+17. A live offer's latest letter gives the last day on which it can be accepted.
 
 ## Other rules
 - A hotel takes the mix of expected stays that earns the most, both with and without the group.
@@ -30,21 +32,24 @@
 - The break-even rate is the room cost, plus the lost margin spread over the sum of the nights' rooms. Stays that fit into the gaps left by displaced ones count against the loss. Demand that's below the room cost, or was due before today, is left out.
 - Better dates are the five cheapest within 14 days, and then the nearest and the earliest. The best on the same weekday always gets a place. If the group doesn't fit its own dates, any that it fits are better. A better date moves a whole list, in order.
 - What fits is shown, and `f` is listed and works, only for a waiting inquiry with no room, and only if each night that it wants has a room free.
+- The limit of 31 numbers is only on what she types. What fits is shown and proposed at any length, and can be offered if she keeps it.
 - A counter that keeps a proposed list has to keep its number of nights too. An offer that differs from the request on any night is worded as a counter.
 - Where the rooms differ, a letter gives the room nights and then a line for each night, including any of 0. It never cuts a list. A screen cuts one that's too long for its place with "…", and a form scrolls it as she types.
 - The nights screen gives the group's rooms on every night, even if it has no room or its arrival has passed.
 - A hotel's forecast runs from its first arrival day to its last, but for any gap of more than 7 days between two. A row of 0 rooms counts as an arrival day. A price for any night outside the forecast is marked with a question mark, and such dates are suggested last.
 - An offer lasts through the end of its expiration date, by the computer's time zone. That's a week away unless the agent changes it, and never after the arrival. An expired inquiry doesn't wait again until she says so.
+- An expired offer is extended only if its rooms are still free, and its form says so if they aren't. A rate that has fallen below break-even doesn't stop it. If an offer expires while its `x` form is open, the form becomes that of an expired offer.
+- An offer or an extension is saved before its letter is written. If the file then can't be written, the change stands, the letter is shown with a warning, and `l` tries again.
 - The proposed rate is the budget or the break-even rate, whichever is higher. With no budget, none is proposed. A rate below break-even is allowed, and its loss is shown.
 - The queue lists waiting inquiries first, oldest first. An arrow marks a rate that the latest change moved.
 - One bad row, stays that exceed capacity on any night, or a missing hotel that has inquiries refuses the whole load, for every hotel. So does a spreadsheet with no heading line, even an empty one. After a reload is refused or turned down, the earlier figures stay in use.
-- A quote or a counter is refused while any spreadsheet can't be read, or differs by so much as a byte from the one in use. The files are compared when she finishes the form. Other answers still work, including accepting a live offer.
-- If new spreadsheets leave no room for what's held, the agent is asked before anything is released. Confirmed groups get rooms first, and then the oldest offers. Between two that were offered on the same day, the older inquiry wins. If midnight passes before she answers, the question is worked out again, and goes away if everything now fits.
+- A quote, a counter or an extension is refused while any spreadsheet can't be read, or differs by so much as a byte from the one in use. The files are compared when she finishes the form. Other answers still work, including accepting a live offer.
+- If new spreadsheets leave no room for what's held, the agent is asked before anything is released. Confirmed groups get rooms first, and then the oldest offers. An offer that's extended while live keeps its age, and one that had expired counts from the day of the extension. Between two that count from the same day, the older inquiry wins. If midnight passes before she answers, the question is worked out again, and goes away if everything now fits.
 - A change that can't be saved isn't made. Only one copy of the program can use a folder at a time, even to look.
 - Every save is refused while inquiries.json can't be read, or isn't as the program last read or wrote it: changed in content, gone or newly there. Reloading doesn't read it, so she has to quit and start again. That's also so if a failing disk takes a save but reports an error.
 - If inquiries.json is missing, the program won't start while letters/ has a file whose name begins "offer-", or can't be listed. Otherwise the queue starts empty.
 - `--today` without `--save` only looks, whatever its date. Letters are shown but not written, and anything that would save is refused. That includes a yes to releasing holds, so if she's asked that at the start, she can only quit.
-- Showing a letter writes its file again if it's missing. If a file of that name says something else, the letter goes beside it, as in "offer-1-1 (2).txt". A new offer gets a new file, and declining or withdrawing writes no letter.
+- Showing a letter writes its file again if it's missing. If a file of that name says something else, the letter goes beside it, as in "offer-1-1 (2).txt". A new offer or an extension gets a new file, and declining or withdrawing writes no letter.
 - A new day is noticed within ten seconds, or at the next key. For a second from then, a key that would save or reload anything is refused, since it was meant for yesterday's screen.
 - On a screen of at least 60 columns by 14 rows, a refusal can be read in full. Its form or question stays open, and may have its last rows covered.
 - The date never goes back while the program runs.
