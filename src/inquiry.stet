@@ -6,8 +6,9 @@ import ./money { Rate }
 // What the group asked for. `budget` is the rate that it hopes to pay, if it has said.
 pub data Request { group: Text, block: Block, budget: Rate? = none }
 
-// An offer can be accepted until the end of the day `expires`.
-pub data Offer { block: Block, rate: Rate, made: Day, expires: Day }
+// An offer can be accepted until the end of the day `expires`. Its rooms have been held without a
+// break since `made`, and `extended` is the day on which it was last given more time.
+pub data Offer { block: Block, rate: Rate, made: Day, expires: Day, extended: Day? = none }
 
 pub type Status =
   | waiting

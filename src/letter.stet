@@ -22,7 +22,9 @@ pub fn Letter.new(hotel: Str, answered: Inquiry, offer: Offer) -> Letter {
   claim result.text.contains("expires at the end of\n{dates.in_full(offer.expires)}.")
 
   reference: Text = "{answered.number}-{answered.offer_count}"
-  opening: Text = if offer.block == answered.request.block {
+  opening: Text = if offer.extended is not none {
+    "We are pleased to give you more time to consider our offer:"
+  } else if offer.block == answered.request.block {
     "Thank you for your inquiry. We are pleased to offer you:"
   } else {
     "Thank you for asking about {answered.request.block}. We would like to offer you this instead:"
@@ -30,7 +32,7 @@ pub fn Letter.new(hotel: Str, answered: Inquiry, offer: Offer) -> Letter {
 
   text = """
     {hotel}
-    {dates.in_full(offer.made)}
+    {dates.in_full(offer.extended else offer.made)}
     Offer {reference}
 
     Dear {answered.request.group},

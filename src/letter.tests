@@ -1,5 +1,5 @@
 import ./block { Block }
-import ./fixtures { block_of, list_of, offer_of, request_for }
+import ./fixtures { block_of, june, list_of, offer_of, request_for }
 
 // The words of a letter to a group that asked for 40 rooms on 12 and 13 June.
 fn offering(offered: Block) -> Text {
@@ -28,4 +28,14 @@ test "the same room nights in another order are a counteroffer, and neither list
   text = Letter.new("Inn", answered, offer_of(offered, 1)).text
   expect text.contains("100/".repeat(30) + "5") and text.contains("instead")
   expect text.count("  100 on ") == 30 and text.contains("  100 on Thursday, 1 July 2027\n  Rate")
+}
+
+test "an extension's letter differs from its offer's only in its date and its first paragraph" {
+  answered = Inquiry { number: 7, request: request_for(block_of(12, 2, 40)) }
+  offer = offer_of(each(block_of(12, 2, 40), list_of(19, [30, 0, 5])), 8)
+  first = Letter.new("Inn", answered, offer).text.replace("Tuesday, 1 June", "Saturday, 5 June")
+  var paragraphs = first.split_text("\n\n").list()
+  paragraphs[2] = "We are pleased to give you more time to consider our offer:"
+  extension = Letter.new("Inn", answered, Offer { ..offer, extended: june(5) })
+  expect extension.text == paragraphs.join("\n\n")
 }

@@ -30,7 +30,13 @@ data SavedBlock {
   rooms_by_night: List<NightRooms>? = none,
 }
 
-data SavedOffer { block: SavedBlock, rate: Rate, made: time.Date, expires: time.Date }
+data SavedOffer {
+  block: SavedBlock,
+  rate: Rate,
+  made: time.Date,
+  expires: time.Date,
+  extended: time.Date? = none,
+}
 
 type SavedStatus =
   | waiting
@@ -116,6 +122,7 @@ fn SavedOffer.new(offer: Offer) -> SavedOffer {
     rate: offer.rate,
     made: dates.to_date(offer.made),
     expires: dates.to_date(offer.expires),
+    extended: offer.extended.map(day => dates.to_date(day)),
   }
 }
 
@@ -125,6 +132,7 @@ fn SavedOffer.restore(self) -> Offer {
     rate: @rate,
     made: @made.day_number(),
     expires: @expires.day_number(),
+    extended: @extended.map(date => date.day_number()),
   }
 }
 
