@@ -82,7 +82,13 @@ fn Dozens.rooms(self) -> List<NightRooms> {
   }
 }
 
-type Step = offer(Group, Few, Dozens) | accept(Group) | reopen(Group) | next_day | restart
+type Step =
+  | offer(Group, Few, Dozens)
+  | extend(Group, days_from_today: NoneOrFew)
+  | accept(Group)
+  | reopen(Group)
+  | next_day
+  | restart
 
 // The model keeps a tally of rooms for each day of June, which it changes a hold at a time.
 data Hold { day: Int, rooms: List<NightRooms>, expires: Int? }
@@ -93,7 +99,7 @@ fn Hold.add_to(self, edit tally: List<Int>, sign: Int) {
 
 test "the free rooms agree with a tally, whatever the agent does" (steps: [Step; 16]) {
   var current = opened([record_of(1, 5), record_of(2, 5), record_of(3, 5)]).desk
-  var today = 1, tally = List.filled(30, 0), holds = Map<Int, Hold>(), lapsed = Set<Int>()
+  var today = 1, tally = List.filled(30, 0), holds = Map<Int, Hold>(), lapsed = Map<Int, Hold>()
   for step in steps {
     numbers = current.properties[0].hotel.inquiries.map(each => each.number)
     indexes = List.filled_by(3, group => numbers.find(group + 1) else panic("an inquiry was lost"))
@@ -112,6 +118,27 @@ test "the free rooms agree with a tally, whatever the agent does" (steps: [Step;
           holds[group] = hold
         }
       }
+      :extend(group, days) => {
+        last = today + days
+        current = current.changed(
+          0,
+          inn => inn.extend(indexes[group], june(today), june(last)),
+        ) catch _ {
+          current
+        }
+
+        if edit holds.get(group) is some(hold) {
+          hold.expires = hold.expires.map(earlier => max(earlier, last))
+        } else if lapsed.get(group) is some(hold) {
+          var with_hold = copy tally
+          hold.add_to(edit with_hold, 1)
+          if with_hold.all(rooms => rooms <= 50) {
+            tally = with_hold
+            holds[group] = Hold { ..hold, expires: last }
+            _ = lapsed.swap_remove(group)
+          }
+        }
+      }
       :accept(group) => {
         current = current.changed(0, inn => inn.accept(indexes[group], june(today))) catch _ {
           current
@@ -122,13 +149,13 @@ test "the free rooms agree with a tally, whatever the agent does" (steps: [Step;
       :reopen(group) => {
         current = current.changed(0, inn => inn.reopen(indexes[group]))
         if holds.swap_remove(group) is some(hold) { hold.add_to(edit tally, -1) }
-        lapsed.swap_remove(group)
+        _ = lapsed.swap_remove(group)
       }
       :next_day => {
         for group, hold in holds {
           if hold.expires == today {
             hold.add_to(edit tally, -1)
-            lapsed.add(group)
+            lapsed[group] = hold
           }
         }
 

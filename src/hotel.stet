@@ -156,8 +156,10 @@ pub fn Hotel.add_inquiry(edit self, take added: Inquiry) {
 pub table Refusal       | message: Str {
   not_waiting           | "this inquiry isn't waiting for an answer"
   no_live_offer         | "this inquiry has no live offer"
+  nothing_to_extend     | "this inquiry has no live or expired offer"
   arrival_passed        | "the arrival date has passed"
   expiry_passed         | "the expiration date has passed"
+  expiry_not_later      | "the new last day must be after the old one"
   expires_after_arrival | "an offer can't expire after the group arrives"
 }
 
@@ -206,6 +208,23 @@ pub fn Hotel.make_offer(edit self, index: Size, offer: Offer) {
 
   @inquiries[index].offer_count += 1
   @inquiries[index].status = :offered(offer)
+}
+
+// Makes a live or an expired offer last through `expires`. An expired one needs its rooms back.
+pub fn Hotel.extend(edit self, index: Size, today: Day, expires: Day) {
+  require index < @inquiries.size
+
+  status = copy @inquiries[index].status
+  :offered(offer) | :expired(offer) = status else fail Refusal.nothing_to_extend
+  if offer.block.span.arrival < today { fail Refusal.arrival_passed }
+  if expires <= offer.expires { fail Refusal.expiry_not_later }
+  if expires < today { fail Refusal.expiry_passed }
+  if expires > offer.block.span.arrival { fail Refusal.expires_after_arrival }
+  if status is :expired(_) and @shortage(offer.block) is some(shortage) { fail shortage }
+
+  made = if status is :expired(_) { today } else { offer.made }
+  @inquiries[index].offer_count += 1
+  @inquiries[index].status = :offered(Offer { ..offer, made, expires, extended: today })
 }
 
 // The group says yes, and keeps the rooms that were held for it.

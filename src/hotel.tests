@@ -118,3 +118,43 @@ test "a list's shortage is its first night that's short, and not its busiest" {
   inn.add_stay(block_of(11, 3, 40))
   expect inn.shortage(list_of(11, [10, 11, 40])) == Shortage { night: june(12), free: 10 }
 }
+
+test "a live offer is extended without holding its rooms twice, and keeps its age" {
+  var inn = inn_with_rivals()
+  offer = offer_of(list_of(11, [50, 0, 5]), 8)
+  inn.make_offer(0, offer)
+  inn.extend(0, june(8), june(9))
+  expect inn.inquiries[0].status == :offered(Offer { ..offer, expires: june(9), extended: june(8) })
+  expect inn.inquiries[0].offer_count == 2 and inn.free_from(10, 14) == [50, 0, 50, 45, 50]
+}
+
+test "an expired offer gets its rooms back only if they're free, and counts from that day" {
+  var inn = inn_with_rivals()
+  offer = offer_of(block_of(12, 1, 30), 8)
+  inn.make_offer(0, offer)
+  inn.expire_offers(june(9))
+  inn.make_offer(1, offer_of(block_of(12, 1, 21), 10))
+  before = copy inn.inquiries
+  expect inn.extend(0, june(9), june(9)) fails Shortage { free: 29, .. }
+  expect inn.inquiries == before
+
+  inn.reopen(1)
+  inn.extend(0, june(9), june(9))
+  expect inn.inquiries[0].status
+    == :offered(Offer { ..offer, made: june(9), expires: june(9), extended: june(9) })
+  expect inn.free_on(june(12)) == 20
+}
+
+test "an extension needs an open offer, and a later last day between today and the arrival" {
+  var inn = inn_with_rivals()
+  inn.make_offer(0, offer_of(block_of(14, 1, 30), 8))
+  expect inn.extend(0, june(1), june(each(7, 8))) fails Refusal.expiry_not_later
+  inn.expire_offers(june(10))
+  expect inn.extend(0, june(10), june(9)) fails Refusal.expiry_passed
+  expect inn.extend(0, june(10), june(15)) fails Refusal.expires_after_arrival
+  expect inn.extend(0, june(15), june(each(14, 15))) fails Refusal.arrival_passed
+  inn.extend(0, june(10), june(13))
+  inn.extend(0, june(10), june(14))
+  inn.accept(0, june(10))
+  expect inn.extend(each(0, 1), june(10), june(12)) fails Refusal.nothing_to_extend
+}
