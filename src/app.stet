@@ -2,7 +2,7 @@
 import ./dates { Day }
 import ./desk { Desk, Opening, Slot }
 import ./folder { Folder }
-import ./forms { InquiryForm, OfferForm }
+import ./forms { ExtensionForm, InquiryForm, OfferForm }
 import ./hotel { Hotel, Refusal, Shortage }
 import ./inquiry { Inquiry }
 import ./letter { Letter }
@@ -19,6 +19,7 @@ pub type Mode =
   | nights
   | entering(InquiryForm)
   | offering(OfferForm)
+  | extending(ExtensionForm)
   | reading(Letter)
   | accepting(Slot)
   | releasing(Slot)
@@ -152,6 +153,14 @@ pub fn App.submit_offer(edit self, form: OfferForm) {
   @home.check_sheets(@desk.files.value)
   offer = form.offer(@desk)
   @change_hotel(form.slot.property, place => place.make_offer(form.slot.index, offer))
+  @open_letter(form.slot)
+}
+
+pub fn App.submit_extension(edit self, form: ExtensionForm) {
+  @home.check_sheets(@desk.files.value)
+  today = @desk.today
+  expires = form.chosen_day(@desk)
+  @change_hotel(form.slot.property, place => place.extend(form.slot.index, today, expires))
   @open_letter(form.slot)
 }
 

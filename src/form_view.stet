@@ -3,13 +3,15 @@ import extra/term_ui as ui
 import ./block { Block }
 import ./dates
 import ./desk { Desk }
-import ./forms { BlockFields, InquiryForm, OfferForm }
-import ./money { dollars }
+import ./forms { BlockFields, ExtensionForm, InquiryForm, OfferForm }
+import ./money { Rate, dollars }
+import ./property { Property }
 import ./styles
 import ./summary_view
 
 const dialog_width = 64
 const name_width = 9
+const proposal_hint = "Type over a value, or keep it with Enter."
 
 // What's left inside a dialog's border and padding.
 pub const text_width = dialog_width - 6
@@ -47,8 +49,7 @@ pub fn offer_dialog(current: Desk, edit form: OfferForm) -> Reply {
     usual_expiry = "{dates.to_date(forms.proposed_expiry(current.today, chosen))}"
   }
 
-  hint = "Type over a value, or keep it with Enter."
-  dialog("{kind} for {current.inquiry(form.slot).request.group}", hint, () => {
+  dialog("{kind} for {current.inquiry(form.slot).request.group}", proposal_hint, () => {
     if form.is_counter { block_fields(edit form.block, form.proposed, next: "Rate") }
 
     if field("Rate", edit form.rate, usual_rate) { ui.focus("Expires") }
@@ -64,11 +65,32 @@ pub fn offer_dialog(current: Desk, edit form: OfferForm) -> Reply {
 
 fn preview(current: Desk, form: OfferForm, rooms: Block) {
   summary_view.rooms_label("{rooms}", rooms)
-  appraisal = current.property(form.slot).appraise(rooms)
+  rate: Rate? = form.chosen_rate(current, rooms) catch _ { none }
+  break_even_and_gain(current.property(form.slot), rooms, rate)
+}
+
+pub fn extension_dialog(current: Desk, edit form: ExtensionForm) -> Reply {
+  holder = current.inquiry(form.slot)
+  offer = form.offer(current)
+  dialog("More time for {holder.request.group}", proposal_hint, () => {
+    is_done = field("Expires", edit form.expires, "{dates.to_date(form.proposed_day(current))}")
+    ui.separator()
+    summary_view.rooms_label("{offer.block}", offer.block)
+    ui.label("Offered at {dollars(offer.rate)} until {dates.with_year(offer.expires)}")
+    if holder.status is :expired(_) {
+      break_even_and_gain(current.property(form.slot), offer.block, offer.rate)
+    }
+
+    is_done
+  })
+}
+
+fn break_even_and_gain(place: Property, rooms: Block, chosen_rate: Rate?) {
+  appraisal = place.appraise(rooms)
   summary_view.headline(appraisal)
   :priced(found) = appraisal else return
-  if not current.property(form.slot).forecast.covers(rooms.span) { summary_view.forecast_warning() }
-  rate = form.chosen_rate(current, rooms) catch _ { return ui.label("Type a rate.") }
+  if not place.forecast.covers(rooms.span) { summary_view.forecast_warning() }
+  rate = chosen_rate else return ui.label("Type a rate.")
   summary_view.gain_line("A rate of {dollars(rate)}", found.gain(rate))
 }
 

@@ -97,8 +97,8 @@ pub fn OfferForm.proposed_rate(self, current: Desk, rooms: Block) -> Rate? {
   Rate.of(max(found.break_even, budget))
 }
 
-pub fn proposed_expiry(today: Day, rooms: Block) -> Day {
-  min(today + usual_days_to_answer, rooms.span.arrival)
+pub fn proposed_expiry(from: Day, rooms: Block) -> Day {
+  min(from + usual_days_to_answer, rooms.span.arrival)
 }
 
 pub fn OfferForm.chosen_rate(self, current: Desk, rooms: Block) -> Rate {
@@ -115,6 +115,23 @@ pub fn OfferForm.offer(self, current: Desk) -> Offer {
   }
 
   Offer { block: rooms, rate: @chosen_rate(current, rooms), made: current.today, expires }
+}
+
+// More time for a live or an expired offer. If it's left blank, it takes the proposed day.
+pub data ExtensionForm { slot: Slot, expires: Text = "" }
+
+pub fn ExtensionForm.offer(self, current: Desk) -> Offer {
+  current.inquiry(@slot).status.offer() else panic("this form opens only on an offer")
+}
+
+pub fn ExtensionForm.proposed_day(self, current: Desk) -> Day {
+  offer = @offer(current)
+  has_expired = current.inquiry(@slot).status is :expired(_)
+  proposed_expiry(if has_expired { current.today } else { offer.expires }, offer.block)
+}
+
+pub fn ExtensionForm.chosen_day(self, current: Desk) -> Day {
+  if @expires.is_blank() { @proposed_day(current) } else { parse_day("expiration", @expires) }
 }
 
 fn parse_day(field: Str, typed: Str) -> Day {

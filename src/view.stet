@@ -4,7 +4,7 @@ import ./app { App, Notice }
 import ./dates { Day }
 import ./desk { Opening, Slot }
 import ./form_view
-import ./forms { InquiryForm, OfferForm }
+import ./forms { ExtensionForm, InquiryForm, OfferForm }
 import ./nights_view
 import ./queue_view
 import ./styles
@@ -31,6 +31,7 @@ pub fn show(edit state: App, today: Day) {
     :nights => nights_screen(edit state)
     :entering(form) => inquiry_screen(edit state, form)
     :offering(form) => offer_screen(edit state, form)
+    :extending(form) => extension_screen(edit state, form)
     :reading(letter) => letter_screen(edit state, letter.text)
     :accepting(slot) => accept_screen(edit state, slot)
     :releasing(slot) => release_screen(edit state, slot)
@@ -69,6 +70,11 @@ fn queue_screen(edit state: App) {
         state.attempt(current => current.reopen(slot))
       }
       :departed(_) => {}
+    }
+
+    can_extend = state.desk.inquiry(slot).status is :offered(_) | :expired(_)
+    if can_extend and ui.is_pressed(:char('x'), help: "extend") {
+      state.mode = :extending(ExtensionForm { slot })
     }
   }
 
@@ -126,6 +132,15 @@ fn offer_screen(edit state: App, take form: OfferForm) {
   match form_view.offer_dialog(state.desk, edit form) {
     :undecided => state.mode = :offering(form)
     :submitted => state.attempt(current => current.submit_offer(form))
+    :canceled => state.go_back()
+  }
+}
+
+fn extension_screen(edit state: App, take form: ExtensionForm) {
+  queue_and_summary(edit state)
+  match form_view.extension_dialog(state.desk, edit form) {
+    :undecided => state.mode = :extending(form)
+    :submitted => state.attempt(current => current.submit_extension(form))
     :canceled => state.go_back()
   }
 }

@@ -906,3 +906,152 @@ test "at 80 columns a long list is cut, and the date or rate after it still show
   agent.session.resize((200, 24))
   expect agent.press("n").contains("/10/50 rooms for 31 nights")
 }
+
+// Moves down the queue to that inquiry.
+fn Agent.select(edit self, number: Size) -> ignorable Text {
+  row = @state.queue.find_where(slot => @state.desk.inquiry(slot).number == number)
+  @press(home_key + down.repeat(row else panic("there's no such inquiry")))
+}
+
+// Quotes one of the sample's inquiries as proposed, and starts again on that day with it selected.
+fn with_quote(number: Size, day: Int) -> Agent {
+  var agent = with_sample()
+  agent.select(number)
+  agent.press("o\r\r")
+  agent = restarted(june(day))
+  agent.select(number)
+  agent
+}
+
+test "x gives a live offer another week, with a letter of its own" {
+  var agent = with_quote(2, day: 5)
+  form = agent.press("x")
+  for words in [
+    "Expires 2027-06-15",
+    "35 rooms for 2 nights from Tue 15 Jun 2027",
+    "Offered at $143.41 until Tue 8 Jun 2027",
+  ] {
+    expect form.contains(words)
+  }
+
+  expect not form.contains("Break-even rate") and not form.contains("No room")
+  expect agent.press("\r").contains("This letter is in letters/offer-2-2.txt")
+  expect agent.press("\r").contains("35×2 held to 15 Jun")
+  for words in [
+    "Saturday, 5 June 2027\nOffer 2-2\n",
+    ",\n\nWe are pleased to give you more time to consider our offer:\n\n  Arrival",
+    "Rooms      35\n",
+    "Total      $10,038.70",
+    "expires at the end of\nTuesday, 15 June 2027.",
+  ] {
+    expect Fs.files["desk/letters/offer-2-2.txt"].contains(words)
+  }
+}
+
+test "an extension and its letter survive a restart, and last through the new day" {
+  var agent = with_quote(2, day: 5)
+  agent.press("x\r")
+  agent = restarted(june(9))
+  files = copy Fs.files
+  expect agent.select(2).contains("35×2 held to 15 Jun")
+  expect agent.press("l").contains("Saturday, 5 June 2027 Offer 2-2") and Fs.files == files
+  agent.expect_refusal("\rx\r", ["Expires 2027-06-15", "must be after the old one"])
+
+  agent = restarted(june(16))
+  expect agent.select(2).contains("35×2 expired")
+  agent.expect_refusal("x\r", ["Expires 2027-06-15", "Sorry, the arrival date has passed"])
+
+  agent = restarted(june(15))
+  agent.select(2)
+  expect agent.press("ay").contains("35×2 confirmed")
+}
+
+test "a counter is extended on its own terms, again and again until its arrival" {
+  var agent = with_sample()
+  agent.select(4)
+  agent.press("c\r\r20/26\r170\r\r\rx2027-06-10\r\r")
+  text = copy Fs.files["desk/letters/offer-4-2.txt"]
+  for words in ["46 room nights", "20 on Friday", "26 on Saturday", "Total      $7,820.00"] {
+    expect text.contains(words)
+  }
+
+  expect not text.contains("instead")
+  expect agent.press("x").contains("Expires 2027-06-17") and agent.press("\r").contains("Offer 4-3")
+  expect agent.press("\rx").contains("Expires 2027-06-18")
+  expect agent.press("\r").contains("Offer 4-4")
+}
+
+test "an expired offer's form has today's price, and extending it holds its rooms again" {
+  var agent = with_quote(1, day: 9)
+  expect ["40×1 expired", "45×2 $160.47", "x extend"].all(words => agent.look().contains(words))
+  form = agent.press("x")
+  for words in ["Expires 2027-06-12", "Break-even rate $261.35", "$446.66 gains $7,412.60"] {
+    expect form.contains(words)
+  }
+
+  letter = agent.press("\r")
+  expect letter.contains("Wednesday, 9 June 2027 Offer 1-2") and letter.contains("$17,866.40")
+  queue = agent.press("\r")
+  expect ["40×1 held to 12 Jun", "45×2 no room", "x extend"].all(words => queue.contains(words))
+  expect agent.press("ay").contains("40×1 confirmed")
+}
+
+test "a wrong last day is refused with the reason, and its form stays open" {
+  var agent = with_quote(3, day: 1)
+  agent.press("x")
+  for (typed, reason) in [
+    ("2027-06-08", "must be after the old one"),
+    ("2027-06-07", "must be after the old one"),
+    ("2027-06-22", "can't expire after the group arrives"),
+    ("soon", "must be a date"),
+  ] {
+    agent.expect_refusal("\x15{typed}\r", ["Expires {typed}", reason])
+  }
+
+  agent.expect_refusal("\x1b", ["14×3 held to 8 Jun", "x extend"])
+
+  agent = restarted(june(12))
+  agent.select(3)
+  expect agent.press("x").contains("Expires 2027-06-19")
+  agent.expect_refusal("2027-06-11\r", ["Expires 2027-06-11", "the expiration date has passed"])
+  expect agent.press("\x152027-06-12\r\r").contains("14×3 held to 12 Jun")
+}
+
+test "an extended offer keeps its age if it was live, and otherwise counts from that day" {
+  (first_expiry, held, question) = each(
+    ("", "held to 11 Jun", "#1 Okafor wedding was offered 40, but Sat 12 Jun 2027 has 39 rooms"),
+    (
+      "2027-06-02",
+      "held to 10 Jun",
+      "#5 Youth orchestra was offered 30, but Sat 12 Jun 2027 has 29 rooms",
+    ),
+  )
+
+  var agent = with_sample()
+  agent.select(5)
+  agent.press("c\r\r30\r\r{first_expiry}\r")
+  agent = restarted(june(2))
+  agent.press("o\r\r")
+  agent = restarted(june(3))
+  agent.select(5)
+  expect agent.press("x\r\r").contains("30×2 {held}")
+
+  Fs.files["desk/stays.csv"].extend("Harbor,2027-06-12,1,8\n")
+  reloaded = agent.press("r")
+  agent = restarted(june(3))
+  for screen in [reloaded, agent.press("")] {
+    expect screen.contains(question) and screen.count("was offered") == 1
+  }
+}
+
+test "x isn't listed and does nothing for a waiting, confirmed, departed or declined inquiry" {
+  var agent = with_quote(2, day: 1)
+  agent.press("ay")
+  agent.select(3)
+  agent.press("d")
+  agent = restarted(june(each(1, 17)))
+  for number in 1..=3 {
+    before = agent.select(number)
+    expect not before.contains("extend") and agent.press("x") == before
+  }
+}
