@@ -287,7 +287,7 @@ test "whatever keys are pressed, on any screen, what's shown is what's saved" (
   columns: u8,
   rows: u8,
 ) {
-  keys = ["o", "c", "1", "d", "a", "w", "y", "n", "e", "l", "r", "\r", "\r\r", "\x1b", down]
+  keys = ["o", "c", "1", "d", "a", "w", "y", "n", "e", "l", "r", "x", "\r", "\r\r", "\x1b", down]
   var agent = Agent.new([wedding(), choir()])
   agent.session.resize((Int(columns), Int(rows / 4)))
   for choice in choices { agent.press(keys[choice % keys.size]) }
@@ -319,6 +319,7 @@ test "as days pass and saves fail, the screen, the saved file and the letters st
     "c\r\r9\r90\r\r\r",
     "c\r3\r12/0/4\r90\r\r\r",
     "e\r\r\x152\r\x1545/60\r\rf\r\r\r90\r\r",
+    "x\r",
     "ay",
     "wy",
     "d",
@@ -366,6 +367,7 @@ fn expect_letters(answered: Inquiry) {
   }
 
   expect text.contains("Arrival    {dates.in_full(offer.block.span.arrival)}")
+  expect text.contains("expires at the end of\n{dates.in_full(offer.expires)}.")
 }
 
 test "the working shows the stays that are let in, and why a group has no room" {
@@ -445,7 +447,7 @@ test "a yes to yesterday's question doesn't release a group that it didn't name"
 }
 
 test "on any screen, the key that brings in a new day saves nothing" (choices: [u8; 3]) {
-  openings = ["o\r", "c\r\r5\r90\r", "e\r\r\r\r", "a", "w", "d", "r", down, "\x1b"]
+  openings = ["o\r", "c\r\r5\r90\r", "e\r\r\r\r", "x", "a", "w", "d", "r", down, "\x1b"]
   var agent = Agent.new([wedding()] + three_offers())
   write_stays("Inn,2027-06-12,1,25")
   for choice in choices { agent.press(openings[choice % openings.size]) }
@@ -556,6 +558,7 @@ fn Agent.expect_every_answer_refused(edit self, words: [Str]) {
     "es\r\r\r\r\r",
     "nBand\rInn\r2027-06-19\r1\r5\r90\r",
     "{down}ay",
+    "x\r",
     "wy",
     "{down}w",
   ]
@@ -671,6 +674,7 @@ test "from 60 by 14 up, every refusal can be read in full, along with its form o
     ),
     ("\x1b[Bay", "y confirm"),
     ("\x1b[Bwy", "y release"),
+    ("\x1b[Bx\r", "More time for Choir|Expires 2027-06-10"),
     ("d", "o quote"),
   )
 
@@ -1054,4 +1058,68 @@ test "x isn't listed and does nothing for a waiting, confirmed, departed or decl
     before = agent.select(number)
     expect not before.contains("extend") and agent.press("x") == before
   }
+}
+
+test "an expired offer whose rooms have gone to another group isn't extended" {
+  _ = Agent.new([wedding(), choir()])
+  var agent = restarted(june(4))
+  agent.press("c\r\r41\r\r\r\r")
+  expect agent.press("{down}x").contains("No room: Sat 12 Jun 2027 has 9 rooms free.")
+  agent.expect_refusal("\r", ["Sorry, Sat 12 Jun 2027 has 9 rooms free"])
+  agent.expect_readable_warning("More time for Choir|Expires 2027-06-11")
+}
+
+test "an expired counter is priced on its own rooms, and can be extended at a loss" {
+  var agent = Agent.new([wedding()])
+  agent.press("c\r2\r33\r137.87\r2027-06-02\r")
+  agent = restarted(june(3))
+  form = agent.press("x")
+  expect form.contains("Break-even rate $137.88") and form.contains("$137.87 loses $0.58")
+  expect agent.press("\r\r").contains("33×2 held to 10 Jun")
+}
+
+test "an offer that expires while its form is open is shown afresh before it's extended" {
+  var agent = Agent.new([choir()])
+  expect agent.press("x").contains("Expires 2027-06-10")
+  agent.today = june(4)
+  files = copy Fs.files
+  form = agent.press("\r")
+  expect ["new day", "Expires 2027-06-11", "Break-even rate"].all(words => form.contains(words))
+  expect Fs.files == files and agent.free_on(12) == 50
+  expect agent.press("\r").contains("Friday, 4 June 2027 Offer 2-2") and agent.free_on(12) == 40
+}
+
+test "an extension is refused while a spreadsheet has changed, until it's reloaded" {
+  _ = Agent.new([choir()])
+  var agent = restarted(june(each(3, 4)))
+  write_stays("Inn,2027-06-12,1,40")
+  agent.expect_refusal("x\r", ["More time for Choir", "stays.csv has changed"])
+  expect agent.press("\x1brx\r").contains("Offer 2-2") and agent.free_on(12) == 0
+}
+
+test "an extension that can't be saved isn't made, and one whose letter can't be is kept" {
+  var agent = Agent.new([choir()])
+  Fs.denied = ["desk/inquiries.json"]
+  agent.expect_refusal("x\r", ["More time for Choir", "can't save"])
+  Fs.denied = ["desk/letters/offer-2-2.txt"]
+  expect agent.press("\r").contains("held all the same")
+  Fs.denied = []
+  agent = restarted(june(10))
+  agent.press("l")
+  expect Fs.files["desk/letters/offer-2-2.txt"].contains("end of\nThursday, 10 June 2027.")
+}
+
+test "a power cut never leaves an extension's letter without its rooms" {
+  var agent = Agent.new([choir()])
+  Disk.power_loss_after = each(0..24)
+  agent.press("x\r")
+  Disk.restart(each(0..10))
+  free = restarted(june(10)).free_on(12)
+  expect free == 40 or (free == 50 and not Fs.files.has("desk/letters/offer-2-2.txt"))
+}
+
+test "a new offer after an extended one is worded as a new offer" {
+  var agent = Agent.new([choir()])
+  letter = agent.press("x\r\rwyo90\r\r")
+  expect letter.contains("Offer 2-3 Dear Choir, Thank you for your inquiry.")
 }

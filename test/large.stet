@@ -1,6 +1,6 @@
 // Two busy hotels of 1,000 rooms, each with a year of demand for stays of up to two weeks at three
 // rates, 36,500 confirmed stays and 200 waiting inquiries. It ends by offering what fits of the
-// longest list and the longest stay.
+// longest list and the longest stay, and extending each.
 import io
 import random
 import time
@@ -49,7 +49,9 @@ fn main() {
     ("r", "were loaded"),
     ("nTour\rN\r{date(30)}\r31\r{"150/0/20/".repeat(10)}100000\r200\r", "What fits: 150/0/20/"),
     ("f\r\r\r\r\r", "Dear Tour"),
+    ("\rx\r", "Offer 401-2"),
     ("\rnCrew\rS\r{date(0)}\r1000\r100000\r200\r", "Crew, at South"),
-    ("f\r\r\r\r\r", "Dear Crew"),
+    ("f\r\r\r\r{date(-1)}\r", "Dear Crew"),
+    ("\rx\r", "Offer 402-2"),
   ])
 }
