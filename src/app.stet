@@ -157,6 +157,25 @@ pub fn App.submit_offer(edit self, form: OfferForm) {
 }
 
 pub fn App.submit_extension(edit self, form: ExtensionForm) {
+  // No offer is extended from spreadsheets that have since changed.
+  claim before Folder.save(_, saved) {
+    last Folder.read_sheets(_) returned found and found == saved.files.value
+  }
+
+  // The letter is for the saved offer, which is live through the day that she entered.
+  claim before Folder.save_letter(_, _) { Hotel.extend returned _ and Folder.save returned _ }
+  claim before Folder.save_letter(_, written) {
+    last Folder.save(_, saved) returned _
+      and form.chosen_day(old @desk) returns last_day
+      and saved.inquiry(form.slot).status is :offered(offer)
+      and offer.expires == last_day
+      and written
+        == Letter.new(saved.property(form.slot).hotel.name, saved.inquiry(form.slot), offer)
+  }
+
+  // The letter with the old last day is never left as the latest without her being told.
+  claim if succeeds { Folder.save_letter returned _ }
+
   @home.check_sheets(@desk.files.value)
   today = @desk.today
   expires = form.chosen_day(@desk)

@@ -214,6 +214,40 @@ pub fn Hotel.make_offer(edit self, index: Size, offer: Offer) {
 pub fn Hotel.extend(edit self, index: Size, today: Day, expires: Day) {
   require index < @inquiries.size
 
+  spec before = (old @inquiries)[index]
+  claim succeeds
+    == (before.status is :offered(earlier) | :expired(earlier)
+      and earlier.expires < expires
+      and today <= expires <= earlier.block.span.arrival
+      and (before.status is :offered(_) or (old self).has_room(earlier.block)))
+
+  // The terms never change, and only an offer that had expired loses its age.
+  claim if succeeds {
+    before.status.offer() is some(earlier)
+      and @inquiries[index].status is :offered(later)
+      and later.block == earlier.block
+      and later.rate == earlier.rate
+      and later.expires == expires
+      and later.extended == today
+      and later.made == if before.status is :offered(_) { earlier.made } else { today }
+  }
+
+  claim if succeeds {
+    @inquiries[index].request == before.request
+      and @inquiries[index].offer_count == before.offer_count + 1
+  }
+
+  // No room is held twice, and an expired offer gets back just those that it released.
+  claim if succeeds {
+    every night: Int {
+      @taken(night) - (old self).taken(night)
+        == if before.status is :expired(earlier) { earlier.block.rooms_on(night) } else { 0 }
+    }
+  }
+
+  claim if fails { identical(self, old self) }
+  claim @has_changed_only(old self, index)
+
   status = copy @inquiries[index].status
   :offered(offer) | :expired(offer) = status else fail Refusal.nothing_to_extend
   if offer.block.span.arrival < today { fail Refusal.arrival_passed }

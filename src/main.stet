@@ -22,6 +22,7 @@ claim never uses Folder.save_letter except [App.open_letter]
 claim never uses Folder.save except [App.commit]
 claim never uses desk.Desk.changed except [App.change_hotel]
 claim never uses Hotel.make_offer except [App.submit_offer]
+claim never uses Hotel.extend except [App.submit_extension]
 
 // Apart from saving the inquiries, nothing can replace or remove one of the agent's files.
 claim never uses files except [Folder.save, files.read, io.lock, io.make_folders, io.save_new]
