@@ -58,3 +58,37 @@ I saw each of these. They follow the rules as written, or gaps that README.md or
 4. **Should `w` on an expired offer ask first?** It asks on a live one. On an expired one, that single key discards the terms that `x` would have kept, and she has to retype them from the letter.
 5. **Should a stays.csv that has shrunk a lot be questioned?** Cut to its first ten lines, as by an export that broke off, it loads with no warning. #1 then breaks even at $107.16, not $446.66, and #4 has room.
 6. **Should the question about releasing holds mention double counting?** Confirm #1, and add its own 40 rooms to stays.csv, as the hotel's export would. At the next start she can only release the wedding or quit. README.md says to leave such rows out, but the question doesn't.
+
+## 8 January 2027, a second review, at cd02f43
+
+I ran the built program in a terminal, looking where the review above didn't, and found one more bug. The code hasn't changed since, so its two bugs and six questions are still open.
+
+**What I tried:** 2,349 waiting inquiries at 400 drawn hotels, with ties, holds, lists, gaps in the forecast, a leap day, and up to 100,000 rooms and $1,000,000. Their break-evens, gains, question marks, better dates and what fits all matched a separate solver. A real midnight at a hotel that's slow to price. Keys typed ahead, and 6,000 drawn keys with resizing down to one row or column. Signals, a closed terminal, a save that's cut short, and a folder that's replaced while in use and opened by a second copy. Odd names, rates and columns. 50,000 old inquiries, with 100 hotels and 500,000 stays, which start in under a second.
+
+### Bug
+
+**At a busy hotel, a key that was meant for yesterday's screen releases a different group, or sends a rate that she hadn't seen.**
+
+Input: use the folder from bug 2 above, with no inquiries. Call yesterday's date in UTC "D", and start that script's demand on D. This starts the program 30 seconds before the end of D:
+
+    TZ=XXX$(date -u -d '+30 seconds' +%T) tmp/main FOLDER
+
+- **Releasing.** With `--today D --save`, enter and quote three groups for one night from D + 20, each with a budget of 100: Ames for 50 rooms with a last day of D, and then Baker for 100 and Cole for 40, as proposed. Quit, add a stay of 130 rooms on that night, and start as above. The question names only Baker. Just after midnight press `y`, and since nothing happens, press it again 0.3 s later.
+- **Quoting.** In a fresh copy with one inquiry, for 30 rooms for 2 nights from D + 20 with a budget of 100, start as above and press `o`. It proposes $217.19. Just after midnight, press Enter twice, 0.3 s apart, to keep both fields.
+
+Right answer: nothing is saved, and the question or form stays open with "It's a new day, so nothing was done". NOTES.md says that for a second after a new day is noticed, a key that would save is refused, "since it was meant for yesterday's screen". With 60 days of demand in place of 400, that's what happens in both cases.
+
+What it did: yesterday's screen stayed up for 2 to 4 seconds, and the last key, which was pressed while it was up, was then obeyed.
+- It released **Cole's** offer, discarded its terms and saved, while Baker kept its rooms. The question about Cole was up for about a hundredth of a second at most, and no notice was left. So she would tell the wrong group, and Cole has a letter in date for rooms that aren't held.
+- It saved an offer at **$219.48**, and wrote that letter.
+
+One key is enough in either case, if she presses it just after the program has noticed midnight by itself.
+
+### For the owner to decide
+
+I saw each of these. The first three start from a fresh copy of the sample, with `--today 2027-06-01 --save`.
+
+1. **Should a yes to releasing holds check the spreadsheets again?** Quote and confirm #1, quit, add `Harbor,2027-06-12,1,70` to stays.csv, and start. While the question is open, take the row out again, and then press `y`. The wedding's confirmation and terms are discarded, though it now fits, and `r` doesn't bring them back. A quote would have been refused because the file had changed.
+2. **Should an offer that expired under a wrong date come back?** Quote #1 until 2027-06-12. Start with `--today 2027-07-02 --save`, a slip for 2 June, and decline #3. Back on 2 June, #1 says "The offer expired after Sat 12 Jun 2027". It can't be accepted, and `x` has no day left to give. #5 can then be quoted, so two letters in date promise 85 of Saturday's 77 free rooms. The only notice is in the run with the wrong date.
+3. **Should the queue give the year when it isn't this one?** Enter a group from 2028-06-10, and quote it until 2028-06-08. Its row says "Sat 10 Jun" and "held to 8 Jun", just like a hold that ends next week. The panel gives the year, but only for the selected inquiry.
+4. **Does it matter that one long row of demand slows a whole hotel?** With 730 days of bug 2's demand and 20 waiting groups of 2 nights, adding `H,2027-06-01,730,0,80`, which expects nobody, took the start from 4 s to 21 s. A row of 0.05 rooms for 365 nights took it to 10 s. These are single runs, made beside others on four cores.
