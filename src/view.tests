@@ -1123,3 +1123,40 @@ test "a new offer after an extended one is worded as a new offer" {
   letter = agent.press("x\r\rwyo90\r\r")
   expect letter.contains("Offer 2-3 Dear Choir, Thank you for your inquiry.")
 }
+
+// The orchestra is confirmed for 70/10/10 from 11 June. This adds the stays and starts on the 12th.
+fn with_orchestra_in_house(stays: Str) -> Agent {
+  var agent = with_sample()
+  agent.select(5)
+  agent.press("c\r3\r70/10/10\r\r\r\ray")
+  Fs.files["desk/stays.csv"].extend(stays)
+  restarted(june(12))
+}
+
+test "a group that's in the hotel keeps its rooms, though last night's were sold again" {
+  var agent = with_orchestra_in_house("Harbor,2027-06-11,3,25\n")
+  expect agent.press("").contains("Break-even rate $261.50")
+  screen = agent.select(5)
+  expect screen.contains("≤70×3 confirmed") and screen.contains("Offered 70/10/10 rooms")
+  agent.select(1)
+  agent.expect_refusal("c\r\r43\r\r\r", ["Sorry, Sat 12 Jun 2027 has 42 rooms free"])
+  expect agent.press("\x1bc\r\r42\r\r\r").contains("Dear Okafor")
+}
+
+test "the question about a group that's in the hotel names its first short night from today on" {
+  var agent = with_orchestra_in_house("Harbor,2027-06-11,3,25\nHarbor,2027-06-13,1,43\n")
+  expect agent.state.mode is :queue
+  Fs.files["desk/stays.csv"] = Fs.files["desk/stays.csv"].replace(",1,43\n", ",1,44\n")
+  agent = restarted(june(12))
+  expect agent.press("")
+    .contains("#5 Youth orchestra is confirmed for 10, but Sun 13 Jun 2027 has 9 rooms free")
+}
+
+test "a hotel can shrink below what it held last night" {
+  var agent = with_orchestra_in_house("")
+  Fs.files["desk/hotels.csv"] = Fs.files["desk/hotels.csv"].replace("120", "100")
+  screen = agent.press("r")
+  expect screen.contains("were loaded") and screen.contains("Break-even rate $159.30")
+  Fs.files["desk/hotels.csv"] = Fs.files["desk/hotels.csv"].replace("100", "60")
+  expect agent.press("r").contains("≤70×3 confirmed")
+}
