@@ -52,6 +52,10 @@ pub fn open(take files: Sheets, records: [Record], today: Day) -> Opening {
     }
   }
 
+  claim if succeeds {
+    every each in result.bumped { each.shortage.night >= today }
+  }
+
   listings = files.parse(today)
   piles = sort_out(listings, records)
   var properties = List<Frozen<Property>>(), bumped = List<Bumped>()

@@ -223,20 +223,41 @@ test "opening changes only the offers that ran out, the groups that left and the
     }
   }
 
-  var free = [List.filled(8, 50), List.filled(8, 20)], bumped = List<Size>()
+  var free = [List.filled(8, 50), List.filled(8, 20)], bumped = List<(Size, Day, Int)>()
   free[0][4] -= 10
   while holders.find_min_by(at => (saved[at].standing is :offered, saved[at].made)) is some(next) {
     at = holders.remove(next)
     Saved { at_lodge, day, nights, tens, .. } = saved[at]
     edit rooms = free[Int(at_lodge)]
-    if rooms[day + 1..day + 1 + nights].all(left => left >= tens * 10) {
-      for night in day + 1..day + 1 + nights { rooms[night] -= tens * 10 }
-    } else {
+    (first, end) = (max(day + 1, 3), day + 1 + nights)
+    if rooms[first..end].find_where(left => left < tens * 10) is some(short) {
       expected[at].inquiry.status = :waiting
-      bumped.push(at + 1)
+      bumped.push((at + 1, june(first + short), rooms[first + short]))
+    } else {
+      for night in first..end { rooms[night] -= tens * 10 }
     }
   }
 
   expect opening.desk.records() == expected and opening.expired.sorted() == lapsed
-  expect opening.bumped.map(each => each.inquiry.number).sorted() == bumped.sorted()
+  named = opening.bumped.map(each => (each.inquiry.number, each.shortage.night, each.shortage.free))
+  expect named.sorted() == bumped.sorted()
+}
+
+// A group that arrived on 11 June, with its dozens of rooms for the 12th and the 13th.
+data InHouse { last_night: Rooms, tonight: NoneOrFew, tomorrow: Few }
+
+fn bumped_on_twelfth(groups: [InHouse]) -> List<(Size, hotel.Shortage)> {
+  records = List.filled_by(groups.size, at => {
+    InHouse { last_night, tonight, tomorrow } = groups[at]
+    rooms = list_of(11, [last_night, tonight * 12, tomorrow * 12])
+    record_of(at + 1, 1, :confirmed(offer_of(rooms, 8)))
+  })
+
+  opening = opened(records, "Inn,2027-06-11,2,10", day: 12)
+  opening.bumped.map(each => (each.inquiry.number, each.shortage))
+}
+
+test "what groups held last night makes no difference to who is bumped" (groups: [InHouse; 3]) {
+  expect bumped_on_twelfth(groups)
+    == bumped_on_twelfth(groups.map(each => InHouse { ..each, last_night: 1 }))
 }

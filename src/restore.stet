@@ -13,6 +13,9 @@ pub fn add_saved(edit place: Hotel, saved: [Inquiry], today: Day) -> List<Bumped
   claim place.has_same_stays(old place)
   claim is_restored(place, saved, today, result)
 
+  // A night that has passed never costs a group its rooms.
+  claim every each in result { each.shortage.night >= today }
+
   line = in_line(saved, today)
   var bumped = List<Bumped>()
   for done, current in line {
