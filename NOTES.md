@@ -4,14 +4,14 @@
 - May a live offer be extended while a spreadsheet has changed and isn't reloaded? It holds no new rooms, but its new letter promises them for longer, and they may be gone. For now rule 10 covers every extension, so she has to reload first.
 
 ## Rules that must always hold
-1. Confirmed rooms and live offers never exceed a hotel's capacity on any night.
+1. Confirmed rooms and live offers never exceed a hotel's capacity on any night from today on.
 2. A displaced stay loses all its nights, and is counted once.
 3. An expired offer releases exactly its rooms, and can't be accepted.
 4. Waiting inquiries are priced again whenever rooms are held or released.
 5. At the break-even rate the hotel is no worse off with the group, and at a cent less it is.
 6. No letter promises rooms that weren't first held and saved, and its terms are the saved ones.
 7. Every row of stays.csv reaches its hotel, or the load is refused.
-8. Starting or reloading loses no inquiry, and bumps a hold only if it doesn't fit.
+8. Starting or reloading loses no inquiry, and bumps a hold only if it doesn't fit. A night that has passed never costs a group its rooms.
 9. No letter's file is ever replaced or removed.
 10. No offer is made or extended from spreadsheets that have since changed.
 11. A run that's only looking creates, changes and removes no file.
@@ -42,9 +42,9 @@
 - An offer or an extension is saved before its letter is written. If the file then can't be written, the change stands, the letter is shown with a warning, and `l` tries again.
 - The proposed rate is the budget or the break-even rate, whichever is higher. With no budget, none is proposed. A rate below break-even is allowed, and its loss is shown.
 - The queue lists waiting inquiries first, oldest first. An arrow marks a rate that the latest change moved.
-- One bad row, stays that exceed capacity on any night, or a missing hotel that has inquiries refuses the whole load, for every hotel. So does a spreadsheet with no heading line, even an empty one. After a reload is refused or turned down, the earlier figures stay in use.
+- One bad row, stays that exceed capacity on any night from today on, or a missing hotel that has inquiries refuses the whole load, for every hotel. So does a spreadsheet with no heading line, even an empty one. After a reload is refused or turned down, the earlier figures stay in use.
 - A quote, a counter or an extension is refused while any spreadsheet can't be read, or differs by so much as a byte from the one in use. The files are compared when she finishes the form. Other answers still work, including accepting a live offer.
-- If new spreadsheets leave no room for what's held, the agent is asked before anything is released. Confirmed groups get rooms first, and then the oldest offers. An offer that's extended while live keeps its age, and one that had expired counts from the day of the extension. Between two that count from the same day, the older inquiry wins. If midnight passes before she answers, the question is worked out again, and goes away if everything now fits.
+- If new spreadsheets leave no room for what's held, the agent is asked before anything is released. A hold is judged only by its nights from today on, and the question names the first of those that's short. Confirmed groups get rooms first, and then the oldest offers. An offer that's extended while live keeps its age, and one that had expired counts from the day of the extension. Between two that count from the same day, the older inquiry wins. If midnight passes before she answers, the question is worked out again, and goes away if everything now fits.
 - A change that can't be saved isn't made. Only one copy of the program can use a folder at a time, even to look.
 - Every save is refused while inquiries.json can't be read, or isn't as the program last read or wrote it: changed in content, gone or newly there. Reloading doesn't read it, so she has to quit and start again. That's also so if a failing disk takes a save but reports an error.
 - If inquiries.json is missing, the program won't start while letters/ has a file whose name begins "offer-", or can't be listed. Otherwise the queue starts empty.

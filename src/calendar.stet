@@ -31,6 +31,7 @@ pub spec fn earned(demand: [Demand], taken: [Int], room_cost: Rate) -> Int {
 
 // What's left after confirmed stays, confirmed groups, live offers and any new group.
 pub spec fn for_sale(place: Hotel, group: Block?, night: Int) -> Int {
+  if night < place.first_night { return 0 }
   100 * (
     place.capacity - place.taken(night)
       - if group is some(rooms) { rooms.rooms_on(night) } else { 0 }

@@ -4,16 +4,20 @@ import ./dates { Day }
 import ./inquiry { Inquiry, Offer, Request }
 
 // `booked` has the rooms that ordinary confirmed stays take on each night. An inquiry is never
-// removed, so its index always means the same one.
+// removed, so its index always means the same one. The nights before `first_night` were over when
+// the hotel was loaded, so it has no true figures for them, and none of them can be short.
 pub type Hotel {
   pub readonly name: Text,
   pub readonly capacity: Rooms,
+  pub readonly first_night: Day,
   pub readonly inquiries: List<Inquiry> = [],
   booked: Map<Int, Size> = Map(),
 }
-  // Confirmed rooms and live offers never exceed capacity on any night.
+  // Confirmed rooms and live offers never exceed capacity on any night that isn't over.
   claim every night: Int {
-    (@booked.get(night) else 0) + held(@inquiries, night) <= @capacity
+    if night >= @first_night {
+      (@booked.get(night) else 0) + held(@inquiries, night) <= @capacity
+    }
   }
 
 pub spec fn held(inquiries: [Inquiry], night: Int) -> Int {
@@ -25,14 +29,17 @@ pub spec fn Hotel.taken(self, night: Int) -> Int {
 }
 
 pub spec fn Hotel.has_room(self, wanted: Block) -> Bool {
-  every night in wanted.span.arrival..wanted.span.departure() {
+  every night in max(wanted.span.arrival, @first_night)..wanted.span.departure() {
     @taken(night) + wanted.rooms_on(night) <= @capacity
   }
 }
 
 // They differ at most in their inquiries.
 pub spec fn Hotel.has_same_stays(self, other: Hotel) -> Bool {
-  @name == other.name and @capacity == other.capacity and identical(@booked, other.booked)
+  @name == other.name
+    and @capacity == other.capacity
+    and @first_night == other.first_night
+    and identical(@booked, other.booked)
 }
 
 // No inquiry is added, lost or renumbered, and only the one at that index may differ.
@@ -53,7 +60,9 @@ pub Shortage is Shown {
   }
 }
 
-pub fn Hotel.new(name: Str, capacity: Rooms) -> Hotel { Hotel { name, capacity } }
+pub fn Hotel.new(name: Str, capacity: Rooms, first_night: Day) -> Hotel {
+  Hotel { name, capacity, first_night }
+}
 
 pub fn Hotel.booked_on(self, night: Int) -> Size { @booked.get(night) else 0 }
 
@@ -63,7 +72,8 @@ pub fn Hotel.held_on(self, night: Int) -> Int {
 }
 
 pub fn Hotel.free_on(self, night: Int) -> Int {
-  claim result == @capacity - @taken(night) and result >= 0
+  claim result == @capacity - @taken(night)
+  claim if night >= @first_night { result >= 0 }
 
   @capacity - @booked_on(night) - @held_on(night)
 }
@@ -71,10 +81,17 @@ pub fn Hotel.free_on(self, night: Int) -> Int {
 pub fn Hotel.shortage(self, wanted: Block) -> Shortage? {
   claim (result is none) == @has_room(wanted)
   claim if result is some(short) {
-    short.free == @capacity - @taken(short.night) and 0 <= short.free < wanted.rooms_on(short.night)
+    short.night >= @first_night
+      and short.free == @capacity - @taken(short.night)
+      and 0 <= short.free < wanted.rooms_on(short.night)
   }
 
-  for night in wanted.span.arrival..wanted.span.departure() {
+  // It's the first night that's short.
+  claim if result is some(short) {
+    every night in @first_night..short.night { @taken(night) + wanted.rooms_on(night) <= @capacity }
+  }
+
+  for night in max(wanted.span.arrival, @first_night)..wanted.span.departure() {
     free = @free_on(night)
     if free < wanted.rooms_on(night) { return Shortage { night, free } }
   }
@@ -84,6 +101,8 @@ pub fn Hotel.shortage(self, wanted: Block) -> Shortage? {
 
 // Cuts each night to the rooms that are free. Returns none if a night that's wanted has none.
 pub fn Hotel.cut_to_fit(self, wanted: Block) -> Block? {
+  require wanted.span.arrival >= @first_night
+
   claim (result is none) == @has_full_night(wanted)
   claim if result is some(cut) { @is_most_that_fits(cut, wanted) }
 

@@ -5,21 +5,21 @@ fn Hotel.free_from(self, first: Int, last: Int) -> List<Int> {
 }
 
 test "a stay takes its nights, and not the day that it leaves" {
-  var inn = Hotel.new("Inn", 50)
+  var inn = Hotel.new("Inn", 50, june(1))
   inn.add_stay(block_of(10, 2, 50))
   inn.add_stay(block_of(12, 1, 20))
   expect inn.free_from(9, 13) == [50, 0, 0, 30, 50]
 }
 
 test "a stay that's one room over on one night takes nothing" {
-  var inn = Hotel.new("Inn", 50)
+  var inn = Hotel.new("Inn", 50, june(1))
   inn.add_stay(block_of(12, 1, 20))
   expect inn.add_stay(block_of(10, 3, 31)) fails Shortage { free: 30, .. }
   expect inn.free_from(10, 12) == [50, 50, 30]
 }
 
 test "only live offers and confirmed groups hold rooms" {
-  var inn = Hotel.new("Inn", 50)
+  var inn = Hotel.new("Inn", 50, june(1))
   request = request_for(block_of(12, 1, 20))
   offer = offer_of(request.block, 8)
   for number, status in [
@@ -41,7 +41,7 @@ test "only live offers and confirmed groups hold rooms" {
 
 // Two groups each want 30 of the 50 rooms on 12 June.
 fn inn_with_rivals() -> Hotel {
-  var inn = Hotel.new("Inn", 50)
+  var inn = Hotel.new("Inn", 50, june(1))
   for number in 1..=2 {
     inn.add_inquiry(Inquiry { number, request: request_for(block_of(12, 1, 30)) })
   }
@@ -114,7 +114,7 @@ test "a list holds each night's own rooms, and releases just those" {
 }
 
 test "a list's shortage is its first night that's short, and not its busiest" {
-  var inn = Hotel.new("Inn", 50)
+  var inn = Hotel.new("Inn", 50, june(1))
   inn.add_stay(block_of(11, 3, 40))
   expect inn.shortage(list_of(11, [10, 11, 40])) == Shortage { night: june(12), free: 10 }
 }

@@ -6,7 +6,7 @@ import ./outlook { Demand, Forecast }
 
 // The days of June that are suggested, on the 1st, for 40 of 50 rooms.
 fn suggested(day: Int, demand: [Demand], stays: [Block] = []) -> List<Int> {
-  var inn = Hotel.new("Inn", 50)
+  var inn = Hotel.new("Inn", 50, june(1))
   for stay in stays { inn.add_stay(stay) }
   place = Property.new(inn, Frozen.of(Forecast { demand }), june(1))
   better_dates(place, block_of(day, 1, 40)).map(each => each.block.span.arrival - june(0))
@@ -31,7 +31,7 @@ test "dates that are cheap only for want of a forecast come last" {
 // A hotel of 4 rooms on 3 June. Few rates make for many ties, and its forecast may begin late or
 // end early.
 fn drawn_hotel(edit rng: random.Rng) -> Property {
-  var inn = Hotel.new("Inn", 4), demand = List<Demand>()
+  var inn = Hotel.new("Inn", 4, june(1)), demand = List<Demand>()
   first = 1 + rng.below(15)
   for day in first..first + rng.below(35) {
     rate = money.Money.units(5000 * (1 + rng.below(3)))

@@ -65,6 +65,8 @@ pub type Outlook {
   claim rows_before(@stretches, @stretches.size) == @demand.size
 
 pub fn Outlook.new(place: Hotel, forecast: Forecast, today: Day) -> Outlook {
+  require place.first_night <= today
+
   claim result.is_for(place, forecast, today)
 
   coming = forecast.demand
@@ -99,6 +101,7 @@ pub spec fn Outlook.is_for(self, place: Hotel, forecast: Forecast, today: Day) -
 
 // Cuts the rows wherever no stay spans the gap.
 fn split(place: Hotel, demand: [Demand], room_cost: Rate, today: Day) -> List<Stretch> {
+  proved require every row in demand { row.span.arrival >= place.first_night }
   proved require every i in 0..demand.size {
     every j in i..demand.size { demand[i].span.arrival <= demand[j].span.arrival }
   }
@@ -134,6 +137,7 @@ fn Stretch.new(
   room_cost: Rate,
 ) -> Stretch {
   require first_row < end_row <= demand.size
+  proved require demand[first_row].span.arrival >= place.first_night
   proved require parts_at(demand, first_row, demand[first_row].span.arrival)
   proved require every k in first_row..end_row {
     demand[k].span.arrival + demand[k].span.nights <= end

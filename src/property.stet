@@ -77,7 +77,7 @@ pub fn Property.what_fits(self, asked: Block) -> Price? {
     @hotel.is_most_that_fits(found.group, asked) and @appraise(found.group) == :priced(found)
   }
 
-  if @hotel.shortage(asked) is none { return none }
+  if asked.span.arrival < @today or @hotel.shortage(asked) is none { return none }
   cut = try @hotel.cut_to_fit(asked)
   if @appraise(cut) is :priced(found) { found } else { none }
 }

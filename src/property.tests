@@ -4,7 +4,7 @@ import ./money { Rate }
 
 // A hotel of 50 rooms on 1 June.
 fn inn_expecting(demand: [outlook.Demand], room_cost: Rate = 0) -> Property {
-  Property.new(Hotel.new("Inn", 50), Frozen.of(Forecast { room_cost, demand }), june(1))
+  Property.new(Hotel.new("Inn", 50, june(1)), Frozen.of(Forecast { room_cost, demand }), june(1))
 }
 
 fn Property.price_of(self, group: Block) -> Price {
@@ -50,7 +50,7 @@ test "a group that's too large or too late has no price, and past demand isn't c
 
 test "the largest rooms, nights and rates are priced, even thousands of years away" {
   demand = [1, 1001, 2_900_000].map(day => demand_of(day, 1000, 100_000, 1_000_000))
-  vast = Property.new(Hotel.new("Vast", 100_000), Frozen.of(Forecast { demand }), june(1))
+  vast = Property.new(Hotel.new("Vast", 100_000, june(1)), Frozen.of(Forecast { demand }), june(1))
   expect vast.price_of(block_of(1000, 2, 100_000)).break_even == 1_000_000_000
   expect vast.price_of(block_of(2_900_000, 1000, 100_000)).break_even == 1_000_000
 }
@@ -84,7 +84,7 @@ test "the price agrees with trying every way to fill the hotel" (
   booked: SmallStay,
   group: SmallStay,
 ) {
-  var small = Hotel.new("Small", 5)
+  var small = Hotel.new("Small", 5, june(1))
   small.add_stay(block_of(booked.day, booked.nights, booked.rooms))
   demand = stays.map(
     each => demand_of(
@@ -160,7 +160,7 @@ test "the price agrees too with lists, holds, parts of a room and demand that's 
   ends: [Few; 2],
   between: [NoneOrFew; 2],
 ) {
-  var small = Hotel.new("Small", 3), free = List.filled(11, 12)
+  var small = Hotel.new("Small", 3, june(1)), free = List.filled(11, 12)
   for holder in holders {
     holder.add_to(edit small)
     if holder.standing is :booked | :offered | :confirmed {

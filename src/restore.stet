@@ -8,7 +8,7 @@ pub data Bumped { inquiry: Inquiry, shortage: Shortage }
 
 // Confirmed groups get rooms first, and then the oldest offers.
 pub fn add_saved(edit place: Hotel, saved: [Inquiry], today: Day) -> List<Bumped> {
-  require place.inquiries.is_empty()
+  require place.inquiries.is_empty(), place.first_night == today
 
   claim place.has_same_stays(old place)
   claim is_restored(place, saved, today, result)

@@ -61,7 +61,11 @@ pub fn Sheets.parse(self, today: Day) -> List<Listing> {
     }
   }
 
-  var listings = read_hotels(@hotels)
+  claim if succeeds {
+    every listing in result { listing.hotel.first_night == today }
+  }
+
+  var listings = read_hotels(@hotels, today)
   add_stays(edit listings, read_stays(@stays), today)
   add_demand(edit listings, @demand)
   listings.values()
@@ -72,10 +76,11 @@ spec fn rooms_booked(stays: [Stay], key: Text, night: Int) -> Int {
 }
 
 // Returns empty hotels, by the keys of their names.
-fn read_hotels(text: Str) -> Map<Text, Listing> {
+fn read_hotels(text: Str, today: Day) -> Map<Text, Listing> {
   claim if succeeds {
     every key, listing in result {
       key == unicode.name_key(listing.hotel.name)
+        and listing.hotel.first_night == today
         and every night: Int { listing.hotel.booked_on(night) == 0 }
     }
   }
@@ -88,7 +93,7 @@ fn read_hotels(text: Str) -> Map<Text, Listing> {
     }
 
     listings[key] = Listing {
-      hotel: Hotel.new(cells.hotel, cells.rooms),
+      hotel: Hotel.new(cells.hotel, cells.rooms, today),
       forecast: Forecast { room_cost: cells.room_cost },
     }
   }
@@ -120,6 +125,7 @@ fn add_stays(edit listings: Map<Text, Listing>, stays: [Stay], today: Day) {
     every key, listing in listings {
       (old listings).get(key) is some(before)
         and listing.hotel.name == before.hotel.name
+        and listing.hotel.first_night == before.hotel.first_night
         and every night in today..dates.last_day {
           listing.hotel.booked_on(night)
             == before.hotel.booked_on(night) + rooms_booked(stays, key, night)
@@ -131,6 +137,7 @@ fn add_stays(edit listings: Map<Text, Listing>, stays: [Stay], today: Day) {
     invariant every key, listing in listings {
       (old listings).get(key) is some(before)
         and listing.hotel.name == before.hotel.name
+        and listing.hotel.first_night == before.hotel.first_night
         and every night in today..dates.last_day {
           listing.hotel.booked_on(night)
             == before.hotel.booked_on(night) + rooms_booked(stays[..done], key, night)

@@ -39,6 +39,11 @@ test "a mistake is reported with its file and line" {
     == "stays.csv, line 3: this stay would overbook Inn, where Sat 12 Jun 2027 has 1 room free"
 }
 
+test "guests who are in the hotel overbook it tonight, and not on a night that's over" {
+  expect with_rows(stays: "Inn,2027-05-30,3,49\nInn,2027-05-31,2,2").complaint()
+    == "stays.csv, line 3: this stay would overbook Inn, where Tue 1 Jun 2027 has 1 room free"
+}
+
 test "a number or a date that's out of range is refused" {
   row = each(
     "2027-02-30,1,1,1",

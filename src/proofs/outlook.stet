@@ -35,6 +35,7 @@ spec fn parts_at(demand: [Demand], cut: Int, day: Int) -> Bool {
 
 spec fn Stretch.is_part_of(self, demand: [Demand], room_cost: Rate, place: Hotel) -> Bool {
   @first_row < @end_row <= demand.size
+    and place.first_night <= @start
     and parts_at(demand, @first_row, @start)
     and lie_within(demand[@first_row..@end_row], @start, @end)
     and are_kinds_of(@filled.kinds, demand[@first_row..@end_row], room_cost, @start)
