@@ -1160,3 +1160,37 @@ test "a hotel can shrink below what it held last night" {
   Fs.files["desk/hotels.csv"] = Fs.files["desk/hotels.csv"].replace("100", "60")
   expect agent.press("r").contains("≤70×3 confirmed")
 }
+
+test "accepting is refused once stays.csv has changed, until it's reloaded" {
+  var agent = with_quote(1, day: 1)
+  rooms = each(70, 37)
+  agent.press("a")
+  Fs.files["desk/stays.csv"].extend("Harbor,2027-06-12,1,{rooms}\n")
+  agent.expect_refusal("y", ["Has the group accepted?", "stays.csv has changed", "r to reload"])
+  screen = agent.press("nr")
+  if rooms == 70 {
+    expect screen.contains("#1 Okafor wedding was offered 40, but Sat 12 Jun 2027 has 7 rooms free")
+  } else {
+    expect screen.contains("were loaded") and agent.press("ay").contains("40×1 confirmed")
+  }
+}
+
+test "a group isn't released for a stay that was taken out while the question was open" {
+  var agent = with_quote(1, day: 1)
+  agent.press("ay")
+  mended = copy Fs.files["desk/stays.csv"]
+  Fs.files["desk/stays.csv"].extend("Harbor,2027-06-12,1,70\n")
+  is_starting = each(true, false)
+  if is_starting { agent = restarted(june(1)) } else { agent.press("r") }
+
+  Fs.files["desk/stays.csv"] = mended
+  advice = if is_starting { "quit and start again" } else { "r to reload" }
+  agent.expect_refusal("y", ["leave no room", "stays.csv has changed", advice])
+  agent.expect_readable_warning("#1 Okafor wedding")
+  if is_starting { agent = restarted(june(1)) } else { agent.press("nr") }
+  screen = agent.select(1)
+  expect screen.contains("40×1 confirmed") and screen.contains("at $446.66")
+
+  Fs.files["desk/stays.csv"].extend("Harbor,2027-06-12,1,70\n")
+  expect agent.press("ry").contains("40×1 no room waiting")
+}
