@@ -206,6 +206,11 @@ pub fn App.open_letter(edit self, slot: Slot) {
 }
 
 pub fn App.accept(edit self, slot: Slot) {
+  // No group is confirmed on spreadsheets that have since changed.
+  claim before Folder.save(_, saved) {
+    last Folder.read_sheets(_) returned found and found == saved.files.value
+  }
+
   today = @desk.today
   @change_hotel(slot.property, place => place.accept(slot.index, today))
 }
@@ -228,6 +233,16 @@ pub fn App.reload(edit self) {
   }
 }
 
+// Agrees to the question about the holds that the spreadsheets leave no room for.
+pub fn App.release_bumped(edit self, opening: Opening) {
+  // No group is released on spreadsheets that have changed since the question came from them.
+  claim before Folder.save(_, saved) {
+    last Folder.read_sheets(_) returned found and found == saved.files.value and identical(saved, opening.desk)
+  }
+
+  @commit(opening.desk)
+}
+
 fn App.change_hotel(edit self, index: Size, change: fn(edit Hotel) fails Refusal | Shortage) {
   claim if succeeds { App.commit returned _ } else { identical(self, old self) }
 
@@ -236,7 +251,7 @@ fn App.change_hotel(edit self, index: Size, change: fn(edit Hotel) fails Refusal
 }
 
 // A change takes effect only once it's saved.
-pub fn App.commit(edit self, take next: Desk) {
+fn App.commit(edit self, take next: Desk) {
   claim if succeeds {
     identical(@desk, old next) and last Folder.save(_, saved) returned _ and identical(saved, @desk)
   } else {

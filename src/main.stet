@@ -20,9 +20,11 @@ import ./view
 // Each of these is done in one place, so the claims there cover the whole program.
 claim never uses Folder.save_letter except [App.open_letter]
 claim never uses Folder.save except [App.commit]
+claim never uses App.commit except [App.change_hotel, App.release_bumped]
 claim never uses desk.Desk.changed except [App.change_hotel]
 claim never uses Hotel.make_offer except [App.submit_offer]
 claim never uses Hotel.extend except [App.submit_extension]
+claim never uses Hotel.accept except [App.accept]
 
 // Apart from saving the inquiries, nothing can replace or remove one of the agent's files.
 claim never uses files except [Folder.save, files.read, io.lock, io.make_folders, io.save_new]

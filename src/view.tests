@@ -1194,3 +1194,17 @@ test "a group isn't released for a stay that was taken out while the question wa
   Fs.files["desk/stays.csv"].extend("Harbor,2027-06-12,1,70\n")
   expect agent.press("ry").contains("40×1 no room waiting")
 }
+
+test "a yes confirms or releases exactly when the spreadsheets are those that it goes by" {
+  var agent = Agent.new([choir()])
+  (key, outcome) = each(("a", "10×1 confirmed"), ("r", "no room waiting"))
+  if key == "r" { write_stays("Inn,2027-06-12,1,45") }
+  agent.press(key)
+
+  file = each("hotels.csv", "stays.csv", "demand.csv")
+  before = copy Fs.files["desk/{file}"]
+  tamper("desk/{file}", each(Tampering.all))
+  agent.expect_refusal("y", [file, "to reload"])
+  Fs.files["desk/{file}"] = before
+  expect agent.press("y").contains(outcome)
+}
