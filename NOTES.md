@@ -1,7 +1,7 @@
 # Notes
 
 ## Open questions
-- May a live offer be extended while a spreadsheet has changed and isn't reloaded? It holds no new rooms, but its new letter promises them for longer, and they may be gone. For now rule 10 covers every extension, so she has to reload first.
+None.
 
 ## Rules that must always hold
 1. Confirmed rooms and live offers never exceed a hotel's capacity on any night from today on.
@@ -13,7 +13,7 @@
 7. Every row of stays.csv reaches its hotel, or the load is refused.
 8. Starting or reloading loses no inquiry, and bumps a hold only if it doesn't fit. A night that has passed never costs a group its rooms.
 9. No letter's file is ever replaced or removed.
-10. No offer is made or extended from spreadsheets that have since changed.
+10. No offer is made or extended, and no group is confirmed or released for lack of room, on spreadsheets that have since changed.
 11. A run that's only looking creates, changes and removes no file.
 12. An answer never overwrites an earlier change that someone else made to inquiries.json.
 13. On every night, the rooms that an offer is priced for, holds, promises in its letter and later releases are the same number: that night's own.
@@ -43,7 +43,7 @@
 - The proposed rate is the budget or the break-even rate, whichever is higher. With no budget, none is proposed. A rate below break-even is allowed, and its loss is shown.
 - The queue lists waiting inquiries first, oldest first. An arrow marks a rate that the latest change moved.
 - One bad row, stays that exceed capacity on any night from today on, or a missing hotel that has inquiries refuses the whole load, for every hotel. So does a spreadsheet with no heading line, even an empty one. After a reload is refused or turned down, the earlier figures stay in use.
-- A quote, a counter or an extension is refused while any spreadsheet can't be read, or differs by so much as a byte from the one in use. The files are compared when she finishes the form. Other answers still work, including accepting a live offer.
+- A quote, a counter, an acceptance or an extension, even of a live offer, is refused while any spreadsheet can't be read, or differs by so much as a byte from the one in use. A yes to releasing holds goes by the spreadsheets that its question came from. The files are compared when she finishes the form or presses `y`. Other answers still work.
 - If new spreadsheets leave no room for what's held, the agent is asked before anything is released. A hold is judged only by its nights from today on, and the question names the first of those that's short. Confirmed groups get rooms first, and then the oldest offers. An offer that's extended while live keeps its age, and one that had expired counts from the day of the extension. Between two that count from the same day, the older inquiry wins. If midnight passes before she answers, the question is worked out again, and goes away if everything now fits.
 - A change that can't be saved isn't made. Only one copy of the program can use a folder at a time, even to look.
 - Every save is refused while inquiries.json can't be read, or isn't as the program last read or wrote it: changed in content, gone or newly there. Reloading doesn't read it, so she has to quit and start again. That's also so if a failing disk takes a save but reports an error.

@@ -211,6 +211,7 @@ pub fn App.accept(edit self, slot: Slot) {
     last Folder.read_sheets(_) returned found and found == saved.files.value
   }
 
+  @home.check_sheets(@desk.files.value)
   today = @desk.today
   @change_hotel(slot.property, place => place.accept(slot.index, today))
 }
@@ -234,12 +235,15 @@ pub fn App.reload(edit self) {
 }
 
 // Agrees to the question about the holds that the spreadsheets leave no room for.
-pub fn App.release_bumped(edit self, opening: Opening) {
+pub fn App.release_bumped(edit self, opening: Opening, is_starting: Bool) {
   // No group is released on spreadsheets that have changed since the question came from them.
   claim before Folder.save(_, saved) {
-    last Folder.read_sheets(_) returned found and found == saved.files.value and identical(saved, opening.desk)
+    last Folder.read_sheets(_) returned found
+      and found == saved.files.value
+      and identical(saved, opening.desk)
   }
 
+  @home.check_sheets(opening.desk.files.value, is_starting)
   @commit(opening.desk)
 }
 

@@ -37,10 +37,16 @@ pub fn Folder.read_sheets(self) -> Sheets {
   }
 }
 
-pub fn Folder.check_sheets(self, in_use: Sheets) {
-  advice = "Press Esc, then r to reload."
+// Until the question at the start is answered, there's no queue to reload from.
+pub fn Folder.check_sheets(self, loaded: Sheets, is_starting: Bool = false) {
+  advice = if is_starting {
+    "Please quit and start again to reload."
+  } else {
+    "Press Esc, then r to reload."
+  }
+
   found = @read_sheets() catch e { fail Problem("{e}. {advice}") }
-  if found.changed_file(in_use) is some(file) { fail Problem("{file} has changed. {advice}") }
+  if found.changed_file(loaded) is some(file) { fail Problem("{file} has changed. {advice}") }
 }
 
 fn Folder.read_records(edit self) -> List<Record> {

@@ -188,7 +188,7 @@ fn bump_screen(edit state: App, opening: Opening, is_starting: Bool) {
     if is_starting { "quit" } else { "don't load" },
   ) {
     :undecided => {}
-    :submitted => state.attempt(current => current.release_bumped(opening))
+    :submitted => state.attempt(current => current.release_bumped(opening, is_starting))
     :canceled => if is_starting { ui.quit() } else { state.go_back() }
   }
 }

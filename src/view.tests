@@ -451,7 +451,9 @@ test "on any screen, the key that brings in a new day saves nothing" (choices: [
   var agent = Agent.new([wedding()] + three_offers())
   write_stays("Inn,2027-06-12,1,25")
   for choice in choices { agent.press(openings[choice % openings.size]) }
-  write_stays("")  // Or else an offer would be refused on any day.
+
+  // Or else the answer would be refused on any day.
+  if agent.state.mode is not :bumping(_, _) { write_stays("") }
 
   for key in ["\r", "y", "d", "w", "l"] {
     var next_day = copy agent
@@ -479,15 +481,17 @@ test "a quote is refused if stays.csv changes while its form is open, until it's
 const home_key = "\x1b[H"
 const end_key = "\x1b[F"
 
-test "after a refused reload only offers are refused, until the spreadsheet is as it was" {
+test "after a refused reload only offers and acceptances are refused, until the file is put back" {
   var agent = with_sample()
   agent.press("{down}{down}o\r\r\r")
   first = copy Fs.files["desk/stays.csv"]
   Fs.files["desk/stays.csv"].extend("Harbor,2027-06-12,1,100\n")
   expect agent.press("r").contains("would overbook Harbor")
   expect agent.press("{home_key}o\r\r").contains("stays.csv has changed")
-  expect agent.press("\x1b{end_key}ay").contains("14×3 confirmed")
-  expect agent.press("{home_key}{down}{down}d").contains("32×2 declined")
+  agent.expect_refusal("\x1b{end_key}ay", ["Has the group accepted?", "stays.csv has changed"])
+  expect agent.press("n{home_key}{down}{down}d").contains("32×2 declined")
+  expect agent.press("\x1b[Awy").contains("#3 Ridge Cyclists") and not agent.look().contains("held")
+  expect agent.press("e\x15Ridge Riders\r\r\r\r\r").contains("#3 Ridge Riders")
 
   Fs.files["desk/stays.csv"] = first
   agent.press("{home_key}o\r\r")
@@ -1187,6 +1191,7 @@ test "a group isn't released for a stay that was taken out while the question wa
   advice = if is_starting { "quit and start again" } else { "r to reload" }
   agent.expect_refusal("y", ["leave no room", "stays.csv has changed", advice])
   agent.expect_readable_warning("#1 Okafor wedding")
+  agent.session.resize((80, 24))
   if is_starting { agent = restarted(june(1)) } else { agent.press("nr") }
   screen = agent.select(1)
   expect screen.contains("40×1 confirmed") and screen.contains("at $446.66")
