@@ -170,6 +170,29 @@ test "it won't start without inquiries.json while a letter is out" with scenario
   })
 }
 
+test "it won't start, even to look, with an inquiries.json that's older than a letter"
+    with scenarios {
+  scenarios.run(main, autostart: false, () => {
+    write_sample()
+    visit(arguments, [("o\r\r", "letters/offer-1-1.txt")])
+    backup = scenarios.read_file("desk/inquiries.json") else panic("the quote was saved")
+    visit("desk --today 2027-06-05 --save", [("\x1b[Fx2027-06-12\r", "letters/offer-1-2.txt")])
+    write_file("desk/inquiries.json", backup)
+
+    before = files_on_disk()
+    for flags in ["", " --save"] {
+      refused = start_command("desk --today 2027-06-09{flags}", has_terminal: true)
+      expect refused.wait_for_exit(5s) == 1 and files_on_disk() == before
+      said = refused.terminal_output()
+      expect said.contains("offer-1-2.txt") and not said.contains("offer-1-1.txt")
+      expect said.contains("Restore a newer inquiries.json, or move those letters away.")
+    }
+
+    scenarios.remove_file("desk/letters/offer-1-2.txt")
+    visit("desk --today 2027-06-09 --save", [("\x1b[F", "The offer expired after Tue 8 Jun")])
+  })
+}
+
 test "two ditto marks don't hide the stays between them" with scenarios {
   scenarios.run(main, autostart: false, () => {
     stays = """
