@@ -65,3 +65,71 @@ test "with no inquiries.json, other files don't refuse the start" {
   Fs.files["desk/{other}"] = []
   expect not is_refused_at_start()
 }
+
+// Saves an inquiry for each number, which has had that many offers.
+fn save_counts(offer_counts: Map<Size, Size>) {
+  records = offer_counts.map((number, offer_count) => Record {
+    hotel: "Inn",
+    inquiry: Inquiry { number, request: request_for(block_of(12, 1, 5)), offer_count },
+  })
+
+  Fs.files["desk/inquiries.json"] = saved.encode(records).bytes
+}
+
+type Few = Int where 1 <= it <= 3
+type NoneOrFew = Int where 0 <= it <= 3
+
+test "a start names just the letters that inquiries.json hasn't reached, and is refused for any" (
+  offer_counts: [NoneOrFew?; 3],
+  sent: [(Few, Few); 3],
+) {
+  // The numbers run from 9 to 11, so that they don't sort as their text does.
+  var counts = Map<Size, Size>()
+  for at, count in offer_counts {
+    if count is some(reached) { counts[at + 9] = reached + 8 }
+  }
+
+  save_counts(counts)
+  var home = Folder("desk"), is_ahead = Map<Text, Bool>()
+  for at, (group, count) in sent {
+    rooms = block_of(12, 1, at + 1)
+    answered = Inquiry { number: group + 8, request: request_for(rooms), offer_count: count + 8 }
+    name = home.save_letter(Letter.new("Inn", answered, offer_of(rooms, 8)))
+      else panic("it isn't only looking")
+    is_ahead[name] = count > (offer_counts[group - 1] else 0)
+
+    var complaint = ""
+    _ = home.load(june(1)) catch e { complaint = e.message }
+    expect complaint.is_empty() == not is_ahead.values().has(true)
+    for file, is_named in is_ahead { expect complaint.contains(file) == is_named }
+  }
+}
+
+test "a file with a name that the program would give a later letter refuses the start" {
+  save_counts(Map.of_pairs([(1, 1), (2, 0), (5, 0)]))
+  Fs.files["desk/letters/{each("offer-1-2 (2).txt", "offer-2-1.txt", "offer-6-1.txt")}"] = []
+  expect is_refused_at_start()
+  Fs.denied = ["desk/letters"]
+  expect not is_refused_at_start()
+}
+
+test "no other name refuses the start" {
+  save_counts(Map.of_pairs([(1, 1)]))
+  name = each(
+    "offer-1-1 (2).txt",
+    "offer-template.txt",
+    "notes.txt",
+    "offer-1-2.pdf",
+    "offer-1-2.txt.bak",
+    "my offer-1-2.txt",
+    "offer-1-02.txt",
+    "offer-1-2-3.txt",
+    "offer-1-2 (draft).txt",
+    "offer-1-2 (1).txt",
+    "offer-1-99999999999999999999.txt",
+    "offer-1-2.txt/notes.txt",
+  )
+
+  Fs.files["desk/letters/{name}"] = []
+  expect not is_refused_at_start()
+}
