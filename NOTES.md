@@ -48,6 +48,7 @@ None.
 - A change that can't be saved isn't made. Only one copy of the program can use a folder at a time, even to look.
 - Every save is refused while inquiries.json can't be read, or isn't as the program last read or wrote it: changed in content, gone or newly there. Reloading doesn't read it, so she has to quit and start again. That's also so if a failing disk takes a save but reports an error.
 - If inquiries.json is missing, the program won't start while letters/ has a file whose name begins "offer-", or can't be listed. Otherwise the queue starts empty.
+- If inquiries.json is there, the program won't start, even to look, while letters/ has a letter whose inquiry isn't in it or hasn't had that many offers. That includes an inquiry that was taken out by hand. Only a file with a name that the program could give counts, so "offer-1-2 (2).txt" does and "offer-1-02.txt" doesn't. If letters/ can't be listed, it starts.
 - `--today` without `--save` only looks, whatever its date. Letters are shown but not written, and anything that would save is refused. That includes a yes to releasing holds, so if she's asked that at the start, she can only quit.
 - Showing a letter writes its file again if it's missing. If a file of that name says something else, the letter goes beside it, as in "offer-1-1 (2).txt". A new offer or an extension gets a new file, and declining or withdrawing writes no letter.
 - A new day is noticed within ten seconds, or at the next key. For a second from then, a key that would save or reload anything is refused, since it was meant for yesterday's screen.

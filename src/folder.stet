@@ -61,7 +61,44 @@ fn Folder.read_records(edit self) -> List<Record> {
 
   @last_seen = Frozen.of(found)
   contents = found.bytes else return []
-  saved.decode(contents) catch e { fail Problem("inquiries.json is damaged: {e}") }
+  records = saved.decode(contents) catch e { fail Problem("inquiries.json is damaged: {e}") }
+  ahead = @letters_ahead_of(records)
+  if not ahead.is_empty() {
+    advice = "Restore a newer inquiries.json, or move those letters away."
+    fail Problem("inquiries.json is older than these in letters/: {ahead.join(", ")}. {advice}")
+  }
+
+  records
+}
+
+// The letters of offers that the records don't know of, whose rooms could be promised again.
+fn Folder.letters_ahead_of(self, records: [Record]) -> List<Text> {
+  // The owner would rather start unchecked than not at all.
+  names = io.list_names("{@path}/letters") catch _ { return [] }
+  offer_counts = Map.of(records, each => (each.inquiry.number, each.inquiry.offer_count))
+  names.filter(name => {
+    (number, offer) = letter_numbers(name) else return false
+    if offer_counts.get(number) is some(reached) and offer <= reached { return false }
+    found = io.stat("{@path}/letters/{name}") catch _ { return true }
+    found?.kind != :folder
+  })
+}
+
+fn letter_name(reference: Str, version: Int) -> Text {
+  if version > 1 { "offer-{reference} ({version}).txt" } else { "offer-{reference}.txt" }
+}
+
+const name_separators = ascii_set("- ().")
+
+// Its inquiry's number and its offer's, or none if the program wouldn't give a letter that name.
+fn letter_numbers(name: Str) -> (Size, Size)? {
+  numbers = name.split_in(name_separators).filter_map(part => Size.of(try part.to_int()))
+  [number, offer, ..] = numbers else return none
+  if name == letter_name("{number}-{offer}", numbers.get(2) else 1) {
+    (number, offer)
+  } else {
+    none
+  }
 }
 
 fn Folder.has_letters(self) -> Bool {
@@ -117,11 +154,11 @@ pub fn Folder.save_letter(self, written: Letter) -> Text? {
 
   {
     io.make_folders("{@path}/letters")
-    var name: Text = "offer-{written.reference}.txt", version = 1
+    var name = letter_name(written.reference, 1), version = 1
     while io.exists("{@path}/letters/{name}") {
       if io.read("{@path}/letters/{name}") == written.text.bytes { return name }
       version += 1
-      name = "offer-{written.reference} ({version}).txt"
+      name = letter_name(written.reference, version)
     }
 
     io.save_new("{@path}/letters/{name}", written.text)

@@ -56,7 +56,7 @@ test "with no inquiries.json, any offer's letter refuses the start" {
   Fs.files["desk/letters/a note.txt"] = []
   if each(false, true) { Fs.denied = ["desk/letters"] }
   expect is_refused_at_start()
-  Fs.files["desk/inquiries.json"] = saved.encode([]).bytes
+  save_counts(Map.of_pairs([(1, 1), (7, 2)]))
   expect not is_refused_at_start()
 }
 

@@ -419,8 +419,11 @@ test "after going back to a backup, a new offer keeps the letter of one that was
   backup = copy Fs.files["desk/inquiries.json"]
   agent.press("nChoir\rInn\r2027-06-12\r1\r5\r90\ro\r\r")
 
+  // The letter has to be out of the way for the start.
   Fs.files["desk/inquiries.json"] = backup
+  sent = Fs.files.swap_remove("desk/letters/offer-1-1.txt") else panic("the choir was quoted")
   agent = restarted(june(1))
+  Fs.files["desk/letters/offer-1-1.txt"] = sent
   expect agent.press("nBand\rInn\r2027-06-19\r1\r5\r90\ro\r\r").contains("Dear Band")
   expect Fs.files["desk/letters/offer-1-1.txt"].contains("Dear Choir")
 }
