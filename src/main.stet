@@ -74,17 +74,19 @@ fn run(options: Options) -> ui.Ending {
   calendar = Calendar.new(options.today)
   opening = home.load(calendar.today())
   var state = App.new(home, opening)
-  run_on_screen(edit state, calendar) catch e { fail Problem("can't use the terminal: {e}") }
+  run_on_screen(edit state, () => calendar.today()) catch e {
+    fail Problem("can't use the terminal: {e}")
+  }
 }
 
-fn run_on_screen(edit state: App, calendar: Calendar) -> ui.Ending {
+fn run_on_screen(edit state: App, today: concurrent fn() -> Day) -> ui.Ending {
   // Reading inquiries.json again would let the next answer overwrite what had changed in it.
   claim never uses Folder.load
 
   (ending, received) = terminal.full_screen(time_to_stop, screen => with ScreenIo = screen.io() {
     options = ui.Options { uses_alt: false, uses_mouse: false }
     ui.run(edit state, options, (edit draft, edit provider) => with ui.View = edit provider {
-      view.show(edit draft, calendar.today())
+      view.show(edit draft, today())
     })
   })
 

@@ -2,7 +2,7 @@
 import tasks
 import extra/tui
 import server/scenarios { HostProcess, becomes_true, run_command, start_command, write_file }
-import ./fixtures { block_of, inn_and_lodge, request_for, sample }
+import ./fixtures { block_of, inn_and_lodge, june, request_for, sample }
 import ./inquiry { Inquiry }
 import ./saved
 
@@ -210,5 +210,76 @@ test "two ditto marks don't hide the stays between them" with scenarios {
 
     write_file("desk/stays.csv", stays.replace(`"`, `"late, 2 cots"`))
     visit(arguments, [("", "#1 Okafor wedding"), ("", "No room: Sat 12 Jun 2027 has 20 rooms")])
+  })
+}
+
+const time_to_midnight = 5s
+
+// Runs across the midnight that begins 2 June. Pricing takes no simulated time, so this stands in
+// for a busy hotel: for some milliseconds after midnight, each pass of the view takes some more.
+fn slow_main() -> u8 {
+  [busy_for, each_pass] = Env.args().map(word => {
+    Duration.from_ms(word.to_int() else panic("that's a number"))
+  }) else panic("it takes two times")
+
+  var home = Folder("desk")
+  opening = home.load(june(1)) catch e { panic("{e}") }
+  var state = App.new(home, opening)
+  midnight = Clock.monotonic() + time_to_midnight
+  _ = run_on_screen(edit state, () => {
+    if Clock.monotonic() < midnight { return june(1) }
+    if Clock.monotonic() < midnight + busy_for { _ = tasks.sleep(each_pass) }
+    june(2)
+  }) catch e {
+    panic("{e}")
+  }
+
+  0
+}
+
+type Beats = Int where 0 <= it <= 40
+
+test "however slow the view is, no key saves until the new day has been up for a second" (
+  pass: Beats,
+  first_beat: Beats,
+  choices: [u8; 5],
+) with scenarios {
+  scenarios.run(slow_main, autostart: false, () => {
+    write_sample()
+    before = files_on_disk()
+    running = start_command("30000 {pass * 300}", has_terminal: true)
+
+    // A beat is 300 ms. The program notices midnight by itself after 5 seconds.
+    _ = tasks.sleep(time_to_midnight + 100ms)
+    keys = ["d", "\x1b[B", "dd", "r", ""]
+    var beat = 0, beats_up = 0
+    while beats_up < 3 {
+      if beat >= first_beat {
+        running.type_text(keys[choices[beat % choices.size] % keys.size])
+      }
+
+      _ = tasks.sleep(300ms)
+      beat += 1
+      if screen(running).contains("Wed 2 Jun 2027") { beats_up += 1 }
+    }
+
+    _ = tasks.sleep(1m)
+    expect files_on_disk() == before and not running.terminal_output().contains("loaded")
+    press(running, "d", "Declined.")
+  })
+}
+
+test "a key works soon after the new day has been up for a second, however long that took"
+    with scenarios {
+  scenarios.run(slow_main, autostart: false, () => {
+    write_sample()
+    running = start_command("500 {each(500, 4000, 25_000)}", has_terminal: true)
+    _ = tasks.sleep(time_to_midnight + 100ms)
+    running.type_text("\x1b[B")
+    while not screen(running).contains("Wed 2 Jun 2027") { _ = tasks.sleep(100ms) }
+    _ = tasks.sleep(800ms)
+    press(running, "d", "It's a new day, so nothing was done")
+    _ = tasks.sleep(300ms)
+    press(running, "d", "Declined.")
   })
 }
