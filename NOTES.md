@@ -21,6 +21,7 @@ None.
 15. A list of equal numbers is in every way that one number, with the same prices and letters, byte for byte.
 16. Extending an offer never changes its arrival, nights, rooms or rate.
 17. A live offer's latest letter gives the last day on which it can be accepted.
+18. A key pressed on yesterday's screen never saves anything today.
 
 ## Other rules
 - A hotel takes the mix of expected stays that earns the most, both with and without the group.
@@ -51,7 +52,7 @@ None.
 - If inquiries.json is there, the program won't start, even to look, while letters/ has a letter whose inquiry isn't in it or hasn't had that many offers. That includes an inquiry that was taken out by hand. Only a file with a name that the program could give counts, so "offer-1-2 (2).txt" does and "offer-1-02.txt" doesn't. If letters/ can't be listed, it starts.
 - `--today` without `--save` only looks, whatever its date. Letters are shown but not written, and anything that would save is refused. That includes a yes to releasing holds, so if she's asked that at the start, she can only quit.
 - Showing a letter writes its file again if it's missing. If a file of that name says something else, the letter goes beside it, as in "offer-1-1 (2).txt". A new offer or an extension gets a new file, and declining or withdrawing writes no letter.
-- A new day is noticed within ten seconds, or at the next key. For a second from then, a key that would save or reload anything is refused, since it was meant for yesterday's screen.
+- A new day is noticed within ten seconds, or at the next key. However long pricing takes, a key that would save or reload anything is refused if it was pressed after midnight and before the new day's screen had been up for a second. Only time that the program spends waiting for keys counts towards that second.
 - On a screen of at least 60 columns by 14 rows, a refusal can be read in full. Its form or question stays open, and may have its last rows covered.
 - The date never goes back while the program runs.
 - So that totals can't overflow, a count of rooms is at most 100,000, a stay 1,000 nights and a rate $1,000,000.

@@ -11,6 +11,9 @@ import ./nearby { Suggestion }
 import ./price { Price }
 import ./problem { Problem }
 
+// How long a new day's screen is up before a key can agree to what it says.
+const time_to_notice = 1s
+
 pub type Notice = news(Text) | warning(Text)
 
 // What has the screen and the keys.
@@ -39,8 +42,9 @@ pub type App {
   pub readonly what_fits: Price? = none,
   pub notice: Notice? = none,
   pub mode: Mode = :queue,
-  // The day has only just changed, so any key was meant for yesterday's screen.
-  pub is_new_day: Bool = false,
+  // If the day has only just changed, the idle time until which a key was meant for yesterday's
+  // screen.
+  new_day_until: Duration? = none,
 }
 
 pub fn App.new(take home: Folder, take opening: Opening) -> App {
@@ -72,14 +76,15 @@ fn App.find_suggestions(edit self) {
 }
 
 // A clock that's set back is ignored, since released rooms may have been offered to someone else.
-pub fn App.advance_to(edit self, today: Day) {
+pub fn App.advance_to(edit self, today: Day, idle_time: Duration) {
   claim @desk.today == max(old @desk.today, today)
   claim if today > old @desk.today and old @mode is not :bumping(_, _) {
     identical(@desk, (old @desk).on_day(today))
   }
 
+  if @new_day_until is some(end) and idle_time >= end { @new_day_until = none }
   if today <= @desk.today { return }
-  @is_new_day = true
+  @new_day_until = idle_time + time_to_notice
   @announce_expired(desk.expiring_by(@desk.records(), today))
   @show(@desk.on_day(today))
 
@@ -269,7 +274,7 @@ fn App.commit(edit self, take next: Desk) {
 
 // Runs one of the agent's actions, and tells her if it fails.
 pub fn App.attempt(edit self, action: fn(edit App) fails Problem) {
-  if @is_new_day {
+  if @new_day_until is not none {
     @notice = :warning("It's a new day, so nothing was done. Check the screen, and try again.")
     return
   }

@@ -14,6 +14,7 @@ import ./dates { Day }
 import ./desk
 import ./folder { Folder }
 import ./hotel { Hotel }
+import ./idle { Idle }
 import ./problem { Problem }
 import ./view
 
@@ -83,11 +84,13 @@ fn run_on_screen(edit state: App, today: concurrent fn() -> Day) -> ui.Ending {
   // Reading inquiries.json again would let the next answer overwrite what had changed in it.
   claim never uses Folder.load
 
-  (ending, received) = terminal.full_screen(time_to_stop, screen => with ScreenIo = screen.io() {
-    options = ui.Options { uses_alt: false, uses_mouse: false }
-    ui.run(edit state, options, (edit draft, edit provider) => with ui.View = edit provider {
-      view.show(edit draft, today())
-    })
+  (ending, received) = terminal.full_screen(time_to_stop, screen => {
+    with ScreenIo = screen.io(), Idle = idle.Tally {}, ScreenIo = idle.TimedScreen {} {
+      options = ui.Options { uses_alt: false, uses_mouse: false }
+      ui.run(edit state, options, (edit draft, edit provider) => with ui.View = edit provider {
+        view.show(edit draft, today(), Idle.total())
+      })
+    }
   })
 
   // If a signal stopped the program, it exits by that signal once main has returned.

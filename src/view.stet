@@ -10,15 +10,12 @@ import ./queue_view
 import ./styles
 import ./summary_view
 
-// How long a new day's screen is up before a key can agree to what it says.
-const time_to_notice = 1s
-
-pub fn show(edit state: App, today: Day) {
+// `idle_time` is how long the program has spent waiting for keys.
+pub fn show(edit state: App, today: Day, idle_time: Duration) {
   // This comes before any key is handled, so that none acts on yesterday's offers. The timer only
   // makes the view run again.
-  state.advance_to(today)
+  state.advance_to(today, idle_time)
   _ = ui.every("midnight", 10s)
-  if ui.after("day {state.desk.today}", time_to_notice) { state.is_new_day = false }
 
   ui.row(() => {
     ui.label("Should We Take the Group", style: styles.strong, width: :fill)

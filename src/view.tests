@@ -8,7 +8,7 @@ with Fs, Disk, FileInfo, FileControl = disk_with_sheets()
 
 const down = "\x1b[B"
 
-type Agent { state: App, session: ui.Session, today: Day }
+type Agent { state: App, session: ui.Session, today: Day, idle_time: Duration = 0s }
 
 // Starts on 1 June, with these inquiries saved for the Inn.
 fn Agent.new(inquiries: [Inquiry]) -> Agent {
@@ -32,13 +32,16 @@ fn Agent.press(edit self, keys: Str) -> ignorable Text {
   @session.send_keys(keys, uses_alt: false)
   _ = @look()
   @session.advance(1s)
+  @idle_time += 1s
   @look()
 }
 
 // The words on the screen, less its borders and scrollbars.
 fn Agent.look(edit self) -> Text {
-  frame =
-    @session.render((edit provider) => with ui.View = edit provider { show(edit @state, @today) })
+  frame = @session.render((edit provider) => with ui.View = edit provider {
+    show(edit @state, @today, @idle_time)
+  })
+
   frame.text().replace("│", " ").replace("┃", " ").words().list().join(" ")
 }
 
