@@ -1219,3 +1219,15 @@ test "a yes confirms or releases exactly when the spreadsheets are those that it
   Fs.files["desk/{file}"] = before
   expect agent.press("y").contains(outcome)
 }
+
+test "a group of over 31 nights gets no better dates, and its panel says so" {
+  var agent = Agent.new([Inquiry { number: 1, request: request_for(block_of(12, 31, 40)) }])
+  screen = agent.press("")
+  expect screen.contains("1 Tue 15 Jun +3d $0.00?") and not screen.contains("sought")
+  long = agent.press("e\r\r\x1532\r\r\r")
+  for words in ["Break-even rate $10.94", "Better dates aren't sought for", "over 31 nights."] {
+    expect long.contains(words)
+  }
+
+  expect not long.contains("press 1") and agent.press("1") == long
+}

@@ -1,6 +1,5 @@
 // Runs the built program, PROGRAM, on the folder "desk" and a terminal of its own.
 import exec
-import settings
 import tasks
 import extra/tui
 
@@ -13,8 +12,8 @@ pub fn run(steps: [(Str, Str)]) {
 
 pub type Running { child: exec.Child, screen: tui.Pane }
 
-pub fn start(time_zone: Str = "UTC0") -> Running {
-  program = settings.program("PROGRAM") else panic("PROGRAM isn't set")
+pub fn start(time_zone: Str = "UTC0", flags: [Text] = []) -> Running {
+  program = Env.get("PROGRAM") else panic("PROGRAM isn't set")
   options = exec.Start {
     input: :terminal,
     output: :terminal,
@@ -24,7 +23,8 @@ pub fn start(time_zone: Str = "UTC0") -> Running {
     settings: [exec.any_env("TZ", time_zone)],
   }
 
-  :started(child) = exec.start("{program} desk", options) else panic("it didn't start")
+  command = exec.any_program(program, flags + ["desk"])
+  :started(child) = exec.start(command, options) else panic("it didn't start")
   Running { child, screen: tui.Pane.new(80, 24, 0) }
 }
 

@@ -1,0 +1,55 @@
+// Times the keys on groups that stay for up to a year at the busy hotel.
+import io
+import time
+import ./busy_hotel
+import ./driver { Running }
+
+const down = "\x1b[B"
+const home_key = "\x1b[H"
+
+fn start_on(date: Str) -> (Running, Duration) {
+  var running = driver.start(flags: ["--today", date, "--save"])
+  taken = running.press("", "Should We Take the Group")
+  (running, taken)
+}
+
+fn start_afresh() -> Running {
+  busy_hotel.write_desk(time.Date.parse("2027-06-01") else panic("that's a date"))
+  (running, _) = start_on("2027-06-01")
+  running
+}
+
+fn check(action: Str, taken: Duration, limit: Duration) {
+  if taken > limit { panic("{action} took {taken}, which is over {limit}") }
+}
+
+// On a slow or crowded machine, the limits grow with the time that it takes to start.
+fn check_move(taken: Duration, start: Duration) { check("moving", taken, max(1s, start / 2)) }
+
+fn check_typing(taken: Duration, start: Duration) { check("typing", taken, max(500ms, start / 4)) }
+
+fn enter_and_quote() {
+  var running = start_afresh()
+  running.press("nWeekend\r2027-06-21\r2\r30\r100\r", "Break-even rate $217.19")
+  entering = running.press("nCrew\r2027-06-21\r365\r30\r100\r", "Break-even rate $133.88")
+  running.press("nMonth\r2027-06-21\r31\r30\r100\r", "Break-even rate $140.73")
+  running.press("", "1 Mon 7 Jun  -14d    $112.94")
+  running.press("nLonger\r2027-06-21\r32\r30\r100\r", "Break-even rate $139.26")
+  running.quit()
+
+  var (again, start) = start_on("2027-06-01")
+  check("entering", entering, start * 2)
+  for title in ["#2 Crew", "#3 Month", "#4 Longer"] { check_move(again.press(down, title), start) }
+  again.press(home_key + down, "#2 Crew")
+  again.press("1", "over 31 nights")
+  check_typing(again.press("o189", "A rate of $189.00"), start)
+  check_typing(again.press("\r2027-06-10", "2027-06-10"), start)
+  check("quoting", again.press("\r", "Dear Crew"), start * 2)
+  again.quit()
+
+  if not io.read_text("desk/letters/offer-2-1.txt").contains("$2,069,550.00") {
+    panic("the letter has the wrong total")
+  }
+}
+
+fn main() { enter_and_quote() }
