@@ -14,6 +14,9 @@ pub data Suggestion { block: Block, shift: Int, break_even: Money, is_forecast: 
 pub fn better_dates(place: Property, asked: Block) -> List<Suggestion> {
   claim result.size <= 5 and every each in result { can_move(place, asked, each) }
 
+  // Nobody moves a long group by a few days.
+  claim if asked.span.nights > 31 { result.is_empty() }
+
   // Each has its true price, which is lower than that of the group's own dates.
   claim every each in result {
     place.appraise(each.block) is :priced(there) and there.break_even == each.break_even

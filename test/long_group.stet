@@ -52,4 +52,33 @@ fn enter_and_quote() {
   }
 }
 
-fn main() { enter_and_quote() }
+// Every other way to price a long group: what fits, a counter and an extension.
+fn counter_and_extend() {
+  var running = start_afresh()
+  running.press("nWeekend\r2027-06-21\r2\r30\r100\r", "#1 Weekend")
+  running.press("nArmy\r2027-06-21\r365\r300\r100\r", "What fits: 250 at")
+  running.quit()
+
+  var (again, _) = start_on("2027-06-01")
+  moving = again.press(down, "What fits: 250 at")
+  typing_what_fits = again.press("f\r\r\r189", "A rate of $189.00")
+  again.press("\x1bc\r\r30\r", "A rate of $133.88")
+  typing_counter = again.press("189\r2027-06-02", "2027-06-02")
+  again.press("\r", "Dear Army")
+  again.quit()
+
+  // This start has no long group to price.
+  var (later, start) = start_on("2027-06-03")
+  later.press(down + "x", "A rate of $189.00")
+  typing_extension = later.press("2027-06-15", "2027-06-15")
+  later.press("\r", "Offer 2-2")
+  later.quit()
+
+  check_move(moving, start)
+  for taken in [typing_what_fits, typing_counter, typing_extension] { check_typing(taken, start) }
+}
+
+fn main() {
+  enter_and_quote()
+  counter_and_extend()
+}
