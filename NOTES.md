@@ -31,7 +31,7 @@ None.
 - A night of 0 rooms holds nothing, but counts among the group's nights, and so can put a question mark on its price.
 - A group fits if each night has that night's rooms free. "No room" names the first night that's short, and the question about releasing holds gives the rooms held on that night.
 - The break-even rate is the room cost, plus the lost margin spread over the sum of the nights' rooms. Stays that fit into the gaps left by displaced ones count against the loss. Demand that's below the room cost, or was due before today, is left out.
-- Better dates are the five cheapest within 14 days, and then the nearest and the earliest. The best on the same weekday always gets a place. If the group doesn't fit its own dates, any that it fits are better. A better date moves a whole list, in order.
+- Better dates are the five cheapest within 14 days, and then the nearest and the earliest. The best on the same weekday always gets a place. If the group doesn't fit its own dates, any that it fits are better. A better date moves a whole list, in order. A group of over 31 nights gets none, even if it has no room, and its panel says so.
 - What fits is shown, and `f` is listed and works, only for a waiting inquiry with no room, and only if each night that it wants has a room free.
 - The limit of 31 numbers is only on what she types. What fits is shown and proposed at any length, and can be offered if she keeps it.
 - A counter that keeps a proposed list has to keep its number of nights too. An offer that differs from the request on any night is worded as a counter.

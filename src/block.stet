@@ -20,6 +20,11 @@ pub fn Span.departure(self) -> Day { @arrival + @nights }
 
 pub fn Span.covers(self, night: Int) -> Bool { @arrival <= night < @arrival + @nights }
 
+// A stay of more nights than this is slow to price, and nobody moves it by a few days.
+pub const max_short_stay = 31
+
+pub fn Span.is_long(self) -> Bool { @nights > max_short_stay }
+
 // A tour that leaves and returns has no rooms on the nights between.
 pub type NightRooms = Int where 0 <= it <= max_rooms
 

@@ -26,6 +26,7 @@ pub fn better_dates(place: Property, asked: Block) -> List<Suggestion> {
     every each in result { each.break_even < here.break_even }
   }
 
+  if asked.span.is_long() { return [] }
   own = place.appraise(asked)
   var found = List<Suggestion>()
   for shift in -reach_in_days..=reach_in_days {

@@ -25,7 +25,7 @@ pub fn show(state: App, slot: Slot) {
         if state.what_fits is some(found) { what_fits(place, found) }
       })
 
-      ui.column(width: :fixed(30), () => better_dates(state.suggestions))
+      ui.column(width: :fixed(30), () => better_dates(shown.request.block, state.suggestions))
     })
   })
 }
@@ -96,7 +96,14 @@ pub fn gain_line(subject: Str, gain: Money) {
   }
 }
 
-fn better_dates(suggestions: [Suggestion]) {
+fn better_dates(asked: Block, suggestions: [Suggestion]) {
+  if asked.span.is_long() {
+    return ui.text(
+      "Better dates aren't sought for over {block.max_short_stay} nights.",
+      style: styles.muted,
+    )
+  }
+
   ui.label("Better dates (press 1-5)", style: styles.strong)
   if suggestions.is_empty() {
     ui.label("None within {nearby.reach_in_days} days", style: styles.muted)
