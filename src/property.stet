@@ -17,6 +17,8 @@ pub type Property {
   pub readonly outlook: Outlook,
   // One for each of the hotel's inquiries, which is none unless it's waiting.
   pub readonly appraisals: List<Appraisal?>,
+  // For each long group that's waiting, or for what fits it, so that no key has to wait for one.
+  long_prices: List<Price>,
 }
   claim @outlook.is_for(@hotel, @forecast.value, @today)
   // No waiting inquiry has a price that's out of date.
@@ -26,6 +28,9 @@ pub type Property {
       @appraisals[index]
         == some(appraise(@hotel, @forecast.value, @outlook, @today, each.request.block))
     }
+  }
+  claim every kept in @long_prices {
+    appraise(@hotel, @forecast.value, @outlook, @today, kept.group) == :priced(kept)
   }
 
 pub fn Property.new(take place: Hotel, take forecast: Frozen<Forecast>, today: Day) -> Property {
@@ -38,7 +43,18 @@ pub fn Property.new(take place: Hotel, take forecast: Frozen<Forecast>, today: D
     }
   })
 
-  Property { hotel: place, forecast, today, outlook: expected, appraisals }
+  var long_prices = List<Price>()
+  for index, each in place.inquiries {
+    if not each.request.block.span.is_long() { continue }
+    if appraisals[index] is some(:priced(found)) { long_prices.push(found) }
+    if appraisals[index] is some(:no_room(_))
+        and place.cut_to_fit(each.request.block) is some(cut)
+        and appraise(place, forecast.value, expected, today, cut) is :priced(found) {
+      long_prices.push(found)
+    }
+  }
+
+  Property { hotel: place, forecast, today, outlook: expected, appraisals, long_prices }
 }
 
 pub fn Property.appraise(self, group: Block) -> Appraisal {
@@ -64,6 +80,7 @@ pub fn Property.appraise(self, group: Block) -> Appraisal {
       )
   }
 
+  if @long_prices.first_where(kept => kept.group == group) is some(kept) { return :priced(kept) }
   appraise(@hotel, @forecast.value, @outlook, @today, group)
 }
 

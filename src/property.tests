@@ -208,3 +208,16 @@ fn Property.expect_price(self, group: Block, quarter_cents_lost: Int, quarters_l
     expect 0 <= (@outlook.expected_on(june(day)) - lost).units <= quarters * 25
   }
 }
+
+test "a long group that's waiting has the price that it would have if it weren't" {
+  empty = inn_expecting([demand_of(8, 7, 30, 100)])
+  var inn = copy empty.hotel
+  for rooms in [40, 60] {
+    inn.add_inquiry(Inquiry { number: rooms, request: request_for(block_of(12, 40, rooms)) })
+  }
+
+  asked = Property.new(inn, empty.forecast, june(1))
+  group = block_of(each(12, 15), each(40, 41), each(30, 40, 50, 60))
+  expect asked.appraise(group) == empty.appraise(group)
+  expect asked.what_fits(group) == empty.what_fits(group)
+}
