@@ -1,4 +1,5 @@
 // The state of the interface, and what the agent can do to it.
+import ./block { Block }
 import ./dates { Day }
 import ./desk { Desk, Opening, Slot }
 import ./folder { Folder }
@@ -10,6 +11,7 @@ import ./money { Money }
 import ./nearby { Suggestion }
 import ./price { Price }
 import ./problem { Problem }
+import ./property { Appraisal }
 
 // How long a new day's screen is up before a key can agree to what it says.
 const time_to_notice = 1s
@@ -29,6 +31,9 @@ pub type Mode =
   // The spreadsheets leave no room for some holds. At the start there's no desk to go back to.
   | bumping(opening: Opening, is_starting: Bool)
 
+// The rooms that a form last showed a price for, at the hotel with that index.
+data Preview { hotel: Size, rooms: Block, appraisal: Appraisal }
+
 pub type App {
   pub readonly home: Folder,
   pub readonly desk: Desk,
@@ -45,7 +50,12 @@ pub type App {
   // If the day has only just changed, the idle time until which a key was meant for yesterday's
   // screen.
   new_day_until: Duration? = none,
+  preview: Preview? = none,
 }
+  claim if @preview is some(kept) {
+    kept.hotel < @desk.properties.size
+      and kept.appraisal == @desk.properties[kept.hotel].value.appraise(kept.rooms)
+  }
 
 pub fn App.new(take home: Folder, take opening: Opening) -> App {
   var app = App { home, desk: opening.desk, queue: opening.desk.queue() }
@@ -73,6 +83,19 @@ fn App.find_suggestions(edit self) {
     @suggestions = nearby.better_dates(@desk.property(slot), asked)
     @what_fits = @desk.property(slot).what_fits(asked)
   }
+}
+
+// A form is drawn several times for each key, so its rooms are priced only when they change.
+pub fn App.appraise(edit self, slot: Slot, rooms: Block) -> Appraisal {
+  claim result == @desk.property(slot).appraise(rooms)
+
+  if @preview is some(kept) and kept.hotel == slot.property and kept.rooms == rooms {
+    return kept.appraisal
+  }
+
+  appraisal = @desk.property(slot).appraise(rooms)
+  @preview = Preview { hotel: slot.property, rooms, appraisal }
+  appraisal
 }
 
 // A clock that's set back is ignored, since released rooms may have been offered to someone else.
@@ -117,6 +140,7 @@ fn App.show(edit self, take next: Desk) {
   }
 
   @queue = next.queue()
+  @preview = none
   @desk = next
   @go_to(number)
 }

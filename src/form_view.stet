@@ -1,11 +1,12 @@
 // The dialogs that the agent answers.
 import extra/term_ui as ui
+import ./app { App }
 import ./block { Block }
 import ./dates
 import ./desk { Desk }
 import ./forms { BlockFields, ExtensionForm, InquiryForm, OfferForm }
 import ./money { Rate, dollars }
-import ./property { Property }
+import ./property { Appraisal, Property }
 import ./styles
 import ./summary_view
 
@@ -40,12 +41,14 @@ pub fn inquiry_dialog(current: Desk, edit form: InquiryForm) -> Reply {
   })
 }
 
-pub fn offer_dialog(current: Desk, edit form: OfferForm) -> Reply {
+pub fn offer_dialog(edit state: App, edit form: OfferForm) -> Reply {
   kind = if form.is_counter { "Counteroffer" } else { "Quote" }
   rooms: Block? = form.chosen_block() catch _ { none }  // It may be half typed.
+  priced = rooms.map(chosen => (chosen, state.appraise(form.slot, chosen)))
+  current = state.desk
   var usual_rate = "", usual_expiry = ""
-  if rooms is some(chosen) {
-    if form.proposed_rate(current, chosen) is some(rate) { usual_rate = rate.text() }
+  if priced is some((chosen, appraisal)) {
+    if form.proposed_rate(current, appraisal) is some(rate) { usual_rate = rate.text() }
     usual_expiry = "{dates.to_date(forms.proposed_expiry(current.today, chosen))}"
   }
 
@@ -56,37 +59,37 @@ pub fn offer_dialog(current: Desk, edit form: OfferForm) -> Reply {
     is_done = field("Expires", edit form.expires, usual_expiry)
     ui.separator()
     ui.column(height: :fixed(4), () => {
-      if rooms is some(chosen) { preview(current, form, chosen) }
+      if priced is some((chosen, appraisal)) { preview(current, form, chosen, appraisal) }
     })
 
     is_done
   })
 }
 
-fn preview(current: Desk, form: OfferForm, rooms: Block) {
+fn preview(current: Desk, form: OfferForm, rooms: Block, appraisal: Appraisal) {
   summary_view.rooms_label("{rooms}", rooms)
-  rate: Rate? = form.chosen_rate(current, rooms) catch _ { none }
-  break_even_and_gain(current.property(form.slot), rooms, rate)
+  rate: Rate? = form.chosen_rate(current, () => appraisal) catch _ { none }
+  break_even_and_gain(current.property(form.slot), rooms, appraisal, rate)
 }
 
-pub fn extension_dialog(current: Desk, edit form: ExtensionForm) -> Reply {
-  holder = current.inquiry(form.slot)
-  offer = form.offer(current)
+pub fn extension_dialog(edit state: App, edit form: ExtensionForm) -> Reply {
+  holder = copy state.desk.inquiry(form.slot)
+  offer = form.offer(state.desk)
   dialog("More time for {holder.request.group}", proposal_hint, () => {
-    is_done = field("Expires", edit form.expires, "{dates.to_date(form.proposed_day(current))}")
+    is_done = field("Expires", edit form.expires, "{dates.to_date(form.proposed_day(state.desk))}")
     ui.separator()
     summary_view.rooms_label("{offer.block}", offer.block)
     ui.label("Offered at {dollars(offer.rate)} until {dates.with_year(offer.expires)}")
     if holder.status is :expired(_) {
-      break_even_and_gain(current.property(form.slot), offer.block, offer.rate)
+      appraisal = state.appraise(form.slot, offer.block)
+      break_even_and_gain(state.desk.property(form.slot), offer.block, appraisal, offer.rate)
     }
 
     is_done
   })
 }
 
-fn break_even_and_gain(place: Property, rooms: Block, chosen_rate: Rate?) {
-  appraisal = place.appraise(rooms)
+fn break_even_and_gain(place: Property, rooms: Block, appraisal: Appraisal, chosen_rate: Rate?) {
   summary_view.headline(appraisal)
   :priced(found) = appraisal else return
   if not place.forecast.covers(rooms.span) { summary_view.forecast_warning() }

@@ -6,6 +6,7 @@ import ./desk { Desk, Slot }
 import ./inquiry { Offer, Request }
 import ./money { Rate }
 import ./problem { Problem }
+import ./property { Appraisal }
 
 const usual_days_to_answer = 7
 const max_typed_list = 31
@@ -91,9 +92,9 @@ pub fn OfferForm.chosen_block(self) -> Block {
 }
 
 // With no budget to go by there's none, since a quiet night's break-even would give the rooms away.
-pub fn OfferForm.proposed_rate(self, current: Desk, rooms: Block) -> Rate? {
+pub fn OfferForm.proposed_rate(self, current: Desk, appraisal: Appraisal) -> Rate? {
   budget = try current.inquiry(@slot).request.budget
-  :priced(found) = current.property(@slot).appraise(rooms) else return budget
+  :priced(found) = appraisal else return budget
   Rate.of(max(found.break_even, budget))
 }
 
@@ -101,9 +102,10 @@ pub fn proposed_expiry(from: Day, rooms: Block) -> Day {
   min(from + usual_days_to_answer, rooms.span.arrival)
 }
 
-pub fn OfferForm.chosen_rate(self, current: Desk, rooms: Block) -> Rate {
+// `appraise` prices the chosen rooms, which is needed only if the rate is left blank.
+pub fn OfferForm.chosen_rate(self, current: Desk, appraise: fn() -> Appraisal) -> Rate {
   if not @rate.is_blank() { return parse_rate("rate", @rate) }
-  @proposed_rate(current, rooms) else fail Problem("the offer needs a rate")
+  @proposed_rate(current, appraise()) else fail Problem("the offer needs a rate")
 }
 
 pub fn OfferForm.offer(self, current: Desk) -> Offer {
@@ -114,7 +116,8 @@ pub fn OfferForm.offer(self, current: Desk) -> Offer {
     parse_day("expiration", @expires)
   }
 
-  Offer { block: rooms, rate: @chosen_rate(current, rooms), made: current.today, expires }
+  rate = @chosen_rate(current, () => current.property(@slot).appraise(rooms))
+  Offer { block: rooms, rate, made: current.today, expires }
 }
 
 // More time for a live or an expired offer. If it's left blank, it takes the proposed day.

@@ -126,7 +126,7 @@ fn inquiry_screen(edit state: App, take form: InquiryForm) {
 
 fn offer_screen(edit state: App, take form: OfferForm) {
   queue_and_summary(edit state)
-  match form_view.offer_dialog(state.desk, edit form) {
+  match form_view.offer_dialog(edit state, edit form) {
     :undecided => state.mode = :offering(form)
     :submitted => state.attempt(current => current.submit_offer(form))
     :canceled => state.go_back()
@@ -135,7 +135,7 @@ fn offer_screen(edit state: App, take form: OfferForm) {
 
 fn extension_screen(edit state: App, take form: ExtensionForm) {
   queue_and_summary(edit state)
-  match form_view.extension_dialog(state.desk, edit form) {
+  match form_view.extension_dialog(edit state, edit form) {
     :undecided => state.mode = :extending(form)
     :submitted => state.attempt(current => current.submit_extension(form))
     :canceled => state.go_back()

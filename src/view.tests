@@ -1231,3 +1231,10 @@ test "a group of over 31 nights gets no better dates, and its panel says so" {
 
   expect not long.contains("press 1") and agent.press("1") == long
 }
+
+test "a form's price follows its hotel and the latest change, though its rooms are the same" {
+  var agent = Agent.new([wedding(), choir()])
+  expect agent.press("nBall\rLodge\r2027-06-12\r1\r40\r90\ro").contains("Quote for Ball")
+  expect agent.press("\x1b{home_key}o").contains("A rate of $525.00 gains $0.00")
+  expect agent.press("\x1b{end_key}wy{home_key}o").contains("A rate of $350.00 gains $0.00")
+}
