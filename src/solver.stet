@@ -13,32 +13,36 @@ type Move = take_stay(Size) | drop_stay(Size) | leave_empty(Size) | use_empty(Si
 // same worth aren't swapped for nothing.
 data Route { cost: Int, length: Size, from: Size, last_move: Move? }
 
+// The best move that takes or drops a stay and leads to the morning `next`, and the margin it
+// loses.
+data Exit { move: Move, next: Size, loss: Int }
+
 pub type Solver {
   pub readonly taken: List<Int>,
   // The unsold rooms on each night.
   empty: List<Int> = [],
   // A night's price is the rise from the morning before it to the morning after.
   potentials: List<Int> = [0],
-  // The kinds that arrive before this morning are in the mix, and the others are still to come.
-  arrived_before: Size = 0,
-  // The kinds that arrive or leave on each morning.
-  touching: Frozen<List<List<Size>>>,
+  // For each morning. A search reads only these, however many rates there are for the same nights.
+  exits: List<List<Exit>>,
+  // The kinds that arrive on each morning, by the morning that they leave.
+  arriving: Frozen<List<Map<Size, List<Size>>>>,
   // For each morning, the latest one that a single move can reach from before it.
   reach: Frozen<List<Size>>,
 }
 
 // Works through the nights in order. It accepts all who arrive, and then makes that night fit.
 pub fn Solver.new(kinds: [Kind], free: [Int]) -> Solver {
-  var touching = List.filled(free.size + 1, List<Size>()), wanted = List.filled(free.size, 0)
+  var arriving = List.filled(free.size, Map<Size, List<Size>>()), wanted = List.filled(free.size, 0)
   for k, kind in kinds {
-    touching[kind.first].push(k)
-    touching[kind.end].push(k)
+    arriving[kind.first].get_or_insert(kind.end, []).push(k)
     for night in kind.first..kind.end { wanted[night] += kind.wanted }
   }
 
   var solver = Solver {
     taken: List.filled(kinds.size, 0),
-    touching: Frozen.of(touching),
+    exits: List.filled(free.size + 1, List<Exit>()),
+    arriving: Frozen.of(arriving),
     reach: Frozen.of(reach_of(kinds, free.size)),
   }
 
@@ -69,10 +73,10 @@ pub fn Solver.prices(self) -> List<Int> {
 pub fn Solver.remove_rooms(edit self, kinds: [Kind], first: Size, end: Size, rooms: Int) {
   var left = rooms
   while left > 0 {
-    chain = @cheapest_chain(kinds, end, first)
+    chain = @cheapest_chain(end, first)
     var count = left
     for move in chain { count = min(count, @limit(kinds, move)) }
-    for move in chain { @apply(move, count) }
+    for move in chain { @apply(kinds, move, count) }
     left -= count
   }
 }
@@ -86,11 +90,26 @@ fn Solver.extend_to(edit self, morning: Size) {
 }
 
 fn Solver.accept_arrivals(edit self, kinds: [Kind], morning: Size) {
-  @arrived_before = morning + 1
   @extend_to(morning + 1)
-  for k in @touching.value[morning].filter(k => kinds[k].first == morning) {
-    @extend_to(kinds[k].end)
-    @taken[k] = kinds[k].wanted
+  for end in @arriving.value[morning].keys() {
+    @extend_to(end)
+    for k in @arriving.value[morning][end] { @taken[k] = kinds[k].wanted }
+    @update_exits(kinds, morning, end)
+  }
+}
+
+// Of the kinds for the nights `first..end`, the next to take is the dearest that's left, and the
+// next to drop is the cheapest that's taken.
+fn Solver.update_exits(edit self, kinds: [Kind], first: Size, end: Size) {
+  alike = @arriving.value[first][end]
+  @exits[first].retain(exit => exit.next != end)
+  if alike.filter(k => @taken[k] < kinds[k].wanted).min_by(k => -kinds[k].margin) is some(k) {
+    @exits[first].push(Exit { move: :take_stay(k), next: end, loss: -kinds[k].margin })
+  }
+
+  @exits[end].retain(exit => exit.next != first)
+  if alike.filter(k => @taken[k] > 0).min_by(k => kinds[k].margin) is some(k) {
+    @exits[end].push(Exit { move: :drop_stay(k), next: first, loss: kinds[k].margin })
   }
 }
 
@@ -104,30 +123,23 @@ fn Solver.limit(self, kinds: [Kind], move: Move) -> Int {
   }
 }
 
-fn Solver.apply(edit self, move: Move, count: Int) {
+fn Solver.apply(edit self, kinds: [Kind], move: Move, count: Int) {
   match move {
     :take_stay(k) => @taken[k] += count
     :drop_stay(k) => @taken[k] -= count
     :leave_empty(night) => @empty[night] += count
     :use_empty(night) => @empty[night] -= count
   }
+
+  if move is :take_stay(k) | :drop_stay(k) { @update_exits(kinds, kinds[k].first, kinds[k].end) }
 }
 
-// Passes on each move that can be made from a morning, where it leads, and the margin that it
+// Passes on each move that's worth trying from a morning, where it leads, and the margin that it
 // loses.
-fn Solver.each_move(self, kinds: [Kind], morning: Size, visit: fn(Move, Size, Int)) {
+fn Solver.each_move(self, morning: Size, visit: fn(Move, Size, Int)) {
   if morning < @empty.size { visit(:leave_empty(morning), morning + 1, 0) }
   if morning > 0 and @empty[morning - 1] > 0 { visit(:use_empty(morning - 1), morning - 1, 0) }
-  for k in @touching.value[morning] {
-    kind = kinds[k]
-    if kind.first == morning {
-      if morning < @arrived_before and @taken[k] < kind.wanted {
-        visit(:take_stay(k), kind.end, -kind.margin)
-      }
-    } else if @taken[k] > 0 {
-      visit(:drop_stay(k), kind.first, kind.margin)
-    }
-  }
+  for exit in @exits[morning] { visit(exit.move, exit.next, exit.loss) }
 }
 
 // The mornings that are still worth searching, which keeps a search's work from growing with the
@@ -157,10 +169,10 @@ fn Window.add_costless(edit self, morning: Size, goal: Size, reach: [Size]) {
 
 // Dijkstra's search. Each move is charged for its nights at their prices, which leaves no cost
 // negative, and the prices are then updated so that this still holds after the chain is applied.
-fn Solver.cheapest_chain(edit self, kinds: [Kind], start: Size, goal: Size) -> List<Move> {
+fn Solver.cheapest_chain(edit self, start: Size, goal: Size) -> List<Move> {
   var routes: List<Route?> = List.filled(@potentials.size, none)
   var frontier = Heap<(Int, Size, Size)>(), settled = List<(Size, Int)>()
-  var window = Window.new(@potentials.size)
+  var window = Window.new(@potentials.size), goal_cost = Int.max_value()
   routes[start] = Route { cost: 0, length: 0, from: start, last_move: none }
   frontier.push((0, 0, start), (a, b) => a < b)
 
@@ -175,8 +187,12 @@ fn Solver.cheapest_chain(edit self, kinds: [Kind], start: Size, goal: Size) -> L
 
     settled.push((morning, cost))
     if cost == 0 { window.add_costless(morning, goal, @reach.value) }
-    @each_move(kinds, morning, (move, next, loss) => {
+    @each_move(morning, (move, next, loss) => {
       total = cost + loss + @potentials[next] - @potentials[morning]
+
+      // The search will have ended before it gets to a morning that's dearer than the goal.
+      if total > goal_cost { return }
+      if next == goal { goal_cost = total }
       if routes[next] is some(best) and (best.cost, best.length) <= (total, length + 1) { return }
       routes[next] = Route { cost: total, length: length + 1, from: morning, last_move: move }
       frontier.push((total, length + 1, next), (a, b) => a < b)
