@@ -43,6 +43,36 @@ pub fn Fill.with_group(self, first: Size, rooms: [Size]) -> List<Int> {
   solved.taken
 }
 
+// The margin that each group would lose by itself. A group has a number for every night. Each
+// starts from the mix of the one before if they're alike, which is much quicker than `with_group`.
+pub fn Fill.losses(self, groups: [List<Size>]) -> List<i128> {
+  var solved = copy @solver, losses = List<i128>()
+  for at, rooms in groups {
+    var extra: List<Int> = List.filled_by(
+      rooms.size,
+      night => rooms[night] - if at > 0 { groups[at - 1][night] } else { 0 },
+    )
+    if extra.sum(count => count.abs()) > rooms.sum() {
+      solved = copy @solver
+      extra = rooms.map(count => Int(count))
+    }
+
+    var night = 0
+    for run in extra.chunks_by(count => count) {
+      if run[0] > 0 { solved.remove_rooms(@kinds, night, night + run.size, run[0]) }
+      if run[0] < 0 { solved.add_rooms(@kinds, night, night + run.size, -run[0]) }
+      night += run.size
+    }
+
+    check(@kinds, left_free(@free, 0, rooms), solved)
+    losses.push(
+      changes(@solver.taken, solved.taken).sum(each => i128(each.lost) * @kinds[each.kind].margin)
+    )
+  }
+
+  losses
+}
+
 pub fn left_free(free: [Int], first: Size, rooms: [Size]) -> List<Int> {
   claim result.size == free.size
   claim every night, left in result {

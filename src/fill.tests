@@ -60,3 +60,34 @@ test "a group of any length passes the check, anywhere in a long calendar" (seed
   _ = filled.with_group(night, List.filled(1 + rng.below(30), 1 + rng.below(10)))
   _ = filled.with_group(night, List.filled_by(1 + rng.below(30), _ => rng.below(11)))
 }
+
+test "a group that slides along the calendar loses what it would on each date alone" (
+  seed: u32,
+  is_list: Bool,
+) {
+  var rng = random.new(seed), kinds = List<Kind>()
+  rates = 2 + rng.below(50)
+  for _ in 0..200 {
+    first = rng.below(40)
+    nights = 1 + rng.below(if rng.below(100) == 0 { 20 } else { 4 })
+    kinds.push(Kind {
+      first,
+      end: first + nights,
+      wanted: rng.below(9),
+      margin: nights * rng.below(rates),
+    })
+  }
+
+  filled = Fill.new(kinds, List.filled_by(60, _ => 10 + rng.below(30)))
+  rooms: List<Size> =
+    List.filled_by(1 + rng.below(20), _ => if is_list { rng.below(11) } else { 10 })
+  first = rng.below(30)
+  groups: List<List<Size>> = [0, 1, 2, 3, 7, 8].map(shift => {
+    List.filled_by(60, night => rooms.get(night - first - shift) else 0)
+  })
+
+  for at, loss in filled.losses(groups) {
+    alone = changes(filled.without_group(), filled.with_group(0, groups[at]))
+    expect loss == alone.sum(each => each.lost * kinds[each.kind].margin)
+  }
+}

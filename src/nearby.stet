@@ -2,7 +2,8 @@
 import ./block { Block, Span }
 import ./dates { Day }
 import ./money { Money }
-import ./property { Property }
+import ./price
+import ./property { Appraisal, Property }
 
 pub const reach_in_days = 14
 pub const max_suggestions = 5
@@ -29,12 +30,30 @@ pub fn better_dates(place: Property, asked: Block) -> List<Suggestion> {
   if asked.span.is_long() { return [] }
   own = place.appraise(asked)
   var found = List<Suggestion>()
-  for shift in -reach_in_days..=reach_in_days {
+  for shift in best_shifts(place, asked, own) {
     moved = shifted(asked, shift) else continue
     :priced(there) = place.appraise(moved) else continue
-    if own is :priced(here) and there.break_even >= here.break_even { continue }
-    is_forecast = place.forecast.covers(moved.span)
-    found.push(Suggestion { block: moved, shift, break_even: there.break_even, is_forecast })
+    if is_better(there.break_even, own) {
+      found.push(Suggestion.new(place, asked, moved, there.break_even))
+    }
+  }
+
+  found
+}
+
+// Sliding a group along the calendar is much quicker than pricing each of its dates in full.
+fn best_shifts(place: Property, asked: Block, own: Appraisal) -> List<Int> {
+  fitting = List
+    .filled_by(2 * reach_in_days + 1, at => at - reach_in_days)
+    .filter_map(shift => shifted(asked, shift))
+    .filter(moved => moved.span.arrival >= place.today and place.hotel.shortage(moved) is none)
+
+  var found = List<Suggestion>()
+  for at, loss in place.outlook.losses(fitting) {
+    break_even = price.break_even_rate(fitting[at], place.forecast.room_cost, loss)
+    if is_better(break_even, own) {
+      found.push(Suggestion.new(place, asked, fitting[at], break_even))
+    }
   }
 
   found.sort_by(each => (not each.is_forecast, each.break_even.units, each.shift.abs()))
@@ -44,8 +63,16 @@ pub fn better_dates(place: Property, asked: Block) -> List<Suggestion> {
     found.swap(max_suggestions - 1, rank)
   }
 
-  found.truncate(max_suggestions)
-  found
+  found.first_items(max_suggestions).map(each => each.shift)
+}
+
+fn is_better(break_even: Money, own: Appraisal) -> Bool {
+  if own is :priced(here) { break_even < here.break_even } else { true }
+}
+
+fn Suggestion.new(place: Property, asked: Block, moved: Block, break_even: Money) -> Suggestion {
+  shift = moved.span.arrival - asked.span.arrival
+  Suggestion { block: moved, shift, break_even, is_forecast: place.forecast.covers(moved.span) }
 }
 
 // It's the same group, within two weeks, on nights that are still to come and have room for it.

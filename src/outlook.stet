@@ -288,6 +288,26 @@ pub fn Outlook.displaced_by(self, group: Block) -> List<Displaced> {
   displaced
 }
 
+// The margin that each group would lose by itself, in hundredths of a cent. They all have to fit.
+// This is quick if each is much like the one before.
+pub fn Outlook.losses(self, groups: [Block]) -> List<i128> {
+  var losses = List.filled(groups.size, i128(0))
+  for stretch in @stretches {
+    (start, end) = (stretch.start, stretch.end)
+    if groups.all(group => group.span.departure() <= start or group.span.arrival >= end) {
+      continue
+    }
+
+    parts: List<List<Size>> = groups.map(group => {
+      List.filled_by(end - start, night => Size(group.rooms_on(start + night) * parts_per_room))
+    })
+
+    for at, loss in stretch.filled.losses(parts) { losses[at] += loss }
+  }
+
+  losses
+}
+
 // In hundredths of a cent.
 pub spec fn margin_lost(displaced: [Displaced]) -> Int {
   displaced.sum(each => each.lost.units * each.margin.units)

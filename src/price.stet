@@ -31,15 +31,23 @@ pub fn Price.new(group: Block, room_cost: Rate, take displaced: List<Displaced>)
   var loss: i128 = 0
   for stays in displaced { loss += i128(stays.lost.units) * stays.margin.units }
 
-  lost_margin = Money.units(Int((loss + parts_per_room - 1).floor_div(parts_per_room)))
   Price {
     group,
     room_cost,
     displaced,
-    lost_margin,
+    lost_margin: rounded_up(loss),
     own_cost: room_cost * group.room_nights(),
-    break_even: room_cost + Money.units(lost_margin.units.ceil_div(group.room_nights())),
+    break_even: break_even_rate(group, room_cost, loss),
   }
+}
+
+// `loss` is the margin that the group pushes out, in hundredths of a cent.
+pub fn break_even_rate(group: Block, room_cost: Rate, loss: i128) -> Money {
+  room_cost + Money.units(rounded_up(loss).units.ceil_div(group.room_nights()))
+}
+
+fn rounded_up(loss: i128) -> Money {
+  Money.units(Int((loss + parts_per_room - 1).floor_div(parts_per_room)))
 }
 
 // How much better off the hotel is with the group at this rate.

@@ -71,9 +71,18 @@ pub fn Solver.prices(self) -> List<Int> {
 
 // Takes rooms out of sale on the nights `first..end`, and gives up as little as it can.
 pub fn Solver.remove_rooms(edit self, kinds: [Kind], first: Size, end: Size, rooms: Int) {
+  @send_rooms(kinds, end, first, rooms)
+}
+
+// Puts rooms back on sale for the nights `first..end`, and earns as much as it can with them.
+pub fn Solver.add_rooms(edit self, kinds: [Kind], first: Size, end: Size, rooms: Int) {
+  @send_rooms(kinds, first, end, rooms)
+}
+
+fn Solver.send_rooms(edit self, kinds: [Kind], start: Size, goal: Size, rooms: Int) {
   var left = rooms
   while left > 0 {
-    chain = @cheapest_chain(end, first)
+    chain = @cheapest_chain(start, goal)
     var count = left
     for move in chain { count = min(count, @limit(kinds, move)) }
     for move in chain { @apply(kinds, move, count) }
