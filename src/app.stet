@@ -54,7 +54,7 @@ pub type App {
 }
   claim if @preview is some(kept) {
     kept.hotel < @desk.properties.size
-      and kept.appraisal == @desk.properties[kept.hotel].value.appraise(kept.rooms)
+      and kept.appraisal == @desk.properties[kept.hotel].value.recall(kept.rooms)
   }
 
 pub fn App.new(take home: Folder, take opening: Opening) -> App {
@@ -87,13 +87,13 @@ fn App.find_suggestions(edit self) {
 
 // A form is drawn several times for each key, so its rooms are priced only when they change.
 pub fn App.appraise(edit self, slot: Slot, rooms: Block) -> Appraisal {
-  claim result == @desk.property(slot).appraise(rooms)
+  claim result == @desk.property(slot).recall(rooms)
 
   if @preview is some(kept) and kept.hotel == slot.property and kept.rooms == rooms {
     return kept.appraisal
   }
 
-  appraisal = @desk.property(slot).appraise(rooms)
+  appraisal = @desk.property(slot).recall(rooms)
   @preview = Preview { hotel: slot.property, rooms, appraisal }
   appraisal
 }

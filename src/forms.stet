@@ -116,7 +116,7 @@ pub fn OfferForm.offer(self, current: Desk) -> Offer {
     parse_day("expiration", @expires)
   }
 
-  rate = @chosen_rate(current, () => current.property(@slot).appraise(rooms))
+  rate = @chosen_rate(current, () => current.property(@slot).recall(rooms))
   Offer { block: rooms, rate, made: current.today, expires }
 }
 

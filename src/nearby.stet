@@ -8,7 +8,9 @@ import ./property { Appraisal, Property }
 pub const reach_in_days = 14
 pub const max_suggestions = 5
 
-pub data Suggestion { block: Block, shift: Int, break_even: Money, is_forecast: Bool }
+pub type Shift = Int where -reach_in_days <= it <= reach_in_days
+
+pub data Suggestion { block: Block, shift: Shift, break_even: Money, is_forecast: Bool }
 
 // The cheapest come first, and then the nearest, but dates outside the forecast come last. If the
 // group can't have its own dates, any that it can have are better.
@@ -42,7 +44,9 @@ pub fn better_dates(place: Property, asked: Block) -> List<Suggestion> {
 }
 
 // Sliding a group along the calendar is much quicker than pricing each of its dates in full.
-fn best_shifts(place: Property, asked: Block, own: Appraisal) -> List<Int> {
+fn best_shifts(place: Property, asked: Block, own: Appraisal) -> List<Shift> {
+  claim result.size <= max_suggestions
+
   fitting = List
     .filled_by(2 * reach_in_days + 1, at => at - reach_in_days)
     .filter_map(shift => shifted(asked, shift))

@@ -80,8 +80,15 @@ pub fn Property.appraise(self, group: Block) -> Appraisal {
       )
   }
 
-  if @long_prices.first_where(kept => kept.group == group) is some(kept) { return :priced(kept) }
   appraise(@hotel, @forecast.value, @outlook, @today, group)
+}
+
+// The same, but at once for a long group whose price is kept.
+pub fn Property.recall(self, group: Block) -> Appraisal {
+  claim result == appraise(@hotel, @forecast.value, @outlook, @today, group)
+
+  if @long_prices.first_where(kept => kept.group == group) is some(kept) { return :priced(kept) }
+  @appraise(group)
 }
 
 // For a group that has no room, the price of the most that it could have on its own dates.
@@ -91,12 +98,13 @@ pub fn Property.what_fits(self, asked: Block) -> Price? {
       and not @hotel.has_room(asked)
       and not @hotel.has_full_night(asked))
   claim if result is some(found) {
-    @hotel.is_most_that_fits(found.group, asked) and @appraise(found.group) == :priced(found)
+    @hotel.is_most_that_fits(found.group, asked)
+      and appraise(@hotel, @forecast.value, @outlook, @today, found.group) == :priced(found)
   }
 
   if asked.span.arrival < @today or @hotel.shortage(asked) is none { return none }
   cut = try @hotel.cut_to_fit(asked)
-  if @appraise(cut) is :priced(found) { found } else { none }
+  if @recall(cut) is :priced(found) { found } else { none }
 }
 
 spec fn Property.is_best(self, group: Block?, taken: [Int]) -> Bool {

@@ -218,6 +218,6 @@ test "a long group that's waiting has the price that it would have if it weren't
 
   asked = Property.new(inn, empty.forecast, june(1))
   group = block_of(each(12, 15), each(40, 41), each(30, 40, 50, 60))
-  expect asked.appraise(group) == empty.appraise(group)
+  expect asked.recall(group) == empty.appraise(group)
   expect asked.what_fits(group) == empty.what_fits(group)
 }
