@@ -1,9 +1,5 @@
 # Notes
 
-## Open questions
-- Should a key that's pressed just before midnight be refused if its own pricing runs past midnight? For now it's obeyed, and saved a moment after midnight under yesterday's date, since it does just what the screen said when she pressed it. Rule 18 is taken to be about keys that are pressed after midnight.
-- Should the letters of an inquiry that was taken out of inquiries.json by hand stop the start, though the file has later numbers? For now they do, since nothing holds their rooms.
-
 ## Rules that must always hold
 1. Confirmed rooms and live offers never exceed a hotel's capacity on any night from today on.
 2. A displaced stay loses all its nights, and is counted once.
@@ -22,7 +18,7 @@
 15. A list of equal numbers is in every way that one number, with the same prices and letters, byte for byte.
 16. Extending an offer never changes its arrival, nights, rooms or rate.
 17. A live offer's latest letter gives the last day on which it can be accepted, unless she was warned that a letter couldn't be written.
-18. A key pressed on yesterday's screen never saves anything today.
+18. A key that's pressed after midnight, on yesterday's screen, never saves anything. One that's pressed before midnight is obeyed under that day's date, even if its pricing ends after.
 
 ## Other rules
 - A hotel takes the mix of expected stays that earns the most, both with and without the group.
@@ -50,7 +46,7 @@
 - A change that can't be saved isn't made. Only one copy of the program can use a folder at a time, even to look.
 - Every save is refused while inquiries.json can't be read, or isn't as the program last read or wrote it: changed in content, gone or newly there. Reloading doesn't read it, so she has to quit and start again. That's also so if a failing disk takes a save but reports an error.
 - If inquiries.json is missing, the program won't start while letters/ has a file whose name begins "offer-", or can't be listed. Otherwise the queue starts empty.
-- If inquiries.json is there, the program won't start, even to look, while letters/ has a letter whose inquiry isn't in it or hasn't had that many offers. Only a file with a name that the program could give counts, so "offer-1-2 (2).txt" does and "offer-1-02.txt" doesn't. If letters/ can't be listed, it starts.
+- If inquiries.json is there, the program won't start, even to look, while letters/ has a letter whose inquiry isn't in it or hasn't had that many offers. That includes an inquiry that was deleted by hand. Only a file with a name that the program could give counts, so "offer-1-2 (2).txt" does and "offer-1-02.txt" doesn't. If letters/ can't be listed, it starts.
 - `--today` without `--save` only looks, whatever its date. Letters are shown but not written, and anything that would save is refused. That includes a yes to releasing holds, so if she's asked that at the start, she can only quit.
 - Showing a letter writes its file again if it's missing. If a file of that name says something else, the letter goes beside it, as in "offer-1-1 (2).txt". A new offer or an extension gets a new file, and declining or withdrawing writes no letter.
 - A new day is noticed within ten seconds, or at the next key. However long pricing takes, a key that would save or reload anything is refused if it was pressed after midnight and before the new day's screen had been up for a second. Only time that the program spends waiting for keys counts towards that second.
