@@ -1,5 +1,5 @@
 import ./block { NightRooms, Rooms }
-import ./fixtures { block_of, inn_and_lodge, june, list_of, offer_of, request_for }
+import ./fixtures { Few, NoneOrFew, block_of, inn_and_lodge, june, list_of, offer_of, request_for }
 import ./money { Money }
 
 // These are all for 12 June at the Inn.
@@ -69,8 +69,6 @@ test "the queue has the waiting first, oldest first, and what's over last" {
 }
 
 type Group = Int where 0 <= it <= 2
-type Few = Int where 1 <= it <= 3
-type NoneOrFew = Int where 0 <= it <= 3
 
 // Dozens of rooms: the same on some nights, or a number for each of three.
 type Dozens = same(nights: Few, dozens: Few) | by_night(Few, NoneOrFew, Few)

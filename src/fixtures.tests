@@ -7,6 +7,10 @@ import ./money { Rate }
 import ./outlook { Demand, Expected }
 import ./sheets { Sheets }
 
+// Drawn values are small, so that stays and groups often overlap.
+pub type Few = Int where 1 <= it <= 3
+pub type NoneOrFew = Int where 0 <= it <= 3
+
 // A day of June 2027, in which the 5th, 12th, 19th and 26th are Saturdays.
 pub fn june(day: Int) -> Day {
   (dates.parse("2027-06-01") else panic("that's a date")) + day - 1

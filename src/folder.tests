@@ -1,4 +1,4 @@
-import ./fixtures { block_of, disk_with_sheets, june, offer_of, request_for }
+import ./fixtures { Few, NoneOrFew, block_of, disk_with_sheets, june, offer_of, request_for }
 import ./inquiry { Inquiry }
 
 with Fs, Disk, FileInfo, FileControl = disk_with_sheets()
@@ -75,9 +75,6 @@ fn save_counts(offer_counts: Map<Size, Size>) {
 
   Fs.files["desk/inquiries.json"] = saved.encode(records).bytes
 }
-
-type Few = Int where 1 <= it <= 3
-type NoneOrFew = Int where 0 <= it <= 3
 
 test "a start names just the letters that inquiries.json hasn't reached, and is refused for any" (
   offer_counts: [NoneOrFew?; 3],

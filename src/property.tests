@@ -1,4 +1,4 @@
-import ./fixtures { block_of, demand_of, june, list_of, offer_of, request_for }
+import ./fixtures { Few, NoneOrFew, block_of, demand_of, june, list_of, offer_of, request_for }
 import ./inquiry { Inquiry, Status }
 import ./money { Rate }
 
@@ -55,7 +55,6 @@ test "the largest rooms, nights and rates are priced, even thousands of years aw
   expect vast.price_of(block_of(2_900_000, 1000, 100_000)).break_even == 1_000_000
 }
 
-type Few = Int where 1 <= it <= 3
 type EarlyDay = Int where 1 <= it <= 4
 data SmallStay { day: EarlyDay, nights: Few, rooms: Few, rate: u8 }
 
@@ -112,7 +111,6 @@ test "the price agrees with trying every way to fill the hotel" (
 
 // This model counts in quarters of a room, and its today is 2 June.
 type AnyDay = Int where 1 <= it <= 7
-type NoneOrFew = Int where 0 <= it <= 3
 type Quarters = Int where 0 <= it <= 5
 type Standing = booked | offered | confirmed | expired | waiting | declined
 data PartStay { day: AnyDay, nights: Few, quarters: Quarters, cents: u8 }

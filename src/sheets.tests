@@ -1,4 +1,4 @@
-import ./fixtures { demand_of, june }
+import ./fixtures { Few, demand_of, june }
 
 fn with_rows(hotels: Str = "Inn,50,20", stays: Str = "", demand: Str = "") -> Sheets {
   Sheets {
@@ -72,7 +72,6 @@ test "a heading that lacks a column is refused, even with no rows below it" {
 type Heading = usual | reordered | missing
 type Flaw = unknown_hotel | bad_date | no_rooms | short_row | open_quote
 type EarlyDay = Int where 0 <= it <= 4
-type Few = Int where 1 <= it <= 3
 data Line { at_lodge: Bool, day: EarlyDay, nights: Few, rooms: Few, after_gap: Bool }
 type Lines = List<Line> where it.size <= 6
 
