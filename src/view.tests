@@ -1,67 +1,17 @@
 // A Session runs the view with no terminal.
 import ./fixtures { block_of, disk_with_sheets, june, list_of, offer_of, request_for, sample }
-import ./folder { Folder }
 import ./inquiry { Inquiry, Request }
 import ./nearby
+import ./screen_tests/agent { Agent, down, end_key, home_key, restarted }
+import ./screen_tests/setup {
+  Tampering, choir, tamper, wedding, with_full_saturday, with_inquiries, with_quote, with_sample,
+  with_shah_wedding, write_stays,
+}
 
 with Fs, Disk, FileInfo, FileControl = disk_with_sheets()
 
-const down = "\x1b[B"
-
-type Agent { state: App, session: ui.Session, today: Day, idle_time: Duration = 0s }
-
-// Starts on 1 June, with these inquiries saved for the Inn.
-fn Agent.new(inquiries: [Inquiry]) -> Agent {
-  var home = Folder("desk")
-  opening = home.load(june(1))
-  home.save(opening.desk.changed(0, inn => {
-    for each in inquiries { inn.add_inquiry(each) }
-  }))
-
-  restarted(june(1))
-}
-
-fn restarted(today: Day, is_looking: Bool = false) -> Agent {
-  var home = Folder("desk", is_looking)
-  opening = home.load(today)
-  Agent { state: App.new(home, opening), session: ui.Session.new((80, 24)), today }
-}
-
-// Types the keys, and returns the words on the screen a second later.
-fn Agent.press(edit self, keys: Str) -> ignorable Text {
-  @session.send_keys(keys, uses_alt: false)
-  _ = @look()
-  @session.advance(1s)
-  @idle_time += 1s
-  @look()
-}
-
-// The words on the screen, less its borders and scrollbars.
-fn Agent.look(edit self) -> Text {
-  frame = @session.render((edit provider) => with ui.View = edit provider {
-    show(edit @state, @today, @idle_time)
-  })
-
-  frame.text().replace("│", " ").replace("┃", " ").words().list().join(" ")
-}
-
-fn wedding() -> Inquiry {
-  Inquiry { number: 1, request: Request { ..request_for(block_of(12, 1, 40)), budget: 200 } }
-}
-
-// Has ten rooms on the wedding's night, until 3 June.
-fn choir() -> Inquiry {
-  rooms = block_of(12, 1, 10)
-  Inquiry {
-    number: 2,
-    request: Request { group: "Choir", block: rooms },
-    status: :offered(offer_of(rooms, 3)),
-    offer_count: 1,
-  }
-}
-
 test "an offer expires at midnight, and the queue is priced again" {
-  var agent = Agent.new([choir(), wedding()])
+  var agent = with_inquiries([choir(), wedding()])
   agent.today = june(3)
   expect agent.press(down)
     .contains("40×1 $525.00 waiting 2 Choir Inn Sat 12 Jun 10×1 held to 3 Jun")
@@ -74,13 +24,13 @@ test "an offer expires at midnight, and the queue is priced again" {
 }
 
 test "an offer that expired while the program was closed is announced" {
-  _ = Agent.new([choir()])
+  _ = with_inquiries([choir()])
   var agent = restarted(june(4))
   expect agent.press("").contains("1 offer expired")
 }
 
 test "the selected inquiry shows its price, its budget and better dates" {
-  var agent = Agent.new([wedding(), choir()])
+  var agent = with_inquiries([wedding(), choir()])
   screen = agent.press("")
   expect screen.contains("Break-even rate $525.00") and screen.contains("Stays pushed out: 30")
   expect screen.contains("Their $200.00 budget loses $13,000.00")
@@ -89,7 +39,7 @@ test "the selected inquiry shows its price, its budget and better dates" {
 }
 
 test "the calendar shows a displaced stay losing every one of its nights" {
-  var agent = Agent.new([wedding()])
+  var agent = with_inquiries([wedding()])
   screen = agent.press("\r")
   expect screen.count("Jun 50 0 0 50 30 10 -20") == 7
   expect screen.contains("Sat 12 Jun 50 0 0 50 30 10 -20 40")
@@ -98,7 +48,7 @@ test "the calendar shows a displaced stay losing every one of its nights" {
 }
 
 test "the first inquiry is typed in, priced and saved" {
-  var agent = Agent.new([])
+  var agent = with_inquiries([])
   expect agent.press("").contains("Press n")
   expect agent.press("nquilters\rin\r2027-06-12\r1\r40\r\r")
     .contains("quilters Inn Sat 12 Jun 40×1 $350.00")
@@ -107,16 +57,14 @@ test "the first inquiry is typed in, priced and saved" {
 }
 
 test "a mistake keeps the form open, and a correction is priced again" {
-  var agent = Agent.new([wedding()])
+  var agent = with_inquiries([wedding()])
   expect agent.press("e\r\r\rx\r\r").contains("the rooms must be a whole number")
   expect agent.press("\x1b[A\x1525\r\r").contains("Break-even rate $140.00 (was $350.00)")
   expect not agent.press("eoops\x1b").contains("oops")
 }
 
-fn Agent.free_on(self, day: Int) -> Int { @state.desk.properties[0].hotel.free_on(june(day)) }
-
 test "a quote proposes a rate that breaks even, holds the rooms and writes a letter" {
-  var agent = Agent.new([wedding()])
+  var agent = with_inquiries([wedding()])
   expect agent.press("o").contains("A rate of $350.00 gains $0.00")
   expect agent.press("340").contains("A rate of $340.00 loses $400.00")
   expect agent.press("\r\r").contains("expires at the end of Tuesday, 8 June 2027")
@@ -125,7 +73,7 @@ test "a quote proposes a rate that breaks even, holds the rooms and writes a let
 }
 
 test "a counteroffer's gain is for its own rooms, and turns to a loss a cent below break-even" {
-  var agent = Agent.new([wedding()])
+  var agent = with_inquiries([wedding()])
   screen = agent.press("c\r2\r33\r")
   expect screen.contains("Break-even rate $137.88") and screen.contains("$200.00 gains $4,100.00")
   expect agent.press("137.88").contains("A rate of $137.88 gains $0.08")
@@ -133,13 +81,13 @@ test "a counteroffer's gain is for its own rooms, and turns to a loss a cent bel
 }
 
 test "a digit counters with that date, and the offer expires by the arrival" {
-  var agent = Agent.new([wedding()])
+  var agent = with_inquiries([wedding()])
   expect agent.press("5\r\r35\r\r\r\r").contains("Sat 5 Jun 35×1 held to 5 Jun")
   expect agent.free_on(5) == 15 and agent.free_on(12) == 50
 }
 
 test "the letter, the saved offer and the held rooms all have the terms that were typed" {
-  var agent = Agent.new([wedding(), choir()])
+  var agent = with_inquiries([wedding(), choir()])
   agent.press("c2027-06-17\r3\r27\r1234.05\r2027-06-09\r")
   expect Fs.files["desk/letters/offer-1-1.txt"].utf8() == """
     Inn
@@ -180,13 +128,13 @@ test "the letter, the saved offer and the held rooms all have the terms that wer
 }
 
 test "rooms that another offer holds can't be offered" {
-  var agent = Agent.new([wedding(), choir()])
+  var agent = with_inquiries([wedding(), choir()])
   expect agent.press("c\r\r41\r\r\r").contains("Sorry, Sat 12 Jun 2027 has 40 rooms free")
   expect agent.free_on(12) == 40 and not Fs.files.has("desk/letters/offer-1-1.txt")
 }
 
 test "an offer that can't be saved isn't made, and can be tried again" {
-  var agent = Agent.new([wedding()])
+  var agent = with_inquiries([wedding()])
   Fs.denied = ["desk/inquiries.json"]
   expect agent.press("o\r\r").contains("can't save")
   expect agent.free_on(12) == 50 and not Fs.files.has("desk/letters/offer-1-1.txt")
@@ -198,7 +146,7 @@ test "an offer that can't be saved isn't made, and can be tried again" {
 }
 
 test "an accepted offer keeps its rooms until the group is canceled" {
-  var agent = Agent.new([choir()])
+  var agent = with_inquiries([choir()])
   expect agent.press("an").contains("held to") and agent.press("ay").contains("confirmed")
   agent = restarted(june(10))
   agent.press("wn")
@@ -208,7 +156,7 @@ test "an accepted offer keeps its rooms until the group is canceled" {
 }
 
 test "an offer that expires while the question is open can't be accepted" {
-  var agent = Agent.new([choir()])
+  var agent = with_inquiries([choir()])
   agent.press("a")
   agent.today = june(4)
   expect agent.press("y").contains("It's a new day") and agent.free_on(12) == 50
@@ -216,24 +164,20 @@ test "an offer that expires while the question is open can't be accepted" {
 }
 
 test "a withdrawal lowers other prices, and a second offer gets a letter of its own" {
-  var agent = Agent.new([wedding(), choir()])
+  var agent = with_inquiries([wedding(), choir()])
   expect agent.press("{down}wy").contains("↓ $350.00")
   expect agent.press("o\r\r").contains("the offer needs a rate")
   expect agent.press("\t90\r\r").contains("offer-2-2.txt")
 }
 
 test "a declined inquiry can wait again" {
-  var agent = Agent.new([wedding()])
+  var agent = with_inquiries([wedding()])
   expect agent.press("d").contains("40×1 declined")
   expect agent.press("w").contains("$350.00 waiting")
 }
 
-fn write_stays(rows: Str) {
-  Fs.files["desk/stays.csv"] = fixtures.inn_and_lodge(rows).stays.bytes
-}
-
 test "reloading prices the queue again, unless a spreadsheet has a mistake" {
-  var agent = Agent.new([wedding()])
+  var agent = with_inquiries([wedding()])
   write_stays("Inn,2027-06-12,1,ten")
   screen = agent.press("r")
   expect screen.contains("stays.csv, line 2") and screen.contains("$350.00 waiting")
@@ -242,7 +186,7 @@ test "reloading prices the queue again, unless a spreadsheet has a mistake" {
 }
 
 test "an offer that no longer fits is released only if the agent agrees" {
-  var agent = Agent.new([choir()])
+  var agent = with_inquiries([choir()])
   write_stays("Inn,2027-06-12,1,41")
   expect agent.press("r").contains("#2 Choir was offered 10, but Sat 12 Jun 2027 has 9 rooms free")
   expect agent.press("n").contains("held to")
@@ -260,7 +204,7 @@ test "an offer that no longer fits is released only if the agent agrees" {
 test "a hold isn't released for an offer that expired while the agent was being asked" {
   rooms = block_of(12, 1, 10)
   later = Inquiry { ..choir(), number: 3, status: :offered(offer_of(rooms, 8)) }
-  var agent = Agent.new([choir(), later])
+  var agent = with_inquiries([choir(), later])
   write_stays("Inn,2027-06-12,1,35")
   if each(true, false) { agent = restarted(june(1)) } else { agent.press("r") }
   expect agent.press("").contains("#3 Choir was offered 10")
@@ -272,7 +216,7 @@ test "a hold isn't released for an offer that expired while the agent was being 
 }
 
 test "agreeing after midnight doesn't bring back the day before" {
-  var agent = Agent.new([
+  var agent = with_inquiries([
     choir(),
     Inquiry { ..wedding(), status: :confirmed(offer_of(block_of(20, 1, 40), 8)) },
   ])
@@ -291,14 +235,14 @@ test "whatever keys are pressed, on any screen, what's shown is what's saved" (
   rows: u8,
 ) {
   keys = ["o", "c", "1", "d", "a", "w", "y", "n", "e", "l", "r", "x", "\r", "\r\r", "\x1b", down]
-  var agent = Agent.new([wedding(), choir()])
+  var agent = with_inquiries([wedding(), choir()])
   agent.session.resize((Int(columns), Int(rows / 4)))
   for choice in choices { agent.press(keys[choice % keys.size]) }
   expect restarted(june(1)).state.desk.records() == agent.state.desk.records()
 }
 
 test "a power cut never leaves a letter without its rooms" {
-  var agent = Agent.new([wedding()])
+  var agent = with_inquiries([wedding()])
   Disk.power_loss_after = each(0..24)
   agent.press("o\r\r")
   Disk.restart(each(0..10))
@@ -307,7 +251,7 @@ test "a power cut never leaves a letter without its rooms" {
 }
 
 test "a price for nights that have no forecast is marked" {
-  var agent = Agent.new([wedding()])
+  var agent = with_inquiries([wedding()])
   expect not agent.press("").contains("doesn't cover")
   screen = agent.press("nChoir\rInn\r2027-06-14\r2\r5\r\r")
   expect screen.contains("5×2 $0.00? waiting") and screen.contains("The forecast doesn't cover")
@@ -330,7 +274,7 @@ test "as days pass and saves fail, the screen, the saved file and the letters st
     down,
     "\x1b[A",
   ]
-  var agent = Agent.new([wedding(), choir()])
+  var agent = with_inquiries([wedding(), choir()])
   for choice in choices {
     Fs.denied = if choice % 7 == 6 { ["desk/inquiries.json"] } else { [] }
     if choice % 5 == 4 and agent.today < june(10) {
@@ -375,7 +319,7 @@ fn expect_letters(answered: Inquiry) {
 
 test "the working shows the stays that are let in, and why a group has no room" {
   Fs.files["desk/demand.csv"].extend("Inn,2027-06-08,2,25,90\n")
-  var agent = Agent.new([wedding()])
+  var agent = with_inquiries([wedding()])
   expect agent.press("").contains("Stays pushed out: 20, let in: 5")
   screen = agent.press("\r")
   expect screen.contains("Lost margin $13,100.00") and screen.contains("$180.00 +5 let in")
@@ -383,11 +327,6 @@ test "the working shows the stays that are let in, and why a group has no room" 
 
   write_stays("Inn,2027-06-12,1,11")
   expect agent.press("\rr\r").contains("Sat 12 Jun 50 11 0 39")
-}
-
-fn with_sample() -> Agent {
-  for (name, contents) in sample { Fs.files["desk/{name}"] = contents }
-  restarted(june(1))
 }
 
 test "the sample has the prices that README.md gives" {
@@ -410,7 +349,7 @@ test "one row for New Year's Eve doesn't make a forecast for August" {
 }
 
 test "showing a letter keeps what the agent has added to its file" {
-  var agent = Agent.new([wedding()])
+  var agent = with_inquiries([wedding()])
   agent.press("o\r\r\r")
   Fs.files["desk/letters/offer-1-1.txt"].extend("P.S. Parking is free.\n")
   expect agent.press("l").contains("This letter is in letters/offer-1-1 (2).txt")
@@ -418,7 +357,7 @@ test "showing a letter keeps what the agent has added to its file" {
 }
 
 test "after going back to a backup, a new offer keeps the letter of one that was lost" {
-  var agent = Agent.new([])
+  var agent = with_inquiries([])
   backup = copy Fs.files["desk/inquiries.json"]
   agent.press("nChoir\rInn\r2027-06-12\r1\r5\r90\ro\r\r")
 
@@ -442,7 +381,7 @@ fn three_offers() -> List<Inquiry> {
 }
 
 test "a yes to yesterday's question doesn't release a group that it didn't name" {
-  var agent = Agent.new(three_offers())
+  var agent = with_inquiries(three_offers())
   write_stays("Inn,2027-06-12,1,25")
   screen = agent.press("r")
   expect screen.contains("#3 Choir was offered") and not screen.contains("#4")
@@ -454,7 +393,7 @@ test "a yes to yesterday's question doesn't release a group that it didn't name"
 
 test "on any screen, the key that brings in a new day saves nothing" (choices: [u8; 3]) {
   openings = ["o\r", "c\r\r5\r90\r", "e\r\r\r\r", "x", "a", "w", "d", "r", down, "\x1b"]
-  var agent = Agent.new([wedding()] + three_offers())
+  var agent = with_inquiries([wedding()] + three_offers())
   write_stays("Inn,2027-06-12,1,25")
   for choice in choices { agent.press(openings[choice % openings.size]) }
 
@@ -484,9 +423,6 @@ test "a quote is refused if stays.csv changes while its form is open, until it's
   expect Fs.files["desk/letters/offer-1-1.txt"].contains("$559.37 per room")
 }
 
-const home_key = "\x1b[H"
-const end_key = "\x1b[F"
-
 test "after a refused reload only offers and acceptances are refused, until the file is put back" {
   var agent = with_sample()
   agent.press("{down}{down}o\r\r\r")
@@ -504,29 +440,8 @@ test "after a refused reload only offers and acceptances are refused, until the 
   expect Fs.files["desk/letters/offer-1-1.txt"].contains("$446.66 per room")
 }
 
-type Tampering = blank_line | same_size | bad_row | not_text | removed
-
-fn tamper(path: Str, how: Tampering) {
-  match how {
-    :blank_line => Fs.files[path].extend("\n")
-    :same_size => Fs.files[path] = Fs.files[path].replace("hotel", "Hotel")
-    :bad_row => Fs.files[path].extend("oops\n")
-    :not_text => Fs.files[path] = [0xff]
-    :removed => _ = Fs.files.swap_remove(path)
-  }
-}
-
-// The keys change nothing, on the disk or on the desk, and the screen has each of those words.
-fn Agent.expect_refusal(edit self, keys: Str, words: [Str]) {
-  files = copy Fs.files
-  records = @state.desk.records()
-  screen = @press(keys)
-  expect Fs.files == files and @state.desk.records() == records
-  for word in words { expect screen.contains(word) }
-}
-
 test "an offer is made exactly when the spreadsheets are the ones in use" {
-  var agent = Agent.new([wedding()])
+  var agent = with_inquiries([wedding()])
   file = each("hotels.csv", "stays.csv", "demand.csv")
   how = each(Tampering.all)
   offers = ["o\r\r", "c\r\r5\r\r\r", "1\r\r\r\r\r"]
@@ -545,7 +460,7 @@ test "an offer is made exactly when the spreadsheets are the ones in use" {
 }
 
 test "spreadsheets that bump a hold are in use only once that's agreed to, or no longer needed" {
-  var agent = Agent.new([wedding(), choir()])
+  var agent = with_inquiries([wedding(), choir()])
   write_stays("Inn,2027-06-12,1,45")
   agent.expect_refusal("rno\r\r", ["stays.csv", "to reload"])
   agent.press("\x1br")
@@ -581,7 +496,7 @@ fn Agent.expect_every_answer_refused(edit self, words: [Str]) {
 }
 
 test "while only looking, every answer is refused" {
-  _ = Agent.new(waiting_held_and_declined())
+  _ = with_inquiries(waiting_held_and_declined())
   var agent = restarted(june(1), is_looking: true)
   agent.expect_every_answer_refused(["looking only", "--save"])
   agent = restarted(june(1), is_looking: true)
@@ -589,7 +504,7 @@ test "while only looking, every answer is refused" {
 }
 
 test "while only looking, prices, nights, forms, reloading and letters work, and write nothing" {
-  _ = Agent.new([wedding(), choir()])
+  _ = with_inquiries([wedding(), choir()])
   var agent = restarted(june(1), is_looking: true)
   write_stays("Inn,2027-06-12,1,10")
   (files, folders) = (copy Fs.files, copy Fs.folders)
@@ -616,13 +531,13 @@ test "an edit to inquiries.json is kept, and answers are refused until the next 
 }
 
 test "every answer is refused once someone else has changed inquiries.json" {
-  var agent = Agent.new(waiting_held_and_declined())
+  var agent = with_inquiries(waiting_held_and_declined())
   tamper("desk/inquiries.json", each(Tampering.all))
   agent.expect_every_answer_refused(["inquiries.json", "quit and start again"])
 }
 
 test "a save is refused while inquiries.json can't be read or differs, and no longer" {
-  var agent = Agent.new([wedding()])
+  var agent = with_inquiries([wedding()])
   agent.press("d")
   written = copy Fs.files["desk/inquiries.json"]
   Fs.denied = ["desk/inquiries.json"]
@@ -642,7 +557,7 @@ test "an inquiries.json that turns up after an empty start is kept" {
 }
 
 test "after the disk fails a save, it can be tried again unless it reached the file" {
-  var agent = Agent.new([wedding()])
+  var agent = with_inquiries([wedding()])
   before = copy Fs.files["desk/inquiries.json"]
   Fs.failing_changes = [each(0..16)]
   if not agent.press("d").contains("can't save") {
@@ -662,16 +577,6 @@ test "on a small screen, a counteroffer's form doesn't hide why it was refused" 
   expect screen.contains("an offer can't expire after the group arrives")
 }
 
-// At each size, the screen has the whole warning, and each of those phrases between bars.
-fn Agent.expect_readable_warning(edit self, phrases: Str) {
-  some(:warning(text)) = copy @state.notice else panic("nothing was refused")
-  for size in [(60, 14), (60, 15), (61, 16), (64, 18), (70, 20), (200, 14), (80, 24), (60, 50)] {
-    @session.resize(size)
-    screen = @look()
-    expect screen.contains(text) and phrases.split('|').all(phrase => screen.contains(phrase))
-  }
-}
-
 test "from 60 by 14 up, every refusal can be read in full, along with its form or question" {
   (keys, phrases) = each(
     ("o\r\r", "Rate 525.00|Expires 2027-06-08"),
@@ -688,7 +593,7 @@ test "from 60 by 14 up, every refusal can be read in full, along with its form o
     ("d", "o quote"),
   )
 
-  var agent = Agent.new([wedding(), choir()])
+  var agent = with_inquiries([wedding(), choir()])
   agent.session.resize((60, 14))
   Fs.denied = ["desk/stays.csv", "desk/inquiries.json"]
   agent.press(keys)
@@ -697,7 +602,12 @@ test "from 60 by 14 up, every refusal can be read in full, along with its form o
 
 test "a question that's longer than the screen doesn't hide its refusal, or its last group" {
   one_room = inquiry.Status.offered(offer_of(block_of(12, 1, 1), 8))
-  _ = Agent.new(List.filled_by(30, at => Inquiry { ..choir(), number: at + 1, status: one_room }))
+  _ = with_inquiries(List.filled_by(30, at => Inquiry {
+    ..choir(),
+    number: at + 1,
+    status: one_room,
+  }))
+
   write_stays("Inn,2027-06-12,1,50")
   var agent = restarted(june(1), is_looking: true)
   agent.press("y")
@@ -752,13 +662,6 @@ test "a correction's list is priced in order, and equal numbers are that one num
   expect Fs.files["desk/letters/offer-5-1.txt"] == untouched
 }
 
-// The sample, with this as #6 and selected.
-fn with_shah_wedding() -> Agent {
-  var agent = with_sample()
-  agent.press("nShah wedding\rHarbor\r2027-06-11\r3\r15/40/5\r310\r")
-  agent
-}
-
 test "a counter that changes the nights has to change the list too" {
   var agent = with_shah_wedding()
   agent.expect_refusal("c\r2\r\r\r\r", ["Rooms 15/40/5", "3 numbers for 2 nights"])
@@ -781,12 +684,6 @@ test "a list's letter has a line for each night" {
       Total      $18,600.00 before tax
     """
   expect Fs.files["desk/letters/offer-6-1.txt"].contains(lines)
-}
-
-fn with_full_saturday() -> Agent {
-  _ = with_sample()
-  Fs.files["desk/stays.csv"].extend("Harbor,2027-06-12,1,77\n")
-  restarted(june(1))
 }
 
 test "a tour can be away for a night that's full" {
@@ -852,7 +749,8 @@ test "a list is bumped only for a night that's short, and the question gives tha
 }
 
 test "the nights screen gives the rooms of a group that has no price" {
-  var agent = Agent.new([Inquiry { number: 1, request: request_for(list_of(11, [15, 0, 51])) }])
+  var agent =
+    with_inquiries([Inquiry { number: 1, request: request_for(list_of(11, [15, 0, 51])) }])
   expect agent.press("\r")
     .contains("Group Fri 11 Jun 50 0 0 50 15 Sat 12 Jun 50 0 0 50 0 Sun 13 Jun 50 0 0 50 51")
   agent.today = june(12)
@@ -896,7 +794,7 @@ test "a full night that the group doesn't want leaves something that fits" {
 
 test "what fits can be offered and saved, even if it's too long a list to type" {
   write_stays("Inn,2027-06-21,1,45")
-  var agent = Agent.new([Inquiry { number: 1, request: request_for(block_of(20, 40, 10)) }])
+  var agent = with_inquiries([Inquiry { number: 1, request: request_for(block_of(20, 40, 10)) }])
   expect agent.press("f\r\r\r90\r\r").contains("395 room nights")
   agent = restarted(june(1))
   expect [20, 21, 59, 60].map(day => agent.free_on(day)) == [40, 0, 40, 50]
@@ -904,7 +802,7 @@ test "what fits can be offered and saved, even if it's too long a list to type" 
 
 test "at 80 columns a long list is cut, and the date or rate after it still shows" {
   asked = list_of(20, List.filled(30, 10) + [100_000])
-  var agent = Agent.new([Inquiry { number: 1, request: request_for(asked) }])
+  var agent = with_inquiries([Inquiry { number: 1, request: request_for(asked) }])
   cut = "/10/… rooms for 31 nights from Sun 20 Jun 2027"
   screen = agent.press("")
   expect screen.contains(cut) and screen.contains("/10/… at $0.00? ")
@@ -919,22 +817,6 @@ test "at 80 columns a long list is cut, and the date or rate after it still show
 
   agent.session.resize((200, 24))
   expect agent.press("n").contains("/10/50 rooms for 31 nights")
-}
-
-// Moves down the queue to that inquiry.
-fn Agent.select(edit self, number: Size) -> ignorable Text {
-  row = @state.queue.find_where(slot => @state.desk.inquiry(slot).number == number)
-  @press(home_key + down.repeat(row else panic("there's no such inquiry")))
-}
-
-// Quotes one of the sample's inquiries as proposed, and starts again on that day with it selected.
-fn with_quote(number: Size, day: Int) -> Agent {
-  var agent = with_sample()
-  agent.select(number)
-  agent.press("o\r\r")
-  agent = restarted(june(day))
-  agent.select(number)
-  agent
 }
 
 test "x gives a live offer another week, with a letter of its own" {
@@ -1071,7 +953,7 @@ test "x isn't listed and does nothing for a waiting, confirmed, departed or decl
 }
 
 test "an expired offer whose rooms have gone to another group isn't extended" {
-  _ = Agent.new([wedding(), choir()])
+  _ = with_inquiries([wedding(), choir()])
   var agent = restarted(june(4))
   agent.press("c\r\r41\r\r\r\r")
   expect agent.press("{down}x").contains("No room: Sat 12 Jun 2027 has 9 rooms free.")
@@ -1080,7 +962,7 @@ test "an expired offer whose rooms have gone to another group isn't extended" {
 }
 
 test "an expired counter is priced on its own rooms, and can be extended at a loss" {
-  var agent = Agent.new([wedding()])
+  var agent = with_inquiries([wedding()])
   agent.press("c\r2\r33\r137.87\r2027-06-02\r")
   agent = restarted(june(3))
   form = agent.press("x")
@@ -1089,7 +971,7 @@ test "an expired counter is priced on its own rooms, and can be extended at a lo
 }
 
 test "an offer that expires while its form is open is shown afresh before it's extended" {
-  var agent = Agent.new([choir()])
+  var agent = with_inquiries([choir()])
   expect agent.press("x").contains("Expires 2027-06-10")
   agent.today = june(4)
   files = copy Fs.files
@@ -1100,7 +982,7 @@ test "an offer that expires while its form is open is shown afresh before it's e
 }
 
 test "an extension is refused while a spreadsheet has changed, until it's reloaded" {
-  _ = Agent.new([choir()])
+  _ = with_inquiries([choir()])
   var agent = restarted(june(each(3, 4)))
   write_stays("Inn,2027-06-12,1,40")
   agent.expect_refusal("x\r", ["More time for Choir", "stays.csv has changed"])
@@ -1108,7 +990,7 @@ test "an extension is refused while a spreadsheet has changed, until it's reload
 }
 
 test "an extension that can't be saved isn't made, and one whose letter can't be is kept" {
-  var agent = Agent.new([choir()])
+  var agent = with_inquiries([choir()])
   Fs.denied = ["desk/inquiries.json"]
   agent.expect_refusal("x\r", ["More time for Choir", "can't save"])
   Fs.denied = ["desk/letters/offer-2-2.txt"]
@@ -1120,7 +1002,7 @@ test "an extension that can't be saved isn't made, and one whose letter can't be
 }
 
 test "a power cut never leaves an extension's letter without its rooms" {
-  var agent = Agent.new([choir()])
+  var agent = with_inquiries([choir()])
   Disk.power_loss_after = each(0..24)
   agent.press("x\r")
   Disk.restart(each(0..10))
@@ -1129,7 +1011,7 @@ test "a power cut never leaves an extension's letter without its rooms" {
 }
 
 test "a new offer after an extended one is worded as a new offer" {
-  var agent = Agent.new([choir()])
+  var agent = with_inquiries([choir()])
   letter = agent.press("x\r\rwyo90\r\r")
   expect letter.contains("Offer 2-3 Dear Choir, Thank you for your inquiry.")
 }
@@ -1207,7 +1089,7 @@ test "a group isn't released for a stay that was taken out while the question wa
 }
 
 test "a yes confirms or releases exactly when the spreadsheets are those that it goes by" {
-  var agent = Agent.new([choir()])
+  var agent = with_inquiries([choir()])
   (key, outcome) = each(("a", "10×1 confirmed"), ("r", "no room waiting"))
   if key == "r" { write_stays("Inn,2027-06-12,1,45") }
   agent.press(key)
@@ -1221,7 +1103,7 @@ test "a yes confirms or releases exactly when the spreadsheets are those that it
 }
 
 test "a group of over 31 nights gets no better dates, and its panel says so" {
-  var agent = Agent.new([Inquiry { number: 1, request: request_for(block_of(12, 31, 40)) }])
+  var agent = with_inquiries([Inquiry { number: 1, request: request_for(block_of(12, 31, 40)) }])
   screen = agent.press("")
   expect screen.contains("1 Tue 15 Jun +3d $0.00?") and not screen.contains("sought")
   long = agent.press("e\r\r\x1532\r\r\r")
@@ -1233,7 +1115,7 @@ test "a group of over 31 nights gets no better dates, and its panel says so" {
 }
 
 test "a form's price follows its hotel and the latest change, though its rooms are the same" {
-  var agent = Agent.new([wedding(), choir()])
+  var agent = with_inquiries([wedding(), choir()])
   expect agent.press("nBall\rLodge\r2027-06-12\r1\r40\r90\ro").contains("Quote for Ball")
   expect agent.press("\x1b{home_key}o").contains("A rate of $525.00 gains $0.00")
   expect agent.press("\x1b{end_key}wy{home_key}o").contains("A rate of $350.00 gains $0.00")

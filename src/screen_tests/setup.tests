@@ -1,0 +1,77 @@
+// The folders that the screen's tests start from, and ways to change their files.
+import ../fixtures { block_of, disk_with_sheets, june, offer_of, request_for, sample }
+import ../folder { Folder }
+import ../inquiry { Inquiry, Request }
+import ./agent { Agent, restarted }
+
+with Fs, Disk, FileInfo, FileControl = disk_with_sheets()
+
+pub fn wedding() -> Inquiry {
+  Inquiry { number: 1, request: Request { ..request_for(block_of(12, 1, 40)), budget: 200 } }
+}
+
+// Has ten rooms on the wedding's night, until 3 June.
+pub fn choir() -> Inquiry {
+  rooms = block_of(12, 1, 10)
+  Inquiry {
+    number: 2,
+    request: Request { group: "Choir", block: rooms },
+    status: :offered(offer_of(rooms, 3)),
+    offer_count: 1,
+  }
+}
+
+// Starts on 1 June, with these inquiries saved for the Inn.
+pub fn with_inquiries(inquiries: [Inquiry]) -> Agent {
+  var home = Folder("desk")
+  opening = home.load(june(1))
+  home.save(opening.desk.changed(0, inn => {
+    for each in inquiries { inn.add_inquiry(each) }
+  }))
+
+  restarted(june(1))
+}
+
+pub fn with_sample() -> Agent {
+  for (name, contents) in sample { Fs.files["desk/{name}"] = contents }
+  restarted(june(1))
+}
+
+// Quotes one of the sample's inquiries as proposed, and starts again on that day with it selected.
+pub fn with_quote(number: Size, day: Int) -> Agent {
+  var agent = with_sample()
+  agent.select(number)
+  agent.press("o\r\r")
+  agent = restarted(june(day))
+  agent.select(number)
+  agent
+}
+
+// The sample, with this as #6 and selected.
+pub fn with_shah_wedding() -> Agent {
+  var agent = with_sample()
+  agent.press("nShah wedding\rHarbor\r2027-06-11\r3\r15/40/5\r310\r")
+  agent
+}
+
+pub fn with_full_saturday() -> Agent {
+  _ = with_sample()
+  Fs.files["desk/stays.csv"].extend("Harbor,2027-06-12,1,77\n")
+  restarted(june(1))
+}
+
+pub fn write_stays(rows: Str) {
+  Fs.files["desk/stays.csv"] = fixtures.inn_and_lodge(rows).stays.bytes
+}
+
+pub type Tampering = blank_line | same_size | bad_row | not_text | removed
+
+pub fn tamper(path: Str, how: Tampering) {
+  match how {
+    :blank_line => Fs.files[path].extend("\n")
+    :same_size => Fs.files[path] = Fs.files[path].replace("hotel", "Hotel")
+    :bad_row => Fs.files[path].extend("oops\n")
+    :not_text => Fs.files[path] = [0xff]
+    :removed => _ = Fs.files.swap_remove(path)
+  }
+}
