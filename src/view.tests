@@ -2,10 +2,10 @@
 import ./fixtures { block_of, disk_with_sheets, june, list_of, offer_of, request_for, sample }
 import ./inquiry { Inquiry, Request }
 import ./nearby
-import ./screen_tests/agent { Agent, down, end_key, home_key, restarted }
+import ./screen_tests/agent { Agent, down, end_key, home_key, restarted, up }
 import ./screen_tests/setup {
-  Tampering, choir, tamper, wedding, with_full_saturday, with_inquiries, with_quote, with_sample,
-  with_shah_wedding, write_stays,
+  Tampering, add_stay, choir, save_inquiries, tamper, wedding, with_full_saturday, with_inquiries,
+  with_quote, with_sample, with_shah_wedding, write_stays,
 }
 
 with Fs, Disk, FileInfo, FileControl = disk_with_sheets()
@@ -13,8 +13,7 @@ with Fs, Disk, FileInfo, FileControl = disk_with_sheets()
 test "an offer expires at midnight, and the queue is priced again" {
   var agent = with_inquiries([choir(), wedding()])
   agent.today = june(3)
-  expect agent.press(down)
-    .contains("40×1 $525.00 waiting 2 Choir Inn Sat 12 Jun 10×1 held to 3 Jun")
+  expect agent.select(2).contains("40×1 $525.00 waiting 2 Choir Inn Sat 12 Jun 10×1 held to 3 Jun")
   agent.today = june(4)
   screen = agent.press("")
   expect screen.contains("↓ $350.00 waiting") and screen.contains("1 offer expired")
@@ -24,7 +23,7 @@ test "an offer expires at midnight, and the queue is priced again" {
 }
 
 test "an offer that expired while the program was closed is announced" {
-  _ = with_inquiries([choir()])
+  save_inquiries([choir()])
   var agent = restarted(june(4))
   expect agent.press("").contains("1 offer expired")
 }
@@ -35,7 +34,15 @@ test "the selected inquiry shows its price, its budget and better dates" {
   expect screen.contains("Break-even rate $525.00") and screen.contains("Stays pushed out: 30")
   expect screen.contains("Their $200.00 budget loses $13,000.00")
   expect screen.contains("1 Fri 11 Jun -1d $350.00") and screen.contains("5 Sat 5 Jun -7d $0.00?")
-  expect agent.press(down).contains("held until the end of Thu 3 Jun 2027")
+  expect agent.select(2).contains("held until the end of Thu 3 Jun 2027")
+}
+
+test "the arrows, Home and End move through the queue" {
+  var agent = with_sample()
+  expect agent.press(down).contains("#2 Dental congress")
+  expect agent.press(end_key).contains("#5 Youth orchestra")
+  expect agent.press(up).contains("#4 Alvarez reunion")
+  expect agent.press(home_key).contains("#1 Okafor wedding")
 }
 
 test "the calendar shows a displaced stay losing every one of its nights" {
@@ -59,7 +66,7 @@ test "the first inquiry is typed in, priced and saved" {
 test "a mistake keeps the form open, and a correction is priced again" {
   var agent = with_inquiries([wedding()])
   expect agent.press("e\r\r\rx\r\r").contains("the rooms must be a whole number")
-  expect agent.press("\x1b[A\x1525\r\r").contains("Break-even rate $140.00 (was $350.00)")
+  expect agent.press("{up}\x1525\r\r").contains("Break-even rate $140.00 (was $350.00)")
   expect not agent.press("eoops\x1b").contains("oops")
 }
 
@@ -165,7 +172,8 @@ test "an offer that expires while the question is open can't be accepted" {
 
 test "a withdrawal lowers other prices, and a second offer gets a letter of its own" {
   var agent = with_inquiries([wedding(), choir()])
-  expect agent.press("{down}wy").contains("↓ $350.00")
+  agent.select(2)
+  expect agent.press("wy").contains("↓ $350.00")
   expect agent.press("o\r\r").contains("the offer needs a rate")
   expect agent.press("\t90\r\r").contains("offer-2-2.txt")
 }
@@ -272,7 +280,7 @@ test "as days pass and saves fail, the screen, the saved file and the letters st
     "d",
     "r",
     down,
-    "\x1b[A",
+    up,
   ]
   var agent = with_inquiries([wedding(), choir()])
   for choice in choices {
@@ -412,7 +420,7 @@ test "on any screen, the key that brings in a new day saves nothing" (choices: [
 test "a quote is refused if stays.csv changes while its form is open, until it's reloaded" {
   var agent = with_sample()
   agent.press("o")
-  Fs.files["desk/stays.csv"].extend("Harbor,2027-06-12,1,10\n")
+  add_stay("Harbor,2027-06-12,1,10")
   before = copy Fs.files
   screen = agent.press("\r\r")
   expect screen.contains("stays.csv") and screen.contains("to reload")
@@ -425,18 +433,25 @@ test "a quote is refused if stays.csv changes while its form is open, until it's
 
 test "after a refused reload only offers and acceptances are refused, until the file is put back" {
   var agent = with_sample()
-  agent.press("{down}{down}o\r\r\r")
+  agent.select(3)
+  agent.press("o\r\r\r")
   first = copy Fs.files["desk/stays.csv"]
-  Fs.files["desk/stays.csv"].extend("Harbor,2027-06-12,1,100\n")
+  add_stay("Harbor,2027-06-12,1,100")
   expect agent.press("r").contains("would overbook Harbor")
-  expect agent.press("{home_key}o\r\r").contains("stays.csv has changed")
-  agent.expect_refusal("\x1b{end_key}ay", ["Has the group accepted?", "stays.csv has changed"])
-  expect agent.press("n{home_key}{down}{down}d").contains("32×2 declined")
-  expect agent.press("\x1b[Awy").contains("#3 Ridge Cyclists") and not agent.look().contains("held")
+  agent.select(1)
+  expect agent.press("o\r\r").contains("stays.csv has changed")
+  agent.expect_refusal("\x1b{agent.keys_to(3)}ay", [
+    "Has the group accepted?",
+    "stays.csv has changed",
+  ])
+  expect agent.press("n{agent.keys_to(4)}d").contains("32×2 declined")
+  agent.select(3)
+  expect agent.press("wy").contains("#3 Ridge Cyclists") and not agent.look().contains("held")
   expect agent.press("e\x15Ridge Riders\r\r\r\r\r").contains("#3 Ridge Riders")
 
   Fs.files["desk/stays.csv"] = first
-  agent.press("{home_key}o\r\r")
+  agent.select(1)
+  agent.press("o\r\r")
   expect Fs.files["desk/letters/offer-1-1.txt"].contains("$446.66 per room")
 }
 
@@ -475,20 +490,20 @@ fn waiting_held_and_declined() -> List<Inquiry> {
 
 // Tries each thing that would save, on a queue of those three.
 fn Agent.expect_every_answer_refused(edit self, words: [Str]) {
-  answers: List<Text> = [
-    "o\r\r",
-    "c\r\r5\r\r\r",
-    "1\r\r\r\r\r",
-    "d",
-    "es\r\r\r\r\r",
-    "nBand\rInn\r2027-06-19\r1\r5\r90\r",
-    "{down}ay",
-    "x\r",
-    "wy",
-    "{down}w",
-  ]
-
-  for keys in answers { @expect_refusal("\x1b{keys}", words) }
+  for (number, keys) in [
+    (1, "o\r\r"),
+    (1, "c\r\r5\r\r\r"),
+    (1, "1\r\r\r\r\r"),
+    (1, "d"),
+    (1, "es\r\r\r\r\r"),
+    (1, "nBand\rInn\r2027-06-19\r1\r5\r90\r"),
+    (2, "ay"),
+    (2, "x\r"),
+    (2, "wy"),
+    (3, "w"),
+  ] {
+    @expect_refusal("\x1b{@keys_to(number)}{keys}", words)
+  }
 
   write_stays("Inn,2027-06-12,1,45")
   @expect_refusal("ry", ["leave no room"])
@@ -496,7 +511,7 @@ fn Agent.expect_every_answer_refused(edit self, words: [Str]) {
 }
 
 test "while only looking, every answer is refused" {
-  _ = with_inquiries(waiting_held_and_declined())
+  save_inquiries(waiting_held_and_declined())
   var agent = restarted(june(1), is_looking: true)
   agent.expect_every_answer_refused(["looking only", "--save"])
   agent = restarted(june(1), is_looking: true)
@@ -504,7 +519,7 @@ test "while only looking, every answer is refused" {
 }
 
 test "while only looking, prices, nights, forms, reloading and letters work, and write nothing" {
-  _ = with_inquiries([wedding(), choir()])
+  save_inquiries([wedding(), choir()])
   var agent = restarted(june(1), is_looking: true)
   write_stays("Inn,2027-06-12,1,10")
   (files, folders) = (copy Fs.files, copy Fs.folders)
@@ -512,7 +527,8 @@ test "while only looking, prices, nights, forms, reloading and letters work, and
   expect agent.press("\r").contains("pushed out")
   expect agent.press("\ro").contains("A rate of $525.00 gains $0.00")
   expect agent.press("\x1br").contains("no room waiting")
-  screen = agent.press("{down}l")
+  agent.select(2)
+  screen = agent.press("l")
   expect screen.contains("Dear Choir") and screen.contains("this letter wasn't written")
   expect Fs.files == files and Fs.folders == folders
 }
@@ -578,35 +594,33 @@ test "on a small screen, a counteroffer's form doesn't hide why it was refused" 
 }
 
 test "from 60 by 14 up, every refusal can be read in full, along with its form or question" {
-  (keys, phrases) = each(
-    ("o\r\r", "Rate 525.00|Expires 2027-06-08"),
-    ("c\r\r\r\r\r", "Arrival 2027-06-12|Nights 1|Rooms 40|Rate 525.00|Expires 2027-06-08"),
-    ("1\r\r\rx\r\r", "Arrival 2027-06-11|Nights 1|Rooms 40|Rate x|Expires 2027-06-08"),
-    ("e\r\r\r\r\r", "Group Okafor wedding|Arrival 2027-06-12|Nights 1|Rooms 40|Budget 200.00"),
+  (number, keys, phrases) = each(
+    (1, "o\r\r", "Rate 525.00|Expires 2027-06-08"),
+    (1, "c\r\r\r\r\r", "Arrival 2027-06-12|Nights 1|Rooms 40|Rate 525.00|Expires 2027-06-08"),
+    (1, "1\r\r\rx\r\r", "Arrival 2027-06-11|Nights 1|Rooms 40|Rate x|Expires 2027-06-08"),
+    (1, "e\r\r\r\r\r", "Group Okafor wedding|Arrival 2027-06-12|Nights 1|Rooms 40|Budget 200.00"),
     (
+      1,
       "nB\rI\r2027-06-19\r1\r5\rx\r",
       "Group B|Hotel I|Arrival 2027-06-19|Nights 1|Rooms 5|Budget x",
     ),
-    ("\x1b[Bay", "y confirm"),
-    ("\x1b[Bwy", "y release"),
-    ("\x1b[Bx\r", "More time for Choir|Expires 2027-06-10"),
-    ("d", "o quote"),
+    (2, "ay", "y confirm"),
+    (2, "wy", "y release"),
+    (2, "x\r", "More time for Choir|Expires 2027-06-10"),
+    (1, "d", "o quote"),
   )
 
   var agent = with_inquiries([wedding(), choir()])
   agent.session.resize((60, 14))
   Fs.denied = ["desk/stays.csv", "desk/inquiries.json"]
+  agent.select(number)
   agent.press(keys)
   agent.expect_readable_warning(phrases)
 }
 
 test "a question that's longer than the screen doesn't hide its refusal, or its last group" {
   one_room = inquiry.Status.offered(offer_of(block_of(12, 1, 1), 8))
-  _ = with_inquiries(List.filled_by(30, at => Inquiry {
-    ..choir(),
-    number: at + 1,
-    status: one_room,
-  }))
+  save_inquiries(List.filled_by(30, at => Inquiry { ..choir(), number: at + 1, status: one_room }))
 
   write_stays("Inn,2027-06-12,1,50")
   var agent = restarted(june(1), is_looking: true)
@@ -650,11 +664,13 @@ test "a list that breaks a rule is refused with the reason, and its form stays o
 
 test "a correction's list is priced in order, and equal numbers are that one number" {
   var agent = with_sample()
-  agent.press("{end_key}o\r\r")
+  agent.select(5)
+  agent.press("o\r\r")
   untouched = Fs.files.swap_remove("desk/letters/offer-5-1.txt") else panic("it was quoted")
 
   agent = with_sample()
-  expect agent.press("{end_key}e\r\r\r\x1545/20\r\r").contains("Break-even rate $263.57")
+  agent.select(5)
+  expect agent.press("e\r\r\r\x1545/20\r\r").contains("Break-even rate $263.57")
   expect agent.press("e").contains("Rooms 45/20")
   expect agent.press("\r\r\r\x1520 / 45\r\r").contains("Break-even rate $342.64")
   expect agent.press("e\r\r\r\x1545/45\r\r").contains("Jun 45×2 ↓ $271.44")
@@ -665,7 +681,7 @@ test "a correction's list is priced in order, and equal numbers are that one num
 test "a counter that changes the nights has to change the list too" {
   var agent = with_shah_wedding()
   agent.expect_refusal("c\r2\r\r\r\r", ["Rooms 15/40/5", "3 numbers for 2 nights"])
-  expect agent.press("\x1b[A\x1b[A15/40\r\r\r").contains("Dear Shah wedding")
+  expect agent.press("{up}{up}15/40\r\r\r").contains("Dear Shah wedding")
   expect agent.state.desk.records()[5].inquiry.status.held() == list_of(11, [15, 40])
 }
 
@@ -722,7 +738,8 @@ test "a list is shown with its busiest night, its one rate, its nights and its b
 
 test "a list's hold reprices the others, survives a restart and expires night by night" {
   var agent = with_shah_wedding()
-  quoted = agent.press("5\x1bo\r\r\r{home_key}")
+  agent.press("5\x1bo\r\r\r")
+  quoted = agent.select(1)
   agent = restarted(june(1))
   for shown in [quoted, agent.press("")] {
     screen = shown.replace("↑ ", "").replace("↓ ", "")
@@ -738,10 +755,10 @@ test "a list's hold reprices the others, survives a restart and expires night by
 test "a list is bumped only for a night that's short, and the question gives that night's rooms" {
   var agent = with_shah_wedding()
   agent.press("o\r\r\r")
-  Fs.files["desk/stays.csv"].extend("Harbor,2027-06-13,1,73\n")
+  add_stay("Harbor,2027-06-13,1,73")
   screen = agent.press("r")
   expect screen.contains("were loaded") and screen.contains("≤40×3 held")
-  Fs.files["desk/stays.csv"].extend("Harbor,2027-06-13,1,1\n")
+  add_stay("Harbor,2027-06-13,1,1")
   expect agent.press("r")
     .contains("#6 Shah wedding was offered 5, but Sun 13 Jun 2027 has 4 rooms free")
   expect agent.press("y").contains("≤40×3 no room waiting")
@@ -759,8 +776,9 @@ test "the nights screen gives the rooms of a group that has no price" {
 
 test "f counters with what fits, and does nothing where there's no such line" {
   var agent = with_shah_wedding()
-  expect agent.press("o\r\r\r{home_key}").contains("What fits: 37 at $753.00 ")
-  screen = agent.press(down.repeat(4))
+  agent.press("o\r\r\r")
+  expect agent.select(1).contains("What fits: 37 at $753.00 ")
+  screen = agent.select(5)
   expect screen.contains("What fits: 45/37 at $357.53 ")
   expect screen.contains("f propose what fits") and screen.contains("q quit")
 
@@ -770,15 +788,16 @@ test "f counters with what fits, and does nothing where there's no such line" {
   }
 
   // These are the new offer, a group whose night is now full, and one that has room.
-  for keys in ["\r", home_key, down] {
-    before = agent.press(keys)
+  agent.press("\r")
+  for number in [5, 1, 2] {
+    before = agent.select(number)
     expect not before.contains("fits") and agent.press("f") == before
   }
 }
 
 test "what fits leaves the nights that already do" {
   var agent = with_sample()
-  expect agent.press(down.repeat(3)).contains("What fits: 26 at $148.43 ")
+  expect agent.select(4).contains("What fits: 26 at $148.43 ")
   screen = agent.press("e\r\r\r\x1520/32\r\r")
   expect screen.contains("No room: Sat 19 Jun 2027 has 26 rooms free.")
   expect screen.contains("What fits: 20/26 at $164.66 ")
@@ -932,7 +951,7 @@ test "an extended offer keeps its age if it was live, and otherwise counts from 
   agent.select(5)
   expect agent.press("x\r\r").contains("30×2 {held}")
 
-  Fs.files["desk/stays.csv"].extend("Harbor,2027-06-12,1,8\n")
+  add_stay("Harbor,2027-06-12,1,8")
   reloaded = agent.press("r")
   agent = restarted(june(3))
   for screen in [reloaded, agent.press("")] {
@@ -953,10 +972,11 @@ test "x isn't listed and does nothing for a waiting, confirmed, departed or decl
 }
 
 test "an expired offer whose rooms have gone to another group isn't extended" {
-  _ = with_inquiries([wedding(), choir()])
+  save_inquiries([wedding(), choir()])
   var agent = restarted(june(4))
   agent.press("c\r\r41\r\r\r\r")
-  expect agent.press("{down}x").contains("No room: Sat 12 Jun 2027 has 9 rooms free.")
+  agent.select(2)
+  expect agent.press("x").contains("No room: Sat 12 Jun 2027 has 9 rooms free.")
   agent.expect_refusal("\r", ["Sorry, Sat 12 Jun 2027 has 9 rooms free"])
   agent.expect_readable_warning("More time for Choir|Expires 2027-06-11")
 }
@@ -982,7 +1002,7 @@ test "an offer that expires while its form is open is shown afresh before it's e
 }
 
 test "an extension is refused while a spreadsheet has changed, until it's reloaded" {
-  _ = with_inquiries([choir()])
+  save_inquiries([choir()])
   var agent = restarted(june(each(3, 4)))
   write_stays("Inn,2027-06-12,1,40")
   agent.expect_refusal("x\r", ["More time for Choir", "stays.csv has changed"])
@@ -1017,16 +1037,16 @@ test "a new offer after an extended one is worded as a new offer" {
 }
 
 // The orchestra is confirmed for 70/10/10 from 11 June. This adds the stays and starts on the 12th.
-fn with_orchestra_in_house(stays: Str) -> Agent {
+fn with_orchestra_in_house(stays: [Str]) -> Agent {
   var agent = with_sample()
   agent.select(5)
   agent.press("c\r3\r70/10/10\r\r\r\ray")
-  Fs.files["desk/stays.csv"].extend(stays)
+  for row in stays { add_stay(row) }
   restarted(june(12))
 }
 
 test "a group that's in the hotel keeps its rooms, though last night's were sold again" {
-  var agent = with_orchestra_in_house("Harbor,2027-06-11,3,25\n")
+  var agent = with_orchestra_in_house(["Harbor,2027-06-11,3,25"])
   expect agent.press("").contains("Break-even rate $261.50")
   screen = agent.select(5)
   expect screen.contains("≤70×3 confirmed") and screen.contains("Offered 70/10/10 rooms")
@@ -1036,7 +1056,7 @@ test "a group that's in the hotel keeps its rooms, though last night's were sold
 }
 
 test "the question about a group that's in the hotel names its first short night from today on" {
-  var agent = with_orchestra_in_house("Harbor,2027-06-11,3,25\nHarbor,2027-06-13,1,43\n")
+  var agent = with_orchestra_in_house(["Harbor,2027-06-11,3,25", "Harbor,2027-06-13,1,43"])
   expect agent.state.mode is :queue
   Fs.files["desk/stays.csv"] = Fs.files["desk/stays.csv"].replace(",1,43\n", ",1,44\n")
   agent = restarted(june(12))
@@ -1045,7 +1065,7 @@ test "the question about a group that's in the hotel names its first short night
 }
 
 test "a hotel can shrink below what it held last night" {
-  var agent = with_orchestra_in_house("")
+  var agent = with_orchestra_in_house([])
   Fs.files["desk/hotels.csv"] = Fs.files["desk/hotels.csv"].replace("120", "100")
   screen = agent.press("r")
   expect screen.contains("were loaded") and screen.contains("Break-even rate $159.30")
@@ -1057,7 +1077,7 @@ test "accepting is refused once stays.csv has changed, until it's reloaded" {
   var agent = with_quote(1, day: 1)
   rooms = each(70, 37)
   agent.press("a")
-  Fs.files["desk/stays.csv"].extend("Harbor,2027-06-12,1,{rooms}\n")
+  add_stay("Harbor,2027-06-12,1,{rooms}")
   agent.expect_refusal("y", ["Has the group accepted?", "stays.csv has changed", "r to reload"])
   screen = agent.press("nr")
   if rooms == 70 {
@@ -1071,7 +1091,7 @@ test "a group isn't released for a stay that was taken out while the question wa
   var agent = with_quote(1, day: 1)
   agent.press("ay")
   mended = copy Fs.files["desk/stays.csv"]
-  Fs.files["desk/stays.csv"].extend("Harbor,2027-06-12,1,70\n")
+  add_stay("Harbor,2027-06-12,1,70")
   is_starting = each(true, false)
   if is_starting { agent = restarted(june(1)) } else { agent.press("r") }
 
@@ -1084,7 +1104,7 @@ test "a group isn't released for a stay that was taken out while the question wa
   screen = agent.select(1)
   expect screen.contains("40×1 confirmed") and screen.contains("at $446.66")
 
-  Fs.files["desk/stays.csv"].extend("Harbor,2027-06-12,1,70\n")
+  add_stay("Harbor,2027-06-12,1,70")
   expect agent.press("ry").contains("40×1 no room waiting")
 }
 
@@ -1117,6 +1137,8 @@ test "a group of over 31 nights gets no better dates, and its panel says so" {
 test "a form's price follows its hotel and the latest change, though its rooms are the same" {
   var agent = with_inquiries([wedding(), choir()])
   expect agent.press("nBall\rLodge\r2027-06-12\r1\r40\r90\ro").contains("Quote for Ball")
-  expect agent.press("\x1b{home_key}o").contains("A rate of $525.00 gains $0.00")
-  expect agent.press("\x1b{end_key}wy{home_key}o").contains("A rate of $350.00 gains $0.00")
+  expect agent.press("\x1b{agent.keys_to(1)}o").contains("A rate of $525.00 gains $0.00")
+  agent.press("\x1b{agent.keys_to(2)}wy")
+  agent.select(1)
+  expect agent.press("o").contains("A rate of $350.00 gains $0.00")
 }

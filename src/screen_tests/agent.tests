@@ -9,6 +9,7 @@ import ../view
 
 with Fs, Disk, FileInfo, FileControl = disk_with_sheets()
 
+pub const up = "\x1b[A"
 pub const down = "\x1b[B"
 pub const home_key = "\x1b[H"
 pub const end_key = "\x1b[F"
@@ -39,12 +40,15 @@ pub fn Agent.look(edit self) -> Text {
   frame.text().replace("│", " ").replace("┃", " ").words().list().join(" ")
 }
 
-// Moves down the queue to that inquiry.
-pub fn Agent.select(edit self, number: Size) -> ignorable Text {
+// The keys that move through the queue to that inquiry.
+pub fn Agent.keys_to(self, number: Size) -> Text {
   row = @state.queue.find_where(slot => @state.desk.inquiry(slot).number == number)
-  @press(home_key + down.repeat(row else panic("there's no such inquiry")))
+  home_key + down.repeat(row else panic("there's no such inquiry"))
 }
 
+pub fn Agent.select(edit self, number: Size) -> ignorable Text { @press(@keys_to(number)) }
+
+// At the first hotel, on that day of June.
 pub fn Agent.free_on(self, day: Int) -> Int { @state.desk.properties[0].hotel.free_on(june(day)) }
 
 // The keys change nothing, on the disk or on the desk, and the screen has each of those words.

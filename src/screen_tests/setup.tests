@@ -21,19 +21,26 @@ pub fn choir() -> Inquiry {
   }
 }
 
-// Starts on 1 June, with these inquiries saved for the Inn.
-pub fn with_inquiries(inquiries: [Inquiry]) -> Agent {
+// Saves them for the Inn.
+pub fn save_inquiries(inquiries: [Inquiry]) {
   var home = Folder("desk")
   opening = home.load(june(1))
   home.save(opening.desk.changed(0, inn => {
     for each in inquiries { inn.add_inquiry(each) }
   }))
+}
 
+pub fn with_inquiries(inquiries: [Inquiry]) -> Agent {
+  save_inquiries(inquiries)
   restarted(june(1))
 }
 
-pub fn with_sample() -> Agent {
+pub fn write_sample() {
   for (name, contents) in sample { Fs.files["desk/{name}"] = contents }
+}
+
+pub fn with_sample() -> Agent {
+  write_sample()
   restarted(june(1))
 }
 
@@ -55,14 +62,17 @@ pub fn with_shah_wedding() -> Agent {
 }
 
 pub fn with_full_saturday() -> Agent {
-  _ = with_sample()
-  Fs.files["desk/stays.csv"].extend("Harbor,2027-06-12,1,77\n")
+  write_sample()
+  add_stay("Harbor,2027-06-12,1,77")
   restarted(june(1))
 }
 
+// Replaces all the rows of stays.csv.
 pub fn write_stays(rows: Str) {
   Fs.files["desk/stays.csv"] = fixtures.inn_and_lodge(rows).stays.bytes
 }
+
+pub fn add_stay(row: Str) { Fs.files["desk/stays.csv"].extend("{row}\n") }
 
 pub type Tampering = blank_line | same_size | bad_row | not_text | removed
 
