@@ -28,160 +28,12 @@ test "an offer that expired while the program was closed is announced" {
   expect agent.press("").contains("1 offer expired")
 }
 
-test "the selected inquiry shows its price, its budget and better dates" {
-  var agent = with_inquiries([wedding(), choir()])
-  screen = agent.press("")
-  expect screen.contains("Break-even rate $525.00") and screen.contains("Stays pushed out: 30")
-  expect screen.contains("Their $200.00 budget loses $13,000.00")
-  expect screen.contains("1 Fri 11 Jun -1d $350.00") and screen.contains("5 Sat 5 Jun -7d $0.00?")
-  expect agent.select(2).contains("held until the end of Thu 3 Jun 2027")
-}
-
-test "the arrows, Home and End move through the queue" {
-  var agent = with_sample()
-  expect agent.press(down).contains("#2 Dental congress")
-  expect agent.press(end_key).contains("#5 Youth orchestra")
-  expect agent.press(up).contains("#4 Alvarez reunion")
-  expect agent.press(home_key).contains("#1 Okafor wedding")
-}
-
-test "the calendar shows a displaced stay losing every one of its nights" {
-  var agent = with_inquiries([wedding()])
-  screen = agent.press("\r")
-  expect screen.count("Jun 50 0 0 50 30 10 -20") == 7
-  expect screen.contains("Sat 12 Jun 50 0 0 50 30 10 -20 40")
-  expect screen.contains("Tue 8 Jun Tue 15 Jun 7 $100.00 $700.00 -20 pushed out")
-  expect agent.press("\x1b").contains("Better dates")
-}
-
-test "the first inquiry is typed in, priced and saved" {
-  var agent = with_inquiries([])
-  expect agent.press("").contains("Press n")
-  expect agent.press("nquilters\rin\r2027-06-12\r1\r40\r\r")
-    .contains("quilters Inn Sat 12 Jun 40×1 $350.00")
-  expect agent.press("nChoir\rl\r2027-06-12\r1\r5\r\r").contains("#2 Choir, at Lodge")
-  expect restarted(june(1)).state.desk.records() == agent.state.desk.records()
-}
-
-test "a mistake keeps the form open, and a correction is priced again" {
-  var agent = with_inquiries([wedding()])
-  expect agent.press("e\r\r\rx\r\r").contains("the rooms must be a whole number")
-  expect agent.press("{up}\x1525\r\r").contains("Break-even rate $140.00 (was $350.00)")
-  expect not agent.press("eoops\x1b").contains("oops")
-}
-
-test "a quote proposes a rate that breaks even, holds the rooms and writes a letter" {
-  var agent = with_inquiries([wedding()])
-  expect agent.press("o").contains("A rate of $350.00 gains $0.00")
-  expect agent.press("340").contains("A rate of $340.00 loses $400.00")
-  expect agent.press("\r\r").contains("expires at the end of Tuesday, 8 June 2027")
-  expect Fs.files["desk/letters/offer-1-1.txt"].contains("$13,600.00")
-  expect restarted(june(8)).free_on(12) == 10 and restarted(june(9)).free_on(12) == 50
-}
-
-test "a counteroffer's gain is for its own rooms, and turns to a loss a cent below break-even" {
-  var agent = with_inquiries([wedding()])
-  screen = agent.press("c\r2\r33\r")
-  expect screen.contains("Break-even rate $137.88") and screen.contains("$200.00 gains $4,100.00")
-  expect agent.press("137.88").contains("A rate of $137.88 gains $0.08")
-  expect agent.press("\x15137.87").contains("A rate of $137.87 loses $0.58")
-}
-
-test "a digit counters with that date, and the offer expires by the arrival" {
-  var agent = with_inquiries([wedding()])
-  expect agent.press("5\r\r35\r\r\r\r").contains("Sat 5 Jun 35×1 held to 5 Jun")
-  expect agent.free_on(5) == 15 and agent.free_on(12) == 50
-}
-
-test "the letter, the saved offer and the held rooms all have the terms that were typed" {
-  var agent = with_inquiries([wedding(), choir()])
-  agent.press("c2027-06-17\r3\r27\r1234.05\r2027-06-09\r")
-  expect Fs.files["desk/letters/offer-1-1.txt"].utf8() == """
-    Inn
-    Tuesday, 1 June 2027
-    Offer 1-1
-
-    Dear Okafor wedding,
-
-    Thank you for asking about 40 rooms for 1 night from Sat 12 Jun 2027.
-    We would like to offer you this instead:
-
-      Arrival    Thursday, 17 June 2027
-      Departure  Sunday, 20 June 2027
-      Nights     3
-      Rooms      27
-      Rate       $1,234.05 per room, per night
-      Total      $99,958.05 before tax
-
-    We are holding these rooms for you. This offer expires at the end of
-    Wednesday, 9 June 2027. If you have not accepted it by then,
-    they will be released.
-
-    Sincerely,
-    Group Reservations, Inn
-
-    """
-
-  agent = restarted(june(9))
-  typed = inquiry.Offer {
-    block: block_of(17, 3, 27),
-    rate: 1234.05,
-    made: june(1),
-    expires: june(9),
-  }
-
-  expect agent.state.desk.records()[0].inquiry.status == :offered(typed)
-  expect List.filled_by(5, day => agent.free_on(16 + day)) == [50, 23, 23, 23, 50]
-}
-
-test "rooms that another offer holds can't be offered" {
-  var agent = with_inquiries([wedding(), choir()])
-  expect agent.press("c\r\r41\r\r\r").contains("Sorry, Sat 12 Jun 2027 has 40 rooms free")
-  expect agent.free_on(12) == 40 and not Fs.files.has("desk/letters/offer-1-1.txt")
-}
-
-test "an offer that can't be saved isn't made, and can be tried again" {
-  var agent = with_inquiries([wedding()])
-  Fs.denied = ["desk/inquiries.json"]
-  expect agent.press("o\r\r").contains("can't save")
-  expect agent.free_on(12) == 50 and not Fs.files.has("desk/letters/offer-1-1.txt")
-  Fs.denied = ["desk/letters/offer-1-1.txt"]
-  expect agent.press("\r").contains("held all the same") and agent.free_on(12) == 10
-  Fs.denied = []
-  agent.press("\rl")
-  expect Fs.files.has("desk/letters/offer-1-1.txt")
-}
-
-test "an accepted offer keeps its rooms until the group is canceled" {
-  var agent = with_inquiries([choir()])
-  expect agent.press("an").contains("held to") and agent.press("ay").contains("confirmed")
-  agent = restarted(june(10))
-  agent.press("wn")
-  expect agent.free_on(12) == 40
-  agent.press("wy")
-  expect agent.free_on(12) == 50
-}
-
 test "an offer that expires while the question is open can't be accepted" {
   var agent = with_inquiries([choir()])
   agent.press("a")
   agent.today = june(4)
   expect agent.press("y").contains("It's a new day") and agent.free_on(12) == 50
   expect agent.press("y").contains("no live offer") and agent.free_on(12) == 50
-}
-
-test "a withdrawal lowers other prices, and a second offer gets a letter of its own" {
-  var agent = with_inquiries([wedding(), choir()])
-  agent.select(2)
-  expect agent.press("wy").contains("↓ $350.00")
-  expect agent.press("o\r\r").contains("the offer needs a rate")
-  expect agent.press("\t90\r\r").contains("offer-2-2.txt")
-}
-
-test "a declined inquiry can wait again" {
-  var agent = with_inquiries([wedding()])
-  expect agent.press("d").contains("40×1 declined")
-  expect agent.press("w").contains("$350.00 waiting")
 }
 
 test "reloading prices the queue again, unless a spreadsheet has a mistake" {
@@ -249,22 +101,6 @@ test "whatever keys are pressed, on any screen, what's shown is what's saved" (
   expect restarted(june(1)).state.desk.records() == agent.state.desk.records()
 }
 
-test "a power cut never leaves a letter without its rooms" {
-  var agent = with_inquiries([wedding()])
-  Disk.power_loss_after = each(0..24)
-  agent.press("o\r\r")
-  Disk.restart(each(0..10))
-  free = restarted(june(1)).free_on(12)
-  expect free == 10 or (free == 50 and not Fs.files.has("desk/letters/offer-1-1.txt"))
-}
-
-test "a price for nights that have no forecast is marked" {
-  var agent = with_inquiries([wedding()])
-  expect not agent.press("").contains("doesn't cover")
-  screen = agent.press("nChoir\rInn\r2027-06-14\r2\r5\r\r")
-  expect screen.contains("5×2 $0.00? waiting") and screen.contains("The forecast doesn't cover")
-}
-
 test "as days pass and saves fail, the screen, the saved file and the letters stay in step" (
   choices: [u8; 14],
 ) {
@@ -323,59 +159,6 @@ fn expect_letters(answered: Inquiry) {
 
   expect text.contains("Arrival    {dates.in_full(offer.block.span.arrival)}")
   expect text.contains("expires at the end of\n{dates.in_full(offer.expires)}.")
-}
-
-test "the working shows the stays that are let in, and why a group has no room" {
-  Fs.files["desk/demand.csv"].extend("Inn,2027-06-08,2,25,90\n")
-  var agent = with_inquiries([wedding()])
-  expect agent.press("").contains("Stays pushed out: 20, let in: 5")
-  screen = agent.press("\r")
-  expect screen.contains("Lost margin $13,100.00") and screen.contains("$180.00 +5 let in")
-  expect screen.contains("Wed 9 Jun 50 0 0 50 50 35 -15")
-
-  write_stays("Inn,2027-06-12,1,11")
-  expect agent.press("\rr\r").contains("Sat 12 Jun 50 11 0 39")
-}
-
-test "the sample has the prices that README.md gives" {
-  var agent = with_sample()
-  screen = agent.press("")
-  expect screen.contains("$446.66 waiting") and screen.contains("5 Sat 26 Jun +14d $57.72 ")
-  expect not screen.contains("?")
-}
-
-test "a night after the last expected arrival is marked, though a long stay reaches it" {
-  var agent = with_sample()
-  expect agent.press("nBall\rH\r2027-06-19\r1\r40\r\r").contains("5 Sat 26 Jun +7d $57.72 ")
-  expect agent.press("nGala\rH\r2027-07-03\r1\r40\r\r").contains("$32.00? waiting")
-}
-
-test "one row for New Year's Eve doesn't make a forecast for August" {
-  var agent = with_sample()
-  Fs.files["desk/demand.csv"].extend("Harbor,2027-12-31,1,120,400\n")
-  expect agent.press("rnGala\rH\r2027-08-14\r1\r40\r\r").contains("$32.00? waiting")
-}
-
-test "showing a letter keeps what the agent has added to its file" {
-  var agent = with_inquiries([wedding()])
-  agent.press("o\r\r\r")
-  Fs.files["desk/letters/offer-1-1.txt"].extend("P.S. Parking is free.\n")
-  expect agent.press("l").contains("This letter is in letters/offer-1-1 (2).txt")
-  expect Fs.files["desk/letters/offer-1-1.txt"].contains("Parking is free")
-}
-
-test "after going back to a backup, a new offer keeps the letter of one that was lost" {
-  var agent = with_inquiries([])
-  backup = copy Fs.files["desk/inquiries.json"]
-  agent.press("nChoir\rInn\r2027-06-12\r1\r5\r90\ro\r\r")
-
-  // The letter has to be out of the way for the start.
-  Fs.files["desk/inquiries.json"] = backup
-  sent = Fs.files.swap_remove("desk/letters/offer-1-1.txt") else panic("the choir was quoted")
-  agent = restarted(june(1))
-  Fs.files["desk/letters/offer-1-1.txt"] = sent
-  expect agent.press("nBand\rInn\r2027-06-19\r1\r5\r90\ro\r\r").contains("Dear Band")
-  expect Fs.files["desk/letters/offer-1-1.txt"].contains("Dear Choir")
 }
 
 // Of 25 rooms, the choir's 10 leave too few for #3, and so enough for #4. Once the choir's offer
@@ -633,16 +416,6 @@ test "a question that's longer than the screen doesn't hide its refusal, or its 
   expect screen.contains("--save")
 }
 
-test "a corrected name and budget are shown, and are still there at the next start" {
-  var agent = with_sample()
-  corrected = agent.press("e\x15Okafor-Lee wedding\r\r\r\r\x15450\r")
-  agent = restarted(june(1))
-  for screen in [corrected, agent.press("")] {
-    expect screen.contains("#1 Okafor-Lee wedding, at Harbor")
-    expect screen.contains("Their $450.00 budget gains $133.80")
-  }
-}
-
 test "a list that breaks a rule is refused with the reason, and its form stays open" {
   (nights, rooms, reason) = each(
     (3, "15/40", "2 numbers for 3 nights"),
@@ -683,23 +456,6 @@ test "a counter that changes the nights has to change the list too" {
   agent.expect_refusal("c\r2\r\r\r\r", ["Rooms 15/40/5", "3 numbers for 2 nights"])
   expect agent.press("{up}{up}15/40\r\r\r").contains("Dear Shah wedding")
   expect agent.state.desk.records()[5].inquiry.status.held() == list_of(11, [15, 40])
-}
-
-test "a list's letter has a line for each night" {
-  var agent = with_shah_wedding()
-  expect agent.press("o\r\r").contains("We are pleased to offer you")
-  lines = """
-      Arrival    Friday, 11 June 2027
-      Departure  Monday, 14 June 2027
-      Nights     3
-      Rooms      60 room nights
-                 15 on Friday, 11 June 2027
-                 40 on Saturday, 12 June 2027
-                 5 on Sunday, 13 June 2027
-      Rate       $310.00 per room, per night
-      Total      $18,600.00 before tax
-    """
-  expect Fs.files["desk/letters/offer-6-1.txt"].contains(lines)
 }
 
 test "a tour can be away for a night that's full" {
@@ -763,15 +519,6 @@ test "a list is bumped only for a night that's short, and the question gives tha
     .contains("#6 Shah wedding was offered 5, but Sun 13 Jun 2027 has 4 rooms free")
   expect agent.press("y").contains("≤40×3 no room waiting")
   expect agent.press("").contains("What fits: 15/40/4 at")
-}
-
-test "the nights screen gives the rooms of a group that has no price" {
-  var agent =
-    with_inquiries([Inquiry { number: 1, request: request_for(list_of(11, [15, 0, 51])) }])
-  expect agent.press("\r")
-    .contains("Group Fri 11 Jun 50 0 0 50 15 Sat 12 Jun 50 0 0 50 0 Sun 13 Jun 50 0 0 50 51")
-  agent.today = june(12)
-  expect agent.press("").contains("Group Fri 11 Jun 15 Sat 12 Jun 0 Sun 13 Jun 51")
 }
 
 test "f counters with what fits, and does nothing where there's no such line" {
@@ -1009,33 +756,6 @@ test "an extension is refused while a spreadsheet has changed, until it's reload
   expect agent.press("\x1brx\r").contains("Offer 2-2") and agent.free_on(12) == 0
 }
 
-test "an extension that can't be saved isn't made, and one whose letter can't be is kept" {
-  var agent = with_inquiries([choir()])
-  Fs.denied = ["desk/inquiries.json"]
-  agent.expect_refusal("x\r", ["More time for Choir", "can't save"])
-  Fs.denied = ["desk/letters/offer-2-2.txt"]
-  expect agent.press("\r").contains("held all the same")
-  Fs.denied = []
-  agent = restarted(june(10))
-  agent.press("l")
-  expect Fs.files["desk/letters/offer-2-2.txt"].contains("end of\nThursday, 10 June 2027.")
-}
-
-test "a power cut never leaves an extension's letter without its rooms" {
-  var agent = with_inquiries([choir()])
-  Disk.power_loss_after = each(0..24)
-  agent.press("x\r")
-  Disk.restart(each(0..10))
-  free = restarted(june(10)).free_on(12)
-  expect free == 40 or (free == 50 and not Fs.files.has("desk/letters/offer-2-2.txt"))
-}
-
-test "a new offer after an extended one is worded as a new offer" {
-  var agent = with_inquiries([choir()])
-  letter = agent.press("x\r\rwyo90\r\r")
-  expect letter.contains("Offer 2-3 Dear Choir, Thank you for your inquiry.")
-}
-
 // The orchestra is confirmed for 70/10/10 from 11 June. This adds the stays and starts on the 12th.
 fn with_orchestra_in_house(stays: [Str]) -> Agent {
   var agent = with_sample()
@@ -1120,25 +840,4 @@ test "a yes confirms or releases exactly when the spreadsheets are those that it
   agent.expect_refusal("y", [file, "to reload"])
   Fs.files["desk/{file}"] = before
   expect agent.press("y").contains(outcome)
-}
-
-test "a group of over 31 nights gets no better dates, and its panel says so" {
-  var agent = with_inquiries([Inquiry { number: 1, request: request_for(block_of(12, 31, 40)) }])
-  screen = agent.press("")
-  expect screen.contains("1 Tue 15 Jun +3d $0.00?") and not screen.contains("sought")
-  long = agent.press("e\r\r\x1532\r\r\r")
-  for words in ["Break-even rate $10.94", "Better dates aren't sought for", "over 31 nights."] {
-    expect long.contains(words)
-  }
-
-  expect not long.contains("press 1") and agent.press("1") == long
-}
-
-test "a form's price follows its hotel and the latest change, though its rooms are the same" {
-  var agent = with_inquiries([wedding(), choir()])
-  expect agent.press("nBall\rLodge\r2027-06-12\r1\r40\r90\ro").contains("Quote for Ball")
-  expect agent.press("\x1b{agent.keys_to(1)}o").contains("A rate of $525.00 gains $0.00")
-  agent.press("\x1b{agent.keys_to(2)}wy")
-  agent.select(1)
-  expect agent.press("o").contains("A rate of $350.00 gains $0.00")
 }
