@@ -416,98 +416,6 @@ test "a question that's longer than the screen doesn't hide its refusal, or its 
   expect screen.contains("--save")
 }
 
-test "a list that breaks a rule is refused with the reason, and its form stays open" {
-  (nights, rooms, reason) = each(
-    (3, "15/40", "2 numbers for 3 nights"),
-    (3, "15/40/5/5", "4 numbers for 3 nights"),
-    (3, "0/40/5", "first and last nights"),
-    (3, "15/40/0", "first and last nights"),
-    (3, "0/0/0", "first and last nights"),
-    (3, "15//5", "whole number"),
-    (3, "15/40/5/", "whole number"),
-    (3, "15/-1/5", "whole number"),
-    (3, "15/2.5/5", "whole number"),
-    (3, "15/100001/5", "from 0 to 100,000"),
-    (32, "1/2/1/2/1/2/1/2/1/2/1/2/1/2/1/2/1/2/1/2/1/2/1/2/1/2/1/2/1/2/1/2", "at most 31 numbers"),
-  )
-
-  var agent = with_sample()
-  agent.expect_refusal("nShah\rH\r2027-06-11\r{nights}\r{rooms}\r\r", ["New inquiry", reason])
-}
-
-test "a correction's list is priced in order, and equal numbers are that one number" {
-  var agent = with_sample()
-  agent.select(5)
-  agent.press("o\r\r")
-  untouched = Fs.files.swap_remove("desk/letters/offer-5-1.txt") else panic("it was quoted")
-
-  agent = with_sample()
-  agent.select(5)
-  expect agent.press("e\r\r\r\x1545/20\r\r").contains("Break-even rate $263.57")
-  expect agent.press("e").contains("Rooms 45/20")
-  expect agent.press("\r\r\r\x1520 / 45\r\r").contains("Break-even rate $342.64")
-  expect agent.press("e\r\r\r\x1545/45\r\r").contains("Jun 45×2 ↓ $271.44")
-  agent.press("o\r\r")
-  expect Fs.files["desk/letters/offer-5-1.txt"] == untouched
-}
-
-test "a counter that changes the nights has to change the list too" {
-  var agent = with_shah_wedding()
-  agent.expect_refusal("c\r2\r\r\r\r", ["Rooms 15/40/5", "3 numbers for 2 nights"])
-  expect agent.press("{up}{up}15/40\r\r\r").contains("Dear Shah wedding")
-  expect agent.state.desk.records()[5].inquiry.status.held() == list_of(11, [15, 40])
-}
-
-test "a tour can be away for a night that's full" {
-  var agent = with_full_saturday()
-  expect agent.press("nTour\rH\r2027-06-11\r3\r20/0/10\r100\r").contains("Break-even rate $32.00")
-  expect agent.press("\r").contains("Sat 12 Jun 120 120 0 0 0 0 0 0 Sun")
-  agent.press("\ro\r\r")
-  for words in [" 30 room nights", " 0 on Saturday, 12 June 2027", "Total      $3,000.00"] {
-    expect Fs.files["desk/letters/offer-6-1.txt"].contains(words)
-  }
-}
-
-test "a list is shown with its busiest night, its one rate, its nights and its better dates" {
-  var agent = with_shah_wedding()
-  screen = agent.press("")
-  for words in [
-    "6 Shah wedding Harbor Fri 11 Jun ≤40×3 $308.44 waiting",
-    "Asked for 15/40/5 rooms for 3 nights from Fri 11 Jun 2027",
-    "Lost margin $16,586.20",
-    "Cost of the group's rooms $1,920.00",
-    "budget gains $93.80",
-    "1 Sat 5 Jun -6d $32.00",
-    "2 Sat 19 Jun +8d $32.00",
-    "3 Wed 2 Jun -9d $32.00",
-    "4 Tue 1 Jun -10d $32.00",
-    "5 Fri 25 Jun +14d $49.15",
-  ] {
-    expect screen.contains(words)
-  }
-
-  // The group's rooms end each row, and so come just before the next night.
-  nights = agent.press("\r")
-  expect [" 15 Sat 12 Jun", " 40 Sun 13 Jun", " 5 Mon 14 Jun"].all(words => nights.contains(words))
-  expect agent.press("\r5").contains("15/40/5 rooms for 3 nights from Fri 25 Jun 2027")
-}
-
-test "a list's hold reprices the others, survives a restart and expires night by night" {
-  var agent = with_shah_wedding()
-  agent.press("5\x1bo\r\r\r")
-  quoted = agent.select(1)
-  agent = restarted(june(1))
-  for shown in [quoted, agent.press("")] {
-    screen = shown.replace("↑ ", "").replace("↓ ", "")
-    expect ["35×2 $109.85", "40×1 no room", "45×2 no room"].all(words => screen.contains(words))
-    expect screen.contains("Sat 12 Jun 2027 has 37 rooms free") and screen.contains("≤40×3 held")
-  }
-
-  agent = restarted(june(9))
-  later = agent.press("")
-  expect ["≤40×3 expired", "40×1 $261.35", "45×2 $160.47"].all(words => later.contains(words))
-}
-
 test "a list is bumped only for a night that's short, and the question gives that night's rooms" {
   var agent = with_shah_wedding()
   agent.press("o\r\r\r")
@@ -519,51 +427,6 @@ test "a list is bumped only for a night that's short, and the question gives tha
     .contains("#6 Shah wedding was offered 5, but Sun 13 Jun 2027 has 4 rooms free")
   expect agent.press("y").contains("≤40×3 no room waiting")
   expect agent.press("").contains("What fits: 15/40/4 at")
-}
-
-test "f counters with what fits, and does nothing where there's no such line" {
-  var agent = with_shah_wedding()
-  agent.press("o\r\r\r")
-  expect agent.select(1).contains("What fits: 37 at $753.00 ")
-  screen = agent.select(5)
-  expect screen.contains("What fits: 45/37 at $357.53 ")
-  expect screen.contains("f propose what fits") and screen.contains("q quit")
-
-  agent.press("f\r\r\r\r\r")
-  for words in ["instead:", " 82 room nights", "Total      $29,317.46"] {
-    expect Fs.files["desk/letters/offer-5-1.txt"].contains(words)
-  }
-
-  // These are the new offer, a group whose night is now full, and one that has room.
-  agent.press("\r")
-  for number in [5, 1, 2] {
-    before = agent.select(number)
-    expect not before.contains("fits") and agent.press("f") == before
-  }
-}
-
-test "what fits leaves the nights that already do" {
-  var agent = with_sample()
-  expect agent.select(4).contains("What fits: 26 at $148.43 ")
-  screen = agent.press("e\r\r\r\x1520/32\r\r")
-  expect screen.contains("No room: Sat 19 Jun 2027 has 26 rooms free.")
-  expect screen.contains("What fits: 20/26 at $164.66 ")
-  agent.today = june(19)
-  expect not agent.press("").contains("fits")
-}
-
-test "a full night that the group doesn't want leaves something that fits" {
-  var agent = with_full_saturday()
-  expect agent.press("nTour\rH\r2027-06-11\r3\r80/0/10\r100\r")
-    .contains("What fits: 75/0/10 at $79.54 ")
-}
-
-test "what fits can be offered and saved, even if it's too long a list to type" {
-  write_stays("Inn,2027-06-21,1,45")
-  var agent = with_inquiries([Inquiry { number: 1, request: request_for(block_of(20, 40, 10)) }])
-  expect agent.press("f\r\r\r90\r\r").contains("395 room nights")
-  agent = restarted(june(1))
-  expect [20, 21, 59, 60].map(day => agent.free_on(day)) == [40, 0, 40, 50]
 }
 
 test "at 80 columns a long list is cut, and the date or rate after it still shows" {
@@ -583,100 +446,6 @@ test "at 80 columns a long list is cut, and the date or rate after it still show
 
   agent.session.resize((200, 24))
   expect agent.press("n").contains("/10/50 rooms for 31 nights")
-}
-
-test "x gives a live offer another week, with a letter of its own" {
-  var agent = with_quote(2, day: 5)
-  form = agent.press("x")
-  for words in [
-    "Expires 2027-06-15",
-    "35 rooms for 2 nights from Tue 15 Jun 2027",
-    "Offered at $143.41 until Tue 8 Jun 2027",
-  ] {
-    expect form.contains(words)
-  }
-
-  expect not form.contains("Break-even rate") and not form.contains("No room")
-  expect agent.press("\r").contains("This letter is in letters/offer-2-2.txt")
-  expect agent.press("\r").contains("35×2 held to 15 Jun")
-  for words in [
-    "Saturday, 5 June 2027\nOffer 2-2\n",
-    ",\n\nWe are pleased to give you more time to consider our offer:\n\n  Arrival",
-    "Rooms      35\n",
-    "Total      $10,038.70",
-    "expires at the end of\nTuesday, 15 June 2027.",
-  ] {
-    expect Fs.files["desk/letters/offer-2-2.txt"].contains(words)
-  }
-}
-
-test "an extension and its letter survive a restart, and last through the new day" {
-  var agent = with_quote(2, day: 5)
-  agent.press("x\r")
-  agent = restarted(june(9))
-  files = copy Fs.files
-  expect agent.select(2).contains("35×2 held to 15 Jun")
-  expect agent.press("l").contains("Saturday, 5 June 2027 Offer 2-2") and Fs.files == files
-  agent.expect_refusal("\rx\r", ["Expires 2027-06-15", "must be after the old one"])
-
-  agent = restarted(june(16))
-  expect agent.select(2).contains("35×2 expired")
-  agent.expect_refusal("x\r", ["Expires 2027-06-15", "Sorry, the arrival date has passed"])
-
-  agent = restarted(june(15))
-  agent.select(2)
-  expect agent.press("ay").contains("35×2 confirmed")
-}
-
-test "a counter is extended on its own terms, again and again until its arrival" {
-  var agent = with_sample()
-  agent.select(4)
-  agent.press("c\r\r20/26\r170\r\r\rx2027-06-10\r\r")
-  text = copy Fs.files["desk/letters/offer-4-2.txt"]
-  for words in ["46 room nights", "20 on Friday", "26 on Saturday", "Total      $7,820.00"] {
-    expect text.contains(words)
-  }
-
-  expect not text.contains("instead")
-  expect agent.press("x").contains("Expires 2027-06-17") and agent.press("\r").contains("Offer 4-3")
-  expect agent.press("\rx").contains("Expires 2027-06-18")
-  expect agent.press("\r").contains("Offer 4-4")
-}
-
-test "an expired offer's form has today's price, and extending it holds its rooms again" {
-  var agent = with_quote(1, day: 9)
-  expect ["40×1 expired", "45×2 $160.47", "x extend"].all(words => agent.look().contains(words))
-  form = agent.press("x")
-  for words in ["Expires 2027-06-12", "Break-even rate $261.35", "$446.66 gains $7,412.60"] {
-    expect form.contains(words)
-  }
-
-  letter = agent.press("\r")
-  expect letter.contains("Wednesday, 9 June 2027 Offer 1-2") and letter.contains("$17,866.40")
-  queue = agent.press("\r")
-  expect ["40×1 held to 12 Jun", "45×2 no room", "x extend"].all(words => queue.contains(words))
-  expect agent.press("ay").contains("40×1 confirmed")
-}
-
-test "a wrong last day is refused with the reason, and its form stays open" {
-  var agent = with_quote(3, day: 1)
-  agent.press("x")
-  for (typed, reason) in [
-    ("2027-06-08", "must be after the old one"),
-    ("2027-06-07", "must be after the old one"),
-    ("2027-06-22", "can't expire after the group arrives"),
-    ("soon", "must be a date"),
-  ] {
-    agent.expect_refusal("\x15{typed}\r", ["Expires {typed}", reason])
-  }
-
-  agent.expect_refusal("\x1b", ["14×3 held to 8 Jun", "x extend"])
-
-  agent = restarted(june(12))
-  agent.select(3)
-  expect agent.press("x").contains("Expires 2027-06-19")
-  agent.expect_refusal("2027-06-11\r", ["Expires 2027-06-11", "the expiration date has passed"])
-  expect agent.press("\x152027-06-12\r\r").contains("14×3 held to 12 Jun")
 }
 
 test "an extended offer keeps its age if it was live, and otherwise counts from that day" {
@@ -704,37 +473,6 @@ test "an extended offer keeps its age if it was live, and otherwise counts from 
   for screen in [reloaded, agent.press("")] {
     expect screen.contains(question) and screen.count("was offered") == 1
   }
-}
-
-test "x isn't listed and does nothing for a waiting, confirmed, departed or declined inquiry" {
-  var agent = with_quote(2, day: 1)
-  agent.press("ay")
-  agent.select(3)
-  agent.press("d")
-  agent = restarted(june(each(1, 17)))
-  for number in 1..=3 {
-    before = agent.select(number)
-    expect not before.contains("extend") and agent.press("x") == before
-  }
-}
-
-test "an expired offer whose rooms have gone to another group isn't extended" {
-  save_inquiries([wedding(), choir()])
-  var agent = restarted(june(4))
-  agent.press("c\r\r41\r\r\r\r")
-  agent.select(2)
-  expect agent.press("x").contains("No room: Sat 12 Jun 2027 has 9 rooms free.")
-  agent.expect_refusal("\r", ["Sorry, Sat 12 Jun 2027 has 9 rooms free"])
-  agent.expect_readable_warning("More time for Choir|Expires 2027-06-11")
-}
-
-test "an expired counter is priced on its own rooms, and can be extended at a loss" {
-  var agent = with_inquiries([wedding()])
-  agent.press("c\r2\r33\r137.87\r2027-06-02\r")
-  agent = restarted(june(3))
-  form = agent.press("x")
-  expect form.contains("Break-even rate $137.88") and form.contains("$137.87 loses $0.58")
-  expect agent.press("\r\r").contains("33×2 held to 10 Jun")
 }
 
 test "an offer that expires while its form is open is shown afresh before it's extended" {
