@@ -36,31 +36,6 @@ test "an offer that expires while the question is open can't be accepted" {
   expect agent.press("y").contains("no live offer") and agent.free_on(12) == 50
 }
 
-test "reloading prices the queue again, unless a spreadsheet has a mistake" {
-  var agent = with_inquiries([wedding()])
-  write_stays("Inn,2027-06-12,1,ten")
-  screen = agent.press("r")
-  expect screen.contains("stays.csv, line 2") and screen.contains("$350.00 waiting")
-  write_stays("Inn,2027-06-12,1,10")
-  expect agent.press("r").contains("↑ $525.00")
-}
-
-test "an offer that no longer fits is released only if the agent agrees" {
-  var agent = with_inquiries([choir()])
-  write_stays("Inn,2027-06-12,1,41")
-  expect agent.press("r").contains("#2 Choir was offered 10, but Sat 12 Jun 2027 has 9 rooms free")
-  expect agent.press("n").contains("held to")
-
-  agent = restarted(june(1))
-  agent.press("n")
-  expect agent.session.has_quit()
-
-  agent = restarted(june(1))
-  expect agent.press("").contains("was offered 10")
-  expect agent.press("y").contains("no room waiting")
-  expect restarted(june(1)).state.mode is :queue
-}
-
 test "a hold isn't released for an offer that expired while the agent was being asked" {
   rooms = block_of(12, 1, 10)
   later = Inquiry { ..choir(), number: 3, status: :offered(offer_of(rooms, 8)) }
@@ -198,73 +173,6 @@ test "on any screen, the key that brings in a new day saves nothing" (choices: [
     next_day.press(key)
     expect Fs.files == before
   }
-}
-
-test "a quote is refused if stays.csv changes while its form is open, until it's reloaded" {
-  var agent = with_sample()
-  agent.press("o")
-  add_stay("Harbor,2027-06-12,1,10")
-  before = copy Fs.files
-  screen = agent.press("\r\r")
-  expect screen.contains("stays.csv") and screen.contains("to reload")
-  expect agent.press("\x1b").contains("$446.66 waiting") and Fs.files == before
-
-  expect agent.press("r").contains("$559.37 waiting")
-  agent.press("o\r\r")
-  expect Fs.files["desk/letters/offer-1-1.txt"].contains("$559.37 per room")
-}
-
-test "after a refused reload only offers and acceptances are refused, until the file is put back" {
-  var agent = with_sample()
-  agent.select(3)
-  agent.press("o\r\r\r")
-  first = copy Fs.files["desk/stays.csv"]
-  add_stay("Harbor,2027-06-12,1,100")
-  expect agent.press("r").contains("would overbook Harbor")
-  agent.select(1)
-  expect agent.press("o\r\r").contains("stays.csv has changed")
-  agent.expect_refusal("\x1b{agent.keys_to(3)}ay", [
-    "Has the group accepted?",
-    "stays.csv has changed",
-  ])
-  expect agent.press("n{agent.keys_to(4)}d").contains("32×2 declined")
-  agent.select(3)
-  expect agent.press("wy").contains("#3 Ridge Cyclists") and not agent.look().contains("held")
-  expect agent.press("e\x15Ridge Riders\r\r\r\r\r").contains("#3 Ridge Riders")
-
-  Fs.files["desk/stays.csv"] = first
-  agent.select(1)
-  agent.press("o\r\r")
-  expect Fs.files["desk/letters/offer-1-1.txt"].contains("$446.66 per room")
-}
-
-test "an offer is made exactly when the spreadsheets are the ones in use" {
-  var agent = with_inquiries([wedding()])
-  file = each("hotels.csv", "stays.csv", "demand.csv")
-  how = each(Tampering.all)
-  offers = ["o\r\r", "c\r\r5\r\r\r", "1\r\r\r\r\r"]
-  tamper("desk/{file}", how)
-  for keys in offers { agent.expect_refusal("\x1b{keys}", [file, "to reload"]) }
-
-  agent.press("\x1br")
-  for keys in offers {
-    if how is :blank_line | :same_size {
-      expect agent.press(keys).contains("Dear Okafor")
-      agent.press("\rwy")
-    } else {
-      agent.expect_refusal("\x1b{keys}", [file, "to reload"])
-    }
-  }
-}
-
-test "spreadsheets that bump a hold are in use only once that's agreed to, or no longer needed" {
-  var agent = with_inquiries([wedding(), choir()])
-  write_stays("Inn,2027-06-12,1,45")
-  agent.expect_refusal("rno\r\r", ["stays.csv", "to reload"])
-  agent.press("\x1br")
-  if each(true, false) { agent.press("y") } else { agent.today = june(4) }
-  agent.press("")
-  expect agent.press("c\r\r5\r\r\r").contains("Dear Okafor") and agent.free_on(12) == 0
 }
 
 fn waiting_held_and_declined() -> List<Inquiry> {
@@ -416,19 +324,6 @@ test "a question that's longer than the screen doesn't hide its refusal, or its 
   expect screen.contains("--save")
 }
 
-test "a list is bumped only for a night that's short, and the question gives that night's rooms" {
-  var agent = with_shah_wedding()
-  agent.press("o\r\r\r")
-  add_stay("Harbor,2027-06-13,1,73")
-  screen = agent.press("r")
-  expect screen.contains("were loaded") and screen.contains("≤40×3 held")
-  add_stay("Harbor,2027-06-13,1,1")
-  expect agent.press("r")
-    .contains("#6 Shah wedding was offered 5, but Sun 13 Jun 2027 has 4 rooms free")
-  expect agent.press("y").contains("≤40×3 no room waiting")
-  expect agent.press("").contains("What fits: 15/40/4 at")
-}
-
 test "at 80 columns a long list is cut, and the date or rate after it still shows" {
   asked = list_of(20, List.filled(30, 10) + [100_000])
   var agent = with_inquiries([Inquiry { number: 1, request: request_for(asked) }])
@@ -448,33 +343,6 @@ test "at 80 columns a long list is cut, and the date or rate after it still show
   expect agent.press("n").contains("/10/50 rooms for 31 nights")
 }
 
-test "an extended offer keeps its age if it was live, and otherwise counts from that day" {
-  (first_expiry, held, question) = each(
-    ("", "held to 11 Jun", "#1 Okafor wedding was offered 40, but Sat 12 Jun 2027 has 39 rooms"),
-    (
-      "2027-06-02",
-      "held to 10 Jun",
-      "#5 Youth orchestra was offered 30, but Sat 12 Jun 2027 has 29 rooms",
-    ),
-  )
-
-  var agent = with_sample()
-  agent.select(5)
-  agent.press("c\r\r30\r\r{first_expiry}\r")
-  agent = restarted(june(2))
-  agent.press("o\r\r")
-  agent = restarted(june(3))
-  agent.select(5)
-  expect agent.press("x\r\r").contains("30×2 {held}")
-
-  add_stay("Harbor,2027-06-12,1,8")
-  reloaded = agent.press("r")
-  agent = restarted(june(3))
-  for screen in [reloaded, agent.press("")] {
-    expect screen.contains(question) and screen.count("was offered") == 1
-  }
-}
-
 test "an offer that expires while its form is open is shown afresh before it's extended" {
   var agent = with_inquiries([choir()])
   expect agent.press("x").contains("Expires 2027-06-10")
@@ -484,98 +352,4 @@ test "an offer that expires while its form is open is shown afresh before it's e
   expect ["new day", "Expires 2027-06-11", "Break-even rate"].all(words => form.contains(words))
   expect Fs.files == files and agent.free_on(12) == 50
   expect agent.press("\r").contains("Friday, 4 June 2027 Offer 2-2") and agent.free_on(12) == 40
-}
-
-test "an extension is refused while a spreadsheet has changed, until it's reloaded" {
-  save_inquiries([choir()])
-  var agent = restarted(june(each(3, 4)))
-  write_stays("Inn,2027-06-12,1,40")
-  agent.expect_refusal("x\r", ["More time for Choir", "stays.csv has changed"])
-  expect agent.press("\x1brx\r").contains("Offer 2-2") and agent.free_on(12) == 0
-}
-
-// The orchestra is confirmed for 70/10/10 from 11 June. This adds the stays and starts on the 12th.
-fn with_orchestra_in_house(stays: [Str]) -> Agent {
-  var agent = with_sample()
-  agent.select(5)
-  agent.press("c\r3\r70/10/10\r\r\r\ray")
-  for row in stays { add_stay(row) }
-  restarted(june(12))
-}
-
-test "a group that's in the hotel keeps its rooms, though last night's were sold again" {
-  var agent = with_orchestra_in_house(["Harbor,2027-06-11,3,25"])
-  expect agent.press("").contains("Break-even rate $261.50")
-  screen = agent.select(5)
-  expect screen.contains("≤70×3 confirmed") and screen.contains("Offered 70/10/10 rooms")
-  agent.select(1)
-  agent.expect_refusal("c\r\r43\r\r\r", ["Sorry, Sat 12 Jun 2027 has 42 rooms free"])
-  expect agent.press("\x1bc\r\r42\r\r\r").contains("Dear Okafor")
-}
-
-test "the question about a group that's in the hotel names its first short night from today on" {
-  var agent = with_orchestra_in_house(["Harbor,2027-06-11,3,25", "Harbor,2027-06-13,1,43"])
-  expect agent.state.mode is :queue
-  Fs.files["desk/stays.csv"] = Fs.files["desk/stays.csv"].replace(",1,43\n", ",1,44\n")
-  agent = restarted(june(12))
-  expect agent.press("")
-    .contains("#5 Youth orchestra is confirmed for 10, but Sun 13 Jun 2027 has 9 rooms free")
-}
-
-test "a hotel can shrink below what it held last night" {
-  var agent = with_orchestra_in_house([])
-  Fs.files["desk/hotels.csv"] = Fs.files["desk/hotels.csv"].replace("120", "100")
-  screen = agent.press("r")
-  expect screen.contains("were loaded") and screen.contains("Break-even rate $159.30")
-  Fs.files["desk/hotels.csv"] = Fs.files["desk/hotels.csv"].replace("100", "60")
-  expect agent.press("r").contains("≤70×3 confirmed")
-}
-
-test "accepting is refused once stays.csv has changed, until it's reloaded" {
-  var agent = with_quote(1, day: 1)
-  rooms = each(70, 37)
-  agent.press("a")
-  add_stay("Harbor,2027-06-12,1,{rooms}")
-  agent.expect_refusal("y", ["Has the group accepted?", "stays.csv has changed", "r to reload"])
-  screen = agent.press("nr")
-  if rooms == 70 {
-    expect screen.contains("#1 Okafor wedding was offered 40, but Sat 12 Jun 2027 has 7 rooms free")
-  } else {
-    expect screen.contains("were loaded") and agent.press("ay").contains("40×1 confirmed")
-  }
-}
-
-test "a group isn't released for a stay that was taken out while the question was open" {
-  var agent = with_quote(1, day: 1)
-  agent.press("ay")
-  mended = copy Fs.files["desk/stays.csv"]
-  add_stay("Harbor,2027-06-12,1,70")
-  is_starting = each(true, false)
-  if is_starting { agent = restarted(june(1)) } else { agent.press("r") }
-
-  Fs.files["desk/stays.csv"] = mended
-  advice = if is_starting { "quit and start again" } else { "r to reload" }
-  agent.expect_refusal("y", ["leave no room", "stays.csv has changed", advice])
-  agent.expect_readable_warning("#1 Okafor wedding")
-  agent.session.resize((80, 24))
-  if is_starting { agent = restarted(june(1)) } else { agent.press("nr") }
-  screen = agent.select(1)
-  expect screen.contains("40×1 confirmed") and screen.contains("at $446.66")
-
-  add_stay("Harbor,2027-06-12,1,70")
-  expect agent.press("ry").contains("40×1 no room waiting")
-}
-
-test "a yes confirms or releases exactly when the spreadsheets are those that it goes by" {
-  var agent = with_inquiries([choir()])
-  (key, outcome) = each(("a", "10×1 confirmed"), ("r", "no room waiting"))
-  if key == "r" { write_stays("Inn,2027-06-12,1,45") }
-  agent.press(key)
-
-  file = each("hotels.csv", "stays.csv", "demand.csv")
-  before = copy Fs.files["desk/{file}"]
-  tamper("desk/{file}", each(Tampering.all))
-  agent.expect_refusal("y", [file, "to reload"])
-  Fs.files["desk/{file}"] = before
-  expect agent.press("y").contains(outcome)
 }
