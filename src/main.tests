@@ -193,6 +193,24 @@ test "it won't start, even to look, with an inquiries.json that's older than a l
   })
 }
 
+test "it won't start with the letter of an inquiry that was deleted by hand" with scenarios {
+  scenarios.run(main, autostart: false, () => {
+    write_sample()
+    visit(arguments, [("\x1b[B", "#2 Dental congress"), ("o\r\r", "letters/offer-2-1.txt")])
+    records = saved.decode(scenarios.read_file("desk/inquiries.json") else panic("it was saved"))
+    write_file(
+      "desk/inquiries.json",
+      saved.encode(records.filter(each => each.inquiry.number != 2)),
+    )
+
+    refused = start_command(arguments, has_terminal: true)
+    expect refused.wait_for_exit(5s) == 1 and refused.terminal_output().contains("offer-2-1.txt")
+
+    scenarios.remove_file("desk/letters/offer-2-1.txt")
+    visit(arguments, [("nBand\rH\r2027-06-19\r1\r5\r\r", "#6 Band")])
+  })
+}
+
 test "two ditto marks don't hide the stays between them" with scenarios {
   scenarios.run(main, autostart: false, () => {
     stays = """

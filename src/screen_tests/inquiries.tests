@@ -1,7 +1,7 @@
 // Entering, correcting and declining an inquiry.
 import ../fixtures { disk_with_sheets, june }
 import ./agent { restarted, up }
-import ./setup { wedding, with_inquiries, with_sample }
+import ./setup { wedding, with_inquiries, with_sample, write_sample }
 
 with Fs, Disk, FileInfo, FileControl = disk_with_sheets()
 
@@ -35,4 +35,16 @@ test "a declined inquiry can wait again" {
   var agent = with_inquiries([wedding()])
   expect agent.press("d").contains("40×1 declined")
   expect agent.press("w").contains("$350.00 waiting")
+}
+
+test "a hotel whose name begins with another's can be told from it" {
+  write_sample()
+  Fs.files["desk/hotels.csv"].extend("Harbor View,30,20\n")
+  var agent = restarted(june(1))
+  rest = "\r2027-06-12\r1\r10\r\r"
+  agent.expect_refusal("nClub\rHar{rest}", ["New inquiry", "Sorry, type more of the hotel's name"])
+  agent.expect_refusal("\x1bnClub\rRitz{rest}", ["New inquiry", "Sorry, there's no such hotel"])
+  expect agent.press("\x1bnClub\rharbor{rest}").contains("6 Club Harbor Sat 12 Jun 10×1 $302.14 ")
+  screen = agent.press("nClub\rharbor v{rest}")
+  expect screen.contains("#7 Club, at Harbor View") and screen.contains("10×1 $20.00? waiting")
 }

@@ -1,7 +1,7 @@
 // Quoting and countering, and what becomes of an offer.
 import ../fixtures { disk_with_sheets, june }
-import ./agent { restarted }
-import ./setup { choir, wedding, with_inquiries }
+import ./agent { end_key, restarted }
+import ./setup { choir, wedding, with_inquiries, with_quote, write_sample }
 
 with Fs, Disk, FileInfo, FileControl = disk_with_sheets()
 
@@ -59,4 +59,53 @@ test "an accepted offer keeps its rooms until the group is canceled" {
   expect agent.free_on(12) == 40
   agent.press("wy")
   expect agent.free_on(12) == 50
+}
+
+test "a group that has left can't be canceled, and is still saved as confirmed" {
+  var agent = with_quote(1, day: 1)
+  expect agent.press("ay").contains("w cancel the group")
+
+  agent = restarted(june(13))
+  screen = agent.press(end_key)
+  for words in ["#1 Okafor wedding", "40×1 departed", "The group has come and gone."] {
+    expect screen.contains(words)
+  }
+
+  expect not screen.contains(" w ") and agent.press("w") == screen
+  agent.select(3)
+  expect agent.press("d").contains("14×3 declined")
+
+  agent = restarted(june(12))
+  earlier = agent.select(1)
+  expect earlier.contains("40×1 confirmed") and earlier.contains("at $446.66")
+}
+
+test "an expired offer goes back to waiting with no question" {
+  var agent = with_quote(3, day: 1)
+  agent.select(1)
+  agent.press("o\r\r")
+
+  agent = restarted(june(9))
+  expect agent.press("").contains("2 offers expired, and the queue was priced again: #1, #3")
+  expect agent.select(1).contains("w back to waiting")
+  expect agent.press("w").contains("40×1 $261.35 waiting")
+}
+
+test "a group whose arrival has passed can't be quoted, but can be offered tonight" {
+  write_sample()
+  var agent = restarted(june(12))
+  screen = agent.select(5)
+  for words in ["45×2 too late", "The arrival date has passed.", "1 Sat 12 Jun +1d $32.49"] {
+    expect screen.contains(words)
+  }
+
+  agent.expect_refusal("o\r\r", ["Sorry, the arrival date has passed"])
+  letter = agent.press("\x1b1\r\r\r\r\r")
+  for words in [
+    "Nights 2 Rooms 45 Rate $129.00",
+    "Total $11,610.00",
+    "expires at the end of Saturday, 12 June 2027",
+  ] {
+    expect letter.contains(words)
+  }
 }

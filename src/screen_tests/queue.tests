@@ -90,3 +90,22 @@ test "the nights screen gives the rooms of a group that has no price" {
   agent.today = june(12)
   expect agent.press("").contains("Group Fri 11 Jun 15 Sat 12 Jun 0 Sun 13 Jun 51")
 }
+
+test "a group that pushes out nobody has no better dates, and only its own nights are shown" {
+  var agent = with_sample()
+  screen = agent.select(3)
+  for words in [
+    "Pushes out no stays",
+    "None within 14 days",
+    "Their $89.00 budget gains $2,730.00",
+  ] {
+    expect screen.contains(words)
+  }
+
+  nights = agent.press("\r")
+  for night in ["Mon 21", "Tue 22", "Wed 23"] {
+    expect nights.contains("{night} Jun 45 5 0 40 14 14 0 14")
+  }
+
+  expect nights.count("Jun 45 ") == 3 and not nights.contains("Stays that change")
+}

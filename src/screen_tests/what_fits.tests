@@ -50,3 +50,31 @@ test "what fits can be offered and saved, even if it's too long a list to type" 
   agent = restarted(june(1))
   expect [20, 21, 59, 60].map(day => agent.free_on(day)) == [40, 0, 40, 50]
 }
+
+test "what fits a long group is priced and offered, with a warning if it outlasts the forecast" {
+  var agent = with_sample()
+  screen = agent.press("nCrew\rPinecrest\r2027-06-02\r32\r30\r100\r")
+  for words in [
+    "No room: Fri 11 Jun 2027 has 29 rooms free.",
+    "at $55.04?",
+    "Better dates aren't sought",
+  ] {
+    expect screen.contains(words)
+  }
+
+  form = agent.press("f")
+  expect form.contains("The forecast doesn't cover all these nights")
+  expect form.contains("A rate of $100.00 gains $42,721.00")
+
+  agent.press("\r\r\r\r\r")
+  for words in [
+    " 950 room nights",
+    " 29 on Friday, 11 June",
+    " 29 on Saturday, 12 June",
+    " 26 on Friday, 18 June",
+    " 26 on Saturday, 19 June",
+    "Total      $95,000.00",
+  ] {
+    expect Fs.files["desk/letters/offer-6-1.txt"].contains(words)
+  }
+}
