@@ -89,12 +89,12 @@ fn App.find_suggestions(edit self) {
 pub fn App.appraise(edit self, slot: Slot, rooms: Block) -> Appraisal {
   claim result == @desk.property(slot).recall(rooms)
 
-  if @preview is some(kept) and kept.hotel == slot.property and kept.rooms == rooms {
+  if @preview is some(kept) and kept.hotel == slot.hotel_index and kept.rooms == rooms {
     return kept.appraisal
   }
 
   appraisal = @desk.property(slot).recall(rooms)
-  @preview = Preview { hotel: slot.property, rooms, appraisal }
+  @preview = Preview { hotel: slot.hotel_index, rooms, appraisal }
   appraisal
 }
 
@@ -153,11 +153,11 @@ fn App.go_to(edit self, number: Size?) {
 pub fn App.submit_inquiry(edit self, form: InquiryForm) {
   request = form.request(@desk.today)
   if form.slot is some(slot) {
-    return @change_hotel(slot.property, place => place.amend(slot.index, request))
+    return @change_hotel(slot.hotel_index, hotel => hotel.amend(slot.index, request))
   }
 
   added = Inquiry { number: @desk.next_number(), request }
-  @change_hotel(form.hotel_index(@desk.hotel_names()), place => place.add_inquiry(added))
+  @change_hotel(form.hotel_index(@desk.hotel_names()), hotel => hotel.add_inquiry(added))
   @go_to(added.number)
 }
 
@@ -181,7 +181,7 @@ pub fn App.submit_offer(edit self, form: OfferForm) {
 
   @home.check_sheets(@desk.files.value)
   offer = form.offer(@desk)
-  @change_hotel(form.slot.property, place => place.make_offer(form.slot.index, offer))
+  @change_hotel(form.slot.hotel_index, hotel => hotel.make_offer(form.slot.index, offer))
   @open_letter(form.slot)
 }
 
@@ -208,7 +208,7 @@ pub fn App.submit_extension(edit self, form: ExtensionForm) {
   @home.check_sheets(@desk.files.value)
   today = @desk.today
   expires = form.chosen_day(@desk)
-  @change_hotel(form.slot.property, place => place.extend(form.slot.index, today, expires))
+  @change_hotel(form.slot.hotel_index, hotel => hotel.extend(form.slot.index, today, expires))
   @open_letter(form.slot)
 }
 
@@ -242,15 +242,15 @@ pub fn App.accept(edit self, slot: Slot) {
 
   @home.check_sheets(@desk.files.value)
   today = @desk.today
-  @change_hotel(slot.property, place => place.accept(slot.index, today))
+  @change_hotel(slot.hotel_index, hotel => hotel.accept(slot.index, today))
 }
 
 pub fn App.decline(edit self, slot: Slot) {
-  @change_hotel(slot.property, place => place.decline(slot.index))
+  @change_hotel(slot.hotel_index, hotel => hotel.decline(slot.index))
 }
 
 pub fn App.reopen(edit self, slot: Slot) {
-  @change_hotel(slot.property, place => place.reopen(slot.index))
+  @change_hotel(slot.hotel_index, hotel => hotel.reopen(slot.index))
 }
 
 pub fn App.reload(edit self) {

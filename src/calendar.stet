@@ -30,31 +30,31 @@ pub spec fn earned(demand: [Demand], taken: [Int], room_cost: Rate) -> Int {
 }
 
 // What's left after confirmed stays, confirmed groups, live offers and any new group.
-pub spec fn for_sale(place: Hotel, group: Block?, night: Int) -> Int {
-  if night < place.first_night { return 0 }
+pub spec fn for_sale(hotel: Hotel, group: Block?, night: Int) -> Int {
+  if night < hotel.first_night { return 0 }
   100 * (
-    place.capacity - place.taken(night)
+    hotel.capacity - hotel.taken(night)
       - if group is some(rooms) { rooms.rooms_on(night) } else { 0 }
   )
 }
 
-pub spec fn fits(demand: [Demand], place: Hotel, group: Block?, taken: [Int]) -> Bool {
+pub spec fn fits(demand: [Demand], hotel: Hotel, group: Block?, taken: [Int]) -> Bool {
   taken.size == demand.size
     and every k, row in demand { 0 <= taken[k] <= row.rooms.units }
     and every night: Int {
-      total(demand, taken, :room_on(night)) <= for_sale(place, group, night)
+      total(demand, taken, :room_on(night)) <= for_sale(hotel, group, night)
     }
 }
 
 pub spec fn is_best(
   demand: [Demand],
   room_cost: Rate,
-  place: Hotel,
+  hotel: Hotel,
   group: Block?,
   taken: [Int],
 ) -> Bool {
-  fits(demand, place, group, taken) and every other: List<Int> {
-    if fits(demand, place, group, other) {
+  fits(demand, hotel, group, taken) and every other: List<Int> {
+    if fits(demand, hotel, group, other) {
       earned(demand, other, room_cost) <= earned(demand, taken, room_cost)
     }
   }

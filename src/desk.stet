@@ -15,13 +15,13 @@ pub type Desk {
   pub readonly files: Frozen<Sheets>,
 }
   // Every hotel is priced as of the desk's own day.
-  claim every place in @properties { place.today == @today }
+  claim every property in @properties { property.today == @today }
 
 // Where an inquiry is: its hotel's index, and its own index there.
-pub data Slot { property: Size, index: Size }
+pub data Slot { hotel_index: Size, index: Size }
 
 // An inquiry, with the name of its hotel.
-pub data Record { hotel: Text, inquiry: Inquiry }
+pub data Record { hotel_name: Text, inquiry: Inquiry }
 
 // The inquiries that were bumped are waiting again on this desk, so ask before using it. `expired`
 // has the numbers of those whose offers ran out since they were saved.
@@ -38,17 +38,17 @@ pub fn open(take files: Sheets, records: [Record], today: Day) -> Opening {
   claim if succeeds { result.desk.files.value == files }
   claim if files.parse(today) returns listings {
     succeeds == every record in records {
-      any listing in listings { is_same_name(listing.hotel.name, record.hotel) }
+      any listing in listings { is_same_name(listing.hotel.name, record.hotel_name) }
     }
   }
 
   claim if succeeds
       and files.parse(today) returns listings
       and sort_out(listings, records) returns piles {
-    result.desk.properties.size == listings.size and every at, place in result.desk.properties {
-      identical(place.forecast.value, listings[at].forecast)
-        and place.hotel.has_same_stays(listings[at].hotel)
-        and restore.is_restored(place.hotel, piles[at], today, result.bumped)
+    result.desk.properties.size == listings.size and every at, property in result.desk.properties {
+      identical(property.forecast.value, listings[at].forecast)
+        and property.hotel.has_same_stays(listings[at].hotel)
+        and restore.is_restored(property.hotel, piles[at], today, result.bumped)
     }
   }
 
@@ -60,9 +60,9 @@ pub fn open(take files: Sheets, records: [Record], today: Day) -> Opening {
   piles = sort_out(listings, records)
   var properties = List<Frozen<Property>>(), bumped = List<Bumped>()
   for at, listing in listings {
-    var place = listing.hotel
-    bumped += restore.add_saved(edit place, piles[at], today)
-    properties.push(Frozen.of(Property.new(place, Frozen.of(listing.forecast), today)))
+    var hotel = listing.hotel
+    bumped += restore.add_saved(edit hotel, piles[at], today)
+    properties.push(Frozen.of(Property.new(hotel, Frozen.of(listing.forecast), today)))
   }
 
   expired = expiring_by(records, today)
@@ -87,15 +87,15 @@ fn sort_out(listings: [Listing], records: [Record]) -> List<List<Inquiry>> {
   claim if succeeds {
     every record in records {
       any at, pile in result {
-        pile.has(record.inquiry) and is_same_name(listings[at].hotel.name, record.hotel)
+        pile.has(record.inquiry) and is_same_name(listings[at].hotel.name, record.hotel_name)
       }
     }
   }
 
   var piles = List.filled(listings.size, List<Inquiry>())
   for record in records {
-    at = listings.find_where(listing => is_same_name(listing.hotel.name, record.hotel))
-      else fail Problem("{record.hotel} has inquiries, but isn't in hotels.csv")
+    at = listings.find_where(listing => is_same_name(listing.hotel.name, record.hotel_name))
+      else fail Problem("{record.hotel_name} has inquiries, but isn't in hotels.csv")
     piles[at].push(record.inquiry)
   }
 
@@ -112,39 +112,39 @@ pub fn expiring_by(records: [Record], day: Day) -> List<Size> {
 
 pub fn Desk.records(self) -> List<Record> {
   // What's saved has every inquiry, under its own hotel, and nothing else.
-  claim result.size == @properties.sum(place => place.hotel.inquiries.size)
-  claim every place in @properties {
-    every each in place.hotel.inquiries {
-      result.has(Record { hotel: place.hotel.name, inquiry: each })
+  claim result.size == @properties.sum(property => property.hotel.inquiries.size)
+  claim every property in @properties {
+    every each in property.hotel.inquiries {
+      result.has(Record { hotel_name: property.hotel.name, inquiry: each })
     }
   }
 
   @properties
-    .flat_map(place => place.hotel.inquiries.map(each => Record {
-      hotel: place.hotel.name,
+    .flat_map(property => property.hotel.inquiries.map(each => Record {
+      hotel_name: property.hotel.name,
       inquiry: each,
     }))
     .sorted_by(record => record.inquiry.number)
 }
 
-pub fn Desk.hotel_names(self) -> List<Text> { @properties.map(place => place.hotel.name) }
+pub fn Desk.hotel_names(self) -> List<Text> { @properties.map(property => property.hotel.name) }
 
-pub fn Desk.property(self, slot: Slot) -> read Property { @properties[slot.property].value }
+pub fn Desk.property(self, slot: Slot) -> read Property { @properties[slot.hotel_index].value }
 
 pub fn Desk.inquiry(self, slot: Slot) -> read Inquiry {
-  @properties[slot.property].hotel.inquiries[slot.index]
+  @properties[slot.hotel_index].hotel.inquiries[slot.index]
 }
 
 // None unless the inquiry is waiting.
 pub fn Desk.appraisal(self, slot: Slot) -> Appraisal? {
-  @properties[slot.property].appraisals[slot.index]
+  @properties[slot.hotel_index].appraisals[slot.index]
 }
 
 // What needs an answer comes first, in the order that it came in.
 pub fn Desk.queue(self) -> List<Slot> {
   var slots = List<Slot>()
-  for at, place in @properties {
-    for index in 0..place.hotel.inquiries.size { slots.push(Slot { property: at, index }) }
+  for at, property in @properties {
+    for index in 0..property.hotel.inquiries.size { slots.push(Slot { hotel_index: at, index }) }
   }
 
   slots.sort_by(slot => (queue_rank(@inquiry(slot).status), @inquiry(slot).number))
@@ -166,9 +166,9 @@ pub fn Desk.next_number(self) -> Size { (@records().last()?.inquiry.number else 
 pub fn Desk.changed<E>(self, index: Size, change: fn(edit Hotel) fails E) -> Desk {
   claim if succeeds { identical(result.files, @files) }
 
-  var place = @properties[index].hotel, properties = @properties
-  change(edit place)
-  properties[index] = Frozen.of(Property.new(place, @properties[index].forecast, @today))
+  var hotel = @properties[index].hotel, properties = @properties
+  change(edit hotel)
+  properties[index] = Frozen.of(Property.new(hotel, @properties[index].forecast, @today))
   Desk { today: @today, properties, files: @files }
 }
 
@@ -178,16 +178,16 @@ pub fn Desk.on_day(self, today: Day) -> Desk {
 
   claim result.today == today and result.properties.size == @properties.size
   claim identical(result.files, @files)
-  claim every at, place in result.properties {
-    identical(place.forecast, @properties[at].forecast)
-      and place.hotel.has_same_stays(@properties[at].hotel)
-      and place.hotel.inquiries == @properties[at].hotel.inquiries.map(each => each.as_of(today))
+  claim every at, property in result.properties {
+    identical(property.forecast, @properties[at].forecast)
+      and property.hotel.has_same_stays(@properties[at].hotel)
+      and property.hotel.inquiries == @properties[at].hotel.inquiries.map(each => each.as_of(today))
   }
 
   properties = @properties.map(before => {
-    var place = before.hotel
-    place.expire_offers(today)
-    Frozen.of(Property.new(place, before.forecast, today))
+    var hotel = before.hotel
+    hotel.expire_offers(today)
+    Frozen.of(Property.new(hotel, before.forecast, today))
   })
 
   Desk { today, properties, files: @files }

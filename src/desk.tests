@@ -5,7 +5,7 @@ import ./money { Money }
 // These are all for 12 June at the Inn.
 fn record_of(number: Size, rooms: Rooms, status: Status = :waiting) -> Record {
   Record {
-    hotel: "Inn",
+    hotel_name: "Inn",
     inquiry: Inquiry { number, request: request_for(block_of(12, 1, rooms)), status },
   }
 }
@@ -47,7 +47,7 @@ test "a group that has left isn't bumped from a hotel that has shrunk" {
 }
 
 test "a hotel that has inquiries can't be dropped" {
-  expect opened([Record { ..record_of(1, 5), hotel: "Ritz" }]) fails Problem { .. }
+  expect opened([Record { ..record_of(1, 5), hotel_name: "Ritz" }]) fails Problem { .. }
 }
 
 test "the queue has the waiting first, oldest first, and what's over last" {
@@ -61,7 +61,7 @@ test "the queue has the waiting first, oldest first, and what's over last" {
     :offered(terms),
   ]
   records = List.filled_by(5, at => record_of(at + 1, 5, statuses[at]))
-    + [Record { ..record_of(6, 5), hotel: "lodge" }, record_of(7, 5)]
+    + [Record { ..record_of(6, 5), hotel_name: "lodge" }, record_of(7, 5)]
 
   current = opened(records).desk
   expect current.queue().map(slot => current.inquiry(slot).number) == [6, 7, 5, 4, 3, 2, 1]
@@ -197,7 +197,7 @@ fn Saved.record(self, number: Size) -> Record {
     :declined => :declined
   }
 
-  Record { ..record_of(number, 1, status), hotel: if @at_lodge { "Lodge" } else { "Inn" } }
+  Record { ..record_of(number, 1, status), hotel_name: if @at_lodge { "Lodge" } else { "Inn" } }
 }
 
 test "opening changes only the offers that ran out, the groups that left and the holds that don't fit" (

@@ -69,7 +69,7 @@ test "with no inquiries.json, other files don't refuse the start" {
 // Saves an inquiry for each number, which has had that many offers.
 fn save_counts(offer_counts: Map<Size, Size>) {
   records = offer_counts.map((number, offer_count) => Record {
-    hotel: "Inn",
+    hotel_name: "Inn",
     inquiry: Inquiry { number, request: request_for(block_of(12, 1, 5)), offer_count },
   })
 

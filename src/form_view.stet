@@ -89,10 +89,10 @@ pub fn extension_dialog(edit state: App, edit form: ExtensionForm) -> Reply {
   })
 }
 
-fn break_even_and_gain(place: Property, rooms: Block, appraisal: Appraisal, chosen_rate: Rate?) {
+fn break_even_and_gain(property: Property, rooms: Block, appraisal: Appraisal, chosen_rate: Rate?) {
   summary_view.headline(appraisal)
   :priced(found) = appraisal else return
-  if not place.forecast.covers(rooms.span) { summary_view.forecast_warning() }
+  if not property.forecast.covers(rooms.span) { summary_view.forecast_warning() }
   rate = chosen_rate else return ui.label("Type a rate.")
   summary_view.gain_line("A rate of {dollars(rate)}", found.gain(rate))
 }

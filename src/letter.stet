@@ -10,7 +10,7 @@ const columns = 70.0
 
 pub data Letter { reference: Text, text: Text }
 
-pub fn Letter.new(hotel: Str, answered: Inquiry, offer: Offer) -> Letter {
+pub fn Letter.new(hotel_name: Str, answered: Inquiry, offer: Offer) -> Letter {
   claim result.reference == "{answered.number}-{answered.offer_count}"
 
   // It gives the offer's own dates, rooms, rate and expiration.
@@ -31,7 +31,7 @@ pub fn Letter.new(hotel: Str, answered: Inquiry, offer: Offer) -> Letter {
   }
 
   text = """
-    {hotel}
+    {hotel_name}
     {dates.in_full(offer.extended else offer.made)}
     Offer {reference}
 
@@ -51,7 +51,7 @@ pub fn Letter.new(hotel: Str, answered: Inquiry, offer: Offer) -> Letter {
     they will be released.
 
     Sincerely,
-    Group Reservations, {hotel}
+    Group Reservations, {hotel_name}
 
     """
   Letter { reference, text }

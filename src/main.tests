@@ -15,7 +15,8 @@ fn write_desk() {
   write_file("desk/stays.csv", files.stays)
   write_file("desk/demand.csv", files.demand)
   wedding = Inquiry { number: 1, request: request_for(block_of(12, 1, 40)) }
-  write_file("desk/inquiries.json", saved.encode([desk.Record { hotel: "Inn", inquiry: wedding }]))
+  record = desk.Record { hotel_name: "Inn", inquiry: wedding }
+  write_file("desk/inquiries.json", saved.encode([record]))
 }
 
 fn screen(running: HostProcess) -> Text {

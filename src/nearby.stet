@@ -14,29 +14,29 @@ pub data Suggestion { block: Block, shift: Shift, break_even: Money, is_forecast
 
 // The cheapest come first, and then the nearest, but dates outside the forecast come last. If the
 // group can't have its own dates, any that it can have are better.
-pub fn better_dates(place: Property, asked: Block) -> List<Suggestion> {
-  claim result.size <= 5 and every each in result { can_move(place, asked, each) }
+pub fn better_dates(property: Property, asked: Block) -> List<Suggestion> {
+  claim result.size <= 5 and every each in result { can_move(property, asked, each) }
 
   // Nobody moves a long group by a few days.
   claim if asked.span.nights > 31 { result.is_empty() }
 
   // Each has its true price, which is lower than that of the group's own dates.
   claim every each in result {
-    place.appraise(each.block) is :priced(there) and there.break_even == each.break_even
+    property.appraise(each.block) is :priced(there) and there.break_even == each.break_even
   }
 
-  claim if place.appraise(asked) is :priced(here) {
+  claim if property.appraise(asked) is :priced(here) {
     every each in result { each.break_even < here.break_even }
   }
 
   if asked.span.is_long() { return [] }
-  own = place.appraise(asked)
+  own = property.appraise(asked)
   var found = List<Suggestion>()
-  for shift in best_shifts(place, asked, own) {
+  for shift in best_shifts(property, asked, own) {
     moved = shifted(asked, shift) else continue
-    :priced(there) = place.appraise(moved) else continue
+    :priced(there) = property.appraise(moved) else continue
     if is_better(there.break_even, own) {
-      found.push(Suggestion.new(place, asked, moved, there.break_even))
+      found.push(Suggestion.new(property, asked, moved, there.break_even))
     }
   }
 
@@ -44,19 +44,21 @@ pub fn better_dates(place: Property, asked: Block) -> List<Suggestion> {
 }
 
 // Sliding a group along the calendar is much quicker than pricing each of its dates in full.
-fn best_shifts(place: Property, asked: Block, own: Appraisal) -> List<Shift> {
+fn best_shifts(property: Property, asked: Block, own: Appraisal) -> List<Shift> {
   claim result.size <= max_suggestions
 
   fitting = List
     .filled_by(2 * reach_in_days + 1, at => at - reach_in_days)
     .filter_map(shift => shifted(asked, shift))
-    .filter(moved => moved.span.arrival >= place.today and place.hotel.shortage(moved) is none)
+    .filter(
+      moved => moved.span.arrival >= property.today and property.hotel.shortage(moved) is none
+    )
 
   var found = List<Suggestion>()
-  for at, loss in place.outlook.losses(fitting) {
-    break_even = price.break_even_rate(fitting[at], place.forecast.room_cost, loss)
+  for at, loss in property.outlook.losses(fitting) {
+    break_even = price.break_even_rate(fitting[at], property.forecast.room_cost, loss)
     if is_better(break_even, own) {
-      found.push(Suggestion.new(place, asked, fitting[at], break_even))
+      found.push(Suggestion.new(property, asked, fitting[at], break_even))
     }
   }
 
@@ -74,20 +76,20 @@ fn is_better(break_even: Money, own: Appraisal) -> Bool {
   if own is :priced(here) { break_even < here.break_even } else { true }
 }
 
-fn Suggestion.new(place: Property, asked: Block, moved: Block, break_even: Money) -> Suggestion {
+fn Suggestion.new(property: Property, asked: Block, moved: Block, break_even: Money) -> Suggestion {
   shift = moved.span.arrival - asked.span.arrival
-  Suggestion { block: moved, shift, break_even, is_forecast: place.forecast.covers(moved.span) }
+  Suggestion { block: moved, shift, break_even, is_forecast: property.forecast.covers(moved.span) }
 }
 
 // It's the same group, within two weeks, on nights that are still to come and have room for it.
-spec fn can_move(place: Property, asked: Block, suggested: Suggestion) -> Bool {
+spec fn can_move(property: Property, asked: Block, suggested: Suggestion) -> Bool {
   moved = suggested.block
   moved.rooms == asked.rooms
     and moved.span.nights == asked.span.nights
     and moved.span.arrival - asked.span.arrival == suggested.shift
     and -14 <= suggested.shift <= 14
-    and moved.span.arrival >= place.today
-    and place.hotel.has_room(moved)
+    and moved.span.arrival >= property.today
+    and property.hotel.has_room(moved)
 }
 
 fn shifted(asked: Block, days: Int) -> Block? {

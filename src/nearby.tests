@@ -8,8 +8,8 @@ import ./outlook { Demand, Forecast }
 fn suggested(day: Int, demand: [Demand], stays: [Block] = []) -> List<Int> {
   var inn = Hotel.new("Inn", 50, june(1))
   for stay in stays { inn.add_stay(stay) }
-  place = Property.new(inn, Frozen.of(Forecast { demand }), june(1))
-  better_dates(place, block_of(day, 1, 40)).map(each => each.block.span.arrival - june(0))
+  property = Property.new(inn, Frozen.of(Forecast { demand }), june(1))
+  better_dates(property, block_of(day, 1, 40)).map(each => each.block.span.arrival - june(0))
 }
 
 test "the cheapest and nearest come first, and the same weekday keeps a place" {
@@ -46,14 +46,14 @@ fn drawn_hotel(edit rng: random.Rng) -> Property {
 }
 
 // Every date that's better, in the order of the calendar.
-fn all_better(place: Property, day: Int, rooms: [NightRooms]) -> List<Suggestion> {
-  own = place.appraise(list_of(day, rooms))
+fn all_better(property: Property, day: Int, rooms: [NightRooms]) -> List<Suggestion> {
+  own = property.appraise(list_of(day, rooms))
   var better = List<Suggestion>()
   for other in max(day - 14, 3)..=day + 14 {
     moved = list_of(other, rooms)
-    :priced(there) = place.appraise(moved) else continue
-    first = place.forecast.demand.map(row => row.span.arrival).min() else Int.max_value()
-    last = place.forecast.demand.map(row => row.span.arrival).max() else 0
+    :priced(there) = property.appraise(moved) else continue
+    first = property.forecast.demand.map(row => row.span.arrival).min() else Int.max_value()
+    last = property.forecast.demand.map(row => row.span.arrival).max() else 0
     is_forecast = first <= june(other) and june(other + rooms.size - 1) <= last
     is_cheaper = if own is :priced(here) { there.break_even < here.break_even } else { true }
     if is_cheaper {
@@ -81,13 +81,13 @@ test "the dates are the best of all that are better, in order, with one on the s
   is_list: Bool,
 ) {
   var rng = random.new(seed)
-  place = drawn_hotel(edit rng)
+  property = drawn_hotel(edit rng)
   day = 1 + rng.below(28)
   nights = 1 + rng.below(3)
   var rooms: List<NightRooms> = List.filled(nights, 1 + rng.below(4))
   if is_list { rooms += [rng.below(5), 1 + rng.below(4)] }
-  found = better_dates(place, list_of(day, rooms))
-  better = all_better(place, day, rooms)
+  found = better_dates(property, list_of(day, rooms))
+  better = all_better(property, day, rooms)
 
   expect found.size == min(better.size, 5) and found.all(each => better.has(each))
   for at in 1..found.size { expect found[at - 1].beats(found[at]) }

@@ -12,26 +12,26 @@ import ./summary_view
 
 pub fn show(current: Desk, slot: Slot) {
   request = current.inquiry(slot).request
-  place = current.property(slot)
+  property = current.property(slot)
   appraisal = current.appraisal(slot) else return
   ui.scroll("nights", () => {
     ui.with_size(height: :fit, (columns, _) => {
       asked = request.block.rooms.cut_in(request.block.text(), columns)
-      ui.text("{request.group}: {asked}, at {place.hotel.name}")
+      ui.text("{request.group}: {asked}, at {property.hotel.name}")
     })
 
-    summary_view.verdict(place, request, appraisal)
+    summary_view.verdict(property, request, appraisal)
     match appraisal {
       :priced(found) => {
         section(
           "Expected ordinary bookings, without and with the group",
-          calendar(place, request.block, found.displaced),
+          calendar(property, request.block, found.displaced),
         )
         if not found.displaced.is_empty() {
           section("Stays that change", stay_rows(found.displaced))
         }
       }
-      :no_room(_) => section("Rooms on each night", free_rows(place, request.block))
+      :no_room(_) => section("Rooms on each night", free_rows(property, request.block))
       :passed => section("Rooms on each night", group_rows(request.block))
     }
   })
@@ -50,21 +50,21 @@ fn section(title: Str, rows: [List<Text>]) {
 
 const room_headings: List<Text> = ["Night", "Capacity", "Booked", "Held", "Free"]
 
-fn room_cells(place: Property, night: Day) -> List<Text> {
-  rooms = place.hotel
+fn room_cells(property: Property, night: Day) -> List<Text> {
+  hotel = property.hotel
   [
     dates.short(night),
-    "{rooms.capacity}",
-    "{rooms.booked_on(night)}",
-    "{rooms.held_on(night)}",
-    "{rooms.free_on(night)}",
+    "{hotel.capacity}",
+    "{hotel.booked_on(night)}",
+    "{hotel.held_on(night)}",
+    "{hotel.free_on(night)}",
   ]
 }
 
-fn free_rows(place: Property, group: Block) -> List<List<Text>> {
+fn free_rows(property: Property, group: Block) -> List<List<Text>> {
   var rows: List<List<Text>> = [room_headings + ["Group"]]
   for night in group.span.arrival..group.span.departure() {
-    rows.push(room_cells(place, night) + ["{group.rooms_on(night)}"])
+    rows.push(room_cells(property, night) + ["{group.rooms_on(night)}"])
   }
 
   rows
@@ -81,7 +81,7 @@ fn group_rows(group: Block) -> List<List<Text>> {
 }
 
 // Covers the group's nights, and every night of the stays that change.
-fn calendar(place: Property, group: Block, displaced: [Displaced]) -> List<List<Text>> {
+fn calendar(property: Property, group: Block, displaced: [Displaced]) -> List<List<Text>> {
   var first = group.span.arrival, end = group.span.departure()
   for stays in displaced {
     first = min(first, stays.span.arrival)
@@ -90,11 +90,11 @@ fn calendar(place: Property, group: Block, displaced: [Displaced]) -> List<List<
 
   var rows: List<List<Text>> = [room_headings + ["Without", "With", "Change", "Group"]]
   for night in first..end {
-    without = place.outlook.expected_on(night)
+    without = property.outlook.expected_on(night)
     lost = displaced.filter(stays => stays.span.covers(night)).sum(stays => stays.lost)
     in_group: Text = if group.span.covers(night) { "{group.rooms_on(night)}" } else { "" }
     rows.push(
-      room_cells(place, night) + [count(without), count(without - lost), change(-lost), in_group]
+      room_cells(property, night) + [count(without), count(without - lost), change(-lost), in_group]
     )
   }
 

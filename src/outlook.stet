@@ -52,7 +52,7 @@ pub data Displaced { span: Span, rate: Rate, margin: Money, lost: RoomCount }
 data Stretch { start: Day, end: Day, first_row: Size, end_row: Size, filled: Fill }
 
 pub type Outlook {
-  pub readonly place: ProofOnly<Hotel>,
+  pub readonly hotel: ProofOnly<Hotel>,
   pub readonly room_cost: Rate,
   // The rows that the hotel might take, in order of arrival.
   pub readonly demand: List<Demand>,
@@ -60,22 +60,22 @@ pub type Outlook {
   pub readonly without_group: List<Int>,
   stretches: List<Stretch>,
 }
-  claim is_best(@demand, @room_cost, @place, none, @without_group)
-  claim follow_on(@stretches, @demand, @room_cost, @place)
+  claim is_best(@demand, @room_cost, @hotel, none, @without_group)
+  claim follow_on(@stretches, @demand, @room_cost, @hotel)
   claim rows_before(@stretches, @stretches.size) == @demand.size
 
-pub fn Outlook.new(place: Hotel, forecast: Forecast, today: Day) -> Outlook {
-  require place.first_night <= today
+pub fn Outlook.new(hotel: Hotel, forecast: Forecast, today: Day) -> Outlook {
+  require hotel.first_night <= today
 
-  claim result.is_for(place, forecast, today)
+  claim result.is_for(hotel, forecast, today)
 
   coming = forecast.demand
     .filter(row => row.span.arrival >= today and row.rate >= forecast.room_cost)
     .sorted_by(row => row.span.arrival)
 
-  stretches = split(place, coming, forecast.room_cost, today)
+  stretches = split(hotel, coming, forecast.room_cost, today)
   Outlook {
-    place: proof_only(place),
+    hotel: proof_only(hotel),
     room_cost: forecast.room_cost,
     demand: coming,
     without_group: fill_each(
@@ -83,15 +83,15 @@ pub fn Outlook.new(place: Hotel, forecast: Forecast, today: Day) -> Outlook {
       none,
       proof_only(coming),
       proof_only(forecast.room_cost),
-      proof_only(place),
+      proof_only(hotel),
     ),
     stretches,
   }
 }
 
 // It has each row of the forecast once, but for those that were due earlier or would lose money.
-pub spec fn Outlook.is_for(self, place: Hotel, forecast: Forecast, today: Day) -> Bool {
-  identical(@place, place)
+pub spec fn Outlook.is_for(self, hotel: Hotel, forecast: Forecast, today: Day) -> Bool {
+  identical(@hotel, hotel)
     and @room_cost == forecast.room_cost
     and is_permutation(
       @demand,
@@ -100,13 +100,13 @@ pub spec fn Outlook.is_for(self, place: Hotel, forecast: Forecast, today: Day) -
 }
 
 // Cuts the rows wherever no stay spans the gap.
-fn split(place: Hotel, demand: [Demand], room_cost: Rate, today: Day) -> List<Stretch> {
-  proved require every row in demand { row.span.arrival >= place.first_night }
+fn split(hotel: Hotel, demand: [Demand], room_cost: Rate, today: Day) -> List<Stretch> {
+  proved require every row in demand { row.span.arrival >= hotel.first_night }
   proved require every i in 0..demand.size {
     every j in i..demand.size { demand[i].span.arrival <= demand[j].span.arrival }
   }
 
-  claim follow_on(result, demand, room_cost, place)
+  claim follow_on(result, demand, room_cost, hotel)
     and rows_before(result, result.size) == demand.size
 
   var stretches = List<Stretch>(), first = 0, end = today
@@ -121,7 +121,7 @@ fn split(place: Hotel, demand: [Demand], room_cost: Rate, today: Day) -> List<St
 
     end = max(end, row.span.departure())
     if demand.get(index + 1) is some(next) and next.span.arrival < end { continue }
-    stretches.push(Stretch.new(place, demand, first, index + 1, end, room_cost))
+    stretches.push(Stretch.new(hotel, demand, first, index + 1, end, room_cost))
     first = index + 1
   }
 
@@ -129,7 +129,7 @@ fn split(place: Hotel, demand: [Demand], room_cost: Rate, today: Day) -> List<St
 }
 
 fn Stretch.new(
-  place: Hotel,
+  hotel: Hotel,
   demand: [Demand],
   first_row: Size,
   end_row: Size,
@@ -137,14 +137,14 @@ fn Stretch.new(
   room_cost: Rate,
 ) -> Stretch {
   require first_row < end_row <= demand.size
-  proved require demand[first_row].span.arrival >= place.first_night
+  proved require demand[first_row].span.arrival >= hotel.first_night
   proved require parts_at(demand, first_row, demand[first_row].span.arrival)
   proved require every k in first_row..end_row {
     demand[k].span.arrival + demand[k].span.nights <= end
   }
 
   claim result.first_row == first_row and result.end_row == end_row
-  claim result.is_part_of(demand, room_cost, place)
+  claim result.is_part_of(demand, room_cost, hotel)
 
   start = demand[first_row].span.arrival
   kinds = demand[first_row..end_row].map(row => Kind {
@@ -154,7 +154,7 @@ fn Stretch.new(
     margin: (row.rate - room_cost).units * row.span.nights,
   })
 
-  free = List.filled_by(end - start, night => place.free_on(start + night) * parts_per_room)
+  free = List.filled_by(end - start, night => hotel.free_on(start + night) * parts_per_room)
   Stretch { start, end, first_row, end_row, filled: Fill.new(kinds, free) }
 }
 
@@ -164,23 +164,23 @@ fn fill_each(
   group: Block?,
   demand: ProofOnly<List<Demand>>,
   room_cost: ProofOnly<Rate>,
-  place: ProofOnly<Hotel>,
+  hotel: ProofOnly<Hotel>,
 ) -> List<Int> {
-  proved require follow_on(stretches, demand, room_cost, place), leaves_room(place, group)
+  proved require follow_on(stretches, demand, room_cost, hotel), leaves_room(hotel, group)
   proved require rows_before(stretches, stretches.size) == demand.size
-  claim is_best(demand, room_cost, place, group, result)
+  claim is_best(demand, room_cost, hotel, group, result)
 
   var taken = List<Int>()
   for index, stretch in stretches {
     invariant taken.size == rows_before(stretches, index) and taken.size <= demand.size
-    invariant is_best(demand[..taken.size], room_cost, place, group, taken)
+    invariant is_best(demand[..taken.size], room_cost, hotel, group, taken)
 
-    added = stretch.best_mix(group, demand, room_cost, place)
+    added = stretch.best_mix(group, demand, room_cost, hotel)
     taken.extend(added)
     proof bests_join(
       demand[..stretch.end_row],
       room_cost,
-      place,
+      hotel,
       group,
       taken,
       stretch.first_row,
@@ -196,10 +196,10 @@ fn Stretch.best_mix(
   group: Block?,
   demand: ProofOnly<List<Demand>>,
   room_cost: ProofOnly<Rate>,
-  place: ProofOnly<Hotel>,
+  hotel: ProofOnly<Hotel>,
 ) -> List<Int> {
-  proved require @is_part_of(demand, room_cost, place), leaves_room(place, group)
-  claim is_best(demand[@first_row..@end_row], room_cost, place, group, result)
+  proved require @is_part_of(demand, room_cost, hotel), leaves_room(hotel, group)
+  claim is_best(demand[@first_row..@end_row], room_cost, hotel, group, result)
 
   if group is some(rooms) {
     first = max(rooms.span.arrival, @start) - @start
@@ -215,7 +215,7 @@ fn Stretch.best_mix(
         fill.left_free(@filled.free, first, parts),
         demand[@first_row..@end_row],
         room_cost,
-        place,
+        hotel,
         group,
         @start,
         taken,
@@ -229,7 +229,7 @@ fn Stretch.best_mix(
     @filled.free,
     demand[@first_row..@end_row],
     room_cost,
-    place,
+    hotel,
     group,
     @start,
     @filled.without_group(),
@@ -239,15 +239,15 @@ fn Stretch.best_mix(
 
 // How many stays of each row get a room beside the group.
 pub fn Outlook.with_group(self, group: Block) -> List<Int> {
-  proved require @place.has_room(group)
-  claim is_best(@demand, @room_cost, @place, group, result)
+  proved require @hotel.has_room(group)
+  claim is_best(@demand, @room_cost, @hotel, group, result)
 
-  fill_each(@stretches, group, proof_only(@demand), proof_only(@room_cost), @place)
+  fill_each(@stretches, group, proof_only(@demand), proof_only(@room_cost), @hotel)
 }
 
 // In order of arrival.
 pub fn Outlook.displaced_by(self, group: Block) -> List<Displaced> {
-  proved require @place.has_room(group)
+  proved require @hotel.has_room(group)
 
   // The list is the whole difference between the two calendars, in money and on every night.
   spec after = @with_group(group)

@@ -33,28 +33,28 @@ pub type Property {
     appraise(@hotel, @forecast.value, @outlook, @today, kept.group) == :priced(kept)
   }
 
-pub fn Property.new(take place: Hotel, take forecast: Frozen<Forecast>, today: Day) -> Property {
-  expected = Outlook.new(place, forecast.value, today)
-  appraisals: List<Appraisal?> = place.inquiries.map(each => {
+pub fn Property.new(take hotel: Hotel, take forecast: Frozen<Forecast>, today: Day) -> Property {
+  expected = Outlook.new(hotel, forecast.value, today)
+  appraisals: List<Appraisal?> = hotel.inquiries.map(each => {
     if each.status is :waiting {
-      some(appraise(place, forecast.value, expected, today, each.request.block))
+      some(appraise(hotel, forecast.value, expected, today, each.request.block))
     } else {
       none
     }
   })
 
   var long_prices = List<Price>()
-  for index, each in place.inquiries {
+  for index, each in hotel.inquiries {
     if not each.request.block.span.is_long() { continue }
     if appraisals[index] is some(:priced(found)) { long_prices.push(found) }
     if appraisals[index] is some(:no_room(_))
-        and place.cut_to_fit(each.request.block) is some(cut)
-        and appraise(place, forecast.value, expected, today, cut) is :priced(found) {
+        and hotel.cut_to_fit(each.request.block) is some(cut)
+        and appraise(hotel, forecast.value, expected, today, cut) is :priced(found) {
       long_prices.push(found)
     }
   }
 
-  Property { hotel: place, forecast, today, outlook: expected, appraisals, long_prices }
+  Property { hotel: hotel, forecast, today, outlook: expected, appraisals, long_prices }
 }
 
 pub fn Property.appraise(self, group: Block) -> Appraisal {
@@ -126,15 +126,15 @@ spec fn Property.is_break_even(
 }
 
 fn appraise(
-  place: Hotel,
+  hotel: Hotel,
   forecast: Forecast,
   expected: Outlook,
   today: Day,
   group: Block,
 ) -> Appraisal {
-  proved require expected.is_for(place, forecast, today)
+  proved require expected.is_for(hotel, forecast, today)
 
   if group.span.arrival < today { return :passed }
-  if place.shortage(group) is some(shortage) { return :no_room(shortage) }
+  if hotel.shortage(group) is some(shortage) { return :no_room(shortage) }
   :priced(Price.new(group, forecast.room_cost, expected.displaced_by(group)))
 }

@@ -135,10 +135,10 @@ fn most_quarters_earned(stays: [PartStay], free: [Int]) -> Int {
 }
 
 // Gives it one room, or an inquiry about one.
-fn Holder.add_to(self, edit place: Hotel) {
+fn Holder.add_to(self, edit hotel: Hotel) {
   rooms = block_of(@day, @nights, 1)
   status: Status = match @standing {
-    :booked => return place.add_stay(rooms)
+    :booked => return hotel.add_stay(rooms)
     :offered => :offered(offer_of(rooms, 2))
     :confirmed => :confirmed(offer_of(rooms, 1))
     :expired => :expired(offer_of(rooms, 1))
@@ -147,7 +147,7 @@ fn Holder.add_to(self, edit place: Hotel) {
   }
 
   // What it asked for isn't what it holds.
-  place.add_inquiry(Inquiry { number: 1, request: request_for(block_of(3, 3, 2)), status })
+  hotel.add_inquiry(Inquiry { number: 1, request: request_for(block_of(3, 3, 2)), status })
 }
 
 test "the price agrees too with lists, holds, parts of a room and demand that's past" (

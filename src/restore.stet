@@ -7,11 +7,11 @@ import ./inquiry { Inquiry, Status }
 pub data Bumped { inquiry: Inquiry, shortage: Shortage }
 
 // Confirmed groups get rooms first, and then the oldest offers.
-pub fn add_saved(edit place: Hotel, saved: [Inquiry], today: Day) -> List<Bumped> {
-  require place.inquiries.is_empty(), place.first_night == today
+pub fn add_saved(edit hotel: Hotel, saved: [Inquiry], today: Day) -> List<Bumped> {
+  require hotel.inquiries.is_empty(), hotel.first_night == today
 
-  claim place.has_same_stays(old place)
-  claim is_restored(place, saved, today, result)
+  claim hotel.has_same_stays(old hotel)
+  claim is_restored(hotel, saved, today, result)
 
   // A night that has passed never costs a group its rooms.
   claim every each in result { each.shortage.night >= today }
@@ -19,12 +19,12 @@ pub fn add_saved(edit place: Hotel, saved: [Inquiry], today: Day) -> List<Bumped
   line = in_line(saved, today)
   var bumped = List<Bumped>()
   for done, current in line {
-    invariant place.has_same_stays(old place) and place.inquiries.size == done
-    invariant every at in 0..done { had_its_turn(place, at, line[at], bumped) }
+    invariant hotel.has_same_stays(old hotel) and hotel.inquiries.size == done
+    invariant every at in 0..done { had_its_turn(hotel, at, line[at], bumped) }
 
-    place.add_inquiry(current) catch shortage {
+    hotel.add_inquiry(current) catch shortage {
       bumped.push(Bumped { inquiry: current, shortage })
-      place.add_inquiry(Inquiry { ..current, status: :waiting }) catch _ {
+      hotel.add_inquiry(Inquiry { ..current, status: :waiting }) catch _ {
         panic("a waiting inquiry needs no rooms")
       }
     }
@@ -34,24 +34,24 @@ pub fn add_saved(edit place: Hotel, saved: [Inquiry], today: Day) -> List<Bumped
 }
 
 // The hotel has each saved inquiry once, in the order in which they get rooms.
-pub spec fn is_restored(place: Hotel, saved: [Inquiry], today: Day, bumped: [Bumped]) -> Bool {
+pub spec fn is_restored(hotel: Hotel, saved: [Inquiry], today: Day, bumped: [Bumped]) -> Bool {
   any line: List<Inquiry> {
     is_line(line, saved, today)
-      and place.inquiries.size == line.size
-      and every at, current in line { had_its_turn(place, at, current, bumped) }
+      and hotel.inquiries.size == line.size
+      and every at, current in line { had_its_turn(hotel, at, current, bumped) }
   }
 }
 
 // It's left as it was, unless its rooms don't fit beside the stays and the holds that are ahead of
 // it. Then it's waiting, and is among those that the agent is asked about.
-spec fn had_its_turn(place: Hotel, at: Int, current: Inquiry, bumped: [Bumped]) -> Bool {
-  0 <= at < place.inquiries.size
-    and (place.inquiries[at] == current
-      or (place.inquiries[at] == Inquiry { ..current, status: :waiting } and any each in bumped {
+spec fn had_its_turn(hotel: Hotel, at: Int, current: Inquiry, bumped: [Bumped]) -> Bool {
+  0 <= at < hotel.inquiries.size
+    and (hotel.inquiries[at] == current
+      or (hotel.inquiries[at] == Inquiry { ..current, status: :waiting } and any each in bumped {
         night = each.shortage.night
         each.inquiry == current
           and each.shortage.free
-            == place.capacity - place.booked_on(night) - held(place.inquiries[..at], night)
+            == hotel.capacity - hotel.booked_on(night) - held(hotel.inquiries[..at], night)
           and 0 <= each.shortage.free < current.status.rooms_on(night)
       }))
 }

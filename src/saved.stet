@@ -73,7 +73,7 @@ fn SavedInquiry.new(record: Record) -> SavedInquiry {
   Inquiry { number, request, status, offer_count } = record.inquiry
   SavedInquiry {
     number,
-    hotel: record.hotel,
+    hotel: record.hotel_name,
     group: request.group,
     asked: SavedBlock.new(request.block),
     budget: request.budget,
@@ -85,7 +85,7 @@ fn SavedInquiry.new(record: Record) -> SavedInquiry {
 fn SavedInquiry.restore(self) -> Record {
   request = Request { group: @group, block: @asked.restore(), budget: @budget }
   Record {
-    hotel: @hotel,
+    hotel_name: @hotel,
     inquiry: Inquiry {
       number: @number,
       request,

@@ -10,7 +10,7 @@ test "an inquiry reads back as it was, but a group that has left is still confir
 
 test "a damaged file is refused" {
   record = Record {
-    hotel: "Inn",
+    hotel_name: "Inn",
     inquiry: Inquiry { number: 1, request: request_for(block_of(12, 1, 40)) },
   }
 
@@ -26,7 +26,7 @@ test "a damaged file is refused" {
 
 fn countered(asked: Block, offered: Block) -> Record {
   status = Status.offered(offer_of(offered, 8))
-  Record { hotel: "Inn", inquiry: Inquiry { number: 1, request: request_for(asked), status } }
+  Record { hotel_name: "Inn", inquiry: Inquiry { number: 1, request: request_for(asked), status } }
 }
 
 test "lists read back, in a request and in an offer" (

@@ -41,7 +41,7 @@ data DemandRow is csv.Csv {
 data Row<T> { line: Size, cells: T }
 
 // A row of stays.csv. `key` is the `name_key` of its hotel.
-data Stay { line: Size, hotel: Text, key: Text, block: Block }
+data Stay { line: Size, hotel_name: Text, key: Text, block: Block }
 
 pub fn Sheets.parse(self, today: Day) -> List<Listing> {
   // Every row of stays.csv names a hotel, which has just those rooms booked from today on.
@@ -107,7 +107,7 @@ fn read_stays(text: Str) -> List<Stay> {
 
   read_rows<StayRow>("stays.csv", text).map((Row { line, cells }) => Stay {
     line,
-    hotel: cells.hotel,
+    hotel_name: cells.hotel,
     key: unicode.name_key(cells.hotel),
     block: Block {
       span: span_of("stays.csv", line, cells.arrival, cells.nights),
@@ -144,13 +144,14 @@ fn add_stays(edit listings: Map<Text, Listing>, stays: [Stay], today: Day) {
         }
     }
 
-    edit listing = listings.get(stay.key) else fail unlisted("stays.csv", stay.line, stay.hotel)
+    edit listing =
+      listings.get(stay.key) else fail unlisted("stays.csv", stay.line, stay.hotel_name)
     if stay.block.span.departure() <= today { continue }
     listing.hotel.add_stay(stay.block) catch shortage {
       fail bad_row(
         "stays.csv",
         stay.line,
-        "this stay would overbook {stay.hotel}, where {shortage}",
+        "this stay would overbook {stay.hotel_name}, where {shortage}",
       )
     }
   }

@@ -20,9 +20,9 @@ pub fn show(state: App, slot: Slot) {
     appraisal = state.desk.appraisal(slot) else return outcome(shown)
     ui.row(gap: 2, () => {
       ui.column(width: :fill, () => {
-        place = state.desk.property(slot)
-        verdict(place, shown.request, appraisal, state.earlier_rates.get(shown.number))
-        if state.what_fits is some(found) { what_fits(place, found) }
+        property = state.desk.property(slot)
+        verdict(property, shown.request, appraisal, state.earlier_rates.get(shown.number))
+        if state.what_fits is some(found) { what_fits(property, found) }
       })
 
       ui.column(width: :fixed(30), () => better_dates(shown.request.block, state.suggestions))
@@ -53,7 +53,7 @@ pub fn headline(appraisal: Appraisal, earlier_rate: Money? = none) {
 }
 
 pub fn verdict(
-  place: Property,
+  property: Property,
   request: Request,
   appraisal: Appraisal,
   earlier_rate: Money? = none,
@@ -67,11 +67,11 @@ pub fn verdict(
     gain_line("Their {dollars(budget)} budget", found.gain(budget))
   }
 
-  if not place.forecast.covers(request.block.span) { forecast_warning() }
+  if not property.forecast.covers(request.block.span) { forecast_warning() }
 }
 
-fn what_fits(place: Property, found: Price) {
-  doubt = if place.forecast.covers(found.group.span) { "" } else { "?" }
+fn what_fits(property: Property, found: Price) {
+  doubt = if property.forecast.covers(found.group.span) { "" } else { "?" }
   rooms_label("What fits: {found.group.rooms} at {dollars(found.break_even)}{doubt}", found.group)
 }
 

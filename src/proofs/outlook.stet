@@ -11,13 +11,13 @@ spec fn are_kinds_of(kinds: [Kind], demand: [Demand], room_cost: Rate, start: In
   }
 }
 
-spec fn are_rooms_of(free: [Int], place: Hotel, group: Block?, start: Day) -> Bool {
+spec fn are_rooms_of(free: [Int], hotel: Hotel, group: Block?, start: Day) -> Bool {
   start + free.size <= dates.last_day
-    and every night, rooms in free { rooms == for_sale(place, group, start + night) }
+    and every night, rooms in free { rooms == for_sale(hotel, group, start + night) }
 }
 
-spec fn leaves_room(place: Hotel, group: Block?) -> Bool {
-  every night: Int { for_sale(place, group, night) >= 0 }
+spec fn leaves_room(hotel: Hotel, group: Block?) -> Bool {
+  every night: Int { for_sale(hotel, group, night) >= 0 }
 }
 
 spec fn lie_within(demand: [Demand], start: Int, end: Int) -> Bool {
@@ -33,14 +33,14 @@ spec fn parts_at(demand: [Demand], cut: Int, day: Int) -> Bool {
   }
 }
 
-spec fn Stretch.is_part_of(self, demand: [Demand], room_cost: Rate, place: Hotel) -> Bool {
+spec fn Stretch.is_part_of(self, demand: [Demand], room_cost: Rate, hotel: Hotel) -> Bool {
   @first_row < @end_row <= demand.size
-    and place.first_night <= @start
+    and hotel.first_night <= @start
     and parts_at(demand, @first_row, @start)
     and lie_within(demand[@first_row..@end_row], @start, @end)
     and are_kinds_of(@filled.kinds, demand[@first_row..@end_row], room_cost, @start)
     and @filled.free.size == @end - @start
-    and are_rooms_of(@filled.free, place, none, @start)
+    and are_rooms_of(@filled.free, hotel, none, @start)
 }
 
 // How many rows come before the stretch at that index.
@@ -48,10 +48,10 @@ spec fn rows_before(stretches: [Stretch], index: Int) -> Int {
   if stretches.get(index - 1) is some(previous) { previous.end_row } else { 0 }
 }
 
-spec fn follow_on(stretches: [Stretch], demand: [Demand], room_cost: Rate, place: Hotel) -> Bool {
+spec fn follow_on(stretches: [Stretch], demand: [Demand], room_cost: Rate, hotel: Hotel) -> Bool {
   every index, stretch in stretches {
     stretch.first_row == rows_before(stretches, index)
-      and stretch.is_part_of(demand, room_cost, place)
+      and stretch.is_part_of(demand, room_cost, hotel)
   }
 }
 
@@ -89,14 +89,14 @@ proof fn same_fit(
   free: [Int],
   demand: [Demand],
   room_cost: Rate,
-  place: Hotel,
+  hotel: Hotel,
   group: Block?,
   start: Day,
   taken: [Int],
 ) {
-  require are_kinds_of(kinds, demand, room_cost, start), are_rooms_of(free, place, group, start)
-  require lie_within(demand, start, start + free.size), leaves_room(place, group)
-  claim mix.fits(kinds, free, taken) == fits(demand, place, group, taken)
+  require are_kinds_of(kinds, demand, room_cost, start), are_rooms_of(free, hotel, group, start)
+  require lie_within(demand, start, start + free.size), leaves_room(hotel, group)
+  claim mix.fits(kinds, free, taken) == fits(demand, hotel, group, taken)
 }
 
 // A stretch's best mix is the best calendar for its rows.
@@ -105,24 +105,24 @@ proof fn same_best(
   free: [Int],
   demand: [Demand],
   room_cost: Rate,
-  place: Hotel,
+  hotel: Hotel,
   group: Block?,
   start: Day,
   taken: [Int],
 ) {
-  require are_kinds_of(kinds, demand, room_cost, start), are_rooms_of(free, place, group, start)
-  require lie_within(demand, start, start + free.size), leaves_room(place, group)
+  require are_kinds_of(kinds, demand, room_cost, start), are_rooms_of(free, hotel, group, start)
+  require lie_within(demand, start, start + free.size), leaves_room(hotel, group)
   require mix.is_best(kinds, free, taken)
-  claim is_best(demand, room_cost, place, group, taken)
+  claim is_best(demand, room_cost, hotel, group, taken)
 
-  same_fit(kinds, free, demand, room_cost, place, group, start, taken)
+  same_fit(kinds, free, demand, room_cost, hotel, group, start, taken)
   same_earnings(kinds, demand, room_cost, start, taken, demand.size)
   prove every other: List<Int> {
-    if fits(demand, place, group, other) {
+    if fits(demand, hotel, group, other) {
       earned(demand, other, room_cost) <= earned(demand, taken, room_cost)
     }
   } by {
-    same_fit(kinds, free, demand, room_cost, place, group, start, other)
+    same_fit(kinds, free, demand, room_cost, hotel, group, start, other)
     same_earnings(kinds, demand, room_cost, start, other, demand.size)
   }
 }
@@ -137,7 +137,7 @@ proof fn total_splits(demand: [Demand], taken: [Int], cut: Int, measure: Measure
 
 proof fn fit_splits(
   demand: [Demand],
-  place: Hotel,
+  hotel: Hotel,
   group: Block?,
   taken: [Int],
   cut: Int,
@@ -146,10 +146,10 @@ proof fn fit_splits(
   require 0 <= cut <= demand.size,
     taken.size == demand.size,
     parts_at(demand, cut, day),
-    leaves_room(place, group)
-  claim fits(demand, place, group, taken)
-    == (fits(demand[..cut], place, group, taken[..cut])
-      and fits(demand[cut..], place, group, taken[cut..]))
+    leaves_room(hotel, group)
+  claim fits(demand, hotel, group, taken)
+    == (fits(demand[..cut], hotel, group, taken[..cut])
+      and fits(demand[cut..], hotel, group, taken[cut..]))
 
   // Only one side of the cut uses any night.
   prove every night: Int {
@@ -172,7 +172,7 @@ proof fn fit_splits(
 proof fn bests_join(
   demand: [Demand],
   room_cost: Rate,
-  place: Hotel,
+  hotel: Hotel,
   group: Block?,
   taken: [Int],
   cut: Int,
@@ -181,18 +181,18 @@ proof fn bests_join(
   require 0 <= cut <= demand.size,
     taken.size == demand.size,
     parts_at(demand, cut, day),
-    leaves_room(place, group)
-  require is_best(demand[..cut], room_cost, place, group, taken[..cut])
-  require is_best(demand[cut..], room_cost, place, group, taken[cut..])
-  claim is_best(demand, room_cost, place, group, taken)
+    leaves_room(hotel, group)
+  require is_best(demand[..cut], room_cost, hotel, group, taken[..cut])
+  require is_best(demand[cut..], room_cost, hotel, group, taken[cut..])
+  claim is_best(demand, room_cost, hotel, group, taken)
 
-  fit_splits(demand, place, group, taken, cut, day)
+  fit_splits(demand, hotel, group, taken, cut, day)
   prove every other: List<Int> {
-    if fits(demand, place, group, other) {
+    if fits(demand, hotel, group, other) {
       earned(demand, other, room_cost) <= earned(demand, taken, room_cost)
     }
   } by {
-    fit_splits(demand, place, group, other, cut, day)
+    fit_splits(demand, hotel, group, other, cut, day)
     total_splits(demand, other, cut, :margin_over(room_cost))
   }
 }
