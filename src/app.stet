@@ -32,7 +32,7 @@ pub type Mode =
   | bumping(opening: Opening, is_starting: Bool)
 
 // The rooms that a form last showed a price for, at the hotel with that index.
-data Preview { hotel: Size, rooms: Block, appraisal: Appraisal }
+data Preview { hotel: Size, block: Block, appraisal: Appraisal }
 
 pub type App {
   pub readonly home: Folder,
@@ -54,7 +54,7 @@ pub type App {
 }
   claim if @preview is some(kept) {
     kept.hotel < @desk.properties.size
-      and kept.appraisal == @desk.properties[kept.hotel].value.recall(kept.rooms)
+      and kept.appraisal == @desk.properties[kept.hotel].value.recall(kept.block)
   }
 
 pub fn App.new(take home: Folder, take opening: Opening) -> App {
@@ -86,15 +86,15 @@ fn App.find_suggestions(edit self) {
 }
 
 // A form is drawn several times for each key, so its rooms are priced only when they change.
-pub fn App.appraise(edit self, slot: Slot, rooms: Block) -> Appraisal {
-  claim result == @desk.property(slot).recall(rooms)
+pub fn App.appraise(edit self, slot: Slot, block: Block) -> Appraisal {
+  claim result == @desk.property(slot).recall(block)
 
-  if @preview is some(kept) and kept.hotel == slot.hotel_index and kept.rooms == rooms {
+  if @preview is some(kept) and kept.hotel == slot.hotel_index and kept.block == block {
     return kept.appraisal
   }
 
-  appraisal = @desk.property(slot).recall(rooms)
-  @preview = Preview { hotel: slot.hotel_index, rooms, appraisal }
+  appraisal = @desk.property(slot).recall(block)
+  @preview = Preview { hotel: slot.hotel_index, block, appraisal }
   appraisal
 }
 

@@ -32,6 +32,7 @@ pub type NightRooms = Int where 0 <= it <= max_rooms
 pub type RoomList = List<NightRooms>
   where it.size >= 2 and it[0] >= 1 and it[it.size - 1] >= 1 and it.any(rooms => rooms != it[0])
 
+// A block's rooms: one count for all of its nights, or one for each.
 pub type Allotment = same(Rooms) | by_night(RoomList)
 
 pub Allotment is Shown {
@@ -59,8 +60,8 @@ test "a list is cut only if it has to be, and never inside a number" {
     == "15/40/500 at $9, 15/40/… at $9, 15/40/… at $9, 15/… at $9, 15/… at $9, … at $9, … at $9"
 }
 
-pub data Block { span: Span, rooms: Allotment }
-  where if rooms is :by_night(counts) { counts.size == span.nights } else { true }
+pub data Block { span: Span, allotment: Allotment }
+  where if allotment is :by_night(counts) { counts.size == span.nights } else { true }
 
 // Returns none unless there's a number for each night, and the first and last have a room.
 pub fn Block.listing(span: Span, counts: [NightRooms]) -> Block? {
@@ -73,13 +74,13 @@ pub fn Block.listing(span: Span, counts: [NightRooms]) -> Block? {
 
   if counts.size != span.nights or counts[0] == 0 or counts[counts.size - 1] == 0 { return none }
   differs = counts.any(rooms => rooms != counts[0])
-  Block { span, rooms: if differs { :by_night(counts) } else { :same(counts[0]) } }
+  Block { span, allotment: if differs { :by_night(counts) } else { :same(counts[0]) } }
 }
 
 pub fn Block.rooms_on(self, night: Int) -> NightRooms {
   claim result
     == if 0 <= night - @span.arrival < @span.nights {
-      match @rooms {
+      match @allotment {
         :same(rooms) => rooms
         :by_night(counts) => counts[night - @span.arrival]
       }
@@ -88,7 +89,7 @@ pub fn Block.rooms_on(self, night: Int) -> NightRooms {
     }
 
   if not @span.covers(night) { return 0 }
-  match @rooms {
+  match @allotment {
     :same(rooms) => rooms
     :by_night(counts) => counts[night - @span.arrival]
   }
@@ -98,7 +99,7 @@ pub fn Block.room_nights(self) -> Int {
   // A price and a letter's total count just the rooms that are held.
   claim result == range_list(@span.arrival, @span.departure()).sum(night => @rooms_on(night))
 
-  match @rooms {
+  match @allotment {
     :same(rooms) => rooms * @span.nights
     :by_night(counts) => counts.sum(rooms => Int(rooms))
   }
@@ -106,11 +107,11 @@ pub fn Block.room_nights(self) -> Int {
 
 pub Block is Shown {
   fn text(self) -> Text {
-    rooms: Text = match @rooms {
+    amount: Text = match @allotment {
       :same(count) => count.with_noun("room", "rooms")
-      :by_night(_) => "{@rooms} rooms"
+      :by_night(_) => "{@allotment} rooms"
     }
 
-    "{rooms} for {@span.nights.with_noun("night", "nights")} from {dates.with_year(@span.arrival)}"
+    "{amount} for {@span.nights.with_noun("night", "nights")} from {dates.with_year(@span.arrival)}"
   }
 }

@@ -30,19 +30,19 @@ pub spec fn earned(demand: [Demand], taken: [Int], room_cost: Rate) -> Int {
 }
 
 // What's left after confirmed stays, confirmed groups, live offers and any new group.
-pub spec fn for_sale(hotel: Hotel, group: Block?, night: Int) -> Int {
+pub spec fn for_sale(hotel: Hotel, block: Block?, night: Int) -> Int {
   if night < hotel.first_night { return 0 }
   100 * (
     hotel.capacity - hotel.taken(night)
-      - if group is some(rooms) { rooms.rooms_on(night) } else { 0 }
+      - if block is some(wanted) { wanted.rooms_on(night) } else { 0 }
   )
 }
 
-pub spec fn fits(demand: [Demand], hotel: Hotel, group: Block?, taken: [Int]) -> Bool {
+pub spec fn fits(demand: [Demand], hotel: Hotel, block: Block?, taken: [Int]) -> Bool {
   taken.size == demand.size
     and every k, row in demand { 0 <= taken[k] <= row.rooms.units }
     and every night: Int {
-      total(demand, taken, :room_on(night)) <= for_sale(hotel, group, night)
+      total(demand, taken, :room_on(night)) <= for_sale(hotel, block, night)
     }
 }
 
@@ -50,11 +50,11 @@ pub spec fn is_best(
   demand: [Demand],
   room_cost: Rate,
   hotel: Hotel,
-  group: Block?,
+  block: Block?,
   taken: [Int],
 ) -> Bool {
-  fits(demand, hotel, group, taken) and every other: List<Int> {
-    if fits(demand, hotel, group, other) {
+  fits(demand, hotel, block, taken) and every other: List<Int> {
+    if fits(demand, hotel, block, other) {
       earned(demand, other, room_cost) <= earned(demand, taken, room_cost)
     }
   }

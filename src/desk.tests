@@ -68,7 +68,8 @@ test "the queue has the waiting first, oldest first, and what's over last" {
   expect current.next_number() == 8
 }
 
-type Group = Int where 0 <= it <= 2
+// One of the three inquiries.
+type Which = Int where 0 <= it <= 2
 
 // Dozens of rooms: the same on some nights, or a number for each of three.
 type Dozens = same(nights: Few, dozens: Few) | by_night(Few, NoneOrFew, Few)
@@ -81,10 +82,10 @@ fn Dozens.rooms(self) -> List<NightRooms> {
 }
 
 type Step =
-  | offer(Group, Few, Dozens)
-  | extend(Group, days_from_today: NoneOrFew)
-  | accept(Group)
-  | reopen(Group)
+  | offer(Which, Few, Dozens)
+  | extend(Which, days_from_today: NoneOrFew)
+  | accept(Which)
+  | reopen(Which)
   | next_day
   | restart
 
@@ -100,64 +101,64 @@ test "the free rooms agree with a tally, whatever the agent does" (steps: [Step;
   var today = 1, tally = List.filled(30, 0), holds = Map<Int, Hold>(), lapsed = Map<Int, Hold>()
   for step in steps {
     numbers = current.properties[0].hotel.inquiries.map(each => each.number)
-    indexes = List.filled_by(3, group => numbers.find(group + 1) else panic("an inquiry was lost"))
+    indexes = List.filled_by(3, which => numbers.find(which + 1) else panic("an inquiry was lost"))
     match step {
-      :offer(group, day, dozens) => {
+      :offer(which, day, dozens) => {
         hold = Hold { day: 20 + day, rooms: dozens.rooms(), expires: today + 1 }
         terms = offer_of(list_of(hold.day, hold.rooms), today + 1)
-        current = current.changed(0, inn => inn.make_offer(indexes[group], terms)) catch _ {
+        current = current.changed(0, inn => inn.make_offer(indexes[which], terms)) catch _ {
           current
         }
 
         var with_hold = copy tally
         hold.add_to(edit with_hold, 1)
-        if with_hold.all(rooms => rooms <= 50) and not holds.has(group) and not lapsed.has(group) {
+        if with_hold.all(rooms => rooms <= 50) and not holds.has(which) and not lapsed.has(which) {
           tally = with_hold
-          holds[group] = hold
+          holds[which] = hold
         }
       }
-      :extend(group, days) => {
+      :extend(which, days) => {
         last = today + days
         current = current.changed(
           0,
-          inn => inn.extend(indexes[group], june(today), june(last)),
+          inn => inn.extend(indexes[which], june(today), june(last)),
         ) catch _ {
           current
         }
 
-        if edit holds.get(group) is some(hold) {
+        if edit holds.get(which) is some(hold) {
           hold.expires = hold.expires.map(earlier => max(earlier, last))
-        } else if lapsed.get(group) is some(hold) {
+        } else if lapsed.get(which) is some(hold) {
           var with_hold = copy tally
           hold.add_to(edit with_hold, 1)
           if with_hold.all(rooms => rooms <= 50) {
             tally = with_hold
-            holds[group] = Hold { ..hold, expires: last }
-            _ = lapsed.swap_remove(group)
+            holds[which] = Hold { ..hold, expires: last }
+            _ = lapsed.swap_remove(which)
           }
         }
       }
-      :accept(group) => {
-        current = current.changed(0, inn => inn.accept(indexes[group], june(today))) catch _ {
+      :accept(which) => {
+        current = current.changed(0, inn => inn.accept(indexes[which], june(today))) catch _ {
           current
         }
 
-        if edit holds.get(group) is some(hold) { hold.expires = none }
+        if edit holds.get(which) is some(hold) { hold.expires = none }
       }
-      :reopen(group) => {
-        current = current.changed(0, inn => inn.reopen(indexes[group]))
-        if holds.swap_remove(group) is some(hold) { hold.add_to(edit tally, -1) }
-        _ = lapsed.swap_remove(group)
+      :reopen(which) => {
+        current = current.changed(0, inn => inn.reopen(indexes[which]))
+        if holds.swap_remove(which) is some(hold) { hold.add_to(edit tally, -1) }
+        _ = lapsed.swap_remove(which)
       }
       :next_day => {
-        for group, hold in holds {
+        for which, hold in holds {
           if hold.expires == today {
             hold.add_to(edit tally, -1)
-            lapsed[group] = hold
+            lapsed[which] = hold
           }
         }
 
-        holds.retain((group, _) => not lapsed.has(group))
+        holds.retain((which, _) => not lapsed.has(which))
         today += 1
         current = current.on_day(june(today))
       }
@@ -247,8 +248,8 @@ data InHouse { last_night: Rooms, tonight: NoneOrFew, tomorrow: Few }
 fn bumped_on_twelfth(groups: [InHouse]) -> List<(Size, hotel.Shortage)> {
   records = List.filled_by(groups.size, at => {
     InHouse { last_night, tonight, tomorrow } = groups[at]
-    rooms = list_of(11, [last_night, tonight * 12, tomorrow * 12])
-    record_of(at + 1, 1, :confirmed(offer_of(rooms, 8)))
+    block = list_of(11, [last_night, tonight * 12, tomorrow * 12])
+    record_of(at + 1, 1, :confirmed(offer_of(block, 8)))
   })
 
   opening = opened(records, "Inn,2027-06-11,2,10", day: 12)

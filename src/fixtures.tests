@@ -19,7 +19,7 @@ pub fn june(day: Int) -> Day {
 pub fn span_of(day: Int, nights: Nights) -> Span { Span { arrival: june(day), nights } }
 
 pub fn block_of(day: Int, nights: Nights, rooms: Rooms) -> Block {
-  Block { span: span_of(day, nights), rooms: :same(rooms) }
+  Block { span: span_of(day, nights), allotment: :same(rooms) }
 }
 
 pub fn list_of(day: Int, counts: [NightRooms]) -> Block {

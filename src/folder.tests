@@ -88,12 +88,12 @@ test "a start names just the letters that inquiries.json hasn't reached, and is 
 
   save_counts(counts)
   var home = Folder("desk"), is_ahead = Map<Text, Bool>()
-  for at, (group, count) in sent {
-    rooms = block_of(12, 1, at + 1)
-    answered = Inquiry { number: group + 8, request: request_for(rooms), offer_count: count + 8 }
-    name = home.save_letter(Letter.new("Inn", answered, offer_of(rooms, 8)))
+  for at, (number, count) in sent {
+    block = block_of(12, 1, at + 1)
+    answered = Inquiry { number: number + 8, request: request_for(block), offer_count: count + 8 }
+    name = home.save_letter(Letter.new("Inn", answered, offer_of(block, 8)))
       else panic("it isn't only looking")
-    is_ahead[name] = count > (offer_counts[group - 1] else 0)
+    is_ahead[name] = count > (offer_counts[number - 1] else 0)
 
     var complaint = ""
     _ = home.load(june(1)) catch e { complaint = e.message }

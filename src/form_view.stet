@@ -43,8 +43,8 @@ pub fn inquiry_dialog(current: Desk, edit form: InquiryForm) -> Reply {
 
 pub fn offer_dialog(edit state: App, edit form: OfferForm) -> Reply {
   kind = if form.is_counter { "Counteroffer" } else { "Quote" }
-  rooms: Block? = form.chosen_block() catch _ { none }  // It may be half typed.
-  priced = rooms.map(chosen => (chosen, state.appraise(form.slot, chosen)))
+  block: Block? = form.chosen_block() catch _ { none }  // It may be half typed.
+  priced = block.map(chosen => (chosen, state.appraise(form.slot, chosen)))
   current = state.desk
   var usual_rate = "", usual_expiry = ""
   if priced is some((chosen, appraisal)) {
@@ -66,10 +66,10 @@ pub fn offer_dialog(edit state: App, edit form: OfferForm) -> Reply {
   })
 }
 
-fn preview(current: Desk, form: OfferForm, rooms: Block, appraisal: Appraisal) {
-  summary_view.rooms_label("{rooms}", rooms)
+fn preview(current: Desk, form: OfferForm, block: Block, appraisal: Appraisal) {
+  summary_view.rooms_label("{block}", block)
   rate: Rate? = form.chosen_rate(current, () => appraisal) catch _ { none }
-  break_even_and_gain(current.property(form.slot), rooms, appraisal, rate)
+  break_even_and_gain(current.property(form.slot), block, appraisal, rate)
 }
 
 pub fn extension_dialog(edit state: App, edit form: ExtensionForm) -> Reply {
@@ -89,10 +89,10 @@ pub fn extension_dialog(edit state: App, edit form: ExtensionForm) -> Reply {
   })
 }
 
-fn break_even_and_gain(property: Property, rooms: Block, appraisal: Appraisal, chosen_rate: Rate?) {
+fn break_even_and_gain(property: Property, block: Block, appraisal: Appraisal, chosen_rate: Rate?) {
   summary_view.headline(appraisal)
   :priced(found) = appraisal else return
-  if not property.forecast.covers(rooms.span) { summary_view.forecast_warning() }
+  if not property.forecast.covers(block.span) { summary_view.forecast_warning() }
   rate = chosen_rate else return ui.label("Type a rate.")
   summary_view.gain_line("A rate of {dollars(rate)}", found.gain(rate))
 }
@@ -134,8 +134,8 @@ fn block_fields(edit typed: BlockFields, proposed: Block?, next: Str) {
   if field("Nights", edit typed.nights, placeholders.nights) { ui.focus("Rooms") }
   ui.with_size(height: :fixed(1), (columns, _) => ui.row(() => {
     width = columns - name_width
-    rooms = proposed?.rooms.cut_in(placeholders.rooms, width) else ""
-    if field("Rooms", edit typed.rooms, rooms) { ui.focus(next) }
+    placeholder = proposed?.allotment.cut_in(placeholders.rooms, width) else ""
+    if field("Rooms", edit typed.rooms, placeholder) { ui.focus(next) }
 
     // An input scrolls while it has the focus, and otherwise gives no sign that there's more.
     if typed.rooms.char_count() > width and not ui.has_focus("Rooms") { ui.label("…") }

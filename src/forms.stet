@@ -13,11 +13,11 @@ const max_typed_list = 31
 
 pub data BlockFields { arrival: Text = "", nights: Text = "", rooms: Text = "" }
 
-pub fn BlockFields.of(rooms: Block) -> BlockFields {
+pub fn BlockFields.of(block: Block) -> BlockFields {
   BlockFields {
-    arrival: "{dates.to_date(rooms.span.arrival)}",
-    nights: "{rooms.span.nights}",
-    rooms: "{rooms.rooms}",
+    arrival: "{dates.to_date(block.span.arrival)}",
+    nights: "{block.span.nights}",
+    rooms: "{block.allotment}",
   }
 }
 
@@ -26,7 +26,7 @@ fn BlockFields.parse(self, longest_list: Int = max_typed_list) -> Block {
   nights: Nights = parse_count("nights", @nights, max_nights)
   counts = parse_rooms(@rooms, longest_list)
   span = Span.starting(arrival, nights) else fail Problem("the stay ends after the year 9999")
-  if counts is [rooms] { return Block { span, rooms: :same(rooms) } }
+  if counts is [rooms] { return Block { span, allotment: :same(rooms) } }
   if counts.size != nights {
     fail Problem(
       "the list of rooms has {counts.size} numbers for {nights.with_noun("night", "nights")}"
@@ -98,8 +98,8 @@ pub fn OfferForm.proposed_rate(self, current: Desk, appraisal: Appraisal) -> Rat
   Rate.of(max(found.break_even, budget))
 }
 
-pub fn proposed_expiry(from: Day, rooms: Block) -> Day {
-  min(from + usual_days_to_answer, rooms.span.arrival)
+pub fn proposed_expiry(from: Day, block: Block) -> Day {
+  min(from + usual_days_to_answer, block.span.arrival)
 }
 
 // `appraise` prices the chosen rooms, which is needed only if the rate is left blank.
@@ -109,15 +109,15 @@ pub fn OfferForm.chosen_rate(self, current: Desk, appraise: fn() -> Appraisal) -
 }
 
 pub fn OfferForm.offer(self, current: Desk) -> Offer {
-  rooms = @chosen_block()
+  block = @chosen_block()
   expires = if @expires.is_blank() {
-    proposed_expiry(current.today, rooms)
+    proposed_expiry(current.today, block)
   } else {
     parse_day("expiration", @expires)
   }
 
-  rate = @chosen_rate(current, () => current.property(@slot).recall(rooms))
-  Offer { block: rooms, rate, made: current.today, expires }
+  rate = @chosen_rate(current, () => current.property(@slot).recall(block))
+  Offer { block, rate, made: current.today, expires }
 }
 
 // More time for a live or an expired offer. If it's left blank, it takes the proposed day.

@@ -1,7 +1,7 @@
 import ./fixtures { block_of, june, list_of }
 
-test "a block reads back from its fields" (rooms: Block) {
-  expect BlockFields.of(rooms).parse() == rooms
+test "a block reads back from its fields" (block: Block) {
+  expect BlockFields.of(block).parse() == block
 }
 
 test "an inquiry is refused if any field is wrong" {
@@ -32,7 +32,7 @@ fn typed_block(nights: Int, rooms: Str) -> Block {
 }
 
 test "a list may have spaces, zeros between its ends and up to 31 numbers" {
-  expect typed_block(3, " 15 / 0/100000 ").rooms == :by_night([15, 0, 100_000])
+  expect typed_block(3, " 15 / 0/100000 ").allotment == :by_night([15, 0, 100_000])
   expect typed_block(31, "1/".repeat(30) + "2") == list_of(11, List.filled(30, 1) + [2])
   expect typed_block(2, "45/45") == block_of(11, 2, 45)
 }

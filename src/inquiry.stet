@@ -3,7 +3,7 @@ import ./block { Block }
 import ./dates { Day }
 import ./money { Rate }
 
-// What the group asked for. `budget` is the rate that it hopes to pay, if it has said.
+// What a group asked for. `group` is its name, and `budget` is any rate that it hopes to pay.
 pub data Request { group: Text, block: Block, budget: Rate? = none }
 
 // An offer can be accepted until the end of the day `expires`. Its rooms have been held without a

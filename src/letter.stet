@@ -58,7 +58,7 @@ pub fn Letter.new(hotel_name: Str, answered: Inquiry, offer: Offer) -> Letter {
 }
 
 fn rooms_promised(offered: Block) -> Text {
-  claim if offered.rooms is :same(rooms) {
+  claim if offered.allotment is :same(rooms) {
     result == "{rooms}"
   } else {
     result.starts_with("{offered.room_nights()} room nights")
@@ -67,7 +67,7 @@ fn rooms_promised(offered: Block) -> Text {
       }
   }
 
-  if offered.rooms is :same(rooms) { return "{rooms}" }
+  if offered.allotment is :same(rooms) { return "{rooms}" }
   var text: Text = "{offered.room_nights()} room nights"
   for night in offered.span.arrival..offered.span.departure() {
     text += "\n             {offered.rooms_on(night)} on {dates.in_full(night)}"

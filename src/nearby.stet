@@ -84,7 +84,7 @@ fn Suggestion.new(property: Property, asked: Block, moved: Block, break_even: Mo
 // It's the same group, within two weeks, on nights that are still to come and have room for it.
 spec fn can_move(property: Property, asked: Block, suggested: Suggestion) -> Bool {
   moved = suggested.block
-  moved.rooms == asked.rooms
+  moved.allotment == asked.allotment
     and moved.span.nights == asked.span.nights
     and moved.span.arrival - asked.span.arrival == suggested.shift
     and -14 <= suggested.shift <= 14
@@ -94,5 +94,5 @@ spec fn can_move(property: Property, asked: Block, suggested: Suggestion) -> Boo
 
 fn shifted(asked: Block, days: Int) -> Block? {
   arrival = try Day.of(asked.span.arrival + days)
-  Block { span: try Span.starting(arrival, asked.span.nights), rooms: asked.rooms }
+  Block { span: try Span.starting(arrival, asked.span.nights), allotment: asked.allotment }
 }

@@ -16,7 +16,7 @@ pub fn show(current: Desk, slot: Slot) {
   appraisal = current.appraisal(slot) else return
   ui.scroll("nights", () => {
     ui.with_size(height: :fit, (columns, _) => {
-      asked = request.block.rooms.cut_in(request.block.text(), columns)
+      asked = request.block.allotment.cut_in(request.block.text(), columns)
       ui.text("{request.group}: {asked}, at {property.hotel.name}")
     })
 
@@ -61,28 +61,28 @@ fn room_cells(property: Property, night: Day) -> List<Text> {
   ]
 }
 
-fn free_rows(property: Property, group: Block) -> List<List<Text>> {
+fn free_rows(property: Property, block: Block) -> List<List<Text>> {
   var rows: List<List<Text>> = [room_headings + ["Group"]]
-  for night in group.span.arrival..group.span.departure() {
-    rows.push(room_cells(property, night) + ["{group.rooms_on(night)}"])
+  for night in block.span.arrival..block.span.departure() {
+    rows.push(room_cells(property, night) + ["{block.rooms_on(night)}"])
   }
 
   rows
 }
 
 // Stays that have left aren't loaded, so the hotel has no true figures for nights that are past.
-fn group_rows(group: Block) -> List<List<Text>> {
+fn group_rows(block: Block) -> List<List<Text>> {
   var rows: List<List<Text>> = [["Night", "Group"]]
-  for night in group.span.arrival..group.span.departure() {
-    rows.push([dates.short(night), "{group.rooms_on(night)}"])
+  for night in block.span.arrival..block.span.departure() {
+    rows.push([dates.short(night), "{block.rooms_on(night)}"])
   }
 
   rows
 }
 
 // Covers the group's nights, and every night of the stays that change.
-fn calendar(property: Property, group: Block, displaced: [Displaced]) -> List<List<Text>> {
-  var first = group.span.arrival, end = group.span.departure()
+fn calendar(property: Property, block: Block, displaced: [Displaced]) -> List<List<Text>> {
+  var first = block.span.arrival, end = block.span.departure()
   for stays in displaced {
     first = min(first, stays.span.arrival)
     end = max(end, stays.span.departure())
@@ -92,7 +92,7 @@ fn calendar(property: Property, group: Block, displaced: [Displaced]) -> List<Li
   for night in first..end {
     without = property.outlook.expected_on(night)
     lost = displaced.filter(stays => stays.span.covers(night)).sum(stays => stays.lost)
-    in_group: Text = if group.span.covers(night) { "{group.rooms_on(night)}" } else { "" }
+    in_group: Text = if block.span.covers(night) { "{block.rooms_on(night)}" } else { "" }
     rows.push(
       room_cells(property, night) + [count(without), count(without - lost), change(-lost), in_group]
     )

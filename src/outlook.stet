@@ -161,27 +161,27 @@ fn Stretch.new(
 // Joins the stretches' best mixes into one calendar.
 fn fill_each(
   stretches: [Stretch],
-  group: Block?,
+  block: Block?,
   demand: ProofOnly<List<Demand>>,
   room_cost: ProofOnly<Rate>,
   hotel: ProofOnly<Hotel>,
 ) -> List<Int> {
-  proved require follow_on(stretches, demand, room_cost, hotel), leaves_room(hotel, group)
+  proved require follow_on(stretches, demand, room_cost, hotel), leaves_room(hotel, block)
   proved require rows_before(stretches, stretches.size) == demand.size
-  claim is_best(demand, room_cost, hotel, group, result)
+  claim is_best(demand, room_cost, hotel, block, result)
 
   var taken = List<Int>()
   for index, stretch in stretches {
     invariant taken.size == rows_before(stretches, index) and taken.size <= demand.size
-    invariant is_best(demand[..taken.size], room_cost, hotel, group, taken)
+    invariant is_best(demand[..taken.size], room_cost, hotel, block, taken)
 
-    added = stretch.best_mix(group, demand, room_cost, hotel)
+    added = stretch.best_mix(block, demand, room_cost, hotel)
     taken.extend(added)
     proof bests_join(
       demand[..stretch.end_row],
       room_cost,
       hotel,
-      group,
+      block,
       taken,
       stretch.first_row,
       stretch.start,
@@ -193,21 +193,21 @@ fn fill_each(
 
 fn Stretch.best_mix(
   self,
-  group: Block?,
+  block: Block?,
   demand: ProofOnly<List<Demand>>,
   room_cost: ProofOnly<Rate>,
   hotel: ProofOnly<Hotel>,
 ) -> List<Int> {
-  proved require @is_part_of(demand, room_cost, hotel), leaves_room(hotel, group)
-  claim is_best(demand[@first_row..@end_row], room_cost, hotel, group, result)
+  proved require @is_part_of(demand, room_cost, hotel), leaves_room(hotel, block)
+  claim is_best(demand[@first_row..@end_row], room_cost, hotel, block, result)
 
-  if group is some(rooms) {
-    first = max(rooms.span.arrival, @start) - @start
-    end = min(rooms.span.departure(), @end) - @start
+  if block is some(wanted) {
+    first = max(wanted.span.arrival, @start) - @start
+    end = min(wanted.span.departure(), @end) - @start
     if first < end {
       parts: List<Size> = List.filled_by(
         end - first,
-        night => rooms.rooms_on(@start + first + night) * parts_per_room,
+        night => wanted.rooms_on(@start + first + night) * parts_per_room,
       )
       taken = @filled.with_group(first, parts)
       proof same_best(
@@ -216,7 +216,7 @@ fn Stretch.best_mix(
         demand[@first_row..@end_row],
         room_cost,
         hotel,
-        group,
+        block,
         @start,
         taken,
       )
@@ -230,7 +230,7 @@ fn Stretch.best_mix(
     demand[@first_row..@end_row],
     room_cost,
     hotel,
-    group,
+    block,
     @start,
     @filled.without_group(),
   )
@@ -238,19 +238,19 @@ fn Stretch.best_mix(
 }
 
 // How many stays of each row get a room beside the group.
-pub fn Outlook.with_group(self, group: Block) -> List<Int> {
-  proved require @hotel.has_room(group)
-  claim is_best(@demand, @room_cost, @hotel, group, result)
+pub fn Outlook.with_group(self, block: Block) -> List<Int> {
+  proved require @hotel.has_room(block)
+  claim is_best(@demand, @room_cost, @hotel, block, result)
 
-  fill_each(@stretches, group, proof_only(@demand), proof_only(@room_cost), @hotel)
+  fill_each(@stretches, block, proof_only(@demand), proof_only(@room_cost), @hotel)
 }
 
 // In order of arrival.
-pub fn Outlook.displaced_by(self, group: Block) -> List<Displaced> {
-  proved require @hotel.has_room(group)
+pub fn Outlook.displaced_by(self, block: Block) -> List<Displaced> {
+  proved require @hotel.has_room(block)
 
   // The list is the whole difference between the two calendars, in money and on every night.
-  spec after = @with_group(group)
+  spec after = @with_group(block)
   claim margin_lost(result)
     == earned(@demand, @without_group, @room_cost) - earned(@demand, after, @room_cost)
   claim every night: Int {
@@ -258,7 +258,7 @@ pub fn Outlook.displaced_by(self, group: Block) -> List<Displaced> {
       == total(@demand, @without_group, :room_on(night)) - total(@demand, after, :room_on(night))
   }
 
-  taken = @with_group(group)
+  taken = @with_group(block)
   changes = fill.changes(@without_group, taken)
   displaced = changes.map(change => {
     row = @demand[change.kind]
@@ -290,16 +290,16 @@ pub fn Outlook.displaced_by(self, group: Block) -> List<Displaced> {
 
 // The margin that each group would lose by itself, in hundredths of a cent. They all have to fit.
 // This is quick if each is much like the one before.
-pub fn Outlook.losses(self, groups: [Block]) -> List<i128> {
-  var losses = List.filled(groups.size, i128(0))
+pub fn Outlook.losses(self, blocks: [Block]) -> List<i128> {
+  var losses = List.filled(blocks.size, i128(0))
   for stretch in @stretches {
     (start, end) = (stretch.start, stretch.end)
-    if groups.all(group => group.span.departure() <= start or group.span.arrival >= end) {
+    if blocks.all(block => block.span.departure() <= start or block.span.arrival >= end) {
       continue
     }
 
-    parts: List<List<Size>> = groups.map(group => {
-      List.filled_by(end - start, night => Size(group.rooms_on(start + night) * parts_per_room))
+    parts: List<List<Size>> = blocks.map(block => {
+      List.filled_by(end - start, night => Size(block.rooms_on(start + night) * parts_per_room))
     })
 
     for at, loss in stretch.filled.losses(parts) { losses[at] += loss }

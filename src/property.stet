@@ -30,7 +30,7 @@ pub type Property {
     }
   }
   claim every kept in @long_prices {
-    appraise(@hotel, @forecast.value, @outlook, @today, kept.group) == :priced(kept)
+    appraise(@hotel, @forecast.value, @outlook, @today, kept.block) == :priced(kept)
   }
 
 pub fn Property.new(take hotel: Hotel, take forecast: Frozen<Forecast>, today: Day) -> Property {
@@ -57,38 +57,38 @@ pub fn Property.new(take hotel: Hotel, take forecast: Frozen<Forecast>, today: D
   Property { hotel: hotel, forecast, today, outlook: expected, appraisals, long_prices }
 }
 
-pub fn Property.appraise(self, group: Block) -> Appraisal {
+pub fn Property.appraise(self, block: Block) -> Appraisal {
   // The kept prices come from this same call, so the claims below hold for them too.
-  claim result == appraise(@hotel, @forecast.value, @outlook, @today, group)
+  claim result == appraise(@hotel, @forecast.value, @outlook, @today, block)
   claim if result is :priced(found) {
-    found.room_cost == @forecast.room_cost and found.displaced == @outlook.displaced_by(group)
+    found.room_cost == @forecast.room_cost and found.displaced == @outlook.displaced_by(block)
   }
 
-  claim (result is :passed) == (group.span.arrival < @today)
-  claim (result is :priced(_)) == (group.span.arrival >= @today and @hotel.has_room(group))
+  claim (result is :passed) == (block.span.arrival < @today)
+  claim (result is :priced(_)) == (block.span.arrival >= @today and @hotel.has_room(block))
 
   // At the break-even rate the hotel is no worse off with the group, and at a cent less it is.
   claim if result is :priced(found) {
-    found.group == group
+    found.block == block
       and @is_best(none, @outlook.without_group)
-      and @is_best(group, @outlook.with_group(group))
+      and @is_best(block, @outlook.with_group(block))
       and @is_break_even(
         found.break_even,
-        group,
+        block,
         @outlook.without_group,
-        @outlook.with_group(group),
+        @outlook.with_group(block),
       )
   }
 
-  appraise(@hotel, @forecast.value, @outlook, @today, group)
+  appraise(@hotel, @forecast.value, @outlook, @today, block)
 }
 
 // The same, but at once for a long group whose price is kept.
-pub fn Property.recall(self, group: Block) -> Appraisal {
-  claim result == appraise(@hotel, @forecast.value, @outlook, @today, group)
+pub fn Property.recall(self, block: Block) -> Appraisal {
+  claim result == appraise(@hotel, @forecast.value, @outlook, @today, block)
 
-  if @long_prices.first_where(kept => kept.group == group) is some(kept) { return :priced(kept) }
-  @appraise(group)
+  if @long_prices.first_where(kept => kept.block == block) is some(kept) { return :priced(kept) }
+  @appraise(block)
 }
 
 // For a group that has no room, the price of the most that it could have on its own dates.
@@ -98,8 +98,8 @@ pub fn Property.what_fits(self, asked: Block) -> Price? {
       and not @hotel.has_room(asked)
       and not @hotel.has_full_night(asked))
   claim if result is some(found) {
-    @hotel.is_most_that_fits(found.group, asked)
-      and appraise(@hotel, @forecast.value, @outlook, @today, found.group) == :priced(found)
+    @hotel.is_most_that_fits(found.block, asked)
+      and appraise(@hotel, @forecast.value, @outlook, @today, found.block) == :priced(found)
   }
 
   if asked.span.arrival < @today or @hotel.shortage(asked) is none { return none }
@@ -107,20 +107,20 @@ pub fn Property.what_fits(self, asked: Block) -> Price? {
   if @recall(cut) is :priced(found) { found } else { none }
 }
 
-spec fn Property.is_best(self, group: Block?, taken: [Int]) -> Bool {
-  calendar.is_best(@outlook.demand, @forecast.room_cost, @hotel, group, taken)
+spec fn Property.is_best(self, block: Block?, taken: [Int]) -> Bool {
+  calendar.is_best(@outlook.demand, @forecast.room_cost, @hotel, block, taken)
 }
 
 spec fn Property.is_break_even(
   self,
   rate: Money,
-  group: Block,
+  block: Block,
   without: [Int],
   beside: [Int],
 ) -> Bool {
   alone = calendar.earned(@outlook.demand, without, @forecast.room_cost)
   others = calendar.earned(@outlook.demand, beside, @forecast.room_cost)
-  room_nights = group.room_nights()
+  room_nights = block.room_nights()
   margin = rate.units - @forecast.room_cost.units
   others + 100 * room_nights * (margin - 1) < alone <= others + 100 * room_nights * margin
 }
@@ -130,11 +130,11 @@ fn appraise(
   forecast: Forecast,
   expected: Outlook,
   today: Day,
-  group: Block,
+  block: Block,
 ) -> Appraisal {
   proved require expected.is_for(hotel, forecast, today)
 
-  if group.span.arrival < today { return :passed }
-  if hotel.shortage(group) is some(shortage) { return :no_room(shortage) }
-  :priced(Price.new(group, forecast.room_cost, expected.displaced_by(group)))
+  if block.span.arrival < today { return :passed }
+  if hotel.shortage(block) is some(shortage) { return :no_room(shortage) }
+  :priced(Price.new(block, forecast.room_cost, expected.displaced_by(block)))
 }

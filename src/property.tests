@@ -7,8 +7,8 @@ fn inn_expecting(demand: [outlook.Demand], room_cost: Rate = 0) -> Property {
   Property.new(Hotel.new("Inn", 50, june(1)), Frozen.of(Forecast { room_cost, demand }), june(1))
 }
 
-fn Property.price_of(self, group: Block) -> Price {
-  :priced(found) = @appraise(group) else panic("it has no price")
+fn Property.price_of(self, block: Block) -> Price {
+  :priced(found) = @appraise(block) else panic("it has no price")
   found
 }
 
@@ -81,7 +81,7 @@ fn most_earned(stays: [SmallStay], free: [Int], room_cost: Int) -> Int {
 test "the price agrees with trying every way to fill the hotel" (
   stays: [SmallStay; 6],
   booked: SmallStay,
-  group: SmallStay,
+  asked: SmallStay,
 ) {
   var small = Hotel.new("Small", 5, june(1))
   small.add_stay(block_of(booked.day, booked.nights, booked.rooms))
@@ -94,10 +94,10 @@ test "the price agrees with trying every way to fill the hotel" (
     )
   )
   inn = Property.new(small, Frozen.of(Forecast { room_cost: 2, demand }), june(1))
-  wanted = block_of(group.day, group.nights, group.rooms)
+  wanted = block_of(asked.day, asked.nights, asked.rooms)
 
   free = booked.leaves(List.filled(8, 5), booked.rooms)
-  left = group.leaves(free, group.rooms)
+  left = asked.leaves(free, asked.rooms)
   if left.any(rooms => rooms < 0) {
     expect inn.appraise(wanted) is :no_room(_)
     return
@@ -106,7 +106,7 @@ test "the price agrees with trying every way to fill the hotel" (
   loss = 100 * (most_earned(stays, free, 2) - most_earned(stays, left, 2))
   found = inn.price_of(wanted)
   expect found.lost_margin.units == loss
-  expect found.break_even.units == 200 + loss.ceil_div(group.rooms * group.nights)
+  expect found.break_even.units == 200 + loss.ceil_div(asked.rooms * asked.nights)
 }
 
 // This model counts in quarters of a room, and its today is 2 June.
@@ -136,12 +136,12 @@ fn most_quarters_earned(stays: [PartStay], free: [Int]) -> Int {
 
 // Gives it one room, or an inquiry about one.
 fn Holder.add_to(self, edit hotel: Hotel) {
-  rooms = block_of(@day, @nights, 1)
+  block = block_of(@day, @nights, 1)
   status: Status = match @standing {
-    :booked => return hotel.add_stay(rooms)
-    :offered => :offered(offer_of(rooms, 2))
-    :confirmed => :confirmed(offer_of(rooms, 1))
-    :expired => :expired(offer_of(rooms, 1))
+    :booked => return hotel.add_stay(block)
+    :offered => :offered(offer_of(block, 2))
+    :confirmed => :confirmed(offer_of(block, 1))
+    :expired => :expired(offer_of(block, 1))
     :waiting => :waiting
     :declined => :declined
   }
@@ -181,24 +181,24 @@ test "the price agrees too with lists, holds, parts of a room and demand that's 
   for rooms in 1..=3 { lists.push(List.filled(nights, rooms)) }
 
   for counts in lists {
-    group = list_of(day, counts)
+    block = list_of(day, counts)
     var left = free
     for at, rooms in counts { left = without_quarters(left, day + at, 1, rooms * 4) }
-    expect group.room_nights() * 4 == free.sum() - left.sum()
+    expect block.room_nights() * 4 == free.sum() - left.sum()
     if day < 2 {
-      expect inn.appraise(group) is :passed
+      expect inn.appraise(block) is :passed
     } else if left.any(quarters => quarters < 0) {
-      expect inn.appraise(group) is :no_room(_)
+      expect inn.appraise(block) is :no_room(_)
     } else {
-      inn.expect_price(group, best - most_quarters_earned(stays, left), left)
+      inn.expect_price(block, best - most_quarters_earned(stays, left), left)
     }
   }
 }
 
-fn Property.expect_price(self, group: Block, quarter_cents_lost: Int, quarters_left: [Int]) {
-  found = @price_of(group)
+fn Property.expect_price(self, block: Block, quarter_cents_lost: Int, quarters_left: [Int]) {
+  found = @price_of(block)
   expect found.lost_margin.units == quarter_cents_lost.ceil_div(4)
-  expect found.break_even.units == 20 + quarter_cents_lost.ceil_div(4 * group.room_nights())
+  expect found.break_even.units == 20 + quarter_cents_lost.ceil_div(4 * block.room_nights())
 
   // The working that's shown has to fit beside the group on every night.
   for day, quarters in quarters_left {
@@ -215,7 +215,7 @@ test "a long group that's waiting has the price that it would have if it weren't
   }
 
   asked = Property.new(inn, empty.forecast, june(1))
-  group = block_of(each(12, 15), each(40, 41), each(30, 40, 50, 60))
-  expect asked.recall(group) == empty.appraise(group)
-  expect asked.what_fits(group) == empty.what_fits(group)
+  block = block_of(each(12, 15), each(40, 41), each(30, 40, 50, 60))
+  expect asked.recall(block) == empty.appraise(block)
+  expect asked.what_fits(block) == empty.what_fits(block)
 }

@@ -32,13 +32,13 @@ pub fn show(edit state: App) {
 
 fn cell(state: App, slot: Slot, column: Size) -> (Text, Style) {
   shown = state.desk.inquiry(slot)
-  rooms = shown.block()
+  block = shown.block()
   match column {
     0 => ("{shown.number}", styles.plain)
     1 => (shown.request.group, styles.plain)
     2 => (state.desk.property(slot).hotel.name, styles.plain)
-    3 => (dates.short(rooms.span.arrival), styles.plain)
-    4 => (size_cell(rooms), styles.plain)
+    3 => (dates.short(block.span.arrival), styles.plain)
+    4 => (size_cell(block), styles.plain)
     5 => break_even_cell(state, slot)
     else => status_cell(shown.status)
   }
@@ -48,17 +48,17 @@ fn cell(state: App, slot: Slot, column: Size) -> (Text, Style) {
 fn size_width(state: App) -> Size {
   var width = size_title.char_count()
   for slot in state.queue {
-    group = state.desk.inquiry(slot).block()
-    if group.rooms is :by_night(_) { width = max(width, size_cell(group).char_count()) }
+    block = state.desk.inquiry(slot).block()
+    if block.allotment is :by_night(_) { width = max(width, size_cell(block).char_count()) }
   }
 
   width
 }
 
-fn size_cell(group: Block) -> Text {
-  match group.rooms {
-    :same(rooms) => "{rooms}×{group.span.nights}"
-    :by_night(counts) => "≤{counts.max() else panic("a list isn't empty")}×{group.span.nights}"
+fn size_cell(block: Block) -> Text {
+  match block.allotment {
+    :same(rooms) => "{rooms}×{block.span.nights}"
+    :by_night(counts) => "≤{counts.max() else panic("a list isn't empty")}×{block.span.nights}"
   }
 }
 

@@ -136,9 +136,9 @@ fn SavedOffer.restore(self) -> Offer {
   }
 }
 
-fn SavedBlock.new(rooms: Block) -> SavedBlock {
-  dated = SavedBlock { arrival: dates.to_date(rooms.span.arrival), nights: rooms.span.nights }
-  match rooms.rooms {
+fn SavedBlock.new(block: Block) -> SavedBlock {
+  dated = SavedBlock { arrival: dates.to_date(block.span.arrival), nights: block.span.nights }
+  match block.allotment {
     :same(count) => SavedBlock { ..dated, rooms: count }
     :by_night(counts) => SavedBlock { ..dated, rooms_by_night: counts }
   }
@@ -148,7 +148,7 @@ fn SavedBlock.restore(self) -> Block {
   span = Span.starting(@arrival.day_number(), @nights)
     else fail Problem("a stay ends after the year 9999")
   match (@rooms, @rooms_by_night) {
-    (some(count), none) => Block { span, rooms: :same(count) }
+    (some(count), none) => Block { span, allotment: :same(count) }
     (none, some(counts)) => Block.listing(span, counts)
       else fail Problem("rooms_by_night needs a number for each night, with no 0 first or last")
     else => fail Problem("a stay needs either rooms or rooms_by_night")

@@ -64,11 +64,11 @@ test "a stay needs one number or a list, and not both" {
 }
 
 test "an offer from before extensions loads, and is written back as it was" {
-  rooms = `{"arrival":"2027-06-12","nights":1,"rooms":40}`
+  block = `{"arrival":"2027-06-12","nights":1,"rooms":40}`
   file = `{"inquiries":[{"number":1,"hotel":"Inn","group":"Okafor wedding","asked":`
-    + rooms
+    + block
     + `,"status":{"offered":{"block":`
-    + rooms
+    + block
     + `,"rate":200.00,"made":"2027-06-01","expires":"2027-06-08"}},"offer_count":1}]}`
   found = decode(file)
   expect found[0].inquiry.status == :offered(offer_of(block_of(12, 1, 40), 8))

@@ -111,7 +111,7 @@ fn read_stays(text: Str) -> List<Stay> {
     key: unicode.name_key(cells.hotel),
     block: Block {
       span: span_of("stays.csv", line, cells.arrival, cells.nights),
-      rooms: :same(cells.rooms),
+      allotment: :same(cells.rooms),
     },
   })
 }

@@ -31,9 +31,9 @@ pub fn show(state: App, slot: Slot) {
 }
 
 // A line that gives the group's rooms. A long list is cut, so that what follows it still shows.
-pub fn rooms_label(line: Str, group: Block, style: Style = styles.plain) {
+pub fn rooms_label(line: Str, block: Block, style: Style = styles.plain) {
   ui.with_size(height: :fixed(1), (columns, _) => {
-    ui.label(group.rooms.cut_in(line, columns), style: style)
+    ui.label(block.allotment.cut_in(line, columns), style: style)
   })
 }
 
@@ -71,8 +71,11 @@ pub fn verdict(
 }
 
 fn what_fits(property: Property, found: Price) {
-  doubt = if property.forecast.covers(found.group.span) { "" } else { "?" }
-  rooms_label("What fits: {found.group.rooms} at {dollars(found.break_even)}{doubt}", found.group)
+  doubt = if property.forecast.covers(found.block.span) { "" } else { "?" }
+  rooms_label(
+    "What fits: {found.block.allotment} at {dollars(found.break_even)}{doubt}",
+    found.block,
+  )
 }
 
 pub fn forecast_warning() {

@@ -87,7 +87,7 @@ fn waiting_keys(edit state: App, slot: Slot) {
   if ui.is_pressed(:char('o'), help: "quote") { state.mode = :offering(quote) }
   if ui.is_pressed(:char('c'), help: "counter") { state.mode = :offering(counter) }
   if state.what_fits is some(found) and ui.is_pressed(:char('f'), help: "propose what fits") {
-    state.mode = :offering(OfferForm { ..counter, proposed: found.group })
+    state.mode = :offering(OfferForm { ..counter, proposed: found.block })
   }
 
   for index, suggestion in state.suggestions {
@@ -163,7 +163,7 @@ fn release_screen(edit state: App, slot: Slot) {
 fn terms(state: App, slot: Slot) -> Text {
   holder = state.desk.inquiry(slot)
   held = holder.block()
-  "{holder.request.group}: {held.rooms.cut_in(held.text(), form_view.text_width)}"
+  "{holder.request.group}: {held.allotment.cut_in(held.text(), form_view.text_width)}"
 }
 
 fn bump_screen(edit state: App, opening: Opening, is_starting: Bool) {

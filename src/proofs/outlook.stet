@@ -11,13 +11,13 @@ spec fn are_kinds_of(kinds: [Kind], demand: [Demand], room_cost: Rate, start: In
   }
 }
 
-spec fn are_rooms_of(free: [Int], hotel: Hotel, group: Block?, start: Day) -> Bool {
+spec fn are_rooms_of(free: [Int], hotel: Hotel, block: Block?, start: Day) -> Bool {
   start + free.size <= dates.last_day
-    and every night, rooms in free { rooms == for_sale(hotel, group, start + night) }
+    and every night, rooms in free { rooms == for_sale(hotel, block, start + night) }
 }
 
-spec fn leaves_room(hotel: Hotel, group: Block?) -> Bool {
-  every night: Int { for_sale(hotel, group, night) >= 0 }
+spec fn leaves_room(hotel: Hotel, block: Block?) -> Bool {
+  every night: Int { for_sale(hotel, block, night) >= 0 }
 }
 
 spec fn lie_within(demand: [Demand], start: Int, end: Int) -> Bool {
@@ -90,13 +90,13 @@ proof fn same_fit(
   demand: [Demand],
   room_cost: Rate,
   hotel: Hotel,
-  group: Block?,
+  block: Block?,
   start: Day,
   taken: [Int],
 ) {
-  require are_kinds_of(kinds, demand, room_cost, start), are_rooms_of(free, hotel, group, start)
-  require lie_within(demand, start, start + free.size), leaves_room(hotel, group)
-  claim mix.fits(kinds, free, taken) == fits(demand, hotel, group, taken)
+  require are_kinds_of(kinds, demand, room_cost, start), are_rooms_of(free, hotel, block, start)
+  require lie_within(demand, start, start + free.size), leaves_room(hotel, block)
+  claim mix.fits(kinds, free, taken) == fits(demand, hotel, block, taken)
 }
 
 // A stretch's best mix is the best calendar for its rows.
@@ -106,23 +106,23 @@ proof fn same_best(
   demand: [Demand],
   room_cost: Rate,
   hotel: Hotel,
-  group: Block?,
+  block: Block?,
   start: Day,
   taken: [Int],
 ) {
-  require are_kinds_of(kinds, demand, room_cost, start), are_rooms_of(free, hotel, group, start)
-  require lie_within(demand, start, start + free.size), leaves_room(hotel, group)
+  require are_kinds_of(kinds, demand, room_cost, start), are_rooms_of(free, hotel, block, start)
+  require lie_within(demand, start, start + free.size), leaves_room(hotel, block)
   require mix.is_best(kinds, free, taken)
-  claim is_best(demand, room_cost, hotel, group, taken)
+  claim is_best(demand, room_cost, hotel, block, taken)
 
-  same_fit(kinds, free, demand, room_cost, hotel, group, start, taken)
+  same_fit(kinds, free, demand, room_cost, hotel, block, start, taken)
   same_earnings(kinds, demand, room_cost, start, taken, demand.size)
   prove every other: List<Int> {
-    if fits(demand, hotel, group, other) {
+    if fits(demand, hotel, block, other) {
       earned(demand, other, room_cost) <= earned(demand, taken, room_cost)
     }
   } by {
-    same_fit(kinds, free, demand, room_cost, hotel, group, start, other)
+    same_fit(kinds, free, demand, room_cost, hotel, block, start, other)
     same_earnings(kinds, demand, room_cost, start, other, demand.size)
   }
 }
@@ -138,7 +138,7 @@ proof fn total_splits(demand: [Demand], taken: [Int], cut: Int, measure: Measure
 proof fn fit_splits(
   demand: [Demand],
   hotel: Hotel,
-  group: Block?,
+  block: Block?,
   taken: [Int],
   cut: Int,
   day: Int,
@@ -146,10 +146,10 @@ proof fn fit_splits(
   require 0 <= cut <= demand.size,
     taken.size == demand.size,
     parts_at(demand, cut, day),
-    leaves_room(hotel, group)
-  claim fits(demand, hotel, group, taken)
-    == (fits(demand[..cut], hotel, group, taken[..cut])
-      and fits(demand[cut..], hotel, group, taken[cut..]))
+    leaves_room(hotel, block)
+  claim fits(demand, hotel, block, taken)
+    == (fits(demand[..cut], hotel, block, taken[..cut])
+      and fits(demand[cut..], hotel, block, taken[cut..]))
 
   // Only one side of the cut uses any night.
   prove every night: Int {
@@ -173,7 +173,7 @@ proof fn bests_join(
   demand: [Demand],
   room_cost: Rate,
   hotel: Hotel,
-  group: Block?,
+  block: Block?,
   taken: [Int],
   cut: Int,
   day: Int,
@@ -181,18 +181,18 @@ proof fn bests_join(
   require 0 <= cut <= demand.size,
     taken.size == demand.size,
     parts_at(demand, cut, day),
-    leaves_room(hotel, group)
-  require is_best(demand[..cut], room_cost, hotel, group, taken[..cut])
-  require is_best(demand[cut..], room_cost, hotel, group, taken[cut..])
-  claim is_best(demand, room_cost, hotel, group, taken)
+    leaves_room(hotel, block)
+  require is_best(demand[..cut], room_cost, hotel, block, taken[..cut])
+  require is_best(demand[cut..], room_cost, hotel, block, taken[cut..])
+  claim is_best(demand, room_cost, hotel, block, taken)
 
-  fit_splits(demand, hotel, group, taken, cut, day)
+  fit_splits(demand, hotel, block, taken, cut, day)
   prove every other: List<Int> {
-    if fits(demand, hotel, group, other) {
+    if fits(demand, hotel, block, other) {
       earned(demand, other, room_cost) <= earned(demand, taken, room_cost)
     }
   } by {
-    fit_splits(demand, hotel, group, other, cut, day)
+    fit_splits(demand, hotel, block, other, cut, day)
     total_splits(demand, other, cut, :margin_over(room_cost))
   }
 }

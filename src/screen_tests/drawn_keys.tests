@@ -69,7 +69,7 @@ fn expect_letters(answered: Inquiry) {
   expect not Fs.files.has("desk/letters/offer-{answered.number}-{answered.offer_count + 1}.txt")
   text = Fs.files.get("desk/letters/offer-{answered.number}-{answered.offer_count}.txt") else return
   offer = answered.status.offer() else return
-  match offer.block.rooms {
+  match offer.block.allotment {
     :same(rooms) => expect text.contains("Rooms      {rooms}\n")
     :by_night(counts) => for at, rooms in counts {
       expect text.contains(" {rooms} on {dates.in_full(offer.block.span.arrival + at)}\n")

@@ -45,8 +45,7 @@ test "an offer that expires while its form is open is shown afresh before it's e
 }
 
 test "a hold isn't released for an offer that expired while the agent was being asked" {
-  rooms = block_of(12, 1, 10)
-  later = Inquiry { ..choir(), number: 3, status: :offered(offer_of(rooms, 8)) }
+  later = Inquiry { ..choir(), number: 3, status: :offered(offer_of(block_of(12, 1, 10), 8)) }
   var agent = with_inquiries([choir(), later])
   write_stays("Inn,2027-06-12,1,35")
   if each(true, false) { agent = restarted(june(1)) } else { agent.press("r") }

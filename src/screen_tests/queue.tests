@@ -64,6 +64,7 @@ test "one row for New Year's Eve doesn't make a forecast for August" {
 test "the calendar shows a displaced stay losing every one of its nights" {
   var agent = with_inquiries([wedding()])
   screen = agent.press("\r")
+  expect screen.contains("Expected ordinary bookings, without and with the group")
   expect screen.count("Jun 50 0 0 50 30 10 -20") == 7
   expect screen.contains("Sat 12 Jun 50 0 0 50 30 10 -20 40")
   expect screen.contains("Tue 8 Jun Tue 15 Jun 7 $100.00 $700.00 -20 pushed out")

@@ -12,11 +12,11 @@ pub fn wedding() -> Inquiry {
 
 // Has ten rooms on the wedding's night, until 3 June.
 pub fn choir() -> Inquiry {
-  rooms = block_of(12, 1, 10)
+  block = block_of(12, 1, 10)
   Inquiry {
     number: 2,
-    request: Request { group: "Choir", block: rooms },
-    status: :offered(offer_of(rooms, 3)),
+    request: Request { group: "Choir", block },
+    status: :offered(offer_of(block, 3)),
     offer_count: 1,
   }
 }
