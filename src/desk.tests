@@ -31,7 +31,7 @@ test "new stays bump the newest offer, and confirmed groups last" {
   terms = offer_of(block_of(12, 1, 15), 8)
   records = [
     record_of(1, 15, :offered(terms)),
-    record_of(2, 15, :offered(inquiry.Offer { ..terms, made: june(0) })),
+    record_of(2, 15, :offered(inquiry.Offer { ..terms, held_since: june(0) })),
     record_of(3, 15, :confirmed(terms)),
   ]
 
@@ -187,7 +187,7 @@ data Saved {
 fn Saved.record(self, number: Size) -> Record {
   terms = inquiry.Offer {
     ..offer_of(block_of(@day + 1, @nights, @tens * 10), @expires + 1),
-    made: june(@made - 2),
+    held_since: june(@made - 2),
   }
 
   status: Status = match @standing {

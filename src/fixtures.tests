@@ -30,7 +30,7 @@ pub fn request_for(wanted: Block) -> Request { Request { group: "Okafor wedding"
 
 // An offer that's made on 1 June.
 pub fn offer_of(offered: Block, expires: Int) -> Offer {
-  Offer { block: offered, rate: 200, made: june(1), expires: june(expires) }
+  Offer { block: offered, rate: 200, held_since: june(1), expires: june(expires) }
 }
 
 pub fn demand_of(day: Int, nights: Nights, rooms: Expected, rate: Rate) -> Demand {

@@ -117,7 +117,7 @@ pub fn OfferForm.offer(self, current: Desk) -> Offer {
   }
 
   rate = @chosen_rate(current, () => current.property(@slot).recall(block))
-  Offer { block, rate, made: current.today, expires }
+  Offer { block, rate, held_since: current.today, expires }
 }
 
 // More time for a live or an expired offer. If it's left blank, it takes the proposed day.

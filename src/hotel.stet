@@ -207,7 +207,7 @@ pub fn Hotel.make_offer(edit self, index: Size, offer: Offer) {
 
   claim succeeds
     == ((old @inquiries)[index].status is :waiting
-      and offer.made <= offer.expires <= offer.block.span.arrival
+      and offer.held_since <= offer.expires <= offer.block.span.arrival
       and (old self).has_room(offer.block))
   claim if succeeds { @inquiries[index].status == :offered(offer) }
   claim if succeeds {
@@ -220,8 +220,8 @@ pub fn Hotel.make_offer(edit self, index: Size, offer: Offer) {
   claim @has_changed_only(old self, index)
 
   if @inquiries[index].status is not :waiting { fail Refusal.not_waiting }
-  if offer.block.span.arrival < offer.made { fail Refusal.arrival_passed }
-  if offer.expires < offer.made { fail Refusal.expiry_passed }
+  if offer.block.span.arrival < offer.held_since { fail Refusal.arrival_passed }
+  if offer.expires < offer.held_since { fail Refusal.expiry_passed }
   if offer.expires > offer.block.span.arrival { fail Refusal.expires_after_arrival }
   if @shortage(offer.block) is some(shortage) { fail shortage }
 
@@ -248,7 +248,7 @@ pub fn Hotel.extend(edit self, index: Size, today: Day, expires: Day) {
       and later.rate == earlier.rate
       and later.expires == expires
       and later.extended == today
-      and later.made == if before.status is :offered(_) { earlier.made } else { today }
+      and later.held_since == if before.status is :offered(_) { earlier.held_since } else { today }
   }
 
   claim if succeeds {
@@ -275,9 +275,9 @@ pub fn Hotel.extend(edit self, index: Size, today: Day, expires: Day) {
   if expires > offer.block.span.arrival { fail Refusal.expires_after_arrival }
   if status is :expired(_) and @shortage(offer.block) is some(shortage) { fail shortage }
 
-  made = if status is :expired(_) { today } else { offer.made }
+  held_since = if status is :expired(_) { today } else { offer.held_since }
   @inquiries[index].offer_count += 1
-  @inquiries[index].status = :offered(Offer { ..offer, made, expires, extended: today })
+  @inquiries[index].status = :offered(Offer { ..offer, held_since, expires, extended: today })
 }
 
 // The group says yes, and keeps the rooms that were held for it.

@@ -141,7 +141,7 @@ test "an expired offer gets its rooms back only if they're free, and counts from
   inn.reopen(1)
   inn.extend(0, june(9), june(9))
   expect inn.inquiries[0].status
-    == :offered(Offer { ..offer, made: june(9), expires: june(9), extended: june(9) })
+    == :offered(Offer { ..offer, held_since: june(9), expires: june(9), extended: june(9) })
   expect inn.free_on(june(12)) == 20
 }
 

@@ -6,9 +6,10 @@ import ./money { Rate }
 // What a group asked for. `group` is its name, and `budget` is any rate that it hopes to pay.
 pub data Request { group: Text, block: Block, budget: Rate? = none }
 
-// An offer can be accepted until the end of the day `expires`. Its rooms have been held without a
-// break since `made`, and `extended` is the day on which it was last given more time.
-pub data Offer { block: Block, rate: Rate, made: Day, expires: Day, extended: Day? = none }
+// An offer can be accepted until the end of the day `expires`. `held_since` is the day that it was
+// made, or that an extension got its rooms back after it had expired. `extended` is the day on
+// which it was last given more time.
+pub data Offer { block: Block, rate: Rate, held_since: Day, expires: Day, extended: Day? = none }
 
 pub type Status =
   | waiting

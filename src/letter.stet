@@ -32,7 +32,7 @@ pub fn Letter.new(hotel_name: Str, answered: Inquiry, offer: Offer) -> Letter {
 
   text = """
     {hotel_name}
-    {dates.in_full(offer.extended else offer.made)}
+    {dates.in_full(offer.extended else offer.held_since)}
     Offer {reference}
 
     Dear {answered.request.group},

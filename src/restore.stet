@@ -76,8 +76,9 @@ spec fn status_by(saved: Status, today: Day) -> Status {
 spec fn outranks(one: Inquiry, other: Inquiry) -> Bool {
   match (one.status, other.status) {
     (:confirmed(_), :offered(_)) => true
-    (:confirmed(mine), :confirmed(theirs)) | (:offered(mine), :offered(theirs)) =>
-      mine.made < theirs.made or (mine.made == theirs.made and one.number < other.number)
+    (:confirmed(mine), :confirmed(theirs)) | (:offered(mine), :offered(theirs)) => mine.held_since
+        < theirs.held_since
+      or (mine.held_since == theirs.held_since and one.number < other.number)
     else => false
   }
 }
@@ -89,7 +90,11 @@ fn in_line(saved: [Inquiry], today: Day) -> List<Inquiry> {
 }
 
 fn seniority(holder: Inquiry) -> (Bool, Int, Int) {
-  (holder.status is :offered(_), holder.status.offer()?.made else dates.last_day, holder.number)
+  (
+    holder.status is :offered(_),
+    holder.status.offer()?.held_since else dates.last_day,
+    holder.number,
+  )
 }
 
 // A group that has left holds nothing, so it can't stop a hotel from shrinking later.

@@ -33,7 +33,7 @@ data SavedBlock {
 data SavedOffer {
   block: SavedBlock,
   rate: Rate,
-  made: time.Date,
+  made: time.Date,  // Offer.held_since, under the name that saved files already have
   expires: time.Date,
   extended: time.Date? = none,
 }
@@ -120,7 +120,7 @@ fn SavedOffer.new(offer: Offer) -> SavedOffer {
   SavedOffer {
     block: SavedBlock.new(offer.block),
     rate: offer.rate,
-    made: dates.to_date(offer.made),
+    made: dates.to_date(offer.held_since),
     expires: dates.to_date(offer.expires),
     extended: offer.extended.map(day => dates.to_date(day)),
   }
@@ -130,7 +130,7 @@ fn SavedOffer.restore(self) -> Offer {
   Offer {
     block: @block.restore(),
     rate: @rate,
-    made: @made.day_number(),
+    held_since: @made.day_number(),
     expires: @expires.day_number(),
     extended: @extended.map(date => date.day_number()),
   }

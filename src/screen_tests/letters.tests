@@ -40,7 +40,7 @@ test "the letter, the saved offer and the held rooms all have the terms that wer
   typed = inquiry.Offer {
     block: block_of(17, 3, 27),
     rate: 1234.05,
-    made: june(1),
+    held_since: june(1),
     expires: june(9),
   }
 
