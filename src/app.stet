@@ -31,8 +31,8 @@ pub type Mode =
   // The spreadsheets leave no room for some holds. At the start there's no desk to go back to.
   | bumping(opening: Opening, is_starting: Bool)
 
-// The rooms that a form last showed a price for, at the hotel with that index.
-data Preview { hotel: Size, block: Block, appraisal: Appraisal }
+// The price that a form last showed, and what it was for.
+data FormAppraisal { hotel_index: Size, block: Block, appraisal: Appraisal }
 
 pub type App {
   pub readonly home: Folder,
@@ -41,26 +41,25 @@ pub type App {
   pub readonly row: Size = 0,
   // The break-even rates from before the latest change, by inquiry number.
   pub readonly earlier_rates: Map<Size, Money> = Map(),
-  // Better dates for the selected inquiry.
-  pub readonly suggestions: List<Suggestion> = [],
-  // What the selected inquiry could have on its own dates, if it has no room.
+  // The selected inquiry's alternatives: other dates, and fewer rooms if it has no room on its own.
+  pub readonly better_dates: List<Suggestion> = [],
   pub readonly what_fits: Price? = none,
   pub notice: Notice? = none,
   pub mode: Mode = :queue,
   // If the day has only just changed, the idle time until which a key was meant for yesterday's
   // screen.
   new_day_until: Duration? = none,
-  preview: Preview? = none,
+  form_appraisal: FormAppraisal? = none,
 }
-  claim if @preview is some(kept) {
-    kept.hotel < @desk.properties.size
-      and kept.appraisal == @desk.properties[kept.hotel].value.recall(kept.block)
+  claim if @form_appraisal is some(kept) {
+    kept.hotel_index < @desk.properties.size
+      and kept.appraisal == @desk.properties[kept.hotel_index].value.recall_or_appraise(kept.block)
   }
 
 pub fn App.new(take home: Folder, take opening: Opening) -> App {
   var app = App { home, desk: opening.desk, queue: opening.desk.queue() }
   app.announce_expired(opening.expired)
-  app.find_suggestions()
+  app.find_alternatives()
   if not opening.bumped.is_empty() { app.mode = :bumping(opening, true) }
   app
 }
@@ -72,29 +71,32 @@ pub fn App.select(edit self, row: Size) {
   if row == @row { return }
   @row = row
   @notice = none
-  @find_suggestions()
+  @find_alternatives()
 }
 
-fn App.find_suggestions(edit self) {
-  @suggestions.clear()
+fn App.find_alternatives(edit self) {
+  @better_dates.clear()
   @what_fits = none
   if @selected() is some(slot) and @desk.inquiry(slot).status is :waiting {
     asked = @desk.inquiry(slot).request.block
-    @suggestions = nearby.better_dates(@desk.property(slot), asked)
+    @better_dates = nearby.better_dates(@desk.property(slot), asked)
     @what_fits = @desk.property(slot).what_fits(asked)
   }
 }
 
-// A form is drawn several times for each key, so its rooms are priced only when they change.
-pub fn App.appraise(edit self, slot: Slot, block: Block) -> Appraisal {
-  claim result == @desk.property(slot).recall(block)
+// Like the Property's, but it also keeps its last answer, since a form is drawn several times for
+// each key.
+pub fn App.recall_or_appraise(edit self, slot: Slot, block: Block) -> Appraisal {
+  claim result == @desk.property(slot).recall_or_appraise(block)
 
-  if @preview is some(kept) and kept.hotel == slot.hotel_index and kept.block == block {
+  if @form_appraisal is some(kept)
+      and kept.hotel_index == slot.hotel_index
+      and kept.block == block {
     return kept.appraisal
   }
 
-  appraisal = @desk.property(slot).recall(block)
-  @preview = Preview { hotel: slot.hotel_index, block, appraisal }
+  appraisal = @desk.property(slot).recall_or_appraise(block)
+  @form_appraisal = FormAppraisal { hotel_index: slot.hotel_index, block, appraisal }
   appraisal
 }
 
@@ -134,20 +136,20 @@ fn App.show(edit self, take next: Desk) {
   number = @selected().map(slot => @desk.inquiry(slot).number)
   @earlier_rates.clear()
   for slot in @queue {
-    if @desk.appraisal(slot) is some(:priced(price)) {
+    if @desk.kept_appraisal(slot) is some(:priced(price)) {
       @earlier_rates[@desk.inquiry(slot).number] = price.break_even
     }
   }
 
   @queue = next.queue()
-  @preview = none
+  @form_appraisal = none
   @desk = next
   @go_to(number)
 }
 
 fn App.go_to(edit self, number: Size?) {
   @row = @queue.find_where(slot => @desk.inquiry(slot).number == number) else 0
-  @find_suggestions()
+  @find_alternatives()
 }
 
 pub fn App.submit_inquiry(edit self, form: InquiryForm) {

@@ -136,7 +136,7 @@ pub fn Desk.inquiry(self, slot: Slot) -> read Inquiry {
 }
 
 // None unless the inquiry is waiting.
-pub fn Desk.appraisal(self, slot: Slot) -> Appraisal? {
+pub fn Desk.kept_appraisal(self, slot: Slot) -> Appraisal? {
   @properties[slot.hotel_index].appraisals[slot.index]
 }
 

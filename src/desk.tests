@@ -15,7 +15,7 @@ fn opened(records: [Record], stays: Str = "", day: Int = 1) -> Opening {
 }
 
 fn Desk.first_price(self) -> Money? {
-  if @appraisal(@queue()[0]) is some(:priced(found)) { found.break_even } else { none }
+  if @kept_appraisal(@queue()[0]) is some(:priced(found)) { found.break_even } else { none }
 }
 
 test "an offer raises a waiting inquiry's price, and its expiry brings it back down" {

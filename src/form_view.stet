@@ -44,7 +44,7 @@ pub fn inquiry_dialog(current: Desk, edit form: InquiryForm) -> Reply {
 pub fn offer_dialog(edit state: App, edit form: OfferForm) -> Reply {
   kind = if form.is_counter { "Counteroffer" } else { "Quote" }
   block: Block? = form.chosen_block() catch _ { none }  // It may be half typed.
-  priced = block.map(chosen => (chosen, state.appraise(form.slot, chosen)))
+  priced = block.map(chosen => (chosen, state.recall_or_appraise(form.slot, chosen)))
   current = state.desk
   var usual_rate = "", usual_expiry = ""
   if priced is some((chosen, appraisal)) {
@@ -81,7 +81,7 @@ pub fn extension_dialog(edit state: App, edit form: ExtensionForm) -> Reply {
     summary_view.rooms_label("{offer.block}", offer.block)
     ui.label("Offered at {dollars(offer.rate)} until {dates.with_year(offer.expires)}")
     if holder.status is :expired(_) {
-      appraisal = state.appraise(form.slot, offer.block)
+      appraisal = state.recall_or_appraise(form.slot, offer.block)
       break_even_and_gain(state.desk.property(form.slot), offer.block, appraisal, offer.rate)
     }
 

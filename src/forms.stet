@@ -116,7 +116,7 @@ pub fn OfferForm.offer(self, current: Desk) -> Offer {
     parse_day("expiration", @expires)
   }
 
-  rate = @chosen_rate(current, () => current.property(@slot).recall(block))
+  rate = @chosen_rate(current, () => current.property(@slot).recall_or_appraise(block))
   Offer { block, rate, held_since: current.today, expires }
 }
 

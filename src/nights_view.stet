@@ -13,7 +13,7 @@ import ./summary_view
 pub fn show(current: Desk, slot: Slot) {
   request = current.inquiry(slot).request
   property = current.property(slot)
-  appraisal = current.appraisal(slot) else return
+  appraisal = current.kept_appraisal(slot) else return
   ui.scroll("nights", () => {
     ui.with_size(height: :fit, (columns, _) => {
       asked = request.block.allotment.cut_in(request.block.text(), columns)

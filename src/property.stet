@@ -84,7 +84,7 @@ pub fn Property.appraise(self, block: Block) -> Appraisal {
 }
 
 // The same, but at once for a long group whose price is kept.
-pub fn Property.recall(self, block: Block) -> Appraisal {
+pub fn Property.recall_or_appraise(self, block: Block) -> Appraisal {
   claim result == appraise(@hotel, @forecast.value, @outlook, @today, block)
 
   if @long_prices.first_where(kept => kept.block == block) is some(kept) { return :priced(kept) }
@@ -104,7 +104,7 @@ pub fn Property.what_fits(self, asked: Block) -> Price? {
 
   if asked.span.arrival < @today or @hotel.shortage(asked) is none { return none }
   cut = try @hotel.cut_to_fit(asked)
-  if @recall(cut) is :priced(found) { found } else { none }
+  if @recall_or_appraise(cut) is :priced(found) { found } else { none }
 }
 
 spec fn Property.is_best(self, block: Block?, taken: [Int]) -> Bool {

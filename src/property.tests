@@ -216,6 +216,6 @@ test "a long group that's waiting has the price that it would have if it weren't
 
   asked = Property.new(inn, empty.forecast, june(1))
   block = block_of(each(12, 15), each(40, 41), each(30, 40, 50, 60))
-  expect asked.recall(block) == empty.appraise(block)
+  expect asked.recall_or_appraise(block) == empty.appraise(block)
   expect asked.what_fits(block) == empty.what_fits(block)
 }

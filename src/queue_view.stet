@@ -63,7 +63,7 @@ fn size_cell(block: Block) -> Text {
 }
 
 fn break_even_cell(state: App, slot: Slot) -> (Text, Style) {
-  appraisal = state.desk.appraisal(slot) else return ("", styles.plain)
+  appraisal = state.desk.kept_appraisal(slot) else return ("", styles.plain)
   match appraisal {
     :no_room(_) => ("no room", styles.bad)
     :passed => ("too late", styles.muted)

@@ -17,7 +17,7 @@ pub fn show(state: App, slot: Slot) {
   title = "#{shown.number} {shown.request.group}, at {state.desk.property(slot).hotel.name}"
   ui.panel(title, height: :fixed(9), padding: (1, 0), () => {
     rooms_label("Asked for {shown.request.block}", shown.request.block)
-    appraisal = state.desk.appraisal(slot) else return outcome(shown)
+    appraisal = state.desk.kept_appraisal(slot) else return outcome(shown)
     ui.row(gap: 2, () => {
       ui.column(width: :fill, () => {
         property = state.desk.property(slot)
@@ -25,7 +25,7 @@ pub fn show(state: App, slot: Slot) {
         if state.what_fits is some(found) { what_fits(property, found) }
       })
 
-      ui.column(width: :fixed(30), () => better_dates(shown.request.block, state.suggestions))
+      ui.column(width: :fixed(30), () => better_dates(shown.request.block, state.better_dates))
     })
   })
 }

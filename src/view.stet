@@ -90,7 +90,7 @@ fn waiting_keys(edit state: App, slot: Slot) {
     state.mode = :offering(OfferForm { ..counter, proposed: found.block })
   }
 
-  for index, suggestion in state.suggestions {
+  for index, suggestion in state.better_dates {
     if ui.is_pressed(:char(Char('1' + u8(index)))) {
       state.mode = :offering(OfferForm { ..counter, proposed: suggestion.block })
     }

@@ -56,10 +56,10 @@ test "as days pass and saves fail, the screen, the saved file and the letters st
     slot = agent.state.selected() else panic("there are two inquiries")
     if current.inquiry(slot).status is :waiting {
       asked = current.inquiry(slot).request.block
-      expect agent.state.suggestions == nearby.better_dates(current.property(slot), asked)
+      expect agent.state.better_dates == nearby.better_dates(current.property(slot), asked)
       expect agent.state.what_fits == current.property(slot).what_fits(asked)
     } else {
-      expect agent.state.suggestions.is_empty() and agent.state.what_fits is none
+      expect agent.state.better_dates.is_empty() and agent.state.what_fits is none
     }
   }
 }
