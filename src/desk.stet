@@ -137,7 +137,12 @@ pub fn Desk.inquiry(self, slot: Slot) -> read Inquiry {
 
 // None unless the inquiry is waiting.
 pub fn Desk.kept_appraisal(self, slot: Slot) -> Appraisal? {
-  @properties[slot.hotel_index].appraisals[slot.index]
+  claim if @inquiry(slot).status is :waiting {
+    result == some(@property(slot).appraise(@inquiry(slot).request.block))
+  }
+
+  if @inquiry(slot).status is not :waiting { return none }
+  @property(slot).kept_appraisals[@inquiry(slot).request.block]
 }
 
 // What needs an answer comes first, in the order that it came in.

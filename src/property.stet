@@ -15,48 +15,49 @@ pub type Property {
   pub readonly forecast: Frozen<Forecast>,
   pub readonly today: Day,
   pub readonly outlook: Outlook,
-  // One for each of the hotel's inquiries, which is none unless it's waiting.
-  pub readonly appraisals: List<Appraisal?>,
-  // For each long group that's waiting, or for what fits it, so that no key has to wait for one.
-  long_prices: List<Price>,
+  pub readonly kept_appraisals: Map<Block, Appraisal>,
 }
   claim @outlook.is_for(@hotel, @forecast.value, @today)
-  // No waiting inquiry has a price that's out of date.
+  // Each waiting inquiry has a kept price, and no kept price is out of date.
   claim identical(@outlook, Outlook.new(@hotel, @forecast.value, @today))
-  claim @appraisals.size == @hotel.inquiries.size and every index, each in @hotel.inquiries {
-    if each.status is :waiting {
-      @appraisals[index]
-        == some(appraise(@hotel, @forecast.value, @outlook, @today, each.request.block))
-    }
+  claim every each in @hotel.inquiries {
+    if each.status is :waiting { @kept_appraisals.has(each.request.block) }
   }
-  claim every kept in @long_prices {
-    appraise(@hotel, @forecast.value, @outlook, @today, kept.block) == :priced(kept)
+  claim every block, kept in @kept_appraisals {
+    appraise(@hotel, @forecast.value, @outlook, @today, block) returns _
+      and kept == appraise(@hotel, @forecast.value, @outlook, @today, block)
   }
 
 pub fn Property.new(take hotel: Hotel, take forecast: Frozen<Forecast>, today: Day) -> Property {
   expected = Outlook.new(hotel, forecast.value, today)
-  appraisals: List<Appraisal?> = hotel.inquiries.map(each => {
-    if each.status is :waiting {
-      some(appraise(hotel, forecast.value, expected, today, each.request.block))
-    } else {
-      none
-    }
+  kept_appraisals = Map.of(blocks_to_keep(hotel, today), block => {
+    (block, appraise(hotel, forecast.value, expected, today, block))
   })
 
-  var long_prices = List<Price>()
-  for index, each in hotel.inquiries {
-    if not each.request.block.span.is_long() { continue }
-    if appraisals[index] is some(:priced(found)) { long_prices.push(found) }
-    if appraisals[index] is some(:no_room(_))
-        and hotel.cut_to_fit(each.request.block) is some(cut)
-        and appraise(hotel, forecast.value, expected, today, cut) is :priced(found) {
-      long_prices.push(found)
+  Property { hotel, forecast, today, outlook: expected, kept_appraisals }
+}
+
+// What each waiting group asked for, and what fits each long one, which is too slow to price when
+// it's selected.
+fn blocks_to_keep(hotel: Hotel, today: Day) -> List<Block> {
+  claim every each in hotel.inquiries {
+    if each.status is :waiting { result.has(each.request.block) }
+  }
+
+  var blocks = List<Block>()
+  for each in hotel.inquiries {
+    if each.status is not :waiting { continue }
+    asked = each.request.block
+    blocks.push(asked)
+    if asked.span.is_long() and cut_if_no_room(hotel, today, asked) is some(cut) {
+      blocks.push(cut)
     }
   }
 
-  Property { hotel: hotel, forecast, today, outlook: expected, appraisals, long_prices }
+  blocks
 }
 
+// Computes the price afresh.
 pub fn Property.appraise(self, block: Block) -> Appraisal {
   // The kept prices come from this same call, so the claims below hold for them too.
   claim result == appraise(@hotel, @forecast.value, @outlook, @today, block)
@@ -83,12 +84,11 @@ pub fn Property.appraise(self, block: Block) -> Appraisal {
   appraise(@hotel, @forecast.value, @outlook, @today, block)
 }
 
-// The same, but at once for a long group whose price is kept.
+// Computes the price only if it isn't kept.
 pub fn Property.recall_or_appraise(self, block: Block) -> Appraisal {
   claim result == appraise(@hotel, @forecast.value, @outlook, @today, block)
 
-  if @long_prices.first_where(kept => kept.block == block) is some(kept) { return :priced(kept) }
-  @appraise(block)
+  @kept_appraisals.get(block) else @appraise(block)
 }
 
 // For a group that has no room, the price of the most that it could have on its own dates.
@@ -102,9 +102,13 @@ pub fn Property.what_fits(self, asked: Block) -> Price? {
       and appraise(@hotel, @forecast.value, @outlook, @today, found.block) == :priced(found)
   }
 
-  if asked.span.arrival < @today or @hotel.shortage(asked) is none { return none }
-  cut = try @hotel.cut_to_fit(asked)
+  cut = try cut_if_no_room(@hotel, @today, asked)
   if @recall_or_appraise(cut) is :priced(found) { found } else { none }
+}
+
+fn cut_if_no_room(hotel: Hotel, today: Day, asked: Block) -> Block? {
+  if asked.span.arrival < today or hotel.shortage(asked) is none { return none }
+  hotel.cut_to_fit(asked)
 }
 
 spec fn Property.is_best(self, block: Block?, taken: [Int]) -> Bool {
