@@ -1,4 +1,8 @@
 // Other arrival dates on which a group would cost the hotel less.
+//
+// Pricing every date in full is too slow, so a quick search proposes a few, and each of those is
+// then checked against its full price. The search is only tested. The check carries the proof, so
+// keep it, even though it drops nothing while the search is right.
 import ./block { Block, Span }
 import ./dates { Day }
 import ./money { Money }
@@ -31,20 +35,18 @@ pub fn better_dates(property: Property, asked: Block) -> List<Suggestion> {
 
   if asked.span.is_long() { return [] }
   own = property.appraise(asked)
-  var found = List<Suggestion>()
-  for shift in best_shifts(property, asked, own) {
-    moved = shifted(asked, shift) else continue
-    :priced(there) = property.appraise(moved) else continue
-    if is_better(there.break_even, own) {
-      found.push(Suggestion.new(property, asked, moved, there.break_even))
-    }
-  }
-
-  found
+  proposed_dates(property, asked, own).filter(each => passes_check(property, asked, own, each))
 }
 
-// Sliding a group along the calendar is much quicker than pricing each of its dates in full.
-fn best_shifts(property: Property, asked: Block, own: Appraisal) -> List<Shift> {
+fn passes_check(property: Property, asked: Block, own: Appraisal, proposed: Suggestion) -> Bool {
+  shifted(asked, proposed.shift) == proposed.block
+    and property.appraise(proposed.block) is :priced(there)
+    and there.break_even == proposed.break_even
+    and is_better(there.break_even, own)
+}
+
+// Slides the group along the calendar, so that each date starts from the mix for the one before.
+fn proposed_dates(property: Property, asked: Block, own: Appraisal) -> List<Suggestion> {
   claim result.size <= max_suggestions
 
   fitting = List
@@ -69,7 +71,7 @@ fn best_shifts(property: Property, asked: Block, own: Appraisal) -> List<Shift> 
     found.swap(max_suggestions - 1, rank)
   }
 
-  found.first_items(max_suggestions).map(each => each.shift)
+  found.first_items(max_suggestions)
 }
 
 fn is_better(break_even: Money, own: Appraisal) -> Bool {
