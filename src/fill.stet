@@ -22,49 +22,38 @@ fn check(kinds: [Kind], free: [Int], solved: Solver) {
 // How many stays of each kind get a room if there's no group.
 pub fn Fill.without_group(self) -> [Int] { @solver.taken }
 
-// How many get a room if a group has `rooms`, a number for each night from `first` on.
-pub fn Fill.with_group(self, first: Size, rooms: [Size]) -> List<Int> {
-  require first + rooms.size <= @free.size
+// How many get a room if a group has these counts of rooms, on the nights from `first` on.
+pub fn Fill.with_group(self, first: Size, counts: [Size]) -> List<Int> {
+  require first + counts.size <= @free.size
 
-  claim is_best(@kinds, left_free(@free, first, rooms), result)
+  claim is_best(@kinds, left_free(@free, first, counts), result)
 
   // Giving up rooms never shows as a gain, which would price a group below its cost.
   claim earned(@kinds, result, @kinds.size) <= earned(@kinds, @without_group(), @kinds.size)
 
   var solved = copy @solver
-  var night = first
-  for run in rooms.chunks_by(count => count) {
-    solved.remove_rooms(@kinds, night, night + run.size, run[0])
-    night += run.size
-  }
-
-  check(@kinds, left_free(@free, first, rooms), solved)
+  solved.set_aside(@kinds, first, counts)
+  check(@kinds, left_free(@free, first, counts), solved)
   prove fits(@kinds, @free, solved.taken)
   solved.taken
 }
 
-// The margin that each group would lose by itself. A group has a number for every night. Each
+// The margin that's lost by each placement of a group, which has a count for every night. Each
 // starts from the mix of the one before if they're alike, which is much quicker than `with_group`.
-pub fn Fill.losses(self, groups: [List<Size>]) -> List<i128> {
+pub fn Fill.losses(self, placements: [List<Size>]) -> List<i128> {
   var solved = copy @solver, losses = List<i128>()
-  for at, rooms in groups {
+  for at, counts in placements {
     var extra: List<Int> = List.filled_by(
-      rooms.size,
-      night => rooms[night] - if at > 0 { groups[at - 1][night] } else { 0 },
+      counts.size,
+      night => counts[night] - if at > 0 { placements[at - 1][night] } else { 0 },
     )
-    if extra.sum(count => count.abs()) > rooms.sum() {
+    if extra.sum(count => count.abs()) > counts.sum() {
       solved = copy @solver
-      extra = rooms.map(count => Int(count))
+      extra = counts.map(count => Int(count))
     }
 
-    var night = 0
-    for run in extra.chunks_by(count => count) {
-      if run[0] > 0 { solved.remove_rooms(@kinds, night, night + run.size, run[0]) }
-      if run[0] < 0 { solved.add_rooms(@kinds, night, night + run.size, -run[0]) }
-      night += run.size
-    }
-
-    check(@kinds, left_free(@free, 0, rooms), solved)
+    solved.set_aside(@kinds, 0, extra)
+    check(@kinds, left_free(@free, 0, counts), solved)
     losses.push(
       changes(@solver.taken, solved.taken).sum(each => i128(each.lost) * @kinds[each.kind].margin)
     )
@@ -73,14 +62,15 @@ pub fn Fill.losses(self, groups: [List<Size>]) -> List<i128> {
   losses
 }
 
-pub fn left_free(free: [Int], first: Size, rooms: [Size]) -> List<Int> {
+pub fn left_free(free: [Int], first: Size, counts: [Size]) -> List<Int> {
   claim result.size == free.size
   claim every night, left in result {
-    free[night] - left == if first <= night < first + rooms.size { rooms[night - first] } else { 0 }
+    free[night] - left
+      == if first <= night < first + counts.size { counts[night - first] } else { 0 }
   }
 
-  List.filled_by(free.size, night => if first <= night < first + rooms.size {
-    free[night] - rooms[night - first]
+  List.filled_by(free.size, night => if first <= night < first + counts.size {
+    free[night] - counts[night - first]
   } else {
     free[night]
   })

@@ -79,15 +79,15 @@ test "a group that slides along the calendar loses what it would on each date al
   }
 
   filled = Fill.new(kinds, List.filled_by(60, _ => 10 + rng.below(30)))
-  rooms: List<Size> =
+  counts: List<Size> =
     List.filled_by(1 + rng.below(20), _ => if is_list { rng.below(11) } else { 10 })
   first = rng.below(30)
-  groups: List<List<Size>> = [0, 1, 2, 3, 7, 8].map(shift => {
-    List.filled_by(60, night => rooms.get(night - first - shift) else 0)
+  placements: List<List<Size>> = [0, 1, 2, 3, 7, 8].map(shift => {
+    List.filled_by(60, night => counts.get(night - first - shift) else 0)
   })
 
-  for at, loss in filled.losses(groups) {
-    alone = changes(filled.without_group(), filled.with_group(0, groups[at]))
+  for at, loss in filled.losses(placements) {
+    alone = changes(filled.without_group(), filled.with_group(0, placements[at]))
     expect loss == alone.sum(each => each.lost * kinds[each.kind].margin)
   }
 }

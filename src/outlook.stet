@@ -205,10 +205,7 @@ fn Stretch.best_mix(
     first = max(wanted.span.arrival, @start) - @start
     end = min(wanted.span.departure(), @end) - @start
     if first < end {
-      parts: List<Size> = List.filled_by(
-        end - first,
-        night => wanted.rooms_on(@start + first + night) * parts_per_room,
-      )
+      parts = parts_by_night(wanted, @start + first, @start + end)
       taken = @filled.with_group(first, parts)
       proof same_best(
         @filled.kinds,
@@ -235,6 +232,11 @@ fn Stretch.best_mix(
     @filled.without_group(),
   )
   @filled.without_group()
+}
+
+// A block's rooms on the nights `first..end`, in the parts that a Fill counts.
+fn parts_by_night(block: Block, first: Int, end: Int) -> List<Size> {
+  List.filled_by(end - first, night => block.rooms_on(first + night) * parts_per_room)
 }
 
 // How many stays of each row get a room beside the group.
@@ -288,7 +290,7 @@ pub fn Outlook.displaced_by(self, block: Block) -> List<Displaced> {
   displaced
 }
 
-// The margin that each group would lose by itself, in hundredths of a cent. They all have to fit.
+// The margin that each block would lose by itself, in hundredths of a cent. They all have to fit.
 // This is quick if each is much like the one before.
 pub fn Outlook.losses(self, blocks: [Block]) -> List<i128> {
   var losses = List.filled(blocks.size, i128(0))
@@ -298,11 +300,8 @@ pub fn Outlook.losses(self, blocks: [Block]) -> List<i128> {
       continue
     }
 
-    parts: List<List<Size>> = blocks.map(block => {
-      List.filled_by(end - start, night => Size(block.rooms_on(start + night) * parts_per_room))
-    })
-
-    for at, loss in stretch.filled.losses(parts) { losses[at] += loss }
+    placements = blocks.map(block => parts_by_night(block, start, end))
+    for at, loss in stretch.filled.losses(placements) { losses[at] += loss }
   }
 
   losses

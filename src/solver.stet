@@ -69,13 +69,24 @@ pub fn Solver.prices(self) -> List<Int> {
   List.filled_by(@empty.size, night => @potentials[night + 1] - @potentials[night])
 }
 
+// Takes these counts of rooms out of sale on the nights from `first` on. A negative one puts rooms
+// back.
+pub fn Solver.set_aside(edit self, kinds: [Kind], first: Size, counts: [Int]) {
+  var night = first
+  for run in counts.chunks_by(count => count) {
+    if run[0] > 0 { @remove_rooms(kinds, night, night + run.size, run[0]) }
+    if run[0] < 0 { @add_rooms(kinds, night, night + run.size, -run[0]) }
+    night += run.size
+  }
+}
+
 // Takes rooms out of sale on the nights `first..end`, and gives up as little as it can.
-pub fn Solver.remove_rooms(edit self, kinds: [Kind], first: Size, end: Size, rooms: Int) {
+fn Solver.remove_rooms(edit self, kinds: [Kind], first: Size, end: Size, rooms: Int) {
   @send_rooms(kinds, end, first, rooms)
 }
 
 // Puts rooms back on sale for the nights `first..end`, and earns as much as it can with them.
-pub fn Solver.add_rooms(edit self, kinds: [Kind], first: Size, end: Size, rooms: Int) {
+fn Solver.add_rooms(edit self, kinds: [Kind], first: Size, end: Size, rooms: Int) {
   @send_rooms(kinds, first, end, rooms)
 }
 
