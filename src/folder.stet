@@ -4,6 +4,7 @@ import io
 import ./dates { Day }
 import ./desk { Desk, Opening, Record }
 import ./letter { Letter }
+import ./letter_files
 import ./problem { Problem }
 import ./saved
 import ./sheets { Sheets }
@@ -22,7 +23,24 @@ pub fn Folder.new(take path: Path, is_looking: Bool = false) -> Folder {
 }
 
 pub fn Folder.load(edit self, today: Day) -> Opening {
-  desk.open(@read_sheets(), @read_records(), today)
+  files = @read_sheets()
+  inquiries = @read_inquiries()
+  records = records_in(inquiries)
+  letter_files.check_against("{@path}/letters", records)
+  @last_seen = Frozen.of(inquiries)
+  desk.open(files, records else [], today)
+}
+
+fn Folder.read_inquiries(self) -> Snapshot {
+  file_changes.snapshot("{@path}/inquiries.json") catch e {
+    fail Problem("can't read {e.unquoted()}")
+  }
+}
+
+// Returns none if there was no file.
+fn records_in(inquiries: Snapshot) -> List<Record>? {
+  contents = try inquiries.bytes
+  saved.decode(contents) catch e { fail Problem("inquiries.json is damaged: {e}") }
 }
 
 pub fn Folder.read_sheets(self) -> Sheets {
@@ -47,67 +65,6 @@ pub fn Folder.check_sheets(self, loaded: Sheets, is_starting: Bool = false) {
 
   found = @read_sheets() catch e { fail Problem("{e}. {advice}") }
   if found.changed_file(loaded) is some(file) { fail Problem("{file} has changed. {advice}") }
-}
-
-fn Folder.read_records(edit self) -> List<Record> {
-  found = file_changes.snapshot("{@path}/inquiries.json") catch e {
-    fail Problem("can't read {e.unquoted()}")
-  }
-
-  if found.bytes is none and @has_letters() {
-    advice = "Restore inquiries.json, or move the letters away."
-    fail Problem("inquiries.json is missing, but letters/ has offers. {advice}")
-  }
-
-  @last_seen = Frozen.of(found)
-  contents = found.bytes else return []
-  records = saved.decode(contents) catch e { fail Problem("inquiries.json is damaged: {e}") }
-  ahead = @letters_ahead_of(records)
-  if not ahead.is_empty() {
-    advice = "Restore a newer inquiries.json, or move those letters away."
-    fail Problem("inquiries.json is older than these in letters/: {ahead.join(", ")}. {advice}")
-  }
-
-  records
-}
-
-// The letters of offers that the records don't know of, whose rooms could be promised again.
-fn Folder.letters_ahead_of(self, records: [Record]) -> List<Text> {
-  // The owner would rather start unchecked than not at all.
-  names = io.list_names("{@path}/letters") catch _ { return [] }
-  offer_counts = Map.of(records, each => (each.inquiry.number, each.inquiry.offer_count))
-  names.filter(name => {
-    (number, offer) = letter_numbers(name) else return false
-    if offer_counts.get(number) is some(reached) and offer <= reached { return false }
-    found = io.stat("{@path}/letters/{name}") catch _ { return true }
-    found?.kind != :folder
-  })
-}
-
-fn letter_name(reference: Str, version: Int) -> Text {
-  if version > 1 { "offer-{reference} ({version}).txt" } else { "offer-{reference}.txt" }
-}
-
-const name_separators = ascii_set("- ().")
-
-// Its inquiry's number and its offer's, or none if the program wouldn't give a letter that name.
-fn letter_numbers(name: Str) -> (Size, Size)? {
-  numbers = name.split_in(name_separators).filter_map(part => Size.of(try part.to_int()))
-  [number, offer, ..] = numbers else return none
-  if name == letter_name("{number}-{offer}", numbers.get(2) else 1) {
-    (number, offer)
-  } else {
-    none
-  }
-}
-
-fn Folder.has_letters(self) -> Bool {
-  entries = io.list("{@path}/letters") catch e {
-    if e.reason is :missing | :not_folder { return false }
-    fail Problem("inquiries.json is missing, and can't be checked against {e.unquoted()}")
-  }
-
-  entries.any(entry => entry.name.starts_with("offer-") and entry.stat.kind is not :folder)
 }
 
 pub fn Folder.save(edit self, current: Desk) {
@@ -154,11 +111,11 @@ pub fn Folder.save_letter(self, written: Letter) -> Text? {
 
   {
     io.make_folders("{@path}/letters")
-    var name = letter_name(written.reference, 1), version = 1
+    var name = letter_files.name_for(written.reference, 1), version = 1
     while io.exists("{@path}/letters/{name}") {
       if io.read("{@path}/letters/{name}") == written.text.bytes { return name }
       version += 1
-      name = letter_name(written.reference, version)
+      name = letter_files.name_for(written.reference, version)
     }
 
     io.save_new("{@path}/letters/{name}", written.text)

@@ -10,6 +10,10 @@ const columns = 70.0
 
 pub data Letter { reference: Text, text: Text }
 
+pub fn reference_for(inquiry_number: Size, offer_number: Size) -> Text {
+  "{inquiry_number}-{offer_number}"
+}
+
 pub fn Letter.new(hotel_name: Str, answered: Inquiry, offer: Offer) -> Letter {
   claim result.reference == "{answered.number}-{answered.offer_count}"
 
@@ -21,7 +25,7 @@ pub fn Letter.new(hotel_name: Str, answered: Inquiry, offer: Offer) -> Letter {
   claim result.text.contains("\n  Rate       {dollars(offer.rate)} per room, per night\n")
   claim result.text.contains("expires at the end of\n{dates.in_full(offer.expires)}.")
 
-  reference: Text = "{answered.number}-{answered.offer_count}"
+  reference = reference_for(answered.number, answered.offer_count)
   opening: Text = if offer.extended is not none {
     "We are pleased to give you more time to consider our offer:"
   } else if offer.block == answered.request.block {
