@@ -2,7 +2,7 @@
 import ./block { Block }
 import ./dates { Day }
 import ./desk { Desk, Opening, Slot }
-import ./folder { Folder }
+import ./folder { Folder, StaleSheets }
 import ./forms { ExtensionForm, InquiryForm, OfferForm }
 import ./hotel { Hotel, Refusal, Shortage }
 import ./inquiry { Inquiry }
@@ -266,7 +266,7 @@ pub fn App.reload(edit self) {
 }
 
 // Agrees to the question about the holds that the spreadsheets leave no room for.
-pub fn App.release_bumped(edit self, opening: Opening, is_starting: Bool) {
+pub fn App.release_bumped(edit self, opening: Opening) {
   // No group is released on spreadsheets that have changed since the question came from them.
   claim before Folder.save(_, saved) {
     last Folder.read_sheets(_) returned found
@@ -274,7 +274,7 @@ pub fn App.release_bumped(edit self, opening: Opening, is_starting: Bool) {
       and identical(saved, opening.desk)
   }
 
-  @home.check_sheets(opening.desk.files.value, is_starting)
+  @home.check_sheets(opening.desk.files.value)
   @commit(opening.desk)
 }
 
@@ -299,14 +299,28 @@ fn App.commit(edit self, take next: Desk) {
 }
 
 // Runs one of the agent's actions, and tells her if it fails.
-pub fn App.attempt(edit self, action: fn(edit App) fails Problem) {
+pub fn App.attempt(edit self, action: fn(edit App) fails Problem | StaleSheets) {
   if @new_day_until is not none {
     @notice = :warning("It's a new day, so nothing was done. Check the screen, and try again.")
     return
   }
 
   @notice = none
-  action(edit self) catch e { @notice = :warning("Sorry, {e}") }
+  action(edit self) catch e {
+    @notice = match e {
+      Problem(problem) => :warning("Sorry, {problem}")
+      StaleSheets(stale) => :warning("Sorry, {stale.reason}. {@mode.how_to_reload()}")
+    }
+  }
+}
+
+// Until the question at the start is answered, there's no queue to reload from.
+fn Mode.how_to_reload(self) -> Str {
+  if self is :bumping(_, is_starting) and is_starting {
+    "Please quit and start again to reload."
+  } else {
+    "Press Esc, then r to reload."
+  }
 }
 
 pub fn App.go_back(edit self) {

@@ -55,16 +55,12 @@ pub fn Folder.read_sheets(self) -> Sheets {
   }
 }
 
-// Until the question at the start is answered, there's no queue to reload from.
-pub fn Folder.check_sheets(self, loaded: Sheets, is_starting: Bool = false) {
-  advice = if is_starting {
-    "Please quit and start again to reload."
-  } else {
-    "Press Esc, then r to reload."
-  }
+// A spreadsheet has changed since it was loaded, or may have, since it can't be read.
+pub data StaleSheets { reason: Text }
 
-  found = @read_sheets() catch e { fail Problem("{e}. {advice}") }
-  if found.changed_file(loaded) is some(file) { fail Problem("{file} has changed. {advice}") }
+pub fn Folder.check_sheets(self, loaded: Sheets) {
+  found = @read_sheets() catch e { fail StaleSheets { reason: e.message } }
+  if found.changed_file(loaded) is some(file) { fail StaleSheets { reason: "{file} has changed" } }
 }
 
 pub fn Folder.save(edit self, current: Desk) {

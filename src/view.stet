@@ -185,7 +185,7 @@ fn bump_screen(edit state: App, opening: Opening, is_starting: Bool) {
     if is_starting { "quit" } else { "don't load" },
   ) {
     :undecided => {}
-    :submitted => state.attempt(current => current.release_bumped(opening, is_starting))
+    :submitted => state.attempt(current => current.release_bumped(opening))
     :canceled => if is_starting { ui.quit() } else { state.go_back() }
   }
 }
