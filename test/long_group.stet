@@ -1,20 +1,20 @@
 // Times the keys on groups that stay for up to a year at the busy hotel.
 import io
-import time
-import ./busy_hotel
-import ./driver { Running }
+import ./helpers/busy_hotel
+import ./helpers/dates { date }
+import ./helpers/driver { Running }
 
 const down = "\x1b[B"
 const home_key = "\x1b[H"
 
-fn start_on(date: Str) -> (Running, Duration) {
-  var running = driver.start(flags: ["--today", date, "--save"])
+fn start_on(today: Str) -> (Running, Duration) {
+  var running = driver.start(flags: ["--today", today, "--save"])
   taken = running.press("", "Should We Take the Group")
   (running, taken)
 }
 
 fn start_afresh() -> Running {
-  busy_hotel.write_desk(time.Date.parse("2027-06-01") else panic("that's a date"))
+  busy_hotel.write_desk(date("2027-06-01"))
   (running, _) = start_on("2027-06-01")
   running
 }

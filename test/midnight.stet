@@ -3,8 +3,9 @@ import clock
 import io
 import tasks
 import time
-import ./busy_hotel { later }
-import ./driver { Running }
+import ./helpers/busy_hotel
+import ./helpers/dates { later }
+import ./helpers/driver { Running }
 
 // A time zone in which the day after `today` begins at that moment.
 fn zone_with_midnight(today: time.Date, midnight: Moment) -> Text {
