@@ -103,6 +103,24 @@ fn visit(command: Str, steps: [(Str, Str)]) {
   expect running.wait_for_exit(1s) == 0
 }
 
+test "the example in README.md runs as shown" with scenarios {
+  scenarios.run(main, autostart: false, () => {
+    write_sample()
+    visit(arguments, [
+      ("nChess club\rHarbor\r2027-06-12\r1\r10\r250\r", "#6 Chess club"),
+      ("", "Break-even rate $302.14"),
+      ("\r", "Expected ordinary bookings"),
+      ("\x1b", "Better dates"),
+      ("o", "A rate of $302.14"),
+      ("", "2027-06-08"),
+      ("320\r\r", "$3,200.00"),
+      ("", "letters/offer-6-1.txt"),
+      ("\x1b", "held to 8 Jun"),
+      ("ay", "confirmed"),
+    ])
+  })
+}
+
 test "looking at a later day expires no real offer, and changes no file" with scenarios {
   scenarios.run(main, autostart: false, () => {
     write_sample()
