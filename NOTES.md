@@ -21,35 +21,38 @@
 18. A key that's pressed after midnight, on yesterday's screen, never saves anything. One that's pressed before midnight is obeyed under that day's date, even if its pricing ends after.
 
 ## Other rules
-- A hotel takes the mix of expected stays that earns the most, both with and without the group.
-- Live offers count in full when another inquiry is priced. Waiting inquiries don't count against each other.
-- Every row of stays.csv counts on top of the groups that are confirmed here, so a group that's in both counts twice.
+These are the rules that neither SPEC.md nor README.md gives.
+
+**Prices**
 - There is one kind of room, priced in dollars before tax.
+- Live offers count in full when another inquiry is priced. Waiting inquiries don't count against each other.
+- The break-even rate is the room cost, plus the lost margin spread over the group's room nights. Stays that fit into the gaps left by displaced ones count against the loss.
 - A night of 0 rooms holds nothing, but counts among the group's nights, and so can put a question mark on its price.
-- A group fits if each night has that night's rooms free. "No room" names the first night that's short, and the question about releasing holds gives the rooms held on that night.
-- The break-even rate is the room cost, plus the lost margin spread over the sum of the nights' rooms. Stays that fit into the gaps left by displaced ones count against the loss. Demand that's below the room cost, or was due before today, is left out.
-- Better dates are the five cheapest within 14 days, and then the nearest and the earliest. The best on the same weekday always gets a place. If the group doesn't fit its own dates, any that it fits are better. A better date moves a whole list, in order. A group of over 31 nights gets none, even if it has no room, and its panel says so.
-- What fits is shown, and `f` is listed and works, only for a waiting inquiry with no room, and only if each night that it wants has a room free.
-- The limit of 31 numbers is only on what she types. What fits is shown and proposed at any length, and can be offered if she keeps it.
-- A counter that keeps a proposed list has to keep its number of nights too. An offer that differs from the request on any night is worded as a counter.
-- Where the rooms differ, a letter gives the room nights and then a line for each night, including any of 0. It never cuts a list. A screen cuts one that's too long for its place with "…", and a form scrolls it as she types.
-- The nights screen gives the group's rooms on every night, even if it has no room or its arrival has passed.
-- A hotel's forecast runs from its first arrival day to its last, but for any gap of more than 7 days between two. A row of 0 rooms counts as an arrival day. A price for any night outside the forecast is marked with a question mark, and such dates are suggested last.
+- Better dates are the five cheapest, and then the nearest and the earliest, but those outside the forecast come last. The best on the same weekday always gets a place. If the group can't have its own dates, any that it fits are better.
+
+**Offers**
 - An offer lasts through the end of its expiration date, by the computer's time zone. That's a week away unless the agent changes it, and never after the arrival. An expired inquiry doesn't wait again until she says so.
-- An expired offer is extended only if its rooms are still free, and its form says so if they aren't. A rate that has fallen below break-even doesn't stop it. If an offer expires while its `x` form is open, the form becomes that of an expired offer.
-- An offer or an extension is saved before its letter is written. If the file then can't be written, the change stands, the letter is shown with a warning, and `l` tries again.
-- The proposed rate is the budget or the break-even rate, whichever is higher. With no budget, none is proposed. A rate below break-even is allowed, and its loss is shown.
+- The proposed rate is the budget or the break-even rate, whichever is higher. With no budget, none is proposed. An offer can be made or extended at a rate below break-even, and its loss is shown.
+- The limit of 31 numbers in a list is only on what she types. What fits is shown and proposed at any length, and can be offered if she keeps it. A counter that keeps a proposed list has to keep its number of nights too.
+
+**Letters**
+- An offer that differs from the request on any night is worded as a counter. A letter never cuts a list, and gives a line even to a night of 0 rooms.
+- Each new offer gets a new file. Declining or withdrawing writes no letter.
+- Showing a letter writes its file again if it's missing. If a file of that name says something else, the letter goes beside it, as in "offer-1-1 (2).txt".
+
+**Loading and saving**
+- One bad row or heading, stays that exceed capacity on any night from today on, or a missing hotel that has inquiries refuses the whole load, for every hotel. After a reload is refused or turned down, the earlier figures stay in use.
+- Between two holds that count from the same day, the older inquiry gets its rooms first.
+- If a failing disk takes a save but reports an error, inquiries.json counts as changed.
+
+**Screens**
 - The queue lists waiting inquiries first, oldest first. An arrow marks a rate that the latest change moved.
-- One bad row, stays that exceed capacity on any night from today on, or a missing hotel that has inquiries refuses the whole load, for every hotel. So does a spreadsheet with no heading line, even an empty one. After a reload is refused or turned down, the earlier figures stay in use.
-- A quote, a counter, an acceptance or an extension, even of a live offer, is refused while any spreadsheet can't be read, or differs by so much as a byte from the one in use. A yes to releasing holds goes by the spreadsheets that its question came from. The files are compared when she finishes the form or presses `y`. Other answers still work.
-- If new spreadsheets leave no room for what's held, the agent is asked before anything is released. A hold is judged only by its nights from today on, and the question names the first of those that's short. Confirmed groups get rooms first, and then the oldest offers. An offer that's extended while live keeps its age, and one that had expired counts from the day of the extension. Between two that count from the same day, the older inquiry wins. If midnight passes before she answers, the question is worked out again, and goes away if everything now fits.
-- A change that can't be saved isn't made. Only one copy of the program can use a folder at a time, even to look.
-- Every save is refused while inquiries.json can't be read, or isn't as the program last read or wrote it: changed in content, gone or newly there. Reloading doesn't read it, so she has to quit and start again. That's also so if a failing disk takes a save but reports an error.
-- If inquiries.json is missing, the program won't start while letters/ has a file whose name begins "offer-", or can't be listed. Otherwise the queue starts empty.
-- If inquiries.json is there, the program won't start, even to look, while letters/ has a letter whose inquiry isn't in it or hasn't had that many offers. That includes an inquiry that was deleted by hand. Only a file with a name that the program could give counts, so "offer-1-2 (2).txt" does and "offer-1-02.txt" doesn't. If letters/ can't be listed, it starts.
-- `--today` without `--save` only looks, whatever its date. Letters are shown but not written, and anything that would save is refused. That includes a yes to releasing holds, so if she's asked that at the start, she can only quit.
-- Showing a letter writes its file again if it's missing. If a file of that name says something else, the letter goes beside it, as in "offer-1-1 (2).txt". A new offer or an extension gets a new file, and declining or withdrawing writes no letter.
-- A new day is noticed within ten seconds, or at the next key. However long pricing takes, a key that would save or reload anything is refused if it was pressed after midnight and before the new day's screen had been up for a second. Only time that the program spends waiting for keys counts towards that second.
+- "No room" and the question about releasing holds each name the first night from today on that's short. The question also gives the rooms held on that night.
+- The nights screen gives the group's rooms even if it has no room or its arrival has passed.
+- A form scrolls a long list as she types it.
 - On a screen of at least 60 columns by 14 rows, a refusal can be read in full. Its form or question stays open, and may have its last rows covered.
-- The date never goes back while the program runs.
-- So that totals can't overflow, a count of rooms is at most 100,000, a stay 1,000 nights and a rate $1,000,000.
+
+**A new day**
+- A new day is noticed within ten seconds, or at the next key. The date never goes back while the program runs.
+- However long pricing takes, a key that would save or reload anything is refused if it was pressed after midnight and before the new day's screen had been up for a second. Only time that the program spends waiting for keys counts towards that second.
+- An open question about releasing holds is worked out again, and goes away if everything now fits. If an offer expires while its `x` form is open, the form becomes that of an expired offer.
