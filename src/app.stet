@@ -84,8 +84,8 @@ fn App.find_alternatives(edit self) {
   }
 }
 
-// Like the Property's, but it also keeps its last answer, since a form is drawn several times for
-// each key.
+// A form is drawn several times for each key, so this keeps its last price beside those that the
+// desk keeps.
 pub fn App.recall_or_appraise(edit self, slot: Slot, block: Block) -> Appraisal {
   claim result == @desk.property(slot).recall_or_appraise(block)
 

@@ -32,7 +32,7 @@ pub fn Price.new(block: Block, room_cost: Rate, take displaced: List<Displaced>)
   for stays in displaced { loss += i128(stays.lost.units) * stays.margin.units }
 
   Price {
-    block: block,
+    block,
     room_cost,
     displaced,
     lost_margin: rounded_up(loss),
